@@ -1,0 +1,1 @@
+// Shapes live English and French words into timed two-line captions.
