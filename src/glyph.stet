@@ -1,0 +1,59 @@
+// Waiting text is kept as glyphs: characters that know their spacing and where they came from.
+// Spaces aren't stored, since they depend on the neighbors, which a correction may change.
+
+import unicode
+
+import ./language { Language }
+
+// A `bound` glyph is inside a word but can't begin a line, such as a combining accent or the comma
+// in 1,000.
+pub type Role = letter | bound | opening | closing
+
+// The push that a glyph came from.
+pub data Source { id: Int, speaker: Int, language: Language, spoken_ms: Int, arrived_ms: Int }
+
+pub data Glyph {
+  character: Char,
+  role: Role,
+  // Only a closing mark has a say in the space before it.
+  wants_space_before: Bool,
+  wants_space_after: Bool,
+  source: Source,
+}
+
+// Returns true if the glyph has to be on the same line as the one before it.
+pub fn Glyph.is_attached(self) -> Bool { @role is :bound | :closing }
+
+pub fn has_space_before(glyphs: [Glyph], at: Int) -> Bool {
+  require 0 <= at < glyphs.size
+
+  if at == 0 { return false }
+  if glyphs[at].role is :closing {
+    glyphs[at].wants_space_before
+  } else {
+    glyphs[at - 1].wants_space_after
+  }
+}
+
+// Returns the columns that a glyph adds to a line, including any space before it.
+pub fn advance(line: [Glyph], at: Int) -> Int {
+  require 0 <= at < line.size
+
+  unicode.char_width(line[at].character) + if has_space_before(line, at) { 1 } else { 0 }
+}
+
+pub fn width(line: [Glyph]) -> Int {
+  var columns = 0
+  for at in 0..line.size { columns += advance(line, at) }
+  columns
+}
+
+pub fn render(line: [Glyph]) -> Text {
+  var text = ""
+  for at, glyph in line {
+    if has_space_before(line, at) { text.push_char(' ') }
+    text.push_char(glyph.character)
+  }
+
+  text
+}

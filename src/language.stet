@@ -1,0 +1,67 @@
+// The spacing and break rules that the caller supplies for each language.
+
+import unicode
+
+pub type Language = english | french
+
+// One language's rules. A field of marks lists characters, as in ".,?!".
+pub data Rules {
+  // Marks that belong to the word after them, such as ( and «.
+  opening_marks: Text = "",
+  // Marks that belong to the word before them, such as a period and ».
+  closing_marks: Text = "",
+  // The opening and closing marks that a space sets off from their word, such as « » : in French.
+  spaced_marks: Text = "",
+  // A word that ends in one of these joins the next with no space, as l’ does in French.
+  joining_marks: Text = "",
+}
+
+// A language's rules, in a form that's quick to look things up in.
+pub data Style { opening: Set<Text>, closing: Set<Text>, spaced: Set<Text>, joining: Set<Text> }
+
+pub fn Style.new(rules: Rules) -> Style {
+  Style {
+    opening: mark_set(rules.opening_marks),
+    closing: mark_set(rules.closing_marks),
+    spaced: mark_set(rules.spaced_marks),
+    joining: mark_set(rules.joining_marks),
+  }
+}
+
+fn mark_set(marks: Str) -> Set<Text> {
+  var set = Set<Text>()
+  for mark in unicode.graphemes(unicode.nfc(marks)) { set.add(mark) }
+  set
+}
+
+pub data Styles { english: Style, french: Style }
+
+pub fn Styles.of(self, language: Language) -> read Style {
+  match language {
+    :english => @english
+    :french => @french
+  }
+}
+
+pub fn Styles.is_opening(self, mark: Str, language: Language) -> Bool {
+  @for_mark(mark, language).opening.has(mark)
+}
+
+pub fn Styles.is_closing(self, mark: Str, language: Language) -> Bool {
+  @for_mark(mark, language).closing.has(mark)
+}
+
+pub fn Styles.is_spaced(self, mark: Str, language: Language) -> Bool {
+  @for_mark(mark, language).spaced.has(mark)
+}
+
+// Returns the style that says how to set a mark. One that only the other language lists follows
+// that language, so a » still stays with its word when a French quotation ends in English.
+fn Styles.for_mark(self, mark: Str, language: Language) -> read Style {
+  own = @of(language)
+  if own.opening.has(mark) or own.closing.has(mark) or own.joining.has(mark) { return own }
+  match language {
+    :english => @french
+    :french => @english
+  }
+}

@@ -1,0 +1,81 @@
+// Turns the captioner's text into glyphs, by the spacing rules of its language.
+
+import unicode
+
+import ./glyph { Glyph, Role, Source }
+import ./language { Styles }
+
+const no_break_spaces = "\u{a0}\u{2007}\u{202f}"
+
+pub fn spell(text: Str, source: Source, styles: Styles) -> List<Glyph> {
+  var glyphs = List<Glyph>()
+  composed = unicode.nfc(text)
+  for word in unicode.split_where(composed, is_breaking_space) {
+    spell_word(edit glyphs, unicode.graphemes(word).list(), source, styles)
+  }
+
+  glyphs
+}
+
+fn is_breaking_space(character: Char) -> Bool {
+  character.is_space() and not no_break_spaces.chars.has(character)
+}
+
+// A word is its opening marks, its letters and then its closing marks, any of which may be missing.
+// No-break spaces among the marks are left out, since the rules say how those are spaced.
+fn spell_word(edit glyphs: List<Glyph>, word: [Str], source: Source, styles: Styles) {
+  language = source.language
+
+  var end = word.size
+  while end > 0 and (is_gap(word[end - 1]) or styles.is_closing(word[end - 1], language)) {
+    end -= 1
+  }
+
+  var start = 0
+  while start < end and (is_gap(word[start]) or styles.is_opening(word[start], language)) {
+    start += 1
+  }
+
+  for at, grapheme in word {
+    if start <= at < end {
+      is_bound = at > start and (is_unseen(grapheme) or styles.is_closing(grapheme, language))
+      joins_next = at > start and styles.of(language).joining.has(grapheme)
+      role = if is_bound { Role.bound } else { :letter }
+      add_grapheme(edit glyphs, grapheme, role, false, at == end - 1 and not joins_next, source)
+    } else if not is_gap(grapheme) {
+      is_spaced = styles.is_spaced(grapheme, language)
+      if at < start {
+        add_grapheme(edit glyphs, grapheme, :opening, false, is_spaced, source)
+      } else {
+        add_grapheme(edit glyphs, grapheme, :closing, is_spaced, true, source)
+      }
+    }
+  }
+}
+
+fn is_gap(grapheme: Str) -> Bool { no_break_spaces.contains(grapheme) }
+
+fn is_unseen(grapheme: Str) -> Bool {
+  is_gap(grapheme) or grapheme.chars.all(character => unicode.char_width(character) == 0)
+}
+
+// A grapheme is what a reader sees as one character, so all but its first glyph are bound.
+fn add_grapheme(
+  edit glyphs: List<Glyph>,
+  grapheme: Str,
+  role: Role,
+  space_before: Bool,
+  space_after: Bool,
+  source: Source,
+) {
+  characters = grapheme.char_list()
+  for at, character in characters {
+    glyphs.push(Glyph {
+      character,
+      role: if at == 0 { role } else { :bound },
+      wants_space_before: at == 0 and space_before,
+      wants_space_after: at == characters.size - 1 and space_after,
+      source,
+    })
+  }
+}

@@ -1,0 +1,39 @@
+import ./glyph { render, width }
+import ./language { Language }
+import ./samples { said }
+
+fn respaced(text: Str, language: Language) -> Text { render(said(text, language)) }
+
+test respaced {
+  "  good \t morning\n", :english         => "good morning"
+  "Note : up 5 % ( to $ 20 ) !", :english => "Note: up 5% (to $20)!"
+  `He said "no" .`, :english              => `He said "no".`
+  "the members' vote", :english           => "the members' vote"
+  "Note: «5%» ou 20$ ?", :french          => "Note : « 5 % » ou 20 $?"
+  "«\u{a0}Oui\u{202f}!\u{a0}»", :french   => "« Oui! »"
+  "l’ eau qu' il boit", :french           => "l’eau qu'il boit"
+  "à 10:30 sur canada.ca", :french        => "à 10:30 sur canada.ca"
+  "10\u{a0}000 doses", :french            => "10\u{a0}000 doses"
+  "e\u{301}te\u{301}", :french            => "été"
+  "", :french                             => ""
+}
+
+test "a mark is spaced by its own language tag" {
+  expect render(said("«", :french) + said("Thanks", :english) + said(":", :french)) == "« Thanks :"
+  expect render(said("Merci", :french) + said(":", :english)) == "Merci:"
+}
+
+test "a mark that only the other language lists follows that language" {
+  expect respaced("«thanks»", :english) == "« thanks »"
+  expect respaced("“ merci ”", :french) == "“merci”"
+}
+
+test "a word may begin with a closing mark" {
+  expect respaced("about .5 at .gc.ca", :english) == "about .5 at .gc.ca"
+}
+
+test "width counts columns and not bytes" {
+  expect width(said("Été: là", :french)) == 8
+  expect width(said("Sḵwx̱wú7mesh")) == 11
+  expect width(said("日本")) == 4
+}
