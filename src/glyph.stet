@@ -24,6 +24,9 @@ pub data Glyph {
 // Returns true if the glyph has to be on the same line as the one before it.
 pub fn Glyph.is_attached(self) -> Bool { @role is :bound | :closing }
 
+// An opening mark belongs to the word after it, even if a space is between them.
+pub fn Glyph.ends_word(self) -> Bool { @wants_space_after and @role is not :opening }
+
 pub fn has_space_before(glyphs: [Glyph], at: Int) -> Bool {
   require 0 <= at < glyphs.size
 
