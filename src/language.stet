@@ -4,7 +4,8 @@ import unicode
 
 pub type Language = english | french
 
-// One language's rules. A field of marks lists characters, as in ".,?!".
+// One language's rules. A field of marks lists characters, as in ".,?!". A field of words lists
+// them with spaces between, and matches them in upper or lower case.
 pub data Rules {
   // Marks that belong to the word after them, such as ( and «.
   opening_marks: Text = "",
@@ -14,10 +15,27 @@ pub data Rules {
   spaced_marks: Text = "",
   // A word that ends in one of these joins the next with no space, as l’ does in French.
   joining_marks: Text = "",
+  // The closing marks that end a sentence, which is the best place for a break.
+  sentence_marks: Text = "",
+  // The closing marks that end a clause, which is the next best.
+  clause_marks: Text = "",
+  // Words that are good to break before, such as conjunctions.
+  break_before: Text = "",
+  // Words that are bad to break after, such as articles and titles. Give "Dr." its period.
+  keep_with_next: Text = "",
 }
 
 // A language's rules, in a form that's quick to look things up in.
-pub data Style { opening: Set<Text>, closing: Set<Text>, spaced: Set<Text>, joining: Set<Text> }
+pub data Style {
+  opening: Set<Text>,
+  closing: Set<Text>,
+  spaced: Set<Text>,
+  joining: Set<Text>,
+  sentence: Set<Text>,
+  clause: Set<Text>,
+  break_before: Set<Text>,
+  keep_with_next: Set<Text>,
+}
 
 pub fn Style.new(rules: Rules) -> Style {
   Style {
@@ -25,12 +43,22 @@ pub fn Style.new(rules: Rules) -> Style {
     closing: mark_set(rules.closing_marks),
     spaced: mark_set(rules.spaced_marks),
     joining: mark_set(rules.joining_marks),
+    sentence: mark_set(rules.sentence_marks),
+    clause: mark_set(rules.clause_marks),
+    break_before: word_set(rules.break_before),
+    keep_with_next: word_set(rules.keep_with_next),
   }
 }
 
 fn mark_set(marks: Str) -> Set<Text> {
   var set = Set<Text>()
   for mark in unicode.graphemes(unicode.nfc(marks)) { set.add(mark) }
+  set
+}
+
+fn word_set(words: Str) -> Set<Text> {
+  var set = Set<Text>()
+  for word in unicode.words(unicode.nfc(words)) { set.add(unicode.lower(word)) }
   set
 }
 
@@ -53,6 +81,14 @@ pub fn Styles.is_closing(self, mark: Str, language: Language) -> Bool {
 
 pub fn Styles.is_spaced(self, mark: Str, language: Language) -> Bool {
   @for_mark(mark, language).spaced.has(mark)
+}
+
+pub fn Styles.ends_sentence(self, mark: Str, language: Language) -> Bool {
+  @for_mark(mark, language).sentence.has(mark)
+}
+
+pub fn Styles.ends_clause(self, mark: Str, language: Language) -> Bool {
+  @for_mark(mark, language).clause.has(mark)
 }
 
 // Returns the style that says how to set a mark. One that only the other language lists follows

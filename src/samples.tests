@@ -5,7 +5,14 @@ import ./language { Language, Rules, Style, Styles }
 import ./spelling
 
 pub fn english_rules() -> Rules {
-  Rules { opening_marks: `(“"$`, closing_marks: `.,;:?!…)”"%` }
+  Rules {
+    opening_marks: `(“"$`,
+    closing_marks: `.,;:?!…)”"%`,
+    sentence_marks: ".?!…",
+    clause_marks: ",;:",
+    break_before: "and but because",
+    keep_with_next: "a an the of to Dr.",
+  }
 }
 
 pub fn french_rules() -> Rules {
@@ -14,6 +21,10 @@ pub fn french_rules() -> Rules {
     closing_marks: ".,;:?!…)»%$",
     spaced_marks: "«»:%$",
     joining_marks: "'’",
+    sentence_marks: ".?!…",
+    clause_marks: ",;:",
+    break_before: "et mais car",
+    keep_with_next: "le la les un une de à M.",
   }
 }
 

@@ -1,0 +1,105 @@
+// Chooses the most natural of the breaks that lines.stet allows. Nothing here can break a hard
+// rule, so the costs are free to be tuned.
+
+import unicode
+
+import ./glyph { Glyph, has_space_before, render, width }
+import ./language { Styles }
+import ./lines { LineWidth, caption_capacity, line_sizes }
+
+// A break's cost is the share of a line, in percent, that's worth leaving empty to avoid it.
+table Break     | cost: Int {
+  sentence      | 0
+  clause        | 15
+  phrase        | 25
+  between_words | 45
+  after_lead_in | 120
+  at_seam       | 130
+  mid_word      | 200
+}
+
+// How many glyphs go on each line of a caption. A caption of one line has none on the bottom.
+pub data Layout { top: Size, bottom: Size }
+
+// Returns the best caption from the front of `glyphs`, or none if no line can end yet.
+pub fn choose_layout(
+  glyphs: [Glyph],
+  line_width: LineWidth,
+  is_complete: Bool,
+  styles: Styles,
+) -> Layout? {
+  var layouts = List<Layout>()
+  for top in line_sizes(glyphs, line_width, is_complete) {
+    layouts.push(Layout { top, bottom: 0 })
+    for bottom in line_sizes(glyphs[top..], line_width, is_complete) {
+      layouts.push(Layout { top, bottom })
+    }
+  }
+
+  capacity = caption_capacity(glyphs, line_width)
+  layouts.min_by(layout => cost(layout, glyphs, capacity, line_width, styles))
+}
+
+// The break between captions counts double, since the reader can't see past it. Lines of about the
+// same width only matter a little.
+fn cost(
+  layout: Layout,
+  glyphs: [Glyph],
+  capacity: Size,
+  line_width: LineWidth,
+  styles: Styles,
+) -> Int {
+  (top, end) = (layout.top, layout.top + layout.bottom)
+  breaks = classify(glyphs, top, styles).cost + 2 * classify(glyphs, end, styles).cost
+  unused = if end < capacity { width(glyphs[end..capacity]) } else { 0 }
+  uneven = if end > top { (width(glyphs[..top]) - width(glyphs[top..end])).abs() } else { 0 }
+  breaks * line_width + 100 * unused + 25 * uneven
+}
+
+// Says what kind of break it would be if a line ended just before `at`.
+fn classify(glyphs: [Glyph], at: Size, styles: Styles) -> Break {
+  if at == glyphs.size { return :sentence }
+
+  word = last_word(glyphs[..at])
+  (last, next) = (glyphs[at - 1], glyphs[at])
+  letter = word.last_where(glyph => not glyph.is_attached()) else last
+  if letter.source.speaker != next.source.speaker { return :sentence }
+  if not last.ends_word() {
+    return if unicode.is_punctuation_or_symbol(last.character) { :at_seam } else { :mid_word }
+  }
+
+  // This comes before the marks, so that the period of a title such as "Dr." ends no sentence.
+  if styles.of(letter.source.language).keep_with_next.has(key(word)) { return :after_lead_in }
+
+  marks = word.filter(glyph => glyph.role is :closing)
+  if marks.any(mark => styles.ends_sentence("{mark.character}", mark.source.language)) {
+    return :sentence
+  }
+
+  if marks.any(mark => styles.ends_clause("{mark.character}", mark.source.language)) {
+    return :clause
+  }
+
+  begins_phrase = letter.source.language != next.source.language
+    or styles.of(next.source.language).break_before.has(key(first_word(glyphs[at..])))
+  if begins_phrase { :phrase } else { :between_words }
+}
+
+// Returns the last word with its closing marks, and without its opening ones.
+fn last_word(glyphs: [Glyph]) -> [Glyph] {
+  var start = glyphs.size - 1
+  while start > 0 and not starts_word(glyphs, start) { start -= 1 }
+  glyphs[start..]
+}
+
+fn first_word(glyphs: [Glyph]) -> [Glyph] {
+  var end = 1
+  while end < glyphs.size and not starts_word(glyphs, end) { end += 1 }
+  glyphs[..end]
+}
+
+fn starts_word(glyphs: [Glyph], at: Int) -> Bool {
+  not glyphs[at].is_attached() and (has_space_before(glyphs, at) or glyphs[at - 1].role is :opening)
+}
+
+fn key(word: [Glyph]) -> Text { unicode.lower(render(word)) }

@@ -1,0 +1,68 @@
+import ./language { Language }
+import ./samples { said, styles }
+
+// Lays out all of the glyphs, with / between lines and | between captions.
+fn laid_out(glyphs: [Glyph], line_width: LineWidth) -> Text {
+  var captions = List<Text>(), start = 0
+  while choose_layout(glyphs[start..], line_width, true, styles()) is some(layout) {
+    (middle, end) = (start + layout.top, start + layout.top + layout.bottom)
+    top = render(glyphs[start..middle])
+    captions.push(if end == middle { top } else { "{top} / {render(glyphs[middle..end])}" })
+    start = end
+  }
+
+  captions.join(" | ")
+}
+
+fn english(text: Str) -> Text { laid_out(said(text), 24) }
+fn french(text: Str) -> Text { laid_out(said(text, :french), 24) }
+
+test "text that fits on one line isn't broken" {
+  expect english("Hello. Welcome, all.") == "Hello. Welcome, all."
+}
+
+test "lines are about even when no break is better" {
+  expect english("one two three four five six") == "one two three / four five six"
+}
+
+test "a break prefers the end of a sentence, then of a clause, then a conjunction" {
+  expect english("Yes, we can. Crews will go now") == "Yes, we can. / Crews will go now"
+  expect english("Right now, crews and boats wait") == "Right now, / crews and boats wait"
+  expect english("Crews wait and more boats come") == "Crews wait / and more boats come"
+  expect french("Il pleut mais nous partons tous") == "Il pleut / mais nous partons tous"
+}
+
+test "a caption ends with its sentence when that leaves little room unused" {
+  expect english("Water levels are falling across Quebec. We expect more news soon.")
+    == "Water levels are / falling across Quebec. | We expect more / news soon."
+}
+
+test "a sentence ends even inside a quotation" {
+  expect french("« Partez. » Nous irons demain") == "« Partez. » / Nous irons demain"
+}
+
+test "an article or a title stays with the next word, by its own language's list" {
+  expect english("Please meet THE new members") == "Please meet / THE new members"
+  expect english("Please meet Dr. Roy right now") == "Please meet / Dr. Roy right now"
+  expect french("Nous irons À Gatineau demain") == "Nous irons / À Gatineau demain"
+  expect english("Nous irons À Gatineau demain") == "Nous irons À / Gatineau demain"
+}
+
+test "a change of language is a good place for a break" {
+  expect laid_out(said("Thank you") + said("merci beaucoup tous", :french), 24)
+    == "Thank you / merci beaucoup tous"
+}
+
+test "each speaker has their own line" {
+  expect laid_out(said("Ready?") + said("Oui.", :french, 2) + said("Go."), 24)
+    == "Ready? / Oui. | Go."
+}
+
+test "a word that's too wide is split at a seam if it has one, and kept in one caption" {
+  expect french("Voici Saint-Jean-sur-Richelieu.") == "Voici | Saint-Jean- / sur-Richelieu."
+  expect french("anticonstitutionnellement.") == "anticonstitut / ionnellement."
+}
+
+test "a very long word fills whole captions" {
+  expect laid_out(said("abcdefghijklmnopqrs."), 4) == "abcd / efgh | ijkl / mnop | qrs."
+}
