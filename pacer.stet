@@ -1,1 +1,182 @@
-// Shapes live English and French words into timed two-line captions.
+// Shapes live English and French words into timed two-line captions. The caller keeps the clock. It
+// pushes words as they come, and polls for the next caption, usually once a video frame. All times
+// are in milliseconds on that one clock, which starts at 0 or later and never goes back.
+
+import unicode
+
+import ./src/breaks { Layout, choose_layout }
+import ./src/glyph { Glyph, Source, render, width }
+import ./src/language { Language, Rules, Style, Styles }
+import ./src/lines { LineWidth, caption_capacity }
+import ./src/queue { Misfit, Queue }
+import ./src/spelling { spell }
+import ./src/timing { Positive, Span, Time, Timing }
+
+// No setting may be negative, or over 2^31 - 1.
+pub data Settings {
+  // The most columns in a line, from 1 to 255.
+  line_width: Int = 32,
+  // The reading speed, which counts spaces too. It can't be 0.
+  characters_per_second: Int = 15,
+  // No caption is shown for less than this. It can't be 0.
+  min_display_ms: Int = 1500,
+  // When nothing has been pushed for this long, the last word is taken to be complete.
+  pause_ms: Int = 1000,
+  // When a word has waited this long, its caption no longer waits to be filled.
+  max_wait_ms: Int = 3000,
+}
+
+// What the captioner typed: usually one word or one mark, but it may be several with spaces
+// between.
+pub data Word {
+  // UTF-8. These are bytes so that a damaged feed is refused, and doesn't stop the program.
+  text: [u8],
+  language: Language,
+  // Any number that tells this speaker from the others.
+  speaker: Int,
+}
+
+pub data Line { text: Text, speaker: Int }
+
+pub data Caption {
+  // One or two lines, top first.
+  lines: List<Line>,
+  // The time of the poll that released it.
+  start_ms: Int,
+  // The next caption won't start before this.
+  end_ms: Int,
+  // How long after its first word was spoken it starts.
+  delay_ms: Int,
+}
+
+// Why a call was refused. A refused call changes nothing.
+pub table Problem | message: Str {
+  bad_line_width  | "the line width must be from 1 to 255"
+  bad_timing      | "a timing setting is out of range"
+  bad_time        | "a time is negative, or over 2^60 ms"
+  clock_went_back | "the time is earlier than in a previous call"
+  not_yet_spoken  | "the word's time is later than the time now"
+  bad_text        | "the text isn't UTF-8, or has a control character"
+  blank           | "the text is blank"
+  stray_mark      | "a closing mark has no waiting word to join"
+  too_wide        | "a letter and its closing marks are wider than a line"
+}
+
+// One stream of captions.
+pub type Pacer {
+  line_width: LineWidth,
+  timing: Timing,
+  styles: Styles,
+  queue: Queue,
+  now: Time = 0,
+  screen_free_at: Int = 0,
+  next_id: Size = 1,
+}
+
+// Returns settings that suit a 32-column broadcast.
+export fn default_settings() -> Settings { Settings {} }
+
+// Returns a message in English, for a log. It needn't be freed.
+export fn describe(problem: Problem) -> Str { problem.message }
+
+// The pacer keeps its own copy of the rules.
+export fn Pacer.new(settings: Settings, english: Rules, french: Rules) -> Pacer fails Problem {
+  line_width = LineWidth.of(settings.line_width) else fail :bad_line_width
+  timing = read_timing(settings) else fail :bad_timing
+  styles = Styles { english: Style(english), french: Style(french) }
+  Pacer { line_width, timing, styles, queue: Queue(line_width) }
+}
+
+fn read_timing(settings: Settings) -> Timing? {
+  Timing {
+    characters_per_second: try Positive.of(settings.characters_per_second),
+    min_display: try Positive.of(settings.min_display_ms),
+    pause: try Span.of(settings.pause_ms),
+    max_wait: try Span.of(settings.max_wait_ms),
+  }
+}
+
+// Adds a word after those already pushed, and returns its id. Ids count up from 1.
+export fn Pacer.push(edit self, word: Word, spoken_ms: Int, now_ms: Int) -> Int fails Problem {
+  now = @checked_now(now_ms)
+  spoken = Time.of(spoken_ms) else fail :bad_time
+  if spoken > now { fail :not_yet_spoken }
+
+  id = @next_id
+  glyphs = @glyphs_for(word, id, spoken, now)
+  @queue.append(glyphs) catch misfit { fail problem_of(misfit) }
+  @next_id += 1
+  @now = now
+  id
+}
+
+// Releases the next caption, if the screen is free and one is due. Show it at once.
+export fn Pacer.poll(edit self, now_ms: Int) -> Caption? fails Problem {
+  @now = @checked_now(now_ms)
+  if @now < @screen_free_at { return none }
+
+  layout = try @due_layout()
+  lines = lines_of(@queue.waiting(), layout)
+  reading_ms = @timing.reading_time(columns_of(@queue.waiting(), layout))
+  delay_ms = @delay_ms()
+  @queue.release(layout.top + layout.bottom)
+  @screen_free_at = @now + reading_ms
+  Caption { lines, start_ms: @now, end_ms: @screen_free_at, delay_ms }
+}
+
+// Returns how long ago the next word to be shown was spoken, as of the last push or poll. It's 0 if
+// no word is waiting.
+export fn Pacer.delay_ms(self) -> Int {
+  first = @queue.waiting().first() else return 0
+  @now - first.source.spoken_ms
+}
+
+// At the end of a briefing, keep polling until this is false.
+export fn Pacer.has_waiting_words(self) -> Bool { not @queue.waiting().is_empty() }
+
+fn Pacer.checked_now(self, now_ms: Int) -> Time fails Problem {
+  now = Time.of(now_ms) else fail :bad_time
+  if now < @now { fail :clock_went_back }
+  now
+}
+
+fn Pacer.glyphs_for(self, word: Word, id: Int, spoken_ms: Time, arrived_ms: Time) -> List<Glyph>
+    fails Problem {
+  text = word.text.utf8() else fail :bad_text
+  if text.chars.any(c => unicode.category(c) is :control and not c.is_space()) { fail :bad_text }
+
+  source = Source { id, speaker: word.speaker, language: word.language, spoken_ms, arrived_ms }
+  glyphs = spell(text, source, @styles)
+  if glyphs.is_empty() { fail :blank }
+  glyphs
+}
+
+table problem_of(misfit: Misfit) -> Problem {
+  :stray_mark => :stray_mark
+  :too_wide   => :too_wide
+}
+
+// A caption is due when the captioner has paused, its first word has waited long enough, or no more
+// would fit in it. The pause and the wait run from when words arrived, and not from when they were
+// spoken, or a late captioner's words would each go out alone.
+fn Pacer.due_layout(self) -> Layout? {
+  waiting = @queue.waiting()
+  (first, last) = (try waiting.first(), try waiting.last())
+  has_paused = @now - last.source.arrived_ms >= @timing.pause
+  is_overdue = @now - first.source.arrived_ms >= @timing.max_wait
+  is_due = has_paused or is_overdue or caption_capacity(waiting, @line_width) < waiting.size
+  if is_due { choose_layout(waiting, @line_width, has_paused, @styles) } else { none }
+}
+
+fn lines_of(glyphs: [Glyph], layout: Layout) -> List<Line> {
+  top = line_of(glyphs[..layout.top])
+  if layout.bottom == 0 { [top] } else { [top, line_of(glyphs[layout.top..][..layout.bottom])] }
+}
+
+fn line_of(glyphs: [Glyph]) -> Line {
+  Line { text: render(glyphs), speaker: glyphs[0].source.speaker }
+}
+
+fn columns_of(glyphs: [Glyph], layout: Layout) -> u16 {
+  u16(width(glyphs[..layout.top]) + width(glyphs[layout.top..][..layout.bottom]))
+}

@@ -4,13 +4,14 @@
 import unicode
 
 import ./language { Language }
+import ./timing { Time }
 
 // A `bound` glyph is inside a word but can't begin a line, such as a combining accent or the comma
 // in 1,000.
 pub type Role = letter | bound | opening | closing
 
 // The push that a glyph came from.
-pub data Source { id: Int, speaker: Int, language: Language, spoken_ms: Int, arrived_ms: Int }
+pub data Source { id: Int, speaker: Int, language: Language, spoken_ms: Time, arrived_ms: Time }
 
 pub data Glyph {
   character: Char,

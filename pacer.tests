@@ -1,0 +1,112 @@
+import ./src/samples { english_rules, french_rules }
+
+fn pacer(settings: Settings = Settings {}) -> Pacer {
+  Pacer(settings, english_rules(), french_rules())
+}
+
+fn english(text: Str, speaker: Int = 1) -> Word {
+  Word { text: text.bytes, language: :english, speaker }
+}
+
+fn french(text: Str, speaker: Int = 1) -> Word {
+  Word { text: text.bytes, language: :french, speaker }
+}
+
+// Pushes a word at the moment when it's spoken.
+fn Pacer.say(edit self, word: Word, now_ms: Int) { _ = @push(word, now_ms, now_ms) }
+
+// Polls, and returns the caption's lines with / between them, or "" if none was released.
+fn Pacer.shown(edit self, now_ms: Int) -> Text {
+  caption = @poll(now_ms) else return ""
+  caption.lines.map(line => line.text).join(" / ")
+}
+
+test "words are released when the captioner pauses" {
+  var live = pacer()
+  expect live.push(english("Good morning,", 7), 100, 500) == 1
+  expect live.push(french("bonjour!", 8), 600, 900) == 2
+  expect live.poll(1899) is none and live.delay_ms() == 1799 and live.has_waiting_words()
+  expect live.poll(1900) == Caption {
+    lines: [Line { text: "Good morning,", speaker: 7 }, Line { text: "bonjour!", speaker: 8 }],
+    start_ms: 1900,
+    end_ms: 3400,
+    delay_ms: 1800,
+  }
+
+  expect live.delay_ms() == 0 and not live.has_waiting_words()
+}
+
+test "a full caption goes at once, and the next waits until it has been read" {
+  var live = pacer(Settings { line_width: 9, characters_per_second: 7 })
+  live.say(english("aaaa bbbb cccc dddd"), 0)
+  expect live.shown(0) == ""
+  live.say(english("eeee"), 10)
+  expect live.shown(10) == "aaaa bbbb / cccc dddd"
+  expect live.shown(2581) == ""  // 18 columns take 2,572 ms.
+  expect live.shown(2582) == "eeee"
+}
+
+test "slow speech doesn't wait for a full caption, but its newest word waits for punctuation" {
+  var live = pacer()
+  for at, word in ["one", "two", "three", "four"] { live.say(english(word), 900 * at) }
+  expect live.shown(2999) == ""
+  expect live.shown(3000) == "one two three"
+  live.say(english("?"), 3100)
+  expect live.shown(4500) == "four?"
+}
+
+test "a late captioner's words still gather into captions" {
+  var live = pacer()
+  _ = live.push(english("very"), 0, 9000)
+  expect live.shown(9100) == ""
+  _ = live.push(english("late"), 300, 9300)
+  expect live.shown(10_300) == "very late"
+}
+
+test "a closing mark that overflows the line takes its word along" {
+  var live = pacer(Settings { line_width: 9 })
+  live.say(french("aaaa bbbb cccc dddd"), 0)
+  live.say(french(":"), 0)
+  expect live.shown(0) == "aaaa / bbbb cccc"
+  expect live.shown(5000) == "dddd :"
+}
+
+test "a closing mark is refused once its word has been released" {
+  var live = pacer()
+  expect live.say(english("."), 0) fails :stray_mark
+  live.say(english("Done"), 0)
+  expect live.shown(1000) == "Done"
+  expect live.say(english("."), 1001) fails :stray_mark
+}
+
+test "marks that no line could hold are refused" {
+  var live = pacer(Settings { line_width: 4 })
+  expect live.say(english("no!!!!"), 0) fails :too_wide
+  live.say(english("no!!"), 0)
+  live.say(english("!"), 0)
+  expect live.say(english("!"), 0) fails :too_wide
+  expect live.shown(1000) == "n / o!!!"
+}
+
+test "bad text and bad times are refused, and change nothing" {
+  var live = pacer()
+  live.say(english("kept"), 100)
+  expect live.say(Word { text: [0xe9], language: :french, speaker: 1 }, 900) fails :bad_text
+  expect live.say(english("a\u{0}b"), 900) fails :bad_text
+  expect live.say(english(" \u{a0}\n"), 900) fails :blank
+  expect live.say(english("a"), 99) fails :clock_went_back
+  expect live.push(english("a"), 901, 900) fails :not_yet_spoken
+  expect live.push(english("a"), -1, 900) fails :bad_time
+  expect live.poll(99) fails :clock_went_back
+  expect live.poll(Int.max_value()) fails :bad_time
+  expect live.push(english("too"), 100, 100) == 2
+  expect live.shown(1 << 60) == "kept too"
+}
+
+test "bad settings are refused" {
+  expect pacer(Settings { line_width: each(0, 256) }) fails :bad_line_width
+  expect pacer(Settings { characters_per_second: 0 }) fails :bad_timing
+  expect pacer(Settings { min_display_ms: 0 }) fails :bad_timing
+  expect pacer(Settings { pause_ms: -1 }) fails :bad_timing
+  expect pacer(Settings { max_wait_ms: 1 << 31 }) fails :bad_timing
+}
