@@ -24,6 +24,10 @@ pub data Settings {
   pause_ms: Int = 1000,
   // When a word has waited this long, its caption no longer waits to be filled.
   max_wait_ms: Int = 3000,
+  // Display times begin to shorten when the delay passes this.
+  catch_up_from_ms: Int = 4000,
+  // They reach the minimum at this delay, which can't be less than `catch_up_from_ms`.
+  catch_up_full_ms: Int = 10_000,
 }
 
 // What the captioner typed: usually one word or one mark, but it may be several with spaces
@@ -47,6 +51,8 @@ pub data Caption {
   end_ms: Int,
   // How long after its first word was spoken it starts.
   delay_ms: Int,
+  // How long it takes to read. It's only shown for less than this to catch up.
+  reading_ms: Int,
 }
 
 // Why a call was refused. A refused call changes nothing.
@@ -88,11 +94,14 @@ export fn Pacer.new(settings: Settings, english: Rules, french: Rules) -> Pacer 
 }
 
 fn read_timing(settings: Settings) -> Timing? {
+  if settings.catch_up_full_ms < settings.catch_up_from_ms { return none }
   Timing {
     characters_per_second: try Positive.of(settings.characters_per_second),
     min_display: try Positive.of(settings.min_display_ms),
     pause: try Span.of(settings.pause_ms),
     max_wait: try Span.of(settings.max_wait_ms),
+    catch_up_from: try Span.of(settings.catch_up_from_ms),
+    catch_up_full: try Span.of(settings.catch_up_full_ms),
   }
 }
 
@@ -120,8 +129,12 @@ export fn Pacer.poll(edit self, now_ms: Int) -> Caption? fails Problem {
   reading_ms = @timing.reading_time(columns_of(@queue.waiting(), layout))
   delay_ms = @delay_ms()
   @queue.release(layout.top + layout.bottom)
-  @screen_free_at = @now + reading_ms
-  Caption { lines, start_ms: @now, end_ms: @screen_free_at, delay_ms }
+
+  // Cutting a caption short only wins time back if the next one is ready to take its place.
+  is_next_due = @due_layout() is not none
+  display_ms = if is_next_due { @timing.shortened(reading_ms, delay_ms) } else { reading_ms }
+  @screen_free_at = @now + display_ms
+  Caption { lines, start_ms: @now, end_ms: @screen_free_at, delay_ms, reading_ms }
 }
 
 // Returns how long ago the next word to be shown was spoken, as of the last push or poll. It's 0 if

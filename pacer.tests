@@ -31,6 +31,7 @@ test "words are released when the captioner pauses" {
     start_ms: 1900,
     end_ms: 3400,
     delay_ms: 1800,
+    reading_ms: 1500,
   }
 
   expect live.delay_ms() == 0 and not live.has_waiting_words()
@@ -109,4 +110,53 @@ test "bad settings are refused" {
   expect pacer(Settings { min_display_ms: 0 }) fails :bad_timing
   expect pacer(Settings { pause_ms: -1 }) fails :bad_timing
   expect pacer(Settings { max_wait_ms: 1 << 31 }) fails :bad_timing
+  expect pacer(Settings { catch_up_from_ms: 2, catch_up_full_ms: 1 }) fails :bad_timing
+}
+
+// This fills a 30-column line, so two of them take 4 s to read.
+const full_line = "aaaaaaaaaaaaaaaaaaaaaaaaaaaaaa "
+
+// Returns how long the first caption is shown, if some full lines have waited this long.
+fn display_time(line_count: Size, delay_ms: Int) -> Int {
+  var live = pacer()
+  live.say(english(full_line.repeat(line_count)), 0)
+  caption = live.poll(delay_ms) else panic("no caption was due")
+  expect caption.reading_ms == 4000 and caption.delay_ms == delay_ms
+  caption.end_ms - caption.start_ms
+}
+
+test "display time falls toward the minimum as the delay grows" {
+  expect display_time(4, 4000) == 4000
+  expect display_time(4, 4600) == 3750
+  expect display_time(4, 7000) == 2750
+  expect display_time(4, 10_000) == 1500
+  expect display_time(4, 3_600_000) == 1500
+}
+
+test "a late caption keeps its reading time if nothing is ready to follow it" {
+  expect display_time(2, 60_000) == 4000
+
+  var live = pacer()
+  _ = live.push(english(full_line.repeat(2) + "next"), 0, 60_000)
+  expect live.poll(60_000)?.end_ms == 64_000
+}
+
+// Speaks at 25 characters a second for two minutes, then at 10. Returns the delay of each caption.
+fn delays_through_a_rush(settings: Settings) -> List<Int> {
+  var live = pacer(settings), delays = List<Int>()
+  for now in 0..180_000 by 100 {
+    if now % (if now < 120_000 { 200 } else { 500 }) == 0 { live.say(english("word"), now) }
+    if live.poll(now) is some(caption) { delays.push(caption.delay_ms) }
+  }
+
+  delays
+}
+
+test "it keeps up with a speaker who outruns the reading speed, and then recovers" {
+  delays = delays_through_a_rush(Settings {})
+  expect delays.max() is some(worst) and 4000 < worst < 10_000
+  expect delays.last() is some(last) and last <= 4000
+
+  never_hurries = Settings { catch_up_from_ms: 999_000, catch_up_full_ms: 999_000 }
+  expect delays_through_a_rush(never_hurries).max() is some(unhurried) and unhurried > 60_000
 }

@@ -13,9 +13,21 @@ pub data Timing {
   min_display: Positive,
   pause: Span,
   max_wait: Span,
-}
+  catch_up_from: Span,
+  catch_up_full: Span,
+} where catch_up_from <= catch_up_full
 
 // Returns how long a caption of this many columns takes to read.
 pub fn Timing.reading_time(self, columns: u16) -> Positive {
   max(@min_display, (Int(columns) * 1000).ceil_div(@characters_per_second))
+}
+
+// Returns how long to show a caption that's `delay` late and is holding up the next. The time falls
+// in a straight line from `reading` to the minimum, so the pace never jumps.
+pub fn Timing.shortened(self, reading: Positive, delay: Int) -> Positive {
+  require reading >= @min_display
+
+  if delay <= @catch_up_from { return reading }
+  if delay >= @catch_up_full { return @min_display }
+  reading - (reading - @min_display) * (delay - @catch_up_from) / (@catch_up_full - @catch_up_from)
 }
