@@ -20,7 +20,7 @@ pub data Settings {
   characters_per_second: Int = 15,
   // No caption is shown for less than this. It can't be 0.
   min_display_ms: Int = 1500,
-  // When nothing has been pushed for this long, the last word is taken to be complete.
+  // When nothing has been pushed or corrected for this long, the last word is taken to be complete.
   pause_ms: Int = 1000,
   // When a word has waited this long, its caption no longer waits to be filled.
   max_wait_ms: Int = 3000,
@@ -53,19 +53,23 @@ pub data Caption {
   delay_ms: Int,
   // How long it takes to read. It's only shown for less than this to catch up.
   reading_ms: Int,
+  // The id of its last word or mark. That one, and all before it, can no longer be corrected.
+  last_id: Int,
 }
 
 // Why a call was refused. A refused call changes nothing.
-pub table Problem | message: Str {
-  bad_line_width  | "the line width must be from 1 to 255"
-  bad_timing      | "a timing setting is out of range"
-  bad_time        | "a time is negative, or over 2^60 ms"
-  clock_went_back | "the time is earlier than in a previous call"
-  not_yet_spoken  | "the word's time is later than the time now"
-  bad_text        | "the text isn't UTF-8, or has a control character"
-  blank           | "the text is blank"
-  stray_mark      | "a closing mark has no waiting word to join"
-  too_wide        | "a letter and its closing marks are wider than a line"
+pub table Problem  | message: Str {
+  bad_line_width   | "the line width must be from 1 to 255"
+  bad_timing       | "a timing setting is out of range"
+  bad_time         | "a time is negative, or over 2^60 ms"
+  clock_went_back  | "the time is earlier than in a previous call"
+  not_yet_spoken   | "the word's time is later than the time now"
+  bad_text         | "the text isn't UTF-8, or has a control character"
+  blank            | "the text is blank"
+  stray_mark       | "a closing mark has no waiting word to join"
+  too_wide         | "a letter and its closing marks are wider than a line"
+  already_released | "the word has already been released"
+  unknown_id       | "no waiting word has that id"
 }
 
 // One stream of captions.
@@ -75,8 +79,10 @@ pub type Pacer {
   styles: Styles,
   queue: Queue,
   now: Time = 0,
+  last_typed_at: Time = 0,
   screen_free_at: Int = 0,
   next_id: Size = 1,
+  last_released_id: Int = 0,
 }
 
 // Returns settings that suit a 32-column broadcast.
@@ -113,10 +119,26 @@ export fn Pacer.push(edit self, word: Word, spoken_ms: Int, now_ms: Int) -> Int 
 
   id = @next_id
   glyphs = @glyphs_for(word, id, spoken, now)
-  @queue.append(glyphs) catch misfit { fail problem_of(misfit) }
+  end = @queue.waiting().size
+  @rewrite(end, end, glyphs, now)
   @next_id += 1
-  @now = now
   id
+}
+
+// Replaces the text, language and speaker of a push, unless any of it has been released. It keeps
+// its id and its time. To insert a word, give it along with its neighbor.
+export fn Pacer.correct(edit self, id: Int, word: Word) fails Problem {
+  (start, end) = @find(id)
+  source = @queue.waiting()[start].source
+  glyphs = @glyphs_for(word, id, source.spoken_ms, source.arrived_ms)
+  @rewrite(start, end, glyphs, @now)
+}
+
+// Takes a push back, unless any of it has been released. Closing marks that were pushed after it
+// join the word before it.
+export fn Pacer.remove(edit self, id: Int) fails Problem {
+  (start, end) = @find(id)
+  @rewrite(start, end, [], @now)
 }
 
 // Releases the next caption, if the screen is free and one is due. Show it at once.
@@ -128,13 +150,16 @@ export fn Pacer.poll(edit self, now_ms: Int) -> Caption? fails Problem {
   lines = lines_of(@queue.waiting(), layout)
   reading_ms = @timing.reading_time(columns_of(@queue.waiting(), layout))
   delay_ms = @delay_ms()
-  @queue.release(layout.top + layout.bottom)
+  count = layout.top + layout.bottom
+  last_id = @queue.waiting()[count - 1].source.id
+  @queue.release(count)
+  @last_released_id = last_id
 
   // Cutting a caption short only wins time back if the next one is ready to take its place.
   is_next_due = @due_layout() is not none
   display_ms = if is_next_due { @timing.shortened(reading_ms, delay_ms) } else { reading_ms }
   @screen_free_at = @now + display_ms
-  Caption { lines, start_ms: @now, end_ms: @screen_free_at, delay_ms, reading_ms }
+  Caption { lines, start_ms: @now, end_ms: @screen_free_at, delay_ms, reading_ms, last_id }
 }
 
 // Returns how long ago the next word to be shown was spoken, as of the last push or poll. It's 0 if
@@ -164,6 +189,17 @@ fn Pacer.glyphs_for(self, word: Word, id: Int, spoken_ms: Time, arrived_ms: Time
   glyphs
 }
 
+fn Pacer.find(self, id: Int) -> (Size, Size) fails Problem {
+  if 1 <= id <= @last_released_id { fail :already_released }
+  @queue.find(id) else fail :unknown_id
+}
+
+fn Pacer.rewrite(edit self, start: Size, end: Size, glyphs: [Glyph], now: Time) fails Problem {
+  @queue.replace(start, end, glyphs) catch misfit { fail problem_of(misfit) }
+  @now = now
+  @last_typed_at = now
+}
+
 table problem_of(misfit: Misfit) -> Problem {
   :stray_mark => :stray_mark
   :too_wide   => :too_wide
@@ -174,8 +210,8 @@ table problem_of(misfit: Misfit) -> Problem {
 // spoken, or a late captioner's words would each go out alone.
 fn Pacer.due_layout(self) -> Layout? {
   waiting = @queue.waiting()
-  (first, last) = (try waiting.first(), try waiting.last())
-  has_paused = @now - last.source.arrived_ms >= @timing.pause
+  first = try waiting.first()
+  has_paused = @now - @last_typed_at >= @timing.pause
   is_overdue = @now - first.source.arrived_ms >= @timing.max_wait
   is_due = has_paused or is_overdue or caption_capacity(waiting, @line_width) < waiting.size
   if is_due { choose_layout(waiting, @line_width, has_paused, @styles) } else { none }

@@ -32,6 +32,7 @@ test "words are released when the captioner pauses" {
     end_ms: 3400,
     delay_ms: 1800,
     reading_ms: 1500,
+    last_id: 2,
   }
 
   expect live.delay_ms() == 0 and not live.has_waiting_words()
@@ -159,4 +160,74 @@ test "it keeps up with a speaker who outruns the reading speed, and then recover
 
   never_hurries = Settings { catch_up_from_ms: 999_000, catch_up_full_ms: 999_000 }
   expect delays_through_a_rush(never_hurries).max() is some(unhurried) and unhurried > 60_000
+}
+
+test "a correction can change a word's text, language and speaker, and keeps its time" {
+  var live = pacer()
+  live.say(english("Note"), 100)
+  live.say(english("Gatino"), 200)
+  live.correct(1, french("Note:"))
+  live.correct(2, english("in Gatineau", 2))
+  caption = live.poll(1200) else panic("no caption was due")
+  expect caption.lines
+    == [Line { text: "Note :", speaker: 1 }, Line { text: "in Gatineau", speaker: 2 }]
+  expect caption.delay_ms == 1100 and caption.last_id == 2
+}
+
+test "a word can be corrected until its caption is released, even while another is on screen" {
+  var live = pacer()
+  live.say(english("First."), 0)
+  expect live.shown(1000) == "First."
+  live.say(english("Secnd"), 1000)
+  live.say(english("."), 1000)
+  expect live.shown(2000) == ""
+  expect live.correct(1, english("Third")) fails :already_released
+  expect live.remove(1) fails :already_released
+  live.correct(2, english("Second"))
+  expect live.shown(3000) == "Second."
+}
+
+test "a push that's partly released can't be corrected, and the rest is still shown" {
+  var live = pacer(Settings { line_width: 4 })
+  live.say(english("abcdefghij"), 0)
+  expect live.shown(0) == "abcd / efgh"
+  expect live.correct(1, english("x")) fails :already_released
+  live.say(english("."), 0)
+  expect live.shown(2000) == "ij."
+}
+
+test "removing a word hands its closing mark to the word before, and needs one to be there" {
+  var live = pacer()
+  for word in ["Yes", "um", "."] { live.say(english(word), 0) }
+  live.remove(2)
+  expect live.remove(1) fails :stray_mark
+  expect live.correct(1, english(",")) fails :stray_mark
+  expect live.shown(1000) == "Yes."
+}
+
+test "a correction is refused if it would join more marks than a line holds" {
+  var live = pacer(Settings { line_width: 4 })
+  for word in ["a!!", "b", "??"] { live.say(english(word), 0) }
+  expect live.remove(2) fails :too_wide
+  expect live.correct(2, english("b!!")) fails :too_wide
+  expect live.shown(1000) == "a!! / b??"
+}
+
+test "an id that was never given, or was removed, is unknown" {
+  var live = pacer()
+  live.say(english("gone"), 0)
+  live.remove(1)
+  expect live.correct(each(-1, 0, 1, 2), english("x")) fails :unknown_id
+  expect not live.has_waiting_words()
+}
+
+test "taking a word back to retype it doesn't count as a pause" {
+  var live = pacer()
+  live.say(english("Good"), 0)
+  live.say(english("mourning"), 800)
+  expect live.shown(1500) == ""
+  live.remove(2)
+  expect live.shown(1600) == ""
+  live.say(english("morning"), 2000)
+  expect live.shown(3000) == "Good morning"
 }

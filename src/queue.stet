@@ -15,12 +15,26 @@ pub fn Queue.new(line_width: LineWidth) -> Queue { Queue { line_width } }
 
 pub fn Queue.waiting(self) -> [Glyph] { @glyphs[@released..] }
 
-pub fn Queue.append(edit self, more: [Glyph]) fails Misfit {
-  // New closing marks join the last letter, and have to fit on a line with it.
+// Returns where a push's glyphs start and end in `waiting()`. The search starts from the back,
+// since most corrections are to recent words.
+pub fn Queue.find(self, id: Int) -> (Size, Size)? {
   waiting = @waiting()
-  last_letter = waiting.find_last_where(glyph => not glyph.is_attached()) else 0
-  if misfit(waiting[last_letter..] + more, @line_width) is some(reason) { fail reason }
-  @glyphs.extend(more)
+  last = try waiting.find_last_where(glyph => glyph.source.id == id)
+  before = waiting[..last].find_last_where(glyph => glyph.source.id != id) else -1
+  (before + 1, last + 1)
+}
+
+// Puts `glyphs` in place of `waiting()[start..end]`.
+pub fn Queue.replace(edit self, start: Size, end: Size, glyphs: [Glyph]) fails Misfit {
+  require start <= end <= @waiting().size
+
+  // Closing marks on either side may now have a different letter to share a line with.
+  (before, after) = (@waiting()[..start], @waiting()[end..])
+  from = before.find_last_where(glyph => not glyph.is_attached()) else 0
+  to = after.find_where(glyph => not glyph.is_attached()) else after.size
+  if misfit(before[from..] + glyphs + after[..to], @line_width) is some(reason) { fail reason }
+
+  @glyphs.replace_range(@released + start, @released + end, glyphs)
 }
 
 pub fn Queue.release(edit self, count: Size) {
