@@ -1,0 +1,34 @@
+2.52 to 4.45 s, 2.52 s behind
+  1| Good morning. Bonjour à tous.
+6.20 to 8.60 s, 2.80 s behind
+  1| Water levels
+  1| in Gatineau are falling,
+8.60 to 10.47 s, 3.00 s behind
+  1| and Dr. Roy has the details.
+11.92 to 14.99 s, 3.52 s behind
+  2| Merci. La consigne :
+  2| « faites bouillir l’eau ».
+15.00 to 18.87 s, 4.00 s behind
+  2| Environ 80 % des résidents
+  2| de Saint-Jean-sur-Richelieu sont
+18.88 to 20.98 s, 7.88 s behind, catching up
+  2| rentrés chez eux,
+  2| mais les routes restent fermées
+21.00 to 22.50 s, 8.00 s behind
+  2| dans le secteur nord.
+22.52 to 24.43 s, 8.02 s behind, catching up
+  2| Chaque ménage recevra
+  2| 500 $ cette semaine.
+24.44 to 26.30 s, 8.44 s behind, catching up
+  2| Every household will
+  2| receive $500 this week,
+26.32 to 27.82 s, 10.32 s behind, catching up
+  2| and crews will inspect each home
+  2| before the power is turned back
+27.84 to 29.34 s, 10.34 s behind
+  2| on.
+  3| When?
+29.36 to 30.86 s, 9.16 s behind
+  2| By Friday.
+35.72 to 37.32 s, 2.32 s behind
+  1| Merci à tous. Thank you.

@@ -1,0 +1,97 @@
+// Tests what only shows from C: how values and refusals cross over, and who owns what.
+#include <stdio.h>
+#include <stdlib.h>
+#include <string.h>
+
+#include "canadian_rules.h"
+#include "pacer.h"
+
+#define EXPECT(condition) \
+  ((condition) ? (void)0 : (fprintf(stderr, "line %d: failed: %s\n", __LINE__, #condition), exit(1)))
+
+static pacer_Word french(const char *text, int64_t speaker) {
+  return (pacer_Word){
+    .text = {(const uint8_t *)text, strlen(text)}, .language = pacer_Language_french, .speaker = speaker};
+}
+
+static pacer_IntOrProblem say(pacer_Pacer *pacer, const char *text, int64_t speaker, int64_t now) {
+  pacer_Word word = french(text, speaker);
+  return pacer_Pacer_push(pacer, &word, now, now);
+}
+
+static pacer_Pacer new_pacer(const pacer_Rules *french_rules) {
+  pacer_Settings settings = pacer_default_settings();
+  pacer_PacerOrProblem made = pacer_Pacer_new(&settings, &canadian_english, french_rules);
+  EXPECT(made.kind == pacer_PacerOrProblem_ok);
+  return made.ok;
+}
+
+static pacer_Caption next_caption(pacer_Pacer *pacer, int64_t now) {
+  pacer_CaptionOrNoneOrProblem polled = pacer_Pacer_poll(pacer, now);
+  EXPECT(polled.kind == pacer_CaptionOrNoneOrProblem_ok && polled.ok.is_some);
+  return polled.ok.value;
+}
+
+static bool reads(const pacer_Line *line, const char *text) {
+  return line->text.size == strlen(text) && memcmp(line->text.data, text, line->text.size) == 0;
+}
+
+static void test_a_caption_outlives_corrections_and_its_pacer(void) {
+  pacer_Pacer pacer = new_pacer(&canadian_french);
+  pacer_IntOrProblem pushed = say(&pacer, "Pret", 4, 100);
+  EXPECT(pushed.kind == pacer_IntOrProblem_ok && pushed.ok == 1);
+  EXPECT(say(&pacer, "«Oui»", 5, 200).kind == pacer_IntOrProblem_ok);
+  pacer_Word mended = french("Prêt?", 4), too_late = french("Non", 4);
+  EXPECT(pacer_Pacer_correct(&pacer, 1, &mended).kind == pacer_NothingOrProblem_ok);
+  EXPECT(pacer_Pacer_delay_ms(&pacer) == 100);
+
+  pacer_Caption caption = next_caption(&pacer, 1200);
+  pacer_NothingOrProblem refused = pacer_Pacer_correct(&pacer, 1, &too_late);
+  EXPECT(refused.kind == pacer_NothingOrProblem_failed && refused.failed == pacer_Problem_already_released);
+  pacer_drop_Pacer(&pacer);
+
+  EXPECT(caption.lines.size == 2);
+  EXPECT(reads(&caption.lines.data[0], "Prêt?") && caption.lines.data[0].speaker == 4);
+  EXPECT(reads(&caption.lines.data[1], "« Oui »") && caption.lines.data[1].speaker == 5);
+  EXPECT(caption.start_ms == 1200 && caption.end_ms == 2700 && caption.delay_ms == 1100);
+  EXPECT(caption.reading_ms == 1500 && caption.last_id == 2);
+  pacer_drop_Caption(&caption);
+}
+
+static void test_buffers_can_be_reused_and_rules_left_zero(void) {
+  char marks[] = "!", text[] = "Oui !";
+  pacer_Rules rules = {.closing_marks = {marks, 1, 0}};
+  pacer_Pacer pacer = new_pacer(&rules);
+  rules.closing_marks.size = 0;
+  marks[0] = 'i';
+  EXPECT(say(&pacer, text, 1, 0).kind == pacer_IntOrProblem_ok);
+  memset(text, 'x', strlen(text));
+
+  pacer_Caption caption = next_caption(&pacer, 1000);
+  EXPECT(caption.lines.size == 1 && reads(&caption.lines.data[0], "Oui!"));
+  pacer_drop_Caption(&caption);
+  pacer_drop_Pacer(&pacer);
+}
+
+static void test_bad_input_is_refused_and_stops_nothing(void) {
+  pacer_Settings zeros = {0};
+  pacer_PacerOrProblem made = pacer_Pacer_new(&zeros, &canadian_english, &canadian_french);
+  EXPECT(made.kind == pacer_PacerOrProblem_failed && made.failed == pacer_Problem_bad_line_width);
+
+  pacer_Pacer pacer = new_pacer(&canadian_french);
+  pacer_IntOrProblem latin1 = say(&pacer, "\xe9t\xe9", 1, 0);
+  EXPECT(latin1.kind == pacer_IntOrProblem_failed && latin1.failed == pacer_Problem_bad_text);
+  pacer_Word nothing = {0};
+  pacer_IntOrProblem blank = pacer_Pacer_push(&pacer, &nothing, 0, 0);
+  EXPECT(blank.kind == pacer_IntOrProblem_failed && blank.failed == pacer_Problem_blank);
+  pacer_CaptionOrNoneOrProblem polled = pacer_Pacer_poll(&pacer, INT64_MIN);
+  EXPECT(polled.kind == pacer_CaptionOrNoneOrProblem_failed && polled.failed == pacer_Problem_bad_time);
+  EXPECT(!pacer_Pacer_has_waiting_words(&pacer));
+  pacer_drop_Pacer(&pacer);
+}
+
+int main(void) {
+  test_a_caption_outlives_corrections_and_its_pacer();
+  test_buffers_can_be_reused_and_rules_left_zero();
+  test_bad_input_is_refused_and_stops_nothing();
+}
