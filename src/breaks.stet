@@ -13,6 +13,7 @@ table Break     | cost: Int {
   clause        | 15
   phrase        | 25
   between_words | 45
+  stranding     | 90  // It parts the last word of a sentence from the rest.
   after_lead_in | 120
   at_seam       | 130
   mid_word      | 200
@@ -68,21 +69,36 @@ fn classify(glyphs: [Glyph], at: Size, styles: Styles) -> Break {
     return if unicode.is_punctuation_or_symbol(last.character) { :at_seam } else { :mid_word }
   }
 
-  // This comes before the marks, so that the period of a title such as "Dr." ends no sentence.
-  if styles.of(letter.source.language).keep_with_next.has(key(word)) { return :after_lead_in }
+  if is_lead_in(word, styles) { return :after_lead_in }
+  if ends_sentence(word, styles) { return :sentence }
+  if ends_clause(word, styles) { return :clause }
 
-  marks = word.filter(glyph => glyph.role is :closing)
-  if marks.any(mark => styles.ends_sentence("{mark.character}", mark.source.language)) {
-    return :sentence
-  }
-
-  if marks.any(mark => styles.ends_clause("{mark.character}", mark.source.language)) {
-    return :clause
-  }
+  next_word = first_word(glyphs[at..])
+  if ends_sentence(next_word, styles) { return :stranding }
 
   begins_phrase = letter.source.language != next.source.language
-    or styles.of(next.source.language).break_before.has(key(first_word(glyphs[at..])))
+    or styles.of(next.source.language).break_before.has(key(next_word))
   if begins_phrase { :phrase } else { :between_words }
+}
+
+fn is_lead_in(word: [Glyph], styles: Styles) -> Bool {
+  styles.of(word[0].source.language).keep_with_next.has(key(word))
+}
+
+// The period of a title such as "Dr." ends no sentence.
+fn ends_sentence(word: [Glyph], styles: Styles) -> Bool {
+  has_mark = word.any(
+    glyph => glyph.role is :closing
+      and styles.ends_sentence("{glyph.character}", glyph.source.language)
+  )
+  has_mark and not is_lead_in(word, styles)
+}
+
+fn ends_clause(word: [Glyph], styles: Styles) -> Bool {
+  word.any(
+    glyph => glyph.role is :closing
+      and styles.ends_clause("{glyph.character}", glyph.source.language)
+  )
 }
 
 // Returns the last word with its closing marks, and without its opening ones.

@@ -66,3 +66,8 @@ test "a word that's too wide is split at a seam if it has one, and kept in one c
 test "a very long word fills whole captions" {
   expect laid_out(said("abcdefghijklmnopqrs."), 4) == "abcd / efgh | ijkl / mnop | qrs."
 }
+
+test "the last word of a sentence isn't stranded in the next caption" {
+  expect english("Crews will check my home while power goes back on.")
+    == "Crews will check my / home while power goes | back on."
+}

@@ -23,10 +23,10 @@
   2| Every household will
   2| receive $500 this week,
 26.32 to 27.82 s, 10.32 s behind, catching up
-  2| and crews will inspect each home
-  2| before the power is turned back
+  2| and crews will inspect each
+  2| home before the power is turned
 27.84 to 29.34 s, 10.34 s behind
-  2| on.
+  2| back on.
   3| When?
 29.36 to 30.86 s, 9.16 s behind
   2| By Friday.
