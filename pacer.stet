@@ -214,7 +214,10 @@ fn Pacer.due_layout(self) -> Layout? {
   has_paused = @now - @last_typed_at >= @timing.pause
   is_overdue = @now - first.source.arrived_ms >= @timing.max_wait
   is_due = has_paused or is_overdue or caption_capacity(waiting, @line_width) < waiting.size
-  if is_due { choose_layout(waiting, @line_width, has_paused, @styles) } else { none }
+  if not is_due { return none }
+
+  is_behind = @delay_ms() > @timing.catch_up_from
+  choose_layout(waiting, @line_width, has_paused, is_behind, @styles)
 }
 
 fn lines_of(glyphs: [Glyph], layout: Layout) -> List<Line> {

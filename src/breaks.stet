@@ -19,6 +19,9 @@ table Break     | cost: Int {
   mid_word      | 200
 }
 
+// Lines of about the same width only matter a little.
+const uneven_cost = 25
+
 // How many glyphs go on each line of a caption. A caption of one line has none on the bottom.
 pub data Layout { top: Size, bottom: Size }
 
@@ -27,6 +30,7 @@ pub fn choose_layout(
   glyphs: [Glyph],
   line_width: LineWidth,
   is_complete: Bool,
+  is_behind: Bool,
   styles: Styles,
 ) -> Layout? {
   var layouts = List<Layout>()
@@ -37,24 +41,17 @@ pub fn choose_layout(
     }
   }
 
+  // Even a short caption takes the minimum time, so empty room costs more when catching up.
+  room_cost = if is_behind { 300 } else { 100 }
   capacity = caption_capacity(glyphs, line_width)
-  layouts.min_by(layout => cost(layout, glyphs, capacity, line_width, styles))
-}
-
-// The break between captions counts double, since the reader can't see past it. Lines of about the
-// same width only matter a little.
-fn cost(
-  layout: Layout,
-  glyphs: [Glyph],
-  capacity: Size,
-  line_width: LineWidth,
-  styles: Styles,
-) -> Int {
-  (top, end) = (layout.top, layout.top + layout.bottom)
-  breaks = classify(glyphs, top, styles).cost + 2 * classify(glyphs, end, styles).cost
-  unused = if end < capacity { width(glyphs[end..capacity]) } else { 0 }
-  uneven = if end > top { (width(glyphs[..top]) - width(glyphs[top..end])).abs() } else { 0 }
-  breaks * line_width + 100 * unused + 25 * uneven
+  layouts.min_by(layout => {
+    // The break between captions counts double, since the reader can't see past it.
+    (top, end) = (layout.top, layout.top + layout.bottom)
+    breaks = classify(glyphs, top, styles).cost + 2 * classify(glyphs, end, styles).cost
+    unused = if end < capacity { width(glyphs[end..capacity]) } else { 0 }
+    uneven = if end > top { (width(glyphs[..top]) - width(glyphs[top..end])).abs() } else { 0 }
+    breaks * line_width + room_cost * unused + uneven_cost * uneven
+  })
 }
 
 // Says what kind of break it would be if a line ended just before `at`.

@@ -2,9 +2,9 @@ import ./language { Language }
 import ./samples { said, styles }
 
 // Lays out all of the glyphs, with / between lines and | between captions.
-fn laid_out(glyphs: [Glyph], line_width: LineWidth) -> Text {
+fn laid_out(glyphs: [Glyph], line_width: LineWidth, is_behind: Bool = false) -> Text {
   var captions = List<Text>(), start = 0
-  while choose_layout(glyphs[start..], line_width, true, styles()) is some(layout) {
+  while choose_layout(glyphs[start..], line_width, true, is_behind, styles()) is some(layout) {
     (middle, end) = (start + layout.top, start + layout.top + layout.bottom)
     top = render(glyphs[start..middle])
     captions.push(if end == middle { top } else { "{top} / {render(glyphs[middle..end])}" })
@@ -70,4 +70,12 @@ test "a very long word fills whole captions" {
 test "the last word of a sentence isn't stranded in the next caption" {
   expect english("Crews will check my home while power goes back on.")
     == "Crews will check my / home while power goes | back on."
+}
+
+test "captions are packed fuller when they're behind" {
+  speech = said("Water levels are now falling. We expect more good news by noon.")
+  expect laid_out(speech, 24)
+    == "Water levels / are now falling. | We expect more / good news by noon."
+  expect laid_out(speech, 24, true)
+    == "Water levels are now / falling. We expect more | good news by noon."
 }

@@ -14,21 +14,19 @@
 18.88 to 20.98 s, 7.88 s behind, catching up
   2| rentrés chez eux,
   2| mais les routes restent fermées
-21.00 to 22.50 s, 8.00 s behind
+21.00 to 23.07 s, 8.00 s behind, catching up
   2| dans le secteur nord.
-22.52 to 24.43 s, 8.02 s behind, catching up
-  2| Chaque ménage recevra
-  2| 500 $ cette semaine.
-24.44 to 26.30 s, 8.44 s behind, catching up
-  2| Every household will
-  2| receive $500 this week,
-26.32 to 27.82 s, 10.32 s behind, catching up
+  2| Chaque ménage recevra 500 $
+23.08 to 25.14 s, 8.58 s behind, catching up
+  2| cette semaine. Every household
+  2| will receive $500 this week,
+25.16 to 26.99 s, 9.16 s behind, catching up
   2| and crews will inspect each
   2| home before the power is turned
-27.84 to 29.34 s, 10.34 s behind
+27.00 to 28.50 s, 9.50 s behind
   2| back on.
   3| When?
-29.36 to 30.86 s, 9.16 s behind
+28.52 to 30.02 s, 8.32 s behind
   2| By Friday.
 35.72 to 37.32 s, 2.32 s behind
   1| Merci à tous. Thank you.
