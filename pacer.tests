@@ -231,3 +231,27 @@ test "taking a word back to retype it doesn't count as a pause" {
   live.say(english("morning"), 2000)
   expect live.shown(3000) == "Good morning"
 }
+
+test "any text that's accepted comes out whole, and within the width" (
+  texts: List<Text>,
+  narrow: Bool,
+) {
+  line_width = if narrow { 3 } else { 32 }
+  var live = pacer(Settings { line_width }), typed = "", shown = "", now = 1000
+  for text in texts {
+    live.say(french(text), 0) catch _ { continue }
+    typed.add(unicode.nfc(text))
+  }
+
+  while live.has_waiting_words() {
+    caption = live.poll(now) else panic("words are stuck")
+    for line in caption.lines {
+      expect line.text.char_list().sum(unicode.char_width) <= line_width
+      shown.add(line.text)
+    }
+
+    now = caption.end_ms
+  }
+
+  expect shown.chars.filter(c => not c.is_space()) == typed.chars.filter(c => not c.is_space())
+}
