@@ -4,8 +4,8 @@
 
 import unicode
 
-import ./src/breaks { Layout, choose_layout }
-import ./src/glyph { Glyph, Source, render, width }
+import ./src/breaks { Layout, choose_layout, is_caption }
+import ./src/glyph { Glyph, Source, columns, render, spaced, width }
 import ./src/language { Language, Rules, Style, Styles }
 import ./src/lines { LineWidth, caption_capacity }
 import ./src/queue { Misfit, Queue }
@@ -84,6 +84,9 @@ pub type Pacer {
   next_id: Size = 1,
   last_released_id: Int = 0,
 }
+  // The settings never change, and only a release moves the end of the caption on screen.
+  claim every method { @line_width == old @line_width and @timing == old @timing }
+  claim every method except [poll] { @screen_free_at == old @screen_free_at }
 
 // Returns settings that suit a 32-column broadcast.
 export fn default_settings() -> Settings { Settings {} }
@@ -143,6 +146,34 @@ export fn Pacer.remove(edit self, id: Int) fails Problem {
 
 // Releases the next caption, if the screen is free and one is due. Show it at once.
 export fn Pacer.poll(edit self, now_ms: Int) -> Caption? fails Problem {
+  claim if fails { identical(self, old self) }
+  claim if succeeds and result is none {
+    @queue.waiting() == old @queue.waiting() and @screen_free_at == old @screen_free_at
+  }
+
+  // It starts now, and after the last one ended.
+  claim if succeeds and result is some(caption) {
+    old @screen_free_at <= caption.start_ms == now_ms and caption.end_ms == @screen_free_at
+  }
+
+  // It's shown long enough.
+  claim if succeeds and result is some(caption) { is_readable(caption, @timing) }
+
+  // It has one or two lines, and they fit.
+  claim if succeeds and result is some(caption) {
+    1 <= caption.lines.size <= 2
+      and every line in caption.lines { columns(line.text.char_list()) <= @line_width }
+  }
+
+  // Its lines show just the text that left the front of the queue.
+  claim if succeeds and result is some(caption) {
+    any layout: Layout {
+      is_caption(old @queue.waiting(), layout, @line_width)
+        and shows(caption.lines, old @queue.waiting(), layout)
+        and @queue.waiting() == old @queue.waiting()[layout.top + layout.bottom..]
+    }
+  }
+
   @now = @checked_now(now_ms)
   if @now < @screen_free_at { return none }
 
@@ -209,6 +240,8 @@ table problem_of(misfit: Misfit) -> Problem {
 // would fit in it. The pause and the wait run from when words arrived, and not from when they were
 // spoken, or a late captioner's words would each go out alone.
 fn Pacer.due_layout(self) -> Layout? {
+  claim if result is some(layout) { is_caption(@queue.waiting(), layout, @line_width) }
+
   waiting = @queue.waiting()
   first = try waiting.first()
   has_paused = @now - @last_typed_at >= @timing.pause
@@ -231,4 +264,25 @@ fn line_of(glyphs: [Glyph]) -> Line {
 
 fn columns_of(glyphs: [Glyph], layout: Layout) -> u16 {
   u16(width(glyphs[..layout.top]) + width(glyphs[layout.top..][..layout.bottom]))
+}
+
+spec fn is_readable(caption: Caption, timing: Timing) -> Bool {
+  shown_ms = caption.end_ms - caption.start_ms
+  length = caption.lines.sum(line => columns(line.text.char_list()))
+  caption.reading_ms * timing.characters_per_second >= length * 1000
+    and timing.min_display <= shown_ms <= caption.reading_ms
+    and (shown_ms == caption.reading_ms or caption.delay_ms > timing.catch_up_from)
+}
+
+spec fn shows(lines: [Line], glyphs: [Glyph], layout: Layout) -> Bool {
+  lines.size == (if layout.bottom == 0 { 1 } else { 2 })
+    and shows_line(lines[0], glyphs, layout.top)
+    and (layout.bottom == 0
+      or layout.top <= glyphs.size and shows_line(lines[1], glyphs[layout.top..], layout.bottom))
+}
+
+spec fn shows_line(line: Line, glyphs: [Glyph], size: Int) -> Bool {
+  1 <= size <= glyphs.size
+    and line.text.char_list() == spaced(glyphs[..size])
+    and line.speaker == glyphs[0].source.speaker
 }

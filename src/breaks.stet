@@ -5,7 +5,7 @@ import unicode
 
 import ./glyph { Glyph, has_space_before, render, width }
 import ./language { Styles }
-import ./lines { LineWidth, caption_capacity, line_sizes }
+import ./lines { LineWidth, caption_capacity, is_line, line_sizes }
 
 // A break's cost is the share of a line, in percent, that's worth leaving empty to avoid it.
 table Break     | cost: Int {
@@ -25,14 +25,17 @@ const uneven_cost = 25
 // How many glyphs go on each line of a caption. A caption of one line has none on the bottom.
 pub data Layout { top: Size, bottom: Size }
 
-// Returns the best caption from the front of `glyphs`, or none if no line can end yet.
-pub fn choose_layout(
-  glyphs: [Glyph],
-  line_width: LineWidth,
-  is_complete: Bool,
-  is_behind: Bool,
-  styles: Styles,
-) -> Layout? {
+pub spec fn is_caption(glyphs: [Glyph], layout: Layout, line_width: Int) -> Bool {
+  is_line(glyphs, layout.top, line_width)
+    and (layout.bottom == 0 or is_line(glyphs[layout.top..], layout.bottom, line_width))
+}
+
+fn allowed_layouts(glyphs: [Glyph], line_width: LineWidth, is_complete: Bool) -> List<Layout> {
+  claim every layout in result {
+    is_caption(glyphs, layout, line_width)
+      and (is_complete or layout.top + layout.bottom < glyphs.size)
+  }
+
   var layouts = List<Layout>()
   for top in line_sizes(glyphs, line_width, is_complete) {
     layouts.push(Layout { top, bottom: 0 })
@@ -41,10 +44,26 @@ pub fn choose_layout(
     }
   }
 
+  layouts
+}
+
+// Returns the best caption from the front of `glyphs`, or none if no line can end yet.
+pub fn choose_layout(
+  glyphs: [Glyph],
+  line_width: LineWidth,
+  is_complete: Bool,
+  is_behind: Bool,
+  styles: Styles,
+) -> Layout? {
+  claim if result is some(layout) {
+    is_caption(glyphs, layout, line_width)
+      and (is_complete or layout.top + layout.bottom < glyphs.size)
+  }
+
   // Even a short caption takes the minimum time, so empty room costs more when catching up.
   room_cost = if is_behind { 300 } else { 100 }
   capacity = caption_capacity(glyphs, line_width)
-  layouts.min_by(layout => {
+  allowed_layouts(glyphs, line_width, is_complete).min_by(layout => {
     // The break between captions counts double, since the reader can't see past it.
     (top, end) = (layout.top, layout.top + layout.bottom)
     breaks = classify(glyphs, top, styles).cost + 2 * classify(glyphs, end, styles).cost

@@ -39,22 +39,60 @@ pub fn has_space_before(glyphs: [Glyph], at: Int) -> Bool {
   }
 }
 
+// The characters that a line shows, with its spaces.
+pub spec fn spaced(line: [Glyph]) -> [Char] {
+  claim without_spaces(result) == without_spaces(line.map(glyph => glyph.character))
+
+  last = line.last() else return []
+  before = line[..line.size - 1]
+  has_space = line.size > 1
+    and if last.role is :closing {
+      last.wants_space_before
+    } else {
+      line[line.size - 2].wants_space_after
+    }
+
+  if has_space { spaced(before) + [' ', last.character] } else { spaced(before) + [last.character] }
+}
+
+pub spec fn without_spaces(characters: [Char]) -> [Char] {
+  characters.filter(character => character != ' ')
+}
+
+pub spec fn columns(characters: [Char]) -> Int {
+  characters.sum(character => unicode.char_width(character))
+}
+
 // Returns the columns that a glyph adds to a line, including any space before it.
 pub fn advance(line: [Glyph], at: Int) -> Int {
   require 0 <= at < line.size
+  claim 0 <= result <= 3
+  claim columns(spaced(line[..at + 1])) == columns(spaced(line[..at])) + result
 
   unicode.char_width(line[at].character) + if has_space_before(line, at) { 1 } else { 0 }
 }
 
 pub fn width(line: [Glyph]) -> Int {
-  var columns = 0
-  for at in 0..line.size { columns += advance(line, at) }
-  columns
+  claim result == columns(spaced(line))
+  claim 0 <= result <= 3 * line.size
+
+  var total = 0
+  for at in 0..line.size {
+    invariant total == columns(spaced(line[..at]))
+
+    total += advance(line, at)
+  }
+
+  total
 }
 
 pub fn render(line: [Glyph]) -> Text {
+  claim result.char_list() == spaced(line)
+
   var text = ""
   for at, glyph in line {
+    invariant utf8_chars(text) == spaced(line[..at]).map(character => Int(character))
+
     if has_space_before(line, at) { text.push_char(' ') }
     text.push_char(glyph.character)
   }

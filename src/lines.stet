@@ -1,24 +1,47 @@
 // Finds where a line is allowed to end. The hard rules of layout are all here.
 
-import ./glyph { Glyph, advance }
+import ./glyph { Glyph, advance, columns, spaced }
 
 // Broadcast lines have 32 to 42 columns. The limit keeps the search for breaks within a video
 // frame.
 pub type LineWidth = Int where 1 <= it <= 255
 
+// The first `size` glyphs make a line that fits and has one speaker, and they leave behind no
+// closing mark or accent of theirs.
+pub spec fn is_line(glyphs: [Glyph], size: Int, line_width: Int) -> Bool {
+  1 <= size <= glyphs.size
+    and columns(spaced(glyphs[..size])) <= line_width
+    and (every at in 0..size {
+      glyphs[at].is_attached() or glyphs[at].source.speaker == glyphs[0].source.speaker
+    })
+    and (size == glyphs.size or not glyphs[size].is_attached())
+}
+
 // Returns the sizes that a line at the front of `glyphs` may have, smallest first. It only splits a
 // word that's wider than a line. Unless the text `is_complete`, its last word is kept back, since
 // closing punctuation may still follow it.
 pub fn line_sizes(glyphs: [Glyph], line_width: LineWidth, is_complete: Bool) -> List<Size> {
-  var between_words = List<Size>(), inside_word = List<Size>(), columns = 0
+  claim every size in result {
+    is_line(glyphs, size, line_width) and (is_complete or size < glyphs.size)
+  }
+
+  var between_words = List<Size>(), inside_word = List<Size>(), used = 0
   for at, glyph in glyphs {
+    invariant used == columns(spaced(glyphs[..at])) and used <= line_width
+    invariant every done in 0..at {
+      glyphs[done].is_attached() or glyphs[done].source.speaker == glyphs[0].source.speaker
+    }
+
+    invariant every size in between_words { is_line(glyphs, size, line_width) and size < at }
+    invariant every size in inside_word { is_line(glyphs, size, line_width) and size < at }
+
     if at > 0 and not glyph.is_attached() {
       if glyph.source.speaker != glyphs[0].source.speaker { return between_words + [at] }
       if glyphs[at - 1].ends_word() { between_words.push(at) } else { inside_word.push(at) }
     }
 
-    columns += advance(glyphs, at)
-    if columns > line_width {
+    used += advance(glyphs, at)
+    if used > line_width {
       return if between_words.is_empty() { inside_word } else { between_words }
     }
   }

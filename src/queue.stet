@@ -27,6 +27,11 @@ pub fn Queue.find(self, id: Int) -> (Size, Size)? {
 // Puts `glyphs` in place of `waiting()[start..end]`.
 pub fn Queue.replace(edit self, start: Size, end: Size, glyphs: [Glyph]) fails Misfit {
   require start <= end <= @waiting().size
+  claim if succeeds {
+    @waiting() == old @waiting()[..start] + glyphs + old @waiting()[end..]
+  }
+
+  claim if fails { identical(self, old self) }
 
   // Closing marks on either side may now have a different letter to share a line with.
   (before, after) = (@waiting()[..start], @waiting()[end..])
@@ -39,6 +44,7 @@ pub fn Queue.replace(edit self, start: Size, end: Size, glyphs: [Glyph]) fails M
 
 pub fn Queue.release(edit self, count: Size) {
   require count <= @waiting().size
+  claim @waiting() == old @waiting()[count..]
 
   @released += count
   if @released > @glyphs.size / 2 {

@@ -19,6 +19,8 @@ pub data Timing {
 
 // Returns how long a caption of this many columns takes to read.
 pub fn Timing.reading_time(self, columns: u16) -> Positive {
+  claim result >= @min_display and result * @characters_per_second >= columns * 1000
+
   max(@min_display, (Int(columns) * 1000).ceil_div(@characters_per_second))
 }
 
@@ -26,8 +28,22 @@ pub fn Timing.reading_time(self, columns: u16) -> Positive {
 // in a straight line from `reading` to the minimum, so the pace never jumps.
 pub fn Timing.shortened(self, reading: Positive, delay: Int) -> Positive {
   require reading >= @min_display
+  claim @min_display <= result <= reading
+  claim if delay <= @catch_up_from { result == reading }
+  claim if delay > @catch_up_from and delay >= @catch_up_full { result == @min_display }
 
   if delay <= @catch_up_from { return reading }
   if delay >= @catch_up_full { return @min_display }
   reading - (reading - @min_display) * (delay - @catch_up_from) / (@catch_up_full - @catch_up_from)
+}
+
+// Falling further behind never makes a caption stay up longer.
+pub proof fn later_is_never_slower(
+  timing: Timing,
+  reading: Positive,
+  delay: Int,
+  longer_delay: Int,
+) {
+  require reading >= timing.min_display, delay <= longer_delay
+  claim timing.shortened(reading, longer_delay) <= timing.shortened(reading, delay)
 }
