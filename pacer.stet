@@ -86,7 +86,9 @@ pub type Pacer {
 }
   // The settings never change, and only a release moves the end of the caption on screen.
   claim every method { @line_width == old @line_width and @timing == old @timing }
-  claim every method except [poll] { @screen_free_at == old @screen_free_at }
+  claim every method except [poll] {
+    @screen_free_at == old @screen_free_at and @last_released_id == old @last_released_id
+  }
 
 // Returns settings that suit a 32-column broadcast.
 export fn default_settings() -> Settings { Settings {} }
@@ -116,6 +118,18 @@ fn read_timing(settings: Settings) -> Timing? {
 
 // Adds a word after those already pushed, and returns its id. Ids count up from 1.
 export fn Pacer.push(edit self, word: Word, spoken_ms: Int, now_ms: Int) -> Int fails Problem {
+  claim if fails { identical(self, old self) }
+
+  // The word goes after all that were waiting, under its own id and speaker.
+  spec before = old @queue.waiting()
+  claim if succeeds {
+    before.size < @queue.waiting().size
+      and @queue.waiting()[..before.size] == before
+      and every glyph in @queue.waiting()[before.size..] {
+        glyph.source.id == result and glyph.source.speaker == word.speaker
+      }
+  }
+
   now = @checked_now(now_ms)
   spoken = Time.of(spoken_ms) else fail :bad_time
   if spoken > now { fail :not_yet_spoken }
@@ -131,15 +145,24 @@ export fn Pacer.push(edit self, word: Word, spoken_ms: Int, now_ms: Int) -> Int 
 // Replaces the text, language and speaker of a push, unless any of it has been released. It keeps
 // its id and its time. To insert a word, give it along with its neighbor.
 export fn Pacer.correct(edit self, id: Int, word: Word) fails Problem {
+  claim if fails { identical(self, old self) }
+  claim if 1 <= id <= old @last_released_id { fails }
+  claim others(@queue.waiting(), id) == others(old @queue.waiting(), id)
+
   (start, end) = @find(id)
   source = @queue.waiting()[start].source
   glyphs = @glyphs_for(word, id, source.spoken_ms, source.arrived_ms)
+  proof others_are_kept(@queue.waiting(), start, end, glyphs, id)
   @rewrite(start, end, glyphs, @now)
 }
 
 // Takes a push back, unless any of it has been released. Closing marks that were pushed after it
 // join the word before it.
 export fn Pacer.remove(edit self, id: Int) fails Problem {
+  claim if fails { identical(self, old self) }
+  claim if 1 <= id <= old @last_released_id { fails }
+  claim others(@queue.waiting(), id) == others(old @queue.waiting(), id)
+
   (start, end) = @find(id)
   @rewrite(start, end, [], @now)
 }
@@ -154,6 +177,10 @@ export fn Pacer.poll(edit self, now_ms: Int) -> Caption? fails Problem {
   // It starts now, and after the last one ended.
   claim if succeeds and result is some(caption) {
     old @screen_free_at <= caption.start_ms == now_ms and caption.end_ms == @screen_free_at
+  }
+
+  claim if succeeds {
+    @last_released_id == (result?.last_id else old @last_released_id)
   }
 
   // It's shown long enough.
@@ -171,6 +198,7 @@ export fn Pacer.poll(edit self, now_ms: Int) -> Caption? fails Problem {
       is_caption(old @queue.waiting(), layout, @line_width)
         and shows(caption.lines, old @queue.waiting(), layout)
         and @queue.waiting() == old @queue.waiting()[layout.top + layout.bottom..]
+        and caption.last_id == old @queue.waiting()[layout.top + layout.bottom - 1].source.id
     }
   }
 
@@ -211,6 +239,13 @@ fn Pacer.checked_now(self, now_ms: Int) -> Time fails Problem {
 
 fn Pacer.glyphs_for(self, word: Word, id: Int, spoken_ms: Time, arrived_ms: Time) -> List<Glyph>
     fails Problem {
+  claim if succeeds {
+    result.size > 0 and every glyph in result {
+      glyph.source
+        == Source { id, speaker: word.speaker, language: word.language, spoken_ms, arrived_ms }
+    }
+  }
+
   text = word.text.utf8() else fail :bad_text
   if text.chars.any(c => unicode.category(c) is :control and not c.is_space()) { fail :bad_text }
 
@@ -285,4 +320,15 @@ spec fn shows_line(line: Line, glyphs: [Glyph], size: Int) -> Bool {
   1 <= size <= glyphs.size
     and line.text.char_list() == spaced(glyphs[..size])
     and line.speaker == glyphs[0].source.speaker
+}
+
+spec fn others(glyphs: [Glyph], id: Int) -> [Glyph] {
+  glyphs.filter(glyph => glyph.source.id != id)
+}
+
+proof fn others_are_kept(glyphs: [Glyph], start: Int, end: Int, replacement: [Glyph], id: Int) {
+  require 0 <= start <= end <= glyphs.size
+  require every glyph in glyphs[start..end] { glyph.source.id == id }
+  require every glyph in replacement { glyph.source.id == id }
+  claim others(glyphs[..start] + replacement + glyphs[end..], id) == others(glyphs, id)
 }

@@ -18,6 +18,12 @@ pub fn Queue.waiting(self) -> [Glyph] { @glyphs[@released..] }
 // Returns where a push's glyphs start and end in `waiting()`. The search starts from the back,
 // since most corrections are to recent words.
 pub fn Queue.find(self, id: Int) -> (Size, Size)? {
+  claim (result is not none) == @waiting().any(glyph => glyph.source.id == id)
+  claim if result is some((start, end)) {
+    start < end <= @waiting().size
+      and every glyph in @waiting()[start..end] { glyph.source.id == id }
+  }
+
   waiting = @waiting()
   last = try waiting.find_last_where(glyph => glyph.source.id == id)
   before = waiting[..last].find_last_where(glyph => glyph.source.id != id) else -1

@@ -8,6 +8,8 @@ import ./language { Styles }
 const no_break_spaces = "\u{a0}\u{2007}\u{202f}"
 
 pub fn spell(text: Str, source: Source, styles: Styles) -> List<Glyph> {
+  claim every glyph in result { glyph.source == source }
+
   var glyphs = List<Glyph>()
   composed = unicode.nfc(text)
   for word in unicode.split_where(composed, is_breaking_space) {
