@@ -10,7 +10,7 @@ import ./src/language { Language, Rules, Style, Styles }
 import ./src/lines { LineWidth, caption_capacity }
 import ./src/queue { Misfit, Queue }
 import ./src/spelling { spell }
-import ./src/timing { Positive, Span, Time, Timing }
+import ./src/timing { Positive, Span, Time, Timing, max_time_ms }
 
 // No setting may be negative, or over 2^31 - 1.
 pub data Settings {
@@ -74,7 +74,6 @@ pub table Problem  | message: Str {
 
 // One stream of captions.
 pub type Pacer {
-  line_width: LineWidth,
   timing: Timing,
   styles: Styles,
   queue: Queue,
@@ -85,7 +84,9 @@ pub type Pacer {
   last_released_id: Int = 0,
 }
   // The settings never change, and only a release moves the end of the caption on screen.
-  claim every method { @line_width == old @line_width and @timing == old @timing }
+  claim every method {
+    @queue.line_width == old @queue.line_width and @timing == old @timing
+  }
   claim every method except [poll] {
     @screen_free_at == old @screen_free_at and @last_released_id == old @last_released_id
   }
@@ -101,7 +102,7 @@ export fn Pacer.new(settings: Settings, english: Rules, french: Rules) -> Pacer 
   line_width = LineWidth.of(settings.line_width) else fail :bad_line_width
   timing = read_timing(settings) else fail :bad_timing
   styles = Styles { english: Style(english), french: Style(french) }
-  Pacer { line_width, timing, styles, queue: Queue(line_width) }
+  Pacer { timing, styles, queue: Queue(line_width) }
 }
 
 fn read_timing(settings: Settings) -> Timing? {
@@ -164,6 +165,7 @@ export fn Pacer.remove(edit self, id: Int) fails Problem {
   claim others(@queue.waiting(), id) == others(old @queue.waiting(), id)
 
   (start, end) = @find(id)
+  proof others_are_kept(@queue.waiting(), start, end, [], id)
   @rewrite(start, end, [], @now)
 }
 
@@ -172,6 +174,15 @@ export fn Pacer.poll(edit self, now_ms: Int) -> Caption? fails Problem {
   claim if fails { identical(self, old self) }
   claim if succeeds and result is none {
     @queue.waiting() == old @queue.waiting() and @screen_free_at == old @screen_free_at
+  }
+
+  // Words are never stuck. Once the captioner has paused, a free screen gets a caption.
+  claim fails == not old @now <= now_ms <= max_time_ms
+  claim if succeeds
+      and old @has_waiting_words()
+      and now_ms >= old @screen_free_at
+      and now_ms >= @last_typed_at + @timing.pause {
+    result is not none
   }
 
   // It starts now, and after the last one ended.
@@ -189,13 +200,13 @@ export fn Pacer.poll(edit self, now_ms: Int) -> Caption? fails Problem {
   // It has one or two lines, and they fit.
   claim if succeeds and result is some(caption) {
     1 <= caption.lines.size <= 2
-      and every line in caption.lines { columns(line.text.char_list()) <= @line_width }
+      and every line in caption.lines { columns(line.text.char_list()) <= @queue.line_width }
   }
 
   // Its lines show just the text that left the front of the queue.
   claim if succeeds and result is some(caption) {
     any layout: Layout {
-      is_caption(old @queue.waiting(), layout, @line_width)
+      is_caption(old @queue.waiting(), layout, @queue.line_width)
         and shows(caption.lines, old @queue.waiting(), layout)
         and @queue.waiting() == old @queue.waiting()[layout.top + layout.bottom..]
         and caption.last_id == old @queue.waiting()[layout.top + layout.bottom - 1].source.id
@@ -275,17 +286,18 @@ table problem_of(misfit: Misfit) -> Problem {
 // would fit in it. The pause and the wait run from when words arrived, and not from when they were
 // spoken, or a late captioner's words would each go out alone.
 fn Pacer.due_layout(self) -> Layout? {
-  claim if result is some(layout) { is_caption(@queue.waiting(), layout, @line_width) }
+  claim if result is some(layout) { is_caption(@queue.waiting(), layout, @queue.line_width) }
+  claim if @has_waiting_words() and @now >= @last_typed_at + @timing.pause { result is not none }
 
   waiting = @queue.waiting()
   first = try waiting.first()
   has_paused = @now - @last_typed_at >= @timing.pause
   is_overdue = @now - first.source.arrived_ms >= @timing.max_wait
-  is_due = has_paused or is_overdue or caption_capacity(waiting, @line_width) < waiting.size
+  is_due = has_paused or is_overdue or caption_capacity(waiting, @queue.line_width) < waiting.size
   if not is_due { return none }
 
   is_behind = @delay_ms() > @timing.catch_up_from
-  choose_layout(waiting, @line_width, has_paused, is_behind, @styles)
+  choose_layout(waiting, @queue.line_width, has_paused, is_behind, @styles)
 }
 
 fn lines_of(glyphs: [Glyph], layout: Layout) -> List<Line> {

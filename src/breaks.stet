@@ -6,6 +6,7 @@ import unicode
 import ./glyph { Glyph, has_space_before, render, width }
 import ./language { Styles }
 import ./lines { LineWidth, caption_capacity, is_line, line_sizes }
+import ./runs { can_be_laid_out }
 
 // A break's cost is the share of a line, in percent, that's worth leaving empty to avoid it.
 table Break     | cost: Int {
@@ -36,6 +37,10 @@ fn allowed_layouts(glyphs: [Glyph], line_width: LineWidth, is_complete: Bool) ->
       and (is_complete or layout.top + layout.bottom < glyphs.size)
   }
 
+  claim if is_complete and glyphs.size > 0 and can_be_laid_out(glyphs, line_width) {
+    result.size > 0
+  }
+
   var layouts = List<Layout>()
   for top in line_sizes(glyphs, line_width, is_complete) {
     layouts.push(Layout { top, bottom: 0 })
@@ -58,6 +63,10 @@ pub fn choose_layout(
   claim if result is some(layout) {
     is_caption(glyphs, layout, line_width)
       and (is_complete or layout.top + layout.bottom < glyphs.size)
+  }
+
+  claim if is_complete and glyphs.size > 0 and can_be_laid_out(glyphs, line_width) {
+    result is not none
   }
 
   // Even a short caption takes the minimum time, so empty room costs more when catching up.

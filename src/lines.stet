@@ -1,6 +1,7 @@
 // Finds where a line is allowed to end. The hard rules of layout are all here.
 
 import ./glyph { Glyph, advance, columns, spaced }
+import ./runs { can_be_laid_out, run_fits }
 
 // Broadcast lines have 32 to 42 columns. The limit keeps the search for breaks within a video
 // frame.
@@ -25,6 +26,10 @@ pub fn line_sizes(glyphs: [Glyph], line_width: LineWidth, is_complete: Bool) -> 
     is_line(glyphs, size, line_width) and (is_complete or size < glyphs.size)
   }
 
+  claim if is_complete and glyphs.size > 0 and can_be_laid_out(glyphs, line_width) {
+    result.size > 0
+  }
+
   var between_words = List<Size>(), inside_word = List<Size>(), used = 0
   for at, glyph in glyphs {
     invariant used == columns(spaced(glyphs[..at])) and used <= line_width
@@ -34,6 +39,9 @@ pub fn line_sizes(glyphs: [Glyph], line_width: LineWidth, is_complete: Bool) -> 
 
     invariant every size in between_words { is_line(glyphs, size, line_width) and size < at }
     invariant every size in inside_word { is_line(glyphs, size, line_width) and size < at }
+    invariant if between_words.is_empty() and inside_word.is_empty() {
+      every done in 1..at { glyphs[done].is_attached() }
+    }
 
     if at > 0 and not glyph.is_attached() {
       if glyph.source.speaker != glyphs[0].source.speaker { return between_words + [at] }
@@ -42,6 +50,7 @@ pub fn line_sizes(glyphs: [Glyph], line_width: LineWidth, is_complete: Bool) -> 
 
     used += advance(glyphs, at)
     if used > line_width {
+      prove if can_be_laid_out(glyphs, line_width) { run_fits(glyphs, 0, at + 1, line_width) }
       return if between_words.is_empty() { inside_word } else { between_words }
     }
   }

@@ -1,15 +1,17 @@
 // The glyphs that haven't been released yet, in order.
 
-import ./glyph { Glyph, width }
+import ./glyph { Glyph, advance, columns, spaced }
 import ./lines { LineWidth }
+import ./runs { can_be_laid_out, is_run, joined_can_be_laid_out, parts_can_be_laid_out }
 
 // Text that no layout could show without parting punctuation from its word.
 pub type Misfit = stray_mark | too_wide
 
 // The first `released` glyphs are spent. They're removed in batches, so that a release doesn't have
 // to move a long backlog.
-pub type Queue { line_width: LineWidth, glyphs: List<Glyph> = [], released: Size = 0 }
+pub type Queue { pub readonly line_width: LineWidth, glyphs: List<Glyph> = [], released: Size = 0 }
   where released <= glyphs.size
+  claim can_be_laid_out(@glyphs[@released..], @line_width)
 
 pub fn Queue.new(line_width: LineWidth) -> Queue { Queue { line_width } }
 
@@ -45,13 +47,19 @@ pub fn Queue.replace(edit self, start: Size, end: Size, glyphs: [Glyph]) fails M
   to = after.find_where(glyph => not glyph.is_attached()) else after.size
   if misfit(before[from..] + glyphs + after[..to], @line_width) is some(reason) { fail reason }
 
+  proof parts_can_be_laid_out(@waiting(), from, @line_width)
+  proof parts_can_be_laid_out(@waiting(), end + to, @line_width)
+  proof joined_can_be_laid_out(before[..from], before[from..] + glyphs + after[..to], @line_width)
+  proof joined_can_be_laid_out(before + glyphs + after[..to], after[to..], @line_width)
   @glyphs.replace_range(@released + start, @released + end, glyphs)
 }
 
 pub fn Queue.release(edit self, count: Size) {
-  require count <= @waiting().size
+  proved require count <= @waiting().size
+  proved require count == @waiting().size or not @waiting()[count].is_attached()
   claim @waiting() == old @waiting()[count..]
 
+  proof parts_can_be_laid_out(@waiting(), count, @line_width)
   @released += count
   if @released > @glyphs.size / 2 {
     self = Queue { line_width: @line_width, glyphs: copy @waiting() }
@@ -60,13 +68,19 @@ pub fn Queue.release(edit self, count: Size) {
 
 // A glyph and those attached to it can't be split, so each such run has to fit on a line.
 fn misfit(glyphs: [Glyph], line_width: LineWidth) -> Misfit? {
+  claim if result is none { can_be_laid_out(glyphs, line_width) }
+
   if glyphs.first() is some(first) and first.is_attached() { return :stray_mark }
 
-  var start = 0
-  for end in 1..=glyphs.size {
-    if end < glyphs.size and glyphs[end].is_attached() { continue }
-    if width(glyphs[start..end]) > line_width { return :too_wide }
-    start = end
+  var start = 0, used = 0
+  for at, glyph in glyphs {
+    invariant at == 0 and start == 0 or is_run(glyphs, start, at)
+    invariant used == columns(spaced(glyphs[start..at])) and used <= line_width
+    invariant can_be_laid_out(glyphs[..at], line_width)
+
+    if not glyph.is_attached() { (start, used) = (at, 0) }
+    used += advance(glyphs[start..], at - start)
+    if used > line_width { return :too_wide }
   }
 
   none

@@ -1,0 +1,55 @@
+// A run is a glyph and those attached to it, such as a letter and its closing marks. No line can
+// end inside one. These terms and lemmas are for the proof that a caption can always be made.
+
+import ./glyph { Glyph, columns, spaced }
+
+pub spec fn is_run(glyphs: [Glyph], start: Int, end: Int) -> Bool {
+  0 <= start < end <= glyphs.size
+    and not glyphs[start].is_attached()
+    and every at in start + 1..end { glyphs[at].is_attached() }
+}
+
+pub spec fn run_fits(glyphs: [Glyph], start: Int, end: Int, line_width: Int) -> Bool {
+  not is_run(glyphs, start, end) or columns(spaced(glyphs[start..end])) <= line_width
+}
+
+// The first glyph can begin a line, and every run fits on one.
+pub spec fn can_be_laid_out(glyphs: [Glyph], line_width: Int) -> Bool {
+  (glyphs.size == 0 or not glyphs[0].is_attached())
+    and every start: Int, end: Int { run_fits(glyphs, start, end, line_width) }
+}
+
+pub proof fn parts_can_be_laid_out(glyphs: [Glyph], at: Int, line_width: Int) {
+  require can_be_laid_out(glyphs, line_width), 0 <= at <= glyphs.size
+  claim can_be_laid_out(glyphs[..at], line_width)
+  claim if at == glyphs.size or not glyphs[at].is_attached() {
+    can_be_laid_out(glyphs[at..], line_width)
+  }
+
+  prove every start: Int, end: Int { run_fits(glyphs[..at], start, end, line_width) } by {
+    prove run_fits(glyphs, start, end, line_width)
+    prove if 0 <= start < end <= at { glyphs[..at][start..end] == glyphs[start..end] }
+  }
+
+  prove every start: Int, end: Int { run_fits(glyphs[at..], start, end, line_width) } by {
+    prove run_fits(glyphs, at + start, at + end, line_width)
+    prove if 0 <= start < end <= glyphs.size - at {
+      glyphs[at..][start..end] == glyphs[at + start..at + end]
+    }
+  }
+}
+
+pub proof fn joined_can_be_laid_out(front: [Glyph], back: [Glyph], line_width: Int) {
+  require can_be_laid_out(front, line_width), can_be_laid_out(back, line_width)
+  claim can_be_laid_out(front + back, line_width)
+
+  // No run crosses the join, since `back` begins a new one.
+  (both, join) = (front + back, front.size)
+  prove every start: Int, end: Int { run_fits(both, start, end, line_width) } by {
+    prove run_fits(front, start, end, line_width)
+      and run_fits(back, start - join, end - join, line_width)
+    prove if 0 <= start < join < end <= both.size { not both[join].is_attached() }
+    prove if 0 <= start < end <= join { both[start..end] == front[start..end] }
+    prove if join <= start < end <= both.size { both[start..end] == back[start - join..end - join] }
+  }
+}
