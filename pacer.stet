@@ -2,6 +2,9 @@
 // pushes words as they come, and polls for the next caption, usually once a video frame. All times
 // are in milliseconds on that one clock, which starts at 0 or later and never goes back.
 
+// A panic would end the broadcast program, so every index and sum has to be proved safe.
+must only panic explicitly
+
 import unicode
 
 import ./src/breaks { Layout, choose_layout, is_caption }
@@ -194,6 +197,11 @@ export fn Pacer.poll(edit self, now_ms: Int) -> Caption? fails Problem {
     @last_released_id == (result?.last_id else old @last_released_id)
   }
 
+  // Its delay is that of its first word.
+  claim if succeeds and result is some(caption) {
+    old @queue.waiting().first()?.source.spoken_ms == now_ms - caption.delay_ms
+  }
+
   // It's shown long enough.
   claim if succeeds and result is some(caption) { is_readable(caption, @timing) }
 
@@ -218,7 +226,7 @@ export fn Pacer.poll(edit self, now_ms: Int) -> Caption? fails Problem {
 
   layout = try @due_layout()
   lines = lines_of(@queue.waiting(), layout)
-  reading_ms = @timing.reading_time(columns_of(@queue.waiting(), layout))
+  reading_ms = @timing.reading_time(u16(columns_of(@queue.waiting(), layout)))
   delay_ms = @delay_ms()
   count = layout.top + layout.bottom
   last_id = @queue.waiting()[count - 1].source.id
@@ -272,6 +280,8 @@ fn Pacer.find(self, id: Int) -> (Size, Size) fails Problem {
 }
 
 fn Pacer.rewrite(edit self, start: Size, end: Size, glyphs: [Glyph], now: Time) fails Problem {
+  require start <= end <= @queue.waiting().size
+
   @queue.replace(start, end, glyphs) catch misfit { fail problem_of(misfit) }
   @now = now
   @last_typed_at = now
@@ -301,16 +311,22 @@ fn Pacer.due_layout(self) -> Layout? {
 }
 
 fn lines_of(glyphs: [Glyph], layout: Layout) -> List<Line> {
+  require 1 <= layout.top, layout.top + layout.bottom <= glyphs.size
+
   top = line_of(glyphs[..layout.top])
   if layout.bottom == 0 { [top] } else { [top, line_of(glyphs[layout.top..][..layout.bottom])] }
 }
 
 fn line_of(glyphs: [Glyph]) -> Line {
+  require glyphs.size > 0
+
   Line { text: render(glyphs), speaker: glyphs[0].source.speaker }
 }
 
-fn columns_of(glyphs: [Glyph], layout: Layout) -> u16 {
-  u16(width(glyphs[..layout.top]) + width(glyphs[layout.top..][..layout.bottom]))
+fn columns_of(glyphs: [Glyph], layout: Layout) -> Int {
+  require layout.top + layout.bottom <= glyphs.size
+
+  width(glyphs[..layout.top]) + width(glyphs[layout.top..][..layout.bottom])
 }
 
 spec fn is_readable(caption: Caption, timing: Timing) -> Bool {

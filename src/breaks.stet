@@ -84,6 +84,8 @@ pub fn choose_layout(
 
 // Says what kind of break it would be if a line ended just before `at`.
 fn classify(glyphs: [Glyph], at: Size, styles: Styles) -> Break {
+  require 1 <= at <= glyphs.size
+
   if at == glyphs.size { return :sentence }
 
   word = last_word(glyphs[..at])
@@ -107,11 +109,15 @@ fn classify(glyphs: [Glyph], at: Size, styles: Styles) -> Break {
 }
 
 fn is_lead_in(word: [Glyph], styles: Styles) -> Bool {
+  require word.size > 0
+
   styles.of(word[0].source.language).keep_with_next.has(key(word))
 }
 
 // The period of a title such as "Dr." ends no sentence.
 fn ends_sentence(word: [Glyph], styles: Styles) -> Bool {
+  require word.size > 0
+
   has_mark = word.any(
     glyph => glyph.role is :closing
       and styles.ends_sentence("{glyph.character}", glyph.source.language)
@@ -128,18 +134,26 @@ fn ends_clause(word: [Glyph], styles: Styles) -> Bool {
 
 // Returns the last word with its closing marks, and without its opening ones.
 fn last_word(glyphs: [Glyph]) -> [Glyph] {
+  require glyphs.size > 0
+  claim result.size > 0
+
   var start = glyphs.size - 1
   while start > 0 and not starts_word(glyphs, start) { start -= 1 }
   glyphs[start..]
 }
 
 fn first_word(glyphs: [Glyph]) -> [Glyph] {
+  require glyphs.size > 0
+  claim result.size > 0
+
   var end = 1
   while end < glyphs.size and not starts_word(glyphs, end) { end += 1 }
   glyphs[..end]
 }
 
 fn starts_word(glyphs: [Glyph], at: Int) -> Bool {
+  require 1 <= at < glyphs.size
+
   not glyphs[at].is_attached() and (has_space_before(glyphs, at) or glyphs[at - 1].role is :opening)
 }
 
