@@ -3,8 +3,8 @@
 import ./glyph { Glyph, advance, columns, spaced }
 import ./runs { can_be_laid_out, run_fits }
 
-// Broadcast lines have 32 to 42 columns. The limit keeps the search for breaks within a video
-// frame.
+// Broadcast lines have 32 to 42 columns. There's a limit because the time to choose a caption's
+// breaks grows with the cube of the width.
 pub type LineWidth = Int where 1 <= it <= 255
 
 // The first `size` glyphs make a line that fits and has one speaker, and they leave behind no

@@ -1,4 +1,4 @@
-// Tests what only shows from C: how values and refusals cross over, and who owns what.
+// Tests what only shows from C: how values and refusals cross over, who owns what, and size.
 #include <stdio.h>
 #include <stdlib.h>
 #include <string.h>
@@ -90,8 +90,47 @@ static void test_bad_input_is_refused_and_stops_nothing(void) {
   pacer_drop_Pacer(&pacer);
 }
 
+// Pushes `text` many times before the first poll, and checks that every byte of it comes out.
+static void expect_backlog_drains(int64_t line_width, const char *text, size_t times) {
+  pacer_Settings settings = pacer_default_settings();
+  settings.line_width = line_width;
+  pacer_PacerOrProblem made = pacer_Pacer_new(&settings, &canadian_english, &canadian_french);
+  EXPECT(made.kind == pacer_PacerOrProblem_ok);
+  for (size_t done = 0; done < times; done++) EXPECT(say(&made.ok, text, 1, 0).kind == pacer_IntOrProblem_ok);
+
+  size_t size = strlen(text), shown = 0;
+  for (int64_t now = settings.pause_ms; pacer_Pacer_has_waiting_words(&made.ok);) {
+    pacer_Caption caption = next_caption(&made.ok, now);
+    EXPECT(caption.end_ms - caption.start_ms >= settings.min_display_ms);
+    for (size_t row = 0; row < caption.lines.size; row++) {
+      pacer_Text line = caption.lines.data[row].text;
+      EXPECT((int64_t)line.size <= line_width);
+      for (size_t at = 0; at < line.size; at++) {
+        if (line.data[at] != ' ') EXPECT(line.data[at] == text[shown++ % size]);
+      }
+    }
+    now = caption.end_ms;
+    pacer_drop_Caption(&caption);
+  }
+
+  EXPECT(shown == size * times);
+  pacer_drop_Pacer(&made.ok);
+}
+
+static void test_the_largest_inputs(void) {
+  expect_backlog_drains(32, "briefing", 250000);  // About a day of speech.
+  expect_backlog_drains(255, "a", 5000);          // The most ways to break a caption.
+
+  enum { HUGE_SIZE = 200000 };
+  static char huge_word[HUGE_SIZE + 1];
+  memset(huge_word, 'x', HUGE_SIZE);
+  expect_backlog_drains(32, huge_word, 2);
+  expect_backlog_drains(255, huge_word + HUGE_SIZE - 5000, 1);
+}
+
 int main(void) {
   test_a_caption_outlives_corrections_and_its_pacer();
   test_buffers_can_be_reused_and_rules_left_zero();
   test_bad_input_is_refused_and_stops_nothing();
+  test_the_largest_inputs();
 }
