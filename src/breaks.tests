@@ -1,4 +1,3 @@
-import ./language { Language }
 import ./samples { said, styles }
 
 // Lays out all of the glyphs, with / between lines and | between captions.

@@ -77,11 +77,7 @@ pub fn width(line: [Glyph]) -> Int {
   claim 0 <= result <= 3 * line.size
 
   var total = 0
-  for at in 0..line.size {
-    invariant total == columns(spaced(line[..at]))
-
-    total += advance(line, at)
-  }
+  for at in 0..line.size { total += advance(line, at) }
 
   total
 }

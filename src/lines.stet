@@ -33,12 +33,7 @@ pub fn line_sizes(glyphs: [Glyph], line_width: LineWidth, is_complete: Bool) -> 
   var between_words = List<Size>(), inside_word = List<Size>(), used = 0
   for at, glyph in glyphs {
     invariant used == columns(spaced(glyphs[..at])) and used <= line_width
-    invariant every done in 0..at {
-      glyphs[done].is_attached() or glyphs[done].source.speaker == glyphs[0].source.speaker
-    }
 
-    invariant every size in between_words { is_line(glyphs, size, line_width) and size < at }
-    invariant every size in inside_word { is_line(glyphs, size, line_width) and size < at }
     invariant if between_words.is_empty() and inside_word.is_empty() {
       every done in 1..at { glyphs[done].is_attached() }
     }

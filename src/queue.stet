@@ -47,9 +47,9 @@ pub fn Queue.replace(edit self, start: Size, end: Size, glyphs: [Glyph]) fails M
   to = after.find_where(glyph => not glyph.is_attached()) else after.size
   if misfit(before[from..] + glyphs + after[..to], @line_width) is some(reason) { fail reason }
 
+  // What's outside the checked stretch fitted already, and no run crosses into it.
   proof parts_can_be_laid_out(@waiting(), from, @line_width)
   proof parts_can_be_laid_out(@waiting(), end + to, @line_width)
-  proof joined_can_be_laid_out(before[..from], before[from..] + glyphs + after[..to], @line_width)
   proof joined_can_be_laid_out(before + glyphs + after[..to], after[to..], @line_width)
   @glyphs.replace_range(@released + start, @released + end, glyphs)
 }

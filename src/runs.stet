@@ -26,16 +26,8 @@ pub proof fn parts_can_be_laid_out(glyphs: [Glyph], at: Int, line_width: Int) {
     can_be_laid_out(glyphs[at..], line_width)
   }
 
-  prove every start: Int, end: Int { run_fits(glyphs[..at], start, end, line_width) } by {
-    prove run_fits(glyphs, start, end, line_width)
-    prove if 0 <= start < end <= at { glyphs[..at][start..end] == glyphs[start..end] }
-  }
-
   prove every start: Int, end: Int { run_fits(glyphs[at..], start, end, line_width) } by {
     prove run_fits(glyphs, at + start, at + end, line_width)
-    prove if 0 <= start < end <= glyphs.size - at {
-      glyphs[at..][start..end] == glyphs[at + start..at + end]
-    }
   }
 }
 
@@ -48,8 +40,5 @@ pub proof fn joined_can_be_laid_out(front: [Glyph], back: [Glyph], line_width: I
   prove every start: Int, end: Int { run_fits(both, start, end, line_width) } by {
     prove run_fits(front, start, end, line_width)
       and run_fits(back, start - join, end - join, line_width)
-    prove if 0 <= start < join < end <= both.size { not both[join].is_attached() }
-    prove if 0 <= start < end <= join { both[start..end] == front[start..end] }
-    prove if join <= start < end <= both.size { both[start..end] == back[start - join..end - join] }
   }
 }
