@@ -90,8 +90,7 @@ fn classify(glyphs: [Glyph], at: Size, styles: Styles) -> Break {
 
   word = last_word(glyphs[..at])
   (last, next) = (glyphs[at - 1], glyphs[at])
-  letter = word.last_where(glyph => not glyph.is_attached()) else last
-  if letter.source.speaker != next.source.speaker { return :sentence }
+  if word[0].source.speaker != next.source.speaker { return :sentence }
   if not last.ends_word() {
     return if unicode.is_punctuation_or_symbol(last.character) { :at_seam } else { :mid_word }
   }
@@ -103,7 +102,7 @@ fn classify(glyphs: [Glyph], at: Size, styles: Styles) -> Break {
   next_word = first_word(glyphs[at..])
   if ends_sentence(next_word, styles) { return :stranding }
 
-  begins_phrase = letter.source.language != next.source.language
+  begins_phrase = word[0].source.language != next.source.language
     or styles.of(next.source.language).break_before.has(key(next_word))
   if begins_phrase { :phrase } else { :between_words }
 }
@@ -154,7 +153,11 @@ fn first_word(glyphs: [Glyph]) -> [Glyph] {
 fn starts_word(glyphs: [Glyph], at: Int) -> Bool {
   require 1 <= at < glyphs.size
 
-  not glyphs[at].is_attached() and (has_space_before(glyphs, at) or glyphs[at - 1].role is :opening)
+  (previous, glyph) = (glyphs[at - 1], glyphs[at])
+  if glyph.is_attached() { return false }
+  has_space_before(glyphs, at)
+    or previous.role is :opening
+    or previous.source.speaker != glyph.source.speaker
 }
 
 fn key(word: [Glyph]) -> Text { unicode.lower(render(word)) }
