@@ -102,6 +102,15 @@ export fn describe(problem: Problem) -> Str { problem.message }
 
 // The pacer keeps its own copy of the rules.
 export fn Pacer.new(settings: Settings, english: Rules, french: Rules) -> Pacer fails Problem {
+  claim if succeeds {
+    result.queue.line_width == settings.line_width
+      and result.timing.characters_per_second == settings.characters_per_second
+      and result.timing.min_display == settings.min_display_ms
+      and result.timing.pause == settings.pause_ms
+      and result.timing.catch_up_from == settings.catch_up_from_ms
+      and not result.has_waiting_words()
+  }
+
   line_width = LineWidth.of(settings.line_width) else fail :bad_line_width
   timing = read_timing(settings) else fail :bad_timing
   styles = Styles { english: Style(english), french: Style(french) }
