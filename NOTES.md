@@ -13,3 +13,19 @@
 5. Closing punctuation is on the same line as the end of its word.
 6. A correction never changes a caption that has been released.
 7. A caption stays up long enough to read. Catching up may shorten that, but never below the minimum.
+
+## Other rules
+- Text is shown in Unicode's composed form (NFC). Most characters take one column, a combining accent none, and a wide character two.
+- The rules decide the spaces around a mark at either end of a word, whatever was typed, and those come out as plain spaces. Marks inside a word, as in 10:30, are left alone, and so is a no-break space there, which keeps both sides on one line.
+- A mark follows the rules of its own language tag. If only the other language lists it, it follows that one's.
+- A mark that both opens and closes, such as ", closes when it's pushed alone. To open with it, push it with its word.
+- Text that begins with a closing mark and goes on with letters, such as .5, is a word.
+- A closing mark joins the word before it, even if it's tagged with another speaker, or its own word was removed. A push or a correction that would leave it with no waiting word is refused whole.
+- So is one that would leave a letter and its closing marks wider than a line.
+- A word that's too wide is split after a hyphen or another mark where that suits, and otherwise between letters. No hyphen is added, since it could spoil an address.
+- Breaks prefer, in order: a change of speaker or the end of a sentence, the end of a clause, and a change of language or a `break_before` word. They avoid stranding a sentence's last word, and following a `keep_with_next` word. Captions are packed fuller when they're behind.
+- Two speakers may share a caption, a line each. The library adds no speaker's mark such as >>.
+- The newest word waits for the next word or a pause, even past `max_wait_ms`. After a pause it's shown even if it's an opening mark or an elision such as l’.
+- Words are shown in the order pushed, whatever their times. A word timed later than now is refused.
+- A correction keeps its word's time, and restarts the pause from the last push or poll. A removed id can't be corrected.
+- Nothing limits the backlog. If speech outruns even the minimum display time, the delay keeps growing.

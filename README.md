@@ -1,3 +1,90 @@
 # Bilingual Live Caption Pacer
 
-A library for C that shapes live English and French words into timed two-line captions.
+A library for C that shapes bursts of live English and French words into timed two-line captions. Your program keeps the video and the clock, and pushes the captioner's words and corrections. The library spaces and breaks them by the rules that you supply for each language, holds each caption long enough to read, and shortens that toward a minimum when it falls behind.
+
+## Build it, and try it
+
+    stet release pacer.stet --lib c -o out
+    cc -O2 -iquote out hosts/c/replay.c out/libpacer.a -pthread -o out/replay
+    out/replay < hosts/c/briefing.feed
+
+That replays a sample briefing, in which one correction comes too late and is refused. Among its captions are these, with each line's speaker at the left:
+
+    11.92 to 14.99 s, 3.52 s behind
+      2| Merci. La consigne :
+      2| « faites bouillir l’eau ».
+
+## Call it
+
+Save this as hello.c.
+
+```c
+#include <stdio.h>
+#include <string.h>
+#include "canadian_rules.h"
+
+int main(void) {
+  pacer_Settings settings = pacer_default_settings();
+  pacer_PacerOrProblem made = pacer_Pacer_new(&settings, &canadian_english, &canadian_french);
+  if (made.kind == pacer_PacerOrProblem_failed) return 1;
+  pacer_Pacer *pacer = &made.ok;
+
+  const char *text = "Attention: «crue»";
+  pacer_Word word = {
+    .text = {(const uint8_t *)text, strlen(text)}, .language = pacer_Language_french, .speaker = 1};
+  pacer_IntOrProblem id = pacer_Pacer_push(pacer, &word, /* spoken */ 0, /* now */ 400);
+  if (id.kind == pacer_IntOrProblem_failed) return 1;
+
+  for (int64_t now = 400; pacer_Pacer_has_waiting_words(pacer); now += 40) {
+    pacer_CaptionOrNoneOrProblem polled = pacer_Pacer_poll(pacer, now);
+    if (polled.kind == pacer_CaptionOrNoneOrProblem_failed) return 1;
+    if (!polled.ok.is_some) continue;
+
+    pacer_Caption *caption = &polled.ok.value;
+    for (size_t at = 0; at < caption->lines.size; at++) {
+      pacer_Text line = caption->lines.data[at].text;  // UTF-8, with no zero byte after it.
+      printf("%.*s\n", (int)line.size, line.data);     // Attention : « crue »
+    }
+    pacer_drop_Caption(caption);
+  }
+  pacer_drop_Pacer(pacer);
+}
+```
+
+    cc -iquote out -iquote hosts/c hello.c out/libpacer.a -pthread -o out/hello && out/hello
+
+| Call | What it does |
+|-|-|
+| `pacer_Pacer_push` | Adds a word, a mark or several, with a language, a speaker and a time. It returns an id. |
+| `pacer_Pacer_correct`, `pacer_Pacer_remove` | Replace or take back a push, by its id, unless any of it has been released. |
+| `pacer_Pacer_poll` | Releases the next caption if the screen is free and one is due. Call it every frame, and show what it returns from now until `end_ms`. |
+| `pacer_Pacer_delay_ms` | Says how long ago the next word to be shown was spoken. Each caption has its own `delay_ms` too. |
+| `pacer_describe` | Says why a call was refused. Check each result, since a refused word isn't shown. |
+
+Times are milliseconds on one clock that never goes back. Use a pacer from one thread at a time. out/pacer.h describes every field, and hosts/c/canadian_rules.h has rules to start from.
+
+| Setting | Default | Meaning |
+|-|-|-|
+| `line_width` | 32 | Columns in a line, up to 255 |
+| `characters_per_second` | 15 | The reading speed |
+| `min_display_ms` | 1,500 | No caption is shown for less |
+| `pause_ms` | 1,000 | After this long with no push or correction, all that's waiting is due |
+| `max_wait_ms` | 3,000 | After this long, a word no longer waits for its caption to fill |
+| `catch_up_from_ms` | 4,000 | Past this delay, a caption is shortened if the next one is due |
+| `catch_up_full_ms` | 10,000 | At this delay, it's shortened to the minimum |
+
+## What's proved
+
+- A caption never starts before the last one ends.
+- It has one or two lines, and none is wider than the line width, by Unicode's column widths.
+- It's shown for at least the minimum. It gets its full time at the reading speed unless its delay is past `catch_up_from_ms`, and that delay is measured from its first word.
+- Waiting text only leaves by a correction or in a caption, whose lines show just that text, in order. Once the captioner has paused, each poll of a free screen releases some of it.
+- The words of a line have one speaker, and no line begins with a closing mark.
+- A push adds only to the end. A correction changes no waiting text but its own push's, and is refused if its id is at or before the last caption's `last_id`. A refused call changes nothing.
+- No index or sum in this library's code goes out of range, short of 2^56 pushes.
+
+## What's only tested
+
+Those proofs start from text that has been read into letters and marks. Reading it is only tested: that no character is lost there, which ones count as closing marks, and how they're spaced. So are which words and corrections get accepted, that a correction puts in the right text, the choice among allowed breaks, when a caption is due before a pause, and that catching up keeps pace with a fast speaker. Generated briefings are checked against a plain model, and test/hosts.sh runs the C callers, with a day's backlog among the inputs.
+
+The generated C checks its arguments at run time. A language tag that isn't one of the two constants, or rules that aren't UTF-8, abort the program, as does running out of memory. Damaged text in a word is only refused.
