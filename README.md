@@ -83,6 +83,8 @@ Times are milliseconds on one clock that never goes back. Use a pacer from one t
 - A push adds only to the end. A correction changes no waiting text but its own push's, and is refused if its id is at or before the last caption's `last_id`. A refused call changes nothing.
 - No index or sum in this library's code goes out of range, short of 2^56 pushes.
 
+out/pacer.h lists the claims behind these. It puts the two `every method` claims on `pacer_Pacer` under "not proved", as it does any claim of that form, though the release proves them. They say that no call changes the settings, and that only a poll moves the end of the caption on screen. Each call repeats them as `keeps_settings` and `releases_nothing`, and there the header lists them as proved. A header from `stet build`, which proves nothing, lists every claim as not proved.
+
 ## What's only tested
 
 Those proofs start from text that has been read into letters and marks. Reading it is only tested: that no character is lost there, which ones count as closing marks, and how they're spaced. So are which words and corrections get accepted, that a correction puts in the right text, the choice among allowed breaks, when a caption is due before a pause, and that catching up keeps pace with a fast speaker. Generated briefings are checked against a plain model, and test/hosts.sh runs the C callers, with a day's backlog among the inputs.

@@ -86,13 +86,11 @@ pub type Pacer {
   next_id: Size = 1,
   last_released_id: Int = 0,
 }
-  // The settings never change, and only a release moves the end of the caption on screen.
-  claim every method {
-    @queue.line_width == old @queue.line_width and @timing == old @timing
-  }
-  claim every method except [poll] {
-    @screen_free_at == old @screen_free_at and @last_released_id == old @last_released_id
-  }
+  // These two are proved, though pacer.h lists any `every method` claim as not proved. They're here
+  // for methods that are added later. Each export repeats them, and pacer.h gives its verdict
+  // there.
+  claim every method { keeps_settings(old self, self) }
+  claim every method except [poll] { releases_nothing(old self, self) }
 
 // Returns settings that suit a 32-column broadcast.
 export fn default_settings() -> Settings { Settings {} }
@@ -131,6 +129,7 @@ fn read_timing(settings: Settings) -> Timing? {
 
 // Adds a word after those already pushed, and returns its id. Ids count up from 1.
 export fn Pacer.push(edit self, word: Word, spoken_ms: Int, now_ms: Int) -> Int fails Problem {
+  claim keeps_settings(old self, self) and releases_nothing(old self, self)
   claim if fails { identical(self, old self) }
 
   // The word goes after all that were waiting, under its own id and speaker.
@@ -158,6 +157,7 @@ export fn Pacer.push(edit self, word: Word, spoken_ms: Int, now_ms: Int) -> Int 
 // Replaces the text, language and speaker of a push, unless any of it has been released. It keeps
 // its id and its time. To insert a word, give it along with its neighbor.
 export fn Pacer.correct(edit self, id: Int, word: Word) fails Problem {
+  claim keeps_settings(old self, self) and releases_nothing(old self, self)
   claim if fails { identical(self, old self) }
   claim if 1 <= id <= old @last_released_id { fails }
   claim others(@queue.waiting(), id) == others(old @queue.waiting(), id)
@@ -172,6 +172,7 @@ export fn Pacer.correct(edit self, id: Int, word: Word) fails Problem {
 // Takes a push back, unless any of it has been released. Closing marks that were pushed after it
 // join the word before it.
 export fn Pacer.remove(edit self, id: Int) fails Problem {
+  claim keeps_settings(old self, self) and releases_nothing(old self, self)
   claim if fails { identical(self, old self) }
   claim if 1 <= id <= old @last_released_id { fails }
   claim others(@queue.waiting(), id) == others(old @queue.waiting(), id)
@@ -183,6 +184,7 @@ export fn Pacer.remove(edit self, id: Int) fails Problem {
 
 // Releases the next caption, if the screen is free and one is due. Show it at once.
 export fn Pacer.poll(edit self, now_ms: Int) -> Caption? fails Problem {
+  claim keeps_settings(old self, self)
   claim if fails { identical(self, old self) }
   claim if succeeds and result is none {
     @queue.waiting() == old @queue.waiting() and @screen_free_at == old @screen_free_at
@@ -336,6 +338,17 @@ fn columns_of(glyphs: [Glyph], layout: Layout) -> Int {
   require layout.top + layout.bottom <= glyphs.size
 
   width(glyphs[..layout.top]) + width(glyphs[layout.top..][..layout.bottom])
+}
+
+spec fn keeps_settings(before: Pacer, after: Pacer) -> Bool {
+  after.queue.line_width == before.queue.line_width
+    and after.timing == before.timing
+    and identical(after.styles, before.styles)
+}
+
+spec fn releases_nothing(before: Pacer, after: Pacer) -> Bool {
+  after.screen_free_at == before.screen_free_at
+    and after.last_released_id == before.last_released_id
 }
 
 spec fn is_readable(caption: Caption, timing: Timing) -> Bool {
