@@ -11,6 +11,7 @@ import ./src/breaks { Layout, choose_layout, is_caption }
 import ./src/glyph { Glyph, Source, columns, render, spaced, width }
 import ./src/language { Language, Rules, Style, Styles }
 import ./src/lines { LineWidth, caption_capacity }
+import ./src/pushes { all_from, is_in_order, splice_is_in_order }
 import ./src/queue { Misfit, Queue }
 import ./src/spelling { spell }
 import ./src/timing { Positive, Span, Time, Timing, max_time_ms }
@@ -86,6 +87,15 @@ pub type Pacer {
   next_id: Size = 1,
   last_released_id: Int = 0,
 }
+  // Waiting words are in the order of their ids. No id that's waiting or released is given again.
+  claim is_in_order(@queue.waiting())
+  claim 0 <= @last_released_id < @next_id
+  claim every glyph in @queue.waiting() { max(1, @last_released_id) <= glyph.source.id < @next_id }
+  // No delay or wait is negative.
+  claim @last_typed_at <= @now
+  claim every glyph in @queue.waiting() {
+    glyph.source.spoken_ms <= glyph.source.arrived_ms <= @last_typed_at
+  }
   // These two are proved, though pacer.h lists any `every method` claim as not proved. They're here
   // for methods that are added later. Each export repeats them, and pacer.h gives its verdict
   // there.
@@ -107,6 +117,7 @@ export fn Pacer.new(settings: Settings, english: Rules, french: Rules) -> Pacer 
       and result.timing.pause == settings.pause_ms
       and result.timing.catch_up_from == settings.catch_up_from_ms
       and not result.has_waiting_words()
+      and result.next_id == 1
   }
 
   line_width = LineWidth.of(settings.line_width) else fail :bad_line_width
@@ -132,59 +143,76 @@ export fn Pacer.push(edit self, word: Word, spoken_ms: Int, now_ms: Int) -> Int 
   claim keeps_settings(old self, self) and releases_nothing(old self, self)
   claim if fails { identical(self, old self) }
 
-  // The word goes after all that were waiting, under its own id and speaker.
+  // Ids count up, so none is given twice.
+  claim if succeeds { result == old @next_id and @next_id == result + 1 }
+
+  // It moves the clock on, and restarts the pause.
+  claim if succeeds {
+    old @now <= now_ms and @now == now_ms and @last_typed_at == now_ms
+  }
+
+  // The word goes after all that were waiting, with its id and the caller's tags and times.
   spec before = old @queue.waiting()
   claim if succeeds {
     before.size < @queue.waiting().size
       and @queue.waiting()[..before.size] == before
-      and every glyph in @queue.waiting()[before.size..] {
-        glyph.source.id == result and glyph.source.speaker == word.speaker
-      }
+      and all_from(@queue.waiting()[before.size..], word.source(result, spoken_ms, now_ms))
   }
 
   now = @checked_now(now_ms)
   spoken = Time.of(spoken_ms) else fail :bad_time
   if spoken > now { fail :not_yet_spoken }
 
-  id = @next_id
-  glyphs = @glyphs_for(word, id, spoken, now)
+  source = word.source(@next_id, spoken, now)
+  glyphs = glyphs_for(word.text, source, @styles)
   end = @queue.waiting().size
-  @rewrite(end, end, glyphs, now)
+  proof splice_is_in_order(@queue.waiting(), glyphs, [], source)
+  rewrite(edit @queue, end, end, glyphs)
+  @now = now
+  @last_typed_at = now
   @next_id += 1
-  id
+  source.id
 }
 
 // Replaces the text, language and speaker of a push, unless any of it has been released. It keeps
 // its id and its time. To insert a word, give it along with its neighbor.
 export fn Pacer.correct(edit self, id: Int, word: Word) fails Problem {
   claim keeps_settings(old self, self) and releases_nothing(old self, self)
+  claim @next_id == old @next_id and @now == old @now
   claim if fails { identical(self, old self) }
   claim if 1 <= id <= old @last_released_id { fails }
   claim others(@queue.waiting(), id) == others(old @queue.waiting(), id)
 
   (start, end) = @find(id)
-  source = @queue.waiting()[start].source
-  glyphs = @glyphs_for(word, id, source.spoken_ms, source.arrived_ms)
+  pushed = @queue.waiting()[start].source
+  source = word.source(id, pushed.spoken_ms, pushed.arrived_ms)
+  glyphs = glyphs_for(word.text, source, @styles)
+  proof splice_is_in_order(@queue.waiting()[..start], glyphs, @queue.waiting()[end..], source)
   proof others_are_kept(@queue.waiting(), start, end, glyphs, id)
-  @rewrite(start, end, glyphs, @now)
+  rewrite(edit @queue, start, end, glyphs)
+  @last_typed_at = @now
 }
 
 // Takes a push back, unless any of it has been released. Closing marks that were pushed after it
 // join the word before it.
 export fn Pacer.remove(edit self, id: Int) fails Problem {
   claim keeps_settings(old self, self) and releases_nothing(old self, self)
+  claim @next_id == old @next_id and @now == old @now
   claim if fails { identical(self, old self) }
   claim if 1 <= id <= old @last_released_id { fails }
   claim others(@queue.waiting(), id) == others(old @queue.waiting(), id)
 
   (start, end) = @find(id)
   proof others_are_kept(@queue.waiting(), start, end, [], id)
-  @rewrite(start, end, [], @now)
+  rewrite(edit @queue, start, end, [])
+  @last_typed_at = @now
 }
 
 // Releases the next caption, if the screen is free and one is due. Show it at once.
 export fn Pacer.poll(edit self, now_ms: Int) -> Caption? fails Problem {
   claim keeps_settings(old self, self)
+  claim @next_id == old @next_id and @last_typed_at == old @last_typed_at
+  claim if succeeds { @now == now_ms }
   claim if fails { identical(self, old self) }
   claim if succeeds and result is none {
     @queue.waiting() == old @queue.waiting() and @screen_free_at == old @screen_free_at
@@ -254,12 +282,19 @@ export fn Pacer.poll(edit self, now_ms: Int) -> Caption? fails Problem {
 // Returns how long ago the next word to be shown was spoken, as of the last push or poll. It's 0 if
 // no word is waiting.
 export fn Pacer.delay_ms(self) -> Int {
+  claim result >= 0
+  claim result == @now - (@queue.waiting().first()?.source.spoken_ms else @now)
+
   first = @queue.waiting().first() else return 0
   @now - first.source.spoken_ms
 }
 
 // At the end of a briefing, keep polling until this is false.
-export fn Pacer.has_waiting_words(self) -> Bool { not @queue.waiting().is_empty() }
+export fn Pacer.has_waiting_words(self) -> Bool {
+  claim result == (@queue.waiting().size > 0)
+
+  not @queue.waiting().is_empty()
+}
 
 fn Pacer.checked_now(self, now_ms: Int) -> Time fails Problem {
   now = Time.of(now_ms) else fail :bad_time
@@ -267,20 +302,20 @@ fn Pacer.checked_now(self, now_ms: Int) -> Time fails Problem {
   now
 }
 
-fn Pacer.glyphs_for(self, word: Word, id: Int, spoken_ms: Time, arrived_ms: Time) -> List<Glyph>
-    fails Problem {
-  claim if succeeds {
-    result.size > 0 and every glyph in result {
-      glyph.source
-        == Source { id, speaker: word.speaker, language: word.language, spoken_ms, arrived_ms }
-    }
-  }
+fn Word.source(self, id: Int, spoken_ms: Time, arrived_ms: Time) -> Source {
+  claim result.id == id and result.speaker == @speaker and result.language == @language
+  claim result.spoken_ms == spoken_ms and result.arrived_ms == arrived_ms
 
-  text = word.text.utf8() else fail :bad_text
+  Source { id, speaker: @speaker, language: @language, spoken_ms, arrived_ms }
+}
+
+fn glyphs_for(typed: [u8], source: Source, styles: Styles) -> List<Glyph> fails Problem {
+  claim if succeeds { result.size > 0 and all_from(result, source) }
+
+  text = typed.utf8() else fail :bad_text
   if text.chars.any(c => unicode.category(c) is :control and not c.is_space()) { fail :bad_text }
 
-  source = Source { id, speaker: word.speaker, language: word.language, spoken_ms, arrived_ms }
-  glyphs = spell(text, source, @styles)
+  glyphs = spell(text, source, styles)
   if glyphs.is_empty() { fail :blank }
   glyphs
 }
@@ -290,12 +325,10 @@ fn Pacer.find(self, id: Int) -> (Size, Size) fails Problem {
   @queue.find(id) else fail :unknown_id
 }
 
-fn Pacer.rewrite(edit self, start: Size, end: Size, glyphs: [Glyph], now: Time) fails Problem {
-  require start <= end <= @queue.waiting().size
+fn rewrite(edit queue: Queue, start: Size, end: Size, glyphs: [Glyph]) fails Problem {
+  require start <= end <= queue.waiting().size
 
-  @queue.replace(start, end, glyphs) catch misfit { fail problem_of(misfit) }
-  @now = now
-  @last_typed_at = now
+  queue.replace(start, end, glyphs) catch misfit { fail problem_of(misfit) }
 }
 
 table problem_of(misfit: Misfit) -> Problem {

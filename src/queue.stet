@@ -2,6 +2,7 @@
 
 import ./glyph { Glyph, advance, columns, spaced }
 import ./lines { LineWidth }
+import ./pushes { is_in_order }
 import ./runs { can_be_laid_out, is_run, joined_can_be_laid_out, parts_can_be_laid_out }
 
 // Text that no layout could show without parting punctuation from its word.
@@ -24,6 +25,11 @@ pub fn Queue.find(self, id: Int) -> (Size, Size)? {
   claim if result is some((start, end)) {
     start < end <= @waiting().size
       and every glyph in @waiting()[start..end] { glyph.source.id == id }
+  }
+
+  claim if result is some((start, end)) and is_in_order(@waiting()) {
+    (every glyph in @waiting()[..start] { glyph.source.id < id })
+      and every glyph in @waiting()[end..] { glyph.source.id > id }
   }
 
   waiting = @waiting()
