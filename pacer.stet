@@ -11,7 +11,9 @@ import ./src/breaks { Layout, choose_layout, is_caption }
 import ./src/glyph { Glyph, Source, columns, render, spaced, width }
 import ./src/language { Language, Rules, Style, Styles }
 import ./src/lines { LineWidth, caption_capacity }
-import ./src/pushes { all_from, is_in_order, splice_is_in_order }
+import ./src/pushes {
+  all_from, is_in_order, is_replaced, of_push, others, splice_is_in_order, splice_replaces,
+}
 import ./src/queue { Misfit, Queue }
 import ./src/spelling { spell }
 import ./src/timing { Positive, Span, Time, Timing, max_time_ms }
@@ -183,12 +185,30 @@ export fn Pacer.correct(edit self, id: Int, word: Word) fails Problem {
   claim if 1 <= id <= old @last_released_id { fails }
   claim others(@queue.waiting(), id) == others(old @queue.waiting(), id)
 
+  // The new text takes the old one's place, and the pause restarts.
+  claim if succeeds {
+    corrected = of_push(@queue.waiting(), id)
+    corrected.size > 0
+      and is_replaced(old @queue.waiting(), @queue.waiting(), id, corrected)
+      and @last_typed_at == @now
+  }
+
+  // It has the new tags and the old times, so neither its delay nor its wait starts again.
+  claim if succeeds {
+    corrected = of_push(@queue.waiting(), id)
+    every pushed in old @queue.waiting() {
+      if pushed.source.id == id {
+        all_from(corrected, word.source(id, pushed.source.spoken_ms, pushed.source.arrived_ms))
+      }
+    }
+  }
+
   (start, end) = @find(id)
   pushed = @queue.waiting()[start].source
   source = word.source(id, pushed.spoken_ms, pushed.arrived_ms)
   glyphs = glyphs_for(word.text, source, @styles)
   proof splice_is_in_order(@queue.waiting()[..start], glyphs, @queue.waiting()[end..], source)
-  proof others_are_kept(@queue.waiting(), start, end, glyphs, id)
+  proof splice_replaces(@queue.waiting(), start, end, glyphs, id)
   rewrite(edit @queue, start, end, glyphs)
   @last_typed_at = @now
 }
@@ -202,8 +222,15 @@ export fn Pacer.remove(edit self, id: Int) fails Problem {
   claim if 1 <= id <= old @last_released_id { fails }
   claim others(@queue.waiting(), id) == others(old @queue.waiting(), id)
 
+  // All of it is gone, and the pause restarts.
+  claim if succeeds {
+    is_replaced(old @queue.waiting(), @queue.waiting(), id, [])
+      and (every glyph in @queue.waiting() { glyph.source.id != id })
+      and @last_typed_at == @now
+  }
+
   (start, end) = @find(id)
-  proof others_are_kept(@queue.waiting(), start, end, [], id)
+  proof splice_replaces(@queue.waiting(), start, end, [], id)
   rewrite(edit @queue, start, end, [])
   @last_typed_at = @now
 }
@@ -403,15 +430,4 @@ spec fn shows_line(line: Line, glyphs: [Glyph], size: Int) -> Bool {
   1 <= size <= glyphs.size
     and line.text.char_list() == spaced(glyphs[..size])
     and line.speaker == glyphs[0].source.speaker
-}
-
-spec fn others(glyphs: [Glyph], id: Int) -> [Glyph] {
-  glyphs.filter(glyph => glyph.source.id != id)
-}
-
-proof fn others_are_kept(glyphs: [Glyph], start: Int, end: Int, replacement: [Glyph], id: Int) {
-  require 0 <= start <= end <= glyphs.size
-  require every glyph in glyphs[start..end] { glyph.source.id == id }
-  require every glyph in replacement { glyph.source.id == id }
-  claim others(glyphs[..start] + replacement + glyphs[end..], id) == others(glyphs, id)
 }

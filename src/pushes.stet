@@ -16,9 +16,53 @@ pub spec fn all_from(glyphs: [Glyph], source: Source) -> Bool {
   every glyph in glyphs { glyph.source == source }
 }
 
+pub spec fn of_push(glyphs: [Glyph], id: Int) -> [Glyph] {
+  glyphs.filter(glyph => glyph.source.id == id)
+}
+
+pub spec fn others(glyphs: [Glyph], id: Int) -> [Glyph] {
+  glyphs.filter(glyph => glyph.source.id != id)
+}
+
+// The push was waiting, and now just `replacement` is between the earlier and later pushes.
+pub spec fn is_replaced(before: [Glyph], after: [Glyph], id: Int, replacement: [Glyph]) -> Bool {
+  earlier = before.filter(glyph => glyph.source.id < id)
+  later = before.filter(glyph => glyph.source.id > id)
+  (any glyph in before { glyph.source.id == id }) and after == earlier + replacement + later
+}
+
 pub proof fn splice_is_in_order(front: [Glyph], middle: [Glyph], back: [Glyph], source: Source) {
   require is_in_order(front), all_from(middle, source), is_in_order(back)
   require every glyph in front { glyph.source.id < source.id }
   require every glyph in back { glyph.source.id > source.id }
   claim is_in_order(front + middle + back)
+}
+
+pub proof fn splice_replaces(glyphs: [Glyph], start: Int, end: Int, replacement: [Glyph], id: Int) {
+  require 0 <= start < end <= glyphs.size
+  require every glyph in glyphs[..start] { glyph.source.id < id }
+  require every glyph in glyphs[start..end] { glyph.source.id == id }
+  require every glyph in glyphs[end..] { glyph.source.id > id }
+  require every glyph in replacement { glyph.source.id == id }
+
+  spec spliced = glyphs[..start] + replacement + glyphs[end..]
+  claim others(spliced, id) == others(glyphs, id)
+  claim of_push(spliced, id) == replacement
+  claim is_replaced(glyphs, spliced, id, replacement)
+
+  prove glyphs == glyphs[..start] + glyphs[start..end] + glyphs[end..]
+  parts_go_by_id(glyphs[..start], glyphs[start..end], glyphs[end..], id)
+  parts_go_by_id(glyphs[..start], replacement, glyphs[end..], id)
+  prove glyphs[start].source.id == id
+}
+
+proof fn parts_go_by_id(front: [Glyph], middle: [Glyph], back: [Glyph], id: Int) {
+  require every glyph in front { glyph.source.id < id }
+  require every glyph in middle { glyph.source.id == id }
+  require every glyph in back { glyph.source.id > id }
+
+  spec whole = front + middle + back
+  claim whole.filter(glyph => glyph.source.id < id) == front
+  claim whole.filter(glyph => glyph.source.id > id) == back
+  claim of_push(whole, id) == middle and others(whole, id) == front + back
 }
