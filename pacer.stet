@@ -10,7 +10,7 @@ import unicode
 import ./src/breaks { Layout, choose_layout, is_caption }
 import ./src/glyph { Glyph, Source, columns, render, spaced, width }
 import ./src/language { Language, Rules, Style, Styles }
-import ./src/lines { LineWidth, caption_capacity }
+import ./src/lines { LineWidth, caption_capacity, has_finished_word, is_line }
 import ./src/pushes {
   all_from, is_in_order, is_replaced, of_push, others, splice_is_in_order, splice_replaces,
 }
@@ -117,9 +117,16 @@ export fn Pacer.new(settings: Settings, english: Rules, french: Rules) -> Pacer 
       and result.timing.characters_per_second == settings.characters_per_second
       and result.timing.min_display == settings.min_display_ms
       and result.timing.pause == settings.pause_ms
+      and result.timing.max_wait == settings.max_wait_ms
       and result.timing.catch_up_from == settings.catch_up_from_ms
-      and not result.has_waiting_words()
+      and result.timing.catch_up_full == settings.catch_up_full_ms
+  }
+
+  claim if succeeds {
+    not result.has_waiting_words()
       and result.next_id == 1
+      and result.now == 0
+      and result.screen_free_at == 0
   }
 
   line_width = LineWidth.of(settings.line_width) else fail :bad_line_width
@@ -254,6 +261,23 @@ export fn Pacer.poll(edit self, now_ms: Int) -> Caption? fails Problem {
     result is not none
   }
 
+  // Nor does a finished word wait past `max_wait_ms`, if the screen is free.
+  spec before = old @queue.waiting()
+  claim if succeeds
+      and now_ms >= old @screen_free_at
+      and has_finished_word(before)
+      and now_ms >= before[0].source.arrived_ms + @timing.max_wait {
+    result is not none
+  }
+
+  // Before a pause, some text is kept back for a closing mark to join. And what fits on one line
+  // waits for more, until `max_wait_ms` is up.
+  claim if succeeds and result is not none and now_ms < @last_typed_at + @timing.pause {
+    @has_waiting_words()
+      and (not is_line(before, before.size, @queue.line_width)
+        or now_ms >= before[0].source.arrived_ms + @timing.max_wait)
+  }
+
   // It starts now, and after the last one ended.
   claim if succeeds and result is some(caption) {
     old @screen_free_at <= caption.start_ms == now_ms and caption.end_ms == @screen_free_at
@@ -270,6 +294,15 @@ export fn Pacer.poll(edit self, now_ms: Int) -> Caption? fails Problem {
 
   // It's shown long enough.
   claim if succeeds and result is some(caption) { is_readable(caption, @timing) }
+
+  // Far enough behind, it gets just the minimum if a pause has made more text due.
+  claim if succeeds
+      and result is some(caption)
+      and caption.delay_ms > @timing.catch_up_full
+      and @has_waiting_words()
+      and now_ms >= @last_typed_at + @timing.pause {
+    caption.end_ms - caption.start_ms == @timing.min_display
+  }
 
   // It has one or two lines, and they fit.
   claim if succeeds and result is some(caption) {
@@ -369,6 +402,16 @@ table problem_of(misfit: Misfit) -> Problem {
 fn Pacer.due_layout(self) -> Layout? {
   claim if result is some(layout) { is_caption(@queue.waiting(), layout, @queue.line_width) }
   claim if @has_waiting_words() and @now >= @last_typed_at + @timing.pause { result is not none }
+  claim if has_finished_word(@queue.waiting())
+      and @now >= @queue.waiting()[0].source.arrived_ms + @timing.max_wait {
+    result is not none
+  }
+
+  claim if result is some(layout) and @now < @last_typed_at + @timing.pause {
+    layout.top + layout.bottom < @queue.waiting().size
+      and (not is_line(@queue.waiting(), @queue.waiting().size, @queue.line_width)
+        or @now >= @queue.waiting()[0].source.arrived_ms + @timing.max_wait)
+  }
 
   waiting = @queue.waiting()
   first = try waiting.first()

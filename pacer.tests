@@ -57,6 +57,14 @@ test "slow speech doesn't wait for a full caption, but its newest word waits for
   expect live.shown(4500) == "four?"
 }
 
+test "a word waits for just as long as the caller's max_wait_ms" {
+  max_wait_ms = each(1, 700, 8000)
+  var live = pacer(Settings { max_wait_ms, pause_ms: 60_000 })
+  _ = live.push(english("one two"), 0, 500)
+  expect live.shown(500 + max_wait_ms - 1) == ""
+  expect live.shown(500 + max_wait_ms) == "one"
+}
+
 test "a late captioner's words still gather into captions" {
   var live = pacer()
   _ = live.push(english("very"), 0, 9000)
@@ -172,6 +180,14 @@ test "a correction can change a word's text, language and speaker, and keeps its
   expect caption.lines
     == [Line { text: "Note :", speaker: 1 }, Line { text: "in Gatineau", speaker: 2 }]
   expect caption.delay_ms == 1100 and caption.last_id == 2
+}
+
+test "a correction restarts the pause, but not its word's wait" {
+  var live = pacer()
+  for at, word in ["won", "two", "three", "four"] { live.say(english(word), 900 * at) }
+  expect live.shown(2999) == ""
+  live.correct(1, english("one"))
+  expect live.shown(each(3000, 3998)) == "one two three"
 }
 
 test "a word can be corrected until its caption is released, even while another is on screen" {

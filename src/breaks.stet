@@ -5,8 +5,7 @@ import unicode
 
 import ./glyph { Glyph, has_space_before, render, width }
 import ./language { Styles }
-import ./lines { LineWidth, caption_capacity, is_line, line_sizes }
-import ./runs { can_be_laid_out }
+import ./lines { LineWidth, caption_capacity, is_line, is_ready, line_sizes }
 
 // A break's cost is the share of a line, in percent, that's worth leaving empty to avoid it.
 table Break     | cost: Int {
@@ -37,9 +36,7 @@ fn allowed_layouts(glyphs: [Glyph], line_width: LineWidth, is_complete: Bool) ->
       and (is_complete or layout.top + layout.bottom < glyphs.size)
   }
 
-  claim if is_complete and glyphs.size > 0 and can_be_laid_out(glyphs, line_width) {
-    result.size > 0
-  }
+  claim if is_ready(glyphs, line_width, is_complete) { result.size > 0 }
 
   var layouts = List<Layout>()
   for top in line_sizes(glyphs, line_width, is_complete) {
@@ -65,9 +62,7 @@ pub fn choose_layout(
       and (is_complete or layout.top + layout.bottom < glyphs.size)
   }
 
-  claim if is_complete and glyphs.size > 0 and can_be_laid_out(glyphs, line_width) {
-    result is not none
-  }
+  claim if is_ready(glyphs, line_width, is_complete) { result is not none }
 
   // Even a short caption takes the minimum time, so empty room costs more when catching up.
   room_cost = if is_behind { 300 } else { 100 }

@@ -63,6 +63,13 @@ pub spec fn columns(characters: [Char]) -> Int {
   characters.sum(character => unicode.char_width(character))
 }
 
+pub proof fn front_is_no_wider(line: [Glyph], size: Int) {
+  require 0 <= size <= line.size
+  claim columns(spaced(line[..size])) <= columns(spaced(line))
+
+  if size < line.size { front_is_no_wider(line[..line.size - 1], size) }
+}
+
 // Returns the columns that a glyph adds to a line, including any space before it.
 pub fn advance(line: [Glyph], at: Int) -> Int {
   require 0 <= at < line.size

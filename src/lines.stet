@@ -1,6 +1,6 @@
 // Finds where a line is allowed to end. The hard rules of layout are all here.
 
-import ./glyph { Glyph, advance, columns, spaced }
+import ./glyph { Glyph, advance, columns, front_is_no_wider, spaced }
 import ./runs { can_be_laid_out, run_fits }
 
 // Broadcast lines have 32 to 42 columns. There's a limit because the time to choose a caption's
@@ -18,6 +18,21 @@ pub spec fn is_line(glyphs: [Glyph], size: Int, line_width: Int) -> Bool {
     and (size == glyphs.size or not glyphs[size].is_attached())
 }
 
+// Some word is followed by another, so no more punctuation can join it.
+pub spec fn has_finished_word(glyphs: [Glyph]) -> Bool {
+  any at in 1..glyphs.size {
+    glyphs[at - 1].wants_space_after
+      and glyphs[at - 1].role is not :opening
+      and not glyphs[at].is_attached()
+  }
+}
+
+// There's something to show, without waiting for more.
+pub spec fn is_ready(glyphs: [Glyph], line_width: Int, is_complete: Bool) -> Bool {
+  can_be_laid_out(glyphs, line_width)
+    and (is_complete and glyphs.size > 0 or has_finished_word(glyphs))
+}
+
 // Returns the sizes that a line at the front of `glyphs` may have, smallest first. It only splits a
 // word that's wider than a line. Unless the text `is_complete`, its last word is kept back, since
 // closing punctuation may still follow it.
@@ -26,9 +41,8 @@ pub fn line_sizes(glyphs: [Glyph], line_width: LineWidth, is_complete: Bool) -> 
     is_line(glyphs, size, line_width) and (is_complete or size < glyphs.size)
   }
 
-  claim if is_complete and glyphs.size > 0 and can_be_laid_out(glyphs, line_width) {
-    result.size > 0
-  }
+  claim if is_ready(glyphs, line_width, is_complete) { result.size > 0 }
+  claim if is_complete and is_line(glyphs, glyphs.size, line_width) { result.last() == glyphs.size }
 
   var between_words = List<Size>(), inside_word = List<Size>(), used = 0
   for at, glyph in glyphs {
@@ -38,6 +52,8 @@ pub fn line_sizes(glyphs: [Glyph], line_width: LineWidth, is_complete: Bool) -> 
       every done in 1..at { glyphs[done].is_attached() }
     }
 
+    invariant if between_words.is_empty() { not has_finished_word(glyphs[..at]) }
+
     if at > 0 and not glyph.is_attached() {
       if glyph.source.speaker != glyphs[0].source.speaker { return between_words + [at] }
       if glyphs[at - 1].ends_word() { between_words.push(at) } else { inside_word.push(at) }
@@ -46,6 +62,7 @@ pub fn line_sizes(glyphs: [Glyph], line_width: LineWidth, is_complete: Bool) -> 
     used += advance(glyphs, at)
     if used > line_width {
       prove if can_be_laid_out(glyphs, line_width) { run_fits(glyphs, 0, at + 1, line_width) }
+      proof front_is_no_wider(glyphs, at + 1)
       return if between_words.is_empty() { inside_word } else { between_words }
     }
   }
@@ -56,6 +73,8 @@ pub fn line_sizes(glyphs: [Glyph], line_width: LineWidth, is_complete: Bool) -> 
 
 // Returns how many glyphs the fullest caption would take.
 pub fn caption_capacity(glyphs: [Glyph], line_width: LineWidth) -> Size {
+  claim if is_line(glyphs, glyphs.size, line_width) { result == glyphs.size }
+
   top = line_sizes(glyphs, line_width, true).last() else return 0
   bottom = line_sizes(glyphs[top..], line_width, true).last() else return top
   top + bottom
