@@ -8,7 +8,7 @@ must only panic explicitly
 import unicode
 
 import ./src/breaks { Layout, choose_layout, is_caption }
-import ./src/glyph { Glyph, Source, columns, render, spaced, width }
+import ./src/glyph { Glyph, Source, columns, render, spaced, text_of, text_splits, width }
 import ./src/language { Language, Rules, Style, Styles }
 import ./src/lines { LineWidth, caption_capacity, has_finished_word, is_line }
 import ./src/pushes {
@@ -17,6 +17,7 @@ import ./src/pushes {
 import ./src/queue { Misfit, Queue }
 import ./src/spelling { spell }
 import ./src/timing { Positive, Span, Time, Timing, max_time_ms }
+import ./src/words { characters_of, printed }
 
 // No setting may be negative, or over 2^31 - 1.
 pub data Settings {
@@ -168,6 +169,11 @@ export fn Pacer.push(edit self, word: Word, spoken_ms: Int, now_ms: Int) -> Int 
       and all_from(@queue.waiting()[before.size..], word.source(result, spoken_ms, now_ms))
   }
 
+  // What's added is the text that was typed.
+  claim if succeeds {
+    word.text.utf8() is some(text) and spells(@queue.waiting()[before.size..], unicode.nfc(text))
+  }
+
   now = @checked_now(now_ms)
   spoken = Time.of(spoken_ms) else fail :bad_time
   if spoken > now { fail :not_yet_spoken }
@@ -198,6 +204,11 @@ export fn Pacer.correct(edit self, id: Int, word: Word) fails Problem {
     corrected.size > 0
       and is_replaced(old @queue.waiting(), @queue.waiting(), id, corrected)
       and @last_typed_at == @now
+  }
+
+  // It's the text that was typed.
+  claim if succeeds {
+    word.text.utf8() is some(text) and spells(of_push(@queue.waiting(), id), unicode.nfc(text))
   }
 
   // It has the new tags and the old times, so neither its delay nor its wait starts again.
@@ -310,6 +321,11 @@ export fn Pacer.poll(edit self, now_ms: Int) -> Caption? fails Problem {
       and every line in caption.lines { columns(line.text.char_list()) <= @queue.line_width }
   }
 
+  // No text is dropped, repeated or reordered.
+  claim if succeeds and result is some(caption) {
+    text_on(caption.lines) + text_of(@queue.waiting()) == text_of(before)
+  }
+
   // Its lines show just the text that left the front of the queue.
   claim if succeeds and result is some(caption) {
     any layout: Layout {
@@ -371,6 +387,9 @@ fn Word.source(self, id: Int, spoken_ms: Time, arrived_ms: Time) -> Source {
 
 fn glyphs_for(typed: [u8], source: Source, styles: Styles) -> List<Glyph> fails Problem {
   claim if succeeds { result.size > 0 and all_from(result, source) }
+  claim if succeeds {
+    typed.utf8() is some(text) and spells(result, unicode.nfc(text))
+  }
 
   text = typed.utf8() else fail :bad_text
   if text.chars.any(c => unicode.category(c) is :control and not c.is_space()) { fail :bad_text }
@@ -426,13 +445,17 @@ fn Pacer.due_layout(self) -> Layout? {
 
 fn lines_of(glyphs: [Glyph], layout: Layout) -> List<Line> {
   require 1 <= layout.top, layout.top + layout.bottom <= glyphs.size
+  claim text_on(result) + text_of(glyphs[layout.top + layout.bottom..]) == text_of(glyphs)
 
+  proof text_splits(glyphs, layout.top)
+  proof text_splits(glyphs[layout.top..], layout.bottom)
   top = line_of(glyphs[..layout.top])
   if layout.bottom == 0 { [top] } else { [top, line_of(glyphs[layout.top..][..layout.bottom])] }
 }
 
 fn line_of(glyphs: [Glyph]) -> Line {
   require glyphs.size > 0
+  claim printed(characters_of(result.text)) == text_of(glyphs)
 
   Line { text: render(glyphs), speaker: glyphs[0].source.speaker }
 }
@@ -452,6 +475,14 @@ spec fn keeps_settings(before: Pacer, after: Pacer) -> Bool {
 spec fn releases_nothing(before: Pacer, after: Pacer) -> Bool {
   after.screen_free_at == before.screen_free_at
     and after.last_released_id == before.last_released_id
+}
+
+spec fn spells(glyphs: [Glyph], text: Str) -> Bool {
+  text_of(glyphs) == printed(characters_of(text))
+}
+
+spec fn text_on(lines: [Line]) -> [Char] {
+  lines.flat_map(line => printed(characters_of(line.text)))
 }
 
 spec fn is_readable(caption: Caption, timing: Timing) -> Bool {

@@ -2,30 +2,34 @@
 
 import unicode
 
-import ./glyph { Glyph, Role, Source }
+import ./glyph { Glyph, Role, Source, text_of }
 import ./language { Styles }
-
-const no_break_spaces = "\u{a0}\u{2007}\u{202f}"
+import ./pushes { all_from }
+import ./words { characters_of, graphemes_of, no_break_spaces, printed, words_of }
 
 pub fn spell(text: Str, source: Source, styles: Styles) -> List<Glyph> {
-  claim every glyph in result { glyph.source == source }
+  claim all_from(result, source)
+  claim text_of(result) == printed(characters_of(unicode.nfc(text)))
 
   var glyphs = List<Glyph>()
-  composed = unicode.nfc(text)
-  for word in unicode.split_where(composed, is_breaking_space) {
-    spell_word(edit glyphs, unicode.graphemes(word).list(), source, styles)
+  words = words_of(unicode.nfc(text))
+  for at, word in words {
+    invariant all_from(glyphs, source)
+    invariant text_of(glyphs) == words[..at].flat_map(done => printed(characters_of(done)))
+
+    spell_word(edit glyphs, graphemes_of(word), source, styles)
   }
 
   glyphs
 }
 
-fn is_breaking_space(character: Char) -> Bool {
-  character.is_space() and not no_break_spaces.chars.has(character)
-}
-
 // A word is its opening marks, its letters and then its closing marks, any of which may be missing.
 // No-break spaces among the marks are left out, since the rules say how those are spaced.
 fn spell_word(edit glyphs: List<Glyph>, word: [Str], source: Source, styles: Styles) {
+  claim if all_from(old glyphs, source) { all_from(glyphs, source) }
+  claim text_of(glyphs)
+    == text_of(old glyphs) + printed(word.flat_map(grapheme => characters_of(grapheme)))
+
   language = source.language
 
   var end = word.size
@@ -39,6 +43,9 @@ fn spell_word(edit glyphs: List<Glyph>, word: [Str], source: Source, styles: Sty
   }
 
   for at, grapheme in word {
+    invariant text_of(glyphs)
+      == text_of(old glyphs) + printed(word[..at].flat_map(done => characters_of(done)))
+
     if start <= at < end {
       is_bound = at > start and (is_unseen(grapheme) or styles.is_closing(grapheme, language))
       joins_next = at > start and styles.of(language).joining.has(grapheme)
@@ -55,7 +62,11 @@ fn spell_word(edit glyphs: List<Glyph>, word: [Str], source: Source, styles: Sty
   }
 }
 
-fn is_gap(grapheme: Str) -> Bool { no_break_spaces.contains(grapheme) }
+fn is_gap(grapheme: Str) -> Bool {
+  claim if result { printed(characters_of(grapheme)).size == 0 }
+
+  no_break_spaces.contains(grapheme)
+}
 
 fn is_unseen(grapheme: Str) -> Bool {
   is_gap(grapheme) or grapheme.chars.all(character => unicode.char_width(character) == 0)
@@ -70,8 +81,13 @@ fn add_grapheme(
   space_after: Bool,
   source: Source,
 ) {
+  claim if all_from(old glyphs, source) { all_from(glyphs, source) }
+  claim text_of(glyphs) == text_of(old glyphs) + printed(characters_of(grapheme))
+
   characters = grapheme.char_list()
   for at, character in characters {
+    invariant text_of(glyphs) == text_of(old glyphs) + printed(characters[..at])
+
     glyphs.push(Glyph {
       character,
       role: if at == 0 { role } else { :bound },

@@ -1,0 +1,62 @@
+// Splits text into words and graphemes. The unicode package can do both, but it doesn't claim to
+// keep every character, and these functions do.
+
+import unicode
+
+pub const no_break_spaces = "\u{a0}\u{2007}\u{202f}"
+
+pub spec fn characters_of(text: Str) -> [Char] { text.chars.remaining() }
+
+// All but the white space, which the rules may change.
+pub spec fn printed(characters: [Char]) -> [Char] {
+  characters.filter(character => not character.is_space())
+}
+
+// Splits at any space but a no-break one. Two spaces in a row have an empty word between them.
+pub fn words_of(text: Str) -> List<Text> {
+  claim result.flat_map(word => printed(characters_of(word))) == printed(characters_of(text))
+
+  var words = List<Text>(), word = ""
+  characters = text.char_list()
+  for at, character in characters {
+    invariant words.flat_map(done => printed(characters_of(done))) + printed(characters_of(word))
+      == printed(characters[..at])
+
+    if character.is_space() and not no_break_spaces.chars.has(character) {
+      words.push(replace(edit word, ""))
+    } else {
+      spec before = word
+      word.push_char(character)
+      prove utf8_chars(word) == utf8_chars(before) + [Int(character)]
+      prove characters_of(word) == characters_of(before) + [character]
+    }
+  }
+
+  words.push(word)
+  words
+}
+
+// A grapheme is what a reader sees as one character, such as a letter and its accents.
+pub fn graphemes_of(word: Str) -> List<Str> {
+  claim result.flat_map(grapheme => characters_of(grapheme)) == characters_of(word)
+
+  var graphemes = List<Str>(), reader = unicode.graphemes(word)
+  while not reader.rest.is_empty() {
+    invariant graphemes.flat_map(done => characters_of(done)) + characters_of(reader.rest)
+      == characters_of(word)
+
+    spec before = reader.rest
+    grapheme = reader.next() else panic("text that isn't empty has a grapheme")
+    proof characters_join(grapheme, reader.rest, before)
+    graphemes.push(grapheme)
+  }
+
+  graphemes
+}
+
+proof fn characters_join(front: Str, back: Str, whole: Str) {
+  require whole.bytes == front.bytes + back.bytes
+  claim characters_of(whole) == characters_of(front) + characters_of(back)
+
+  utf8_chars_join(front, back)
+}
