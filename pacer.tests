@@ -81,6 +81,13 @@ test "a closing mark that overflows the line takes its word along" {
   expect live.shown(5000) == "dddd :"
 }
 
+test "a closing mark doesn't begin a line when a dash follows it" {
+  var live = pacer(Settings { line_width: 12 })
+  expect live.say(french("»—"), 0) fails :stray_mark
+  live.say(french("dit « partez »—"), 0)
+  expect live.shown(1000) == "dit / « partez »—"
+}
+
 test "a closing mark is refused once its word has been released" {
   var live = pacer()
   expect live.say(english("."), 0) fails :stray_mark

@@ -46,7 +46,11 @@ fn spell_word(edit glyphs: List<Glyph>, word: [Str], source: Source, styles: Sty
     invariant text_of(glyphs)
       == text_of(old glyphs) + printed(word[..at].flat_map(done => characters_of(done)))
 
-    if start <= at < end {
+    if at == start < end and styles.is_closing(grapheme, language) and not word.any(has_letter) {
+      // Unlike .5, text such as »— isn't a word, so its first mark closes the word before it.
+      is_spaced = styles.is_spaced(grapheme, language)
+      add_grapheme(edit glyphs, grapheme, :closing, is_spaced, false, source)
+    } else if start <= at < end {
       is_bound = at > start and (is_unseen(grapheme) or styles.is_closing(grapheme, language))
       joins_next = at > start and styles.of(language).joining.has(grapheme)
       role = if is_bound { Role.bound } else { :letter }
@@ -66,6 +70,10 @@ fn is_gap(grapheme: Str) -> Bool {
   claim if result { printed(characters_of(grapheme)).size == 0 }
 
   no_break_spaces.contains(grapheme)
+}
+
+fn has_letter(grapheme: Str) -> Bool {
+  grapheme.chars.any(character => unicode.is_letter(character) or unicode.is_digit(character))
 }
 
 fn is_unseen(grapheme: Str) -> Bool {

@@ -32,6 +32,13 @@ test "a word may begin with a closing mark" {
   expect respaced("about .5 at .gc.ca", :english) == "about .5 at .gc.ca"
 }
 
+test "a closing mark joins its word even if an unlisted mark follows it" {
+  expect respaced("'stop .' Then", :english) == "'stop.' Then"
+  expect respaced("(yes )— or", :english) == "(yes)— or"
+  expect respaced("«oui »— ou", :french) == "« oui »— ou"
+  expect respaced("stop .\u{200b}", :english) == "stop.\u{200b}"
+}
+
 test "width counts columns and not bytes" {
   expect width(said("Été: là", :french)) == 8
   expect width(said("Sḵwx̱wú7mesh")) == 11
