@@ -8,7 +8,9 @@ must only panic explicitly
 import unicode
 
 import ./src/breaks { Layout, choose_layout, is_caption }
-import ./src/glyph { Glyph, Source, columns, render, spaced, text_of, text_splits, width }
+import ./src/glyph {
+  Glyph, Source, can_begin_line, columns, render, spaced, text_of, text_splits, width,
+}
 import ./src/language { Language, Rules, Style, Styles }
 import ./src/lines { LineWidth, caption_capacity, has_finished_word, is_line }
 import ./src/pushes {
@@ -502,6 +504,7 @@ spec fn shows(lines: [Line], glyphs: [Glyph], layout: Layout) -> Bool {
 
 spec fn shows_line(line: Line, glyphs: [Glyph], size: Int) -> Bool {
   1 <= size <= glyphs.size
+    and can_begin_line(glyphs[0])
     and line.text.char_list() == spaced(glyphs[..size])
     and line.speaker == glyphs[0].source.speaker
 }

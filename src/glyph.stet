@@ -23,8 +23,15 @@ pub data Glyph {
   source: Source,
 }
 
+// Claims use this and not `is_attached`, so that a slip in the code doesn't change them too.
+pub spec fn can_begin_line(glyph: Glyph) -> Bool { glyph.role is :letter | :opening }
+
 // Returns true if the glyph has to be on the same line as the one before it.
-pub fn Glyph.is_attached(self) -> Bool { @role is :bound | :closing }
+pub fn Glyph.is_attached(self) -> Bool {
+  claim result == not can_begin_line(self)
+
+  @role is :bound | :closing
+}
 
 // An opening mark belongs to the word after it, even if a space is between them.
 pub fn Glyph.ends_word(self) -> Bool { @wants_space_after and @role is not :opening }

@@ -1,6 +1,6 @@
 // Finds where a line is allowed to end. The hard rules of layout are all here.
 
-import ./glyph { Glyph, advance, columns, front_is_no_wider, spaced }
+import ./glyph { Glyph, advance, can_begin_line, columns, front_is_no_wider, spaced }
 import ./runs { can_be_laid_out, run_fits }
 
 // Broadcast lines have 32 to 42 columns. There's a limit because the time to choose a caption's
@@ -13,9 +13,9 @@ pub spec fn is_line(glyphs: [Glyph], size: Int, line_width: Int) -> Bool {
   1 <= size <= glyphs.size
     and columns(spaced(glyphs[..size])) <= line_width
     and (every at in 0..size {
-      glyphs[at].is_attached() or glyphs[at].source.speaker == glyphs[0].source.speaker
+      not can_begin_line(glyphs[at]) or glyphs[at].source.speaker == glyphs[0].source.speaker
     })
-    and (size == glyphs.size or not glyphs[size].is_attached())
+    and (size == glyphs.size or can_begin_line(glyphs[size]))
 }
 
 // Some word is followed by another, so no more punctuation can join it.
@@ -23,7 +23,7 @@ pub spec fn has_finished_word(glyphs: [Glyph]) -> Bool {
   any at in 1..glyphs.size {
     glyphs[at - 1].wants_space_after
       and glyphs[at - 1].role is not :opening
-      and not glyphs[at].is_attached()
+      and can_begin_line(glyphs[at])
   }
 }
 
@@ -49,7 +49,7 @@ pub fn line_sizes(glyphs: [Glyph], line_width: LineWidth, is_complete: Bool) -> 
     invariant used == columns(spaced(glyphs[..at])) and used <= line_width
 
     invariant if between_words.is_empty() and inside_word.is_empty() {
-      every done in 1..at { glyphs[done].is_attached() }
+      every done in 1..at { not can_begin_line(glyphs[done]) }
     }
 
     invariant if between_words.is_empty() { not has_finished_word(glyphs[..at]) }

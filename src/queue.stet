@@ -1,6 +1,6 @@
 // The glyphs that haven't been released yet, in order.
 
-import ./glyph { Glyph, advance, columns, spaced }
+import ./glyph { Glyph, advance, can_begin_line, columns, spaced }
 import ./lines { LineWidth }
 import ./pushes { is_in_order }
 import ./runs { can_be_laid_out, is_run, joined_can_be_laid_out, parts_can_be_laid_out }
@@ -62,7 +62,7 @@ pub fn Queue.replace(edit self, start: Size, end: Size, glyphs: [Glyph]) fails M
 
 pub fn Queue.release(edit self, count: Size) {
   proved require count <= @waiting().size
-  proved require count == @waiting().size or not @waiting()[count].is_attached()
+  proved require count == @waiting().size or can_begin_line(@waiting()[count])
   claim @waiting() == old @waiting()[count..]
 
   proof parts_can_be_laid_out(@waiting(), count, @line_width)

@@ -1,12 +1,12 @@
 // A run is a glyph and those attached to it, such as a letter and its closing marks. No line can
 // end inside one. These terms and lemmas are for the proof that a caption can always be made.
 
-import ./glyph { Glyph, columns, spaced }
+import ./glyph { Glyph, can_begin_line, columns, spaced }
 
 pub spec fn is_run(glyphs: [Glyph], start: Int, end: Int) -> Bool {
   0 <= start < end <= glyphs.size
-    and not glyphs[start].is_attached()
-    and every at in start + 1..end { glyphs[at].is_attached() }
+    and can_begin_line(glyphs[start])
+    and every at in start + 1..end { not can_begin_line(glyphs[at]) }
 }
 
 pub spec fn run_fits(glyphs: [Glyph], start: Int, end: Int, line_width: Int) -> Bool {
@@ -15,14 +15,14 @@ pub spec fn run_fits(glyphs: [Glyph], start: Int, end: Int, line_width: Int) -> 
 
 // The first glyph can begin a line, and every run fits on one.
 pub spec fn can_be_laid_out(glyphs: [Glyph], line_width: Int) -> Bool {
-  (glyphs.size == 0 or not glyphs[0].is_attached())
+  (glyphs.size == 0 or can_begin_line(glyphs[0]))
     and every start: Int, end: Int { run_fits(glyphs, start, end, line_width) }
 }
 
 pub proof fn parts_can_be_laid_out(glyphs: [Glyph], at: Int, line_width: Int) {
   require can_be_laid_out(glyphs, line_width), 0 <= at <= glyphs.size
   claim can_be_laid_out(glyphs[..at], line_width)
-  claim if at == glyphs.size or not glyphs[at].is_attached() {
+  claim if at == glyphs.size or can_begin_line(glyphs[at]) {
     can_be_laid_out(glyphs[at..], line_width)
   }
 
