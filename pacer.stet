@@ -11,15 +11,16 @@ import ./src/breaks { Layout, choose_layout, is_caption }
 import ./src/glyph {
   Glyph, Source, can_begin_line, columns, render, spaced, text_of, text_splits, width,
 }
-import ./src/language { Language, Rules, Style, Styles }
+import ./src/language { Language, Rules, Style, Styles, has_marks_of }
 import ./src/lines { LineWidth, caption_capacity, has_finished_word, is_line }
+import ./src/marks { places_in_words, places_of }
 import ./src/pushes {
   all_from, is_in_order, is_replaced, of_push, others, splice_is_in_order, splice_replaces,
 }
 import ./src/queue { Misfit, Queue }
 import ./src/spelling { spell }
 import ./src/timing { Positive, Span, Time, Timing, max_time_ms }
-import ./src/words { characters_of, printed }
+import ./src/words { characters_of, printed, words_of }
 
 // No setting may be negative, or over 2^31 - 1.
 pub data Settings {
@@ -126,6 +127,10 @@ export fn Pacer.new(settings: Settings, english: Rules, french: Rules) -> Pacer 
   }
 
   claim if succeeds {
+    has_marks_of(result.styles.english, english) and has_marks_of(result.styles.french, french)
+  }
+
+  claim if succeeds {
     not result.has_waiting_words()
       and result.next_id == 1
       and result.now == 0
@@ -173,7 +178,8 @@ export fn Pacer.push(edit self, word: Word, spoken_ms: Int, now_ms: Int) -> Int 
 
   // What's added is the text that was typed.
   claim if succeeds {
-    word.text.utf8() is some(text) and spells(@queue.waiting()[before.size..], unicode.nfc(text))
+    word.text.utf8() is some(text)
+      and spells(@queue.waiting()[before.size..], unicode.nfc(text), word.language, @styles)
   }
 
   now = @checked_now(now_ms)
@@ -210,7 +216,8 @@ export fn Pacer.correct(edit self, id: Int, word: Word) fails Problem {
 
   // It's the text that was typed.
   claim if succeeds {
-    word.text.utf8() is some(text) and spells(of_push(@queue.waiting(), id), unicode.nfc(text))
+    word.text.utf8() is some(text)
+      and spells(of_push(@queue.waiting(), id), unicode.nfc(text), word.language, @styles)
   }
 
   // It has the new tags and the old times, so neither its delay nor its wait starts again.
@@ -390,7 +397,7 @@ fn Word.source(self, id: Int, spoken_ms: Time, arrived_ms: Time) -> Source {
 fn glyphs_for(typed: [u8], source: Source, styles: Styles) -> List<Glyph> fails Problem {
   claim if succeeds { result.size > 0 and all_from(result, source) }
   claim if succeeds {
-    typed.utf8() is some(text) and spells(result, unicode.nfc(text))
+    typed.utf8() is some(text) and spells(result, unicode.nfc(text), source.language, styles)
   }
 
   text = typed.utf8() else fail :bad_text
@@ -479,8 +486,10 @@ spec fn releases_nothing(before: Pacer, after: Pacer) -> Bool {
     and after.last_released_id == before.last_released_id
 }
 
-spec fn spells(glyphs: [Glyph], text: Str) -> Bool {
+// The glyphs are the text's characters, and a line can begin just where the caller's rules allow.
+spec fn spells(glyphs: [Glyph], text: Str, language: Language, styles: Styles) -> Bool {
   text_of(glyphs) == printed(characters_of(text))
+    and places_of(glyphs) == places_in_words(words_of(text), language, styles)
 }
 
 spec fn text_on(lines: [Line]) -> [Char] {

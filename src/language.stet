@@ -2,6 +2,8 @@
 
 import unicode
 
+import ./words { graphemes_of }
+
 pub type Language = english | french
 
 // One language's rules. A field of marks lists characters, as in ".,?!". A field of words lists
@@ -37,7 +39,22 @@ pub data Style {
   keep_with_next: Set<Text>,
 }
 
+// The style has just the caller's marks, of the three kinds that decide where a line can begin.
+pub spec fn has_marks_of(style: Style, rules: Rules) -> Bool {
+  lists(rules.opening_marks, style.opening)
+    and lists(rules.closing_marks, style.closing)
+    and lists(rules.joining_marks, style.joining)
+}
+
+spec fn lists(marks: Str, set: Set<Text>) -> Bool {
+  every mark: Text {
+    set.has(mark) == any listed in graphemes_of(unicode.nfc(marks)) { listed == mark }
+  }
+}
+
 pub fn Style.new(rules: Rules) -> Style {
+  claim has_marks_of(result, rules)
+
   Style {
     opening: mark_set(rules.opening_marks),
     closing: mark_set(rules.closing_marks),
@@ -51,8 +68,19 @@ pub fn Style.new(rules: Rules) -> Style {
 }
 
 fn mark_set(marks: Str) -> Set<Text> {
+  claim lists(marks, result)
+
   var set = Set<Text>()
-  for mark in unicode.graphemes(unicode.nfc(marks)) { set.add(mark) }
+  composed = unicode.nfc(marks)
+  listed = graphemes_of(composed)
+  for at, mark in listed {
+    invariant every other: Text {
+      set.has(other) == any done in listed[..at] { done == other }
+    }
+
+    set.add(mark)
+  }
+
   set
 }
 
@@ -71,11 +99,44 @@ pub fn Styles.of(self, language: Language) -> read Style {
   }
 }
 
+// A mark follows its own language's rules, or the other language's if its own don't list it.
+pub spec fn opens(mark: Str, language: Language, styles: Styles) -> Bool {
+  if is_english_mark(mark, language, styles) {
+    styles.english.opening.has(mark)
+  } else {
+    styles.french.opening.has(mark)
+  }
+}
+
+pub spec fn closes(mark: Str, language: Language, styles: Styles) -> Bool {
+  if is_english_mark(mark, language, styles) {
+    styles.english.closing.has(mark)
+  } else {
+    styles.french.closing.has(mark)
+  }
+}
+
+spec fn is_english_mark(mark: Str, language: Language, styles: Styles) -> Bool {
+  if language is :english {
+    is_listed(mark, styles.english)
+  } else {
+    not is_listed(mark, styles.french)
+  }
+}
+
+spec fn is_listed(mark: Str, style: Style) -> Bool {
+  style.opening.has(mark) or style.closing.has(mark) or style.joining.has(mark)
+}
+
 pub fn Styles.is_opening(self, mark: Str, language: Language) -> Bool {
+  claim result == opens(mark, language, self)
+
   @for_mark(mark, language).opening.has(mark)
 }
 
 pub fn Styles.is_closing(self, mark: Str, language: Language) -> Bool {
+  claim result == closes(mark, language, self)
+
   @for_mark(mark, language).closing.has(mark)
 }
 

@@ -3,19 +3,25 @@
 import unicode
 
 import ./glyph { Glyph, Role, Source, text_of }
-import ./language { Styles }
+import ./language { Styles, closes, opens }
+import ./marks {
+  can_be_seen, is_alphanumeric, is_no_break, places_in_grapheme, places_in_word, places_in_words,
+  places_of,
+}
 import ./pushes { all_from }
-import ./words { characters_of, graphemes_of, no_break_spaces, printed, words_of }
+import ./words { characters_of, graphemes_of, is_no_break_space, printed, words_of }
 
 pub fn spell(text: Str, source: Source, styles: Styles) -> List<Glyph> {
   claim all_from(result, source)
   claim text_of(result) == printed(characters_of(unicode.nfc(text)))
+  claim places_of(result) == places_in_words(words_of(unicode.nfc(text)), source.language, styles)
 
   var glyphs = List<Glyph>()
   words = words_of(unicode.nfc(text))
   for at, word in words {
     invariant all_from(glyphs, source)
     invariant text_of(glyphs) == words[..at].flat_map(done => printed(characters_of(done)))
+    invariant places_of(glyphs) == places_in_words(words[..at], source.language, styles)
 
     spell_word(edit glyphs, graphemes_of(word), source, styles)
   }
@@ -29,22 +35,32 @@ fn spell_word(edit glyphs: List<Glyph>, word: [Str], source: Source, styles: Sty
   claim if all_from(old glyphs, source) { all_from(glyphs, source) }
   claim text_of(glyphs)
     == text_of(old glyphs) + printed(word.flat_map(grapheme => characters_of(grapheme)))
+  claim places_of(glyphs)
+    == places_of(old glyphs) + places_in_word(word, word.size, source.language, styles)
 
   language = source.language
 
   var end = word.size
   while end > 0 and (is_gap(word[end - 1]) or styles.is_closing(word[end - 1], language)) {
+    invariant every at in end..word.size {
+      is_no_break(word[at]) or closes(word[at], language, styles)
+    }
+
     end -= 1
   }
 
   var start = 0
   while start < end and (is_gap(word[start]) or styles.is_opening(word[start], language)) {
+    invariant every at in 0..start { is_no_break(word[at]) or opens(word[at], language, styles) }
+
     start += 1
   }
 
   for at, grapheme in word {
     invariant text_of(glyphs)
       == text_of(old glyphs) + printed(word[..at].flat_map(done => characters_of(done)))
+    invariant places_of(glyphs)
+      == places_of(old glyphs) + places_in_word(word, at, language, styles)
 
     if at == start < end and styles.is_closing(grapheme, language) and not word.any(has_letter) {
       // Unlike .5, text such as »— isn't a word, so its first mark closes the word before it.
@@ -68,15 +84,20 @@ fn spell_word(edit glyphs: List<Glyph>, word: [Str], source: Source, styles: Sty
 
 fn is_gap(grapheme: Str) -> Bool {
   claim if result { printed(characters_of(grapheme)).size == 0 }
+  claim result == is_no_break(grapheme)
 
-  no_break_spaces.contains(grapheme)
+  grapheme.chars.all(is_no_break_space)
 }
 
 fn has_letter(grapheme: Str) -> Bool {
+  claim result == is_alphanumeric(grapheme)
+
   grapheme.chars.any(character => unicode.is_letter(character) or unicode.is_digit(character))
 }
 
 fn is_unseen(grapheme: Str) -> Bool {
+  claim result == not can_be_seen(grapheme)
+
   is_gap(grapheme) or grapheme.chars.all(character => unicode.char_width(character) == 0)
 }
 
@@ -91,10 +112,15 @@ fn add_grapheme(
 ) {
   claim if all_from(old glyphs, source) { all_from(glyphs, source) }
   claim text_of(glyphs) == text_of(old glyphs) + printed(characters_of(grapheme))
+  claim places_of(glyphs)
+    == places_of(old glyphs)
+      + places_in_grapheme(characters_of(grapheme), role is :letter | :opening)
 
   characters = grapheme.char_list()
   for at, character in characters {
     invariant text_of(glyphs) == text_of(old glyphs) + printed(characters[..at])
+    invariant places_of(glyphs)
+      == places_of(old glyphs) + places_in_grapheme(characters[..at], role is :letter | :opening)
 
     glyphs.push(Glyph {
       character,

@@ -3,8 +3,6 @@
 
 import unicode
 
-pub const no_break_spaces = "\u{a0}\u{2007}\u{202f}"
-
 pub spec fn characters_of(text: Str) -> [Char] { text.chars.remaining() }
 
 // All but the white space, which the rules may change.
@@ -12,17 +10,37 @@ pub spec fn printed(characters: [Char]) -> [Char] {
   characters.filter(character => not character.is_space())
 }
 
+spec fn parts_words(character: Char) -> Bool {
+  character.is_space() and character is not '\u{a0}' | '\u{2007}' | '\u{202f}'
+}
+
+spec fn with_plain_spaces(characters: [Char]) -> [Char] {
+  characters.map(character => if parts_words(character) { ' ' } else { character })
+}
+
 // Splits at any space but a no-break one. Two spaces in a row have an empty word between them.
 pub fn words_of(text: Str) -> List<Text> {
   claim result.flat_map(word => printed(characters_of(word))) == printed(characters_of(text))
+
+  // It splits at those spaces, and nowhere else.
+  claim every word in result {
+    not characters_of(word).any(character => parts_words(character))
+  }
+
+  claim result.flat_map(word => characters_of(word) + [' '])
+    == with_plain_spaces(characters_of(text)) + [' ']
 
   var words = List<Text>(), word = ""
   characters = text.char_list()
   for at, character in characters {
     invariant words.flat_map(done => printed(characters_of(done))) + printed(characters_of(word))
       == printed(characters[..at])
+    invariant words.flat_map(done => characters_of(done) + [' ']) + characters_of(word)
+      == with_plain_spaces(characters[..at])
+    invariant not characters_of(word).any(other => parts_words(other))
+    invariant every done in words { not characters_of(done).any(other => parts_words(other)) }
 
-    if character.is_space() and not no_break_spaces.chars.has(character) {
+    if character.is_space() and not is_no_break_space(character) {
       words.push(replace(edit word, ""))
     } else {
       spec before = word
@@ -34,6 +52,10 @@ pub fn words_of(text: Str) -> List<Text> {
 
   words.push(word)
   words
+}
+
+pub fn is_no_break_space(character: Char) -> Bool {
+  character is '\u{a0}' | '\u{2007}' | '\u{202f}'
 }
 
 // A grapheme is what a reader sees as one character, such as a letter and its accents.

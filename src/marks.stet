@@ -1,0 +1,90 @@
+// Says for claims where the caller's rules let a line begin in typed text. It calls nothing in
+// spelling.stet, which is proved to agree with it.
+
+import unicode
+
+import ./glyph { Glyph, can_begin_line }
+import ./language { Language, Styles, closes, opens }
+import ./words { characters_of, graphemes_of, printed }
+
+// A character that isn't white space, and whether a line can begin with it.
+pub data Place { character: Char, can_begin_line: Bool }
+
+pub spec fn places_of(glyphs: [Glyph]) -> [Place] {
+  glyphs.flat_map(glyph => place(glyph.character, can_begin_line(glyph)))
+}
+
+pub spec fn places_in_words(words: [Text], language: Language, styles: Styles) -> [Place] {
+  words.flat_map(
+    word => places_in_word(graphemes_of(word), graphemes_of(word).size, language, styles)
+  )
+}
+
+// The places in the word's first `count` graphemes.
+pub spec fn places_in_word(word: [Str], count: Int, language: Language, styles: Styles) -> [Place] {
+  if not 1 <= count <= word.size { return [] }
+  places_in_word(word, count - 1, language, styles) + places_in_grapheme(
+    characters_of(word[count - 1]),
+    can_begin_at(word, count - 1, language, styles),
+  )
+}
+
+// An accent stays with its letter.
+pub spec fn places_in_grapheme(characters: [Char], can_begin: Bool) -> [Place] {
+  claim if printed(characters).size == 0 { result.size == 0 }
+
+  last = characters.last() else return []
+  places_in_grapheme(characters[..characters.size - 1], can_begin)
+    + place(last, can_begin and characters.size == 1)
+}
+
+// A closing mark can only begin a line if it begins a word that goes on, as in .5, or opens one, as
+// in "yes". Anything else can, unless it's inside a word and can't be seen.
+pub spec fn can_begin_at(word: [Str], at: Int, language: Language, styles: Styles) -> Bool {
+  if not 0 <= at < word.size { return false }
+
+  is_first = every before in 0..at {
+    is_no_break(word[before]) or opens(word[before], language, styles)
+  }
+
+  if not closes(word[at], language, styles) { return is_first or can_be_seen(word[at]) }
+
+  goes_on = any after in at..word.size {
+    not is_no_break(word[after]) and not closes(word[after], language, styles)
+  }
+
+  is_first and goes_on and (opens(word[at], language, styles) or has_letter_or_digit(word))
+}
+
+// Whatever else the rules say, a mark that its language lists as closing begins no line if it ends
+// a word, stands alone or comes after a letter.
+pub proof fn closing_marks_stay(word: [Str], at: Int, language: Language, styles: Styles) {
+  require 0 <= at < word.size, styles.of(language).closing.has(word[at])
+  require at == word.size - 1
+    or any before in word[..at] { can_be_seen(before) and not opens(before, language, styles) }
+
+  claim not can_begin_at(word, at, language, styles)
+}
+
+pub spec fn is_no_break(grapheme: Str) -> Bool {
+  every character in characters_of(grapheme) { character is '\u{a0}' | '\u{2007}' | '\u{202f}' }
+}
+
+pub spec fn can_be_seen(grapheme: Str) -> Bool {
+  not is_no_break(grapheme)
+    and any character in characters_of(grapheme) { unicode.char_width(character) > 0 }
+}
+
+pub spec fn has_letter_or_digit(word: [Str]) -> Bool {
+  any grapheme in word { is_alphanumeric(grapheme) }
+}
+
+pub spec fn is_alphanumeric(grapheme: Str) -> Bool {
+  any character in characters_of(grapheme) {
+    unicode.is_letter(character) or unicode.is_digit(character)
+  }
+}
+
+spec fn place(character: Char, can_begin: Bool) -> [Place] {
+  if character.is_space() { [] } else { [Place { character, can_begin_line: can_begin }] }
+}
