@@ -15,9 +15,10 @@ import ./src/language { Language, Rules, Style, Styles, has_marks_of }
 import ./src/lines { LineWidth, caption_capacity, has_finished_word, is_line }
 import ./src/marks { places_in_words, places_of }
 import ./src/pushes {
-  all_from, is_in_order, is_replaced, of_push, others, splice_is_in_order, splice_replaces,
+  all_from, is_in_order, of_push, others, replaced, splice_is_in_order, splice_replaces,
 }
 import ./src/queue { Misfit, Queue }
+import ./src/runs { can_be_laid_out }
 import ./src/spelling { spell }
 import ./src/timing { Positive, Span, Time, Timing, max_time_ms }
 import ./src/words { characters_of, printed, words_of }
@@ -116,6 +117,7 @@ export fn describe(problem: Problem) -> Str { problem.message }
 
 // The pacer keeps its own copy of the rules.
 export fn Pacer.new(settings: Settings, english: Rules, french: Rules) -> Pacer fails Problem {
+  claim succeeds == are_in_range(settings)
   claim if succeeds {
     result.queue.line_width == settings.line_width
       and result.timing.characters_per_second == settings.characters_per_second
@@ -182,6 +184,17 @@ export fn Pacer.push(edit self, word: Word, spoken_ms: Int, now_ms: Int) -> Int 
       and spells(@queue.waiting()[before.size..], unicode.nfc(text), word.language, @styles)
   }
 
+  // It's only refused for a bad time, bad text, or marks that no line could hold.
+  claim succeeds
+    == (old @now <= now_ms <= max_time_ms
+      and 0 <= spoken_ms <= now_ms
+      and glyphs_for(
+        word.text,
+        word.source(old @next_id, spoken_ms, now_ms),
+        old @styles,
+      ) returns glyphs
+      and can_be_laid_out(before + glyphs, @queue.line_width))
+
   now = @checked_now(now_ms)
   spoken = Time.of(spoken_ms) else fail :bad_time
   if spoken > now { fail :not_yet_spoken }
@@ -210,7 +223,7 @@ export fn Pacer.correct(edit self, id: Int, word: Word) fails Problem {
   claim if succeeds {
     corrected = of_push(@queue.waiting(), id)
     corrected.size > 0
-      and is_replaced(old @queue.waiting(), @queue.waiting(), id, corrected)
+      and @queue.waiting() == replaced(old @queue.waiting(), id, corrected)
       and @last_typed_at == @now
   }
 
@@ -229,6 +242,18 @@ export fn Pacer.correct(edit self, id: Int, word: Word) fails Problem {
       }
     }
   }
+
+  // A push that's all still waiting can be corrected, to any good text that lines can hold.
+  claim succeeds
+    == (id > old @last_released_id and any pushed in old @queue.waiting() {
+      pushed.source.id == id
+        and glyphs_for(
+          word.text,
+          word.source(id, pushed.source.spoken_ms, pushed.source.arrived_ms),
+          old @styles,
+        ) returns glyphs
+        and can_be_laid_out(replaced(old @queue.waiting(), id, glyphs), @queue.line_width)
+    })
 
   (start, end) = @find(id)
   pushed = @queue.waiting()[start].source
@@ -251,10 +276,16 @@ export fn Pacer.remove(edit self, id: Int) fails Problem {
 
   // All of it is gone, and the pause restarts.
   claim if succeeds {
-    is_replaced(old @queue.waiting(), @queue.waiting(), id, [])
+    @queue.waiting() == replaced(old @queue.waiting(), id, [])
       and (every glyph in @queue.waiting() { glyph.source.id != id })
       and @last_typed_at == @now
   }
+
+  // A push that's all still waiting can be removed, if lines can hold what's left.
+  claim succeeds
+    == (id > old @last_released_id
+      and (any pushed in old @queue.waiting() { pushed.source.id == id })
+      and can_be_laid_out(replaced(old @queue.waiting(), id, []), @queue.line_width))
 
   (start, end) = @find(id)
   proof splice_replaces(@queue.waiting(), start, end, [], id)
@@ -395,6 +426,12 @@ fn Word.source(self, id: Int, spoken_ms: Time, arrived_ms: Time) -> Source {
 }
 
 fn glyphs_for(typed: [u8], source: Source, styles: Styles) -> List<Glyph> fails Problem {
+  claim if typed.utf8() is some(text)
+      and (every c in characters_of(text) { c.is_space() or unicode.category(c) is not :control })
+      and printed(characters_of(unicode.nfc(text))).size > 0 {
+    succeeds
+  }
+
   claim if succeeds { result.size > 0 and all_from(result, source) }
   claim if succeeds {
     typed.utf8() is some(text) and spells(result, unicode.nfc(text), source.language, styles)
@@ -473,6 +510,15 @@ fn columns_of(glyphs: [Glyph], layout: Layout) -> Int {
   require layout.top + layout.bottom <= glyphs.size
 
   width(glyphs[..layout.top]) + width(glyphs[layout.top..][..layout.bottom])
+}
+
+spec fn are_in_range(settings: Settings) -> Bool {
+  1 <= settings.line_width <= 255
+    and 1 <= settings.characters_per_second < 1 << 31
+    and 1 <= settings.min_display_ms < 1 << 31
+    and 0 <= settings.pause_ms < 1 << 31
+    and 0 <= settings.max_wait_ms < 1 << 31
+    and 0 <= settings.catch_up_from_ms <= settings.catch_up_full_ms < 1 << 31
 }
 
 spec fn keeps_settings(before: Pacer, after: Pacer) -> Bool {

@@ -24,11 +24,11 @@ pub spec fn others(glyphs: [Glyph], id: Int) -> [Glyph] {
   glyphs.filter(glyph => glyph.source.id != id)
 }
 
-// The push was waiting, and now just `replacement` is between the earlier and later pushes.
-pub spec fn is_replaced(before: [Glyph], after: [Glyph], id: Int, replacement: [Glyph]) -> Bool {
-  earlier = before.filter(glyph => glyph.source.id < id)
-  later = before.filter(glyph => glyph.source.id > id)
-  (any glyph in before { glyph.source.id == id }) and after == earlier + replacement + later
+// The glyphs of earlier pushes, then `replacement`, and then those of later ones.
+pub spec fn replaced(glyphs: [Glyph], id: Int, replacement: [Glyph]) -> [Glyph] {
+  glyphs.filter(glyph => glyph.source.id < id)
+    + replacement
+    + glyphs.filter(glyph => glyph.source.id > id)
 }
 
 pub proof fn splice_is_in_order(front: [Glyph], middle: [Glyph], back: [Glyph], source: Source) {
@@ -48,7 +48,7 @@ pub proof fn splice_replaces(glyphs: [Glyph], start: Int, end: Int, replacement:
   spec spliced = glyphs[..start] + replacement + glyphs[end..]
   claim others(spliced, id) == others(glyphs, id)
   claim of_push(spliced, id) == replacement
-  claim is_replaced(glyphs, spliced, id, replacement)
+  claim spliced == replaced(glyphs, id, replacement)
 
   prove glyphs == glyphs[..start] + glyphs[start..end] + glyphs[end..]
   parts_go_by_id(glyphs[..start], glyphs[start..end], glyphs[end..], id)

@@ -3,7 +3,10 @@
 import ./glyph { Glyph, advance, can_begin_line, columns, spaced }
 import ./lines { LineWidth }
 import ./pushes { is_in_order }
-import ./runs { can_be_laid_out, is_run, joined_can_be_laid_out, parts_can_be_laid_out }
+import ./runs {
+  can_be_laid_out, is_run, joined_can_be_laid_out, middle_can_be_laid_out, parts_can_be_laid_out,
+  run_fits,
+}
 
 // Text that no layout could show without parting punctuation from its word.
 pub type Misfit = stray_mark | too_wide
@@ -16,7 +19,11 @@ pub type Queue { pub readonly line_width: LineWidth, glyphs: List<Glyph> = [], r
 
 pub fn Queue.new(line_width: LineWidth) -> Queue { Queue { line_width } }
 
-pub fn Queue.waiting(self) -> [Glyph] { @glyphs[@released..] }
+pub fn Queue.waiting(self) -> [Glyph] {
+  claim @glyphs[..@released] + result == @glyphs
+
+  @glyphs[@released..]
+}
 
 // Returns where a push's glyphs start and end in `waiting()`. The search starts from the back,
 // since most corrections are to recent words.
@@ -45,13 +52,20 @@ pub fn Queue.replace(edit self, start: Size, end: Size, glyphs: [Glyph]) fails M
     @waiting() == old @waiting()[..start] + glyphs + old @waiting()[end..]
   }
 
+  claim succeeds
+    == can_be_laid_out(old @waiting()[..start] + glyphs + old @waiting()[end..], @line_width)
   claim if fails { identical(self, old self) }
 
   // Closing marks on either side may now have a different letter to share a line with.
   (before, after) = (@waiting()[..start], @waiting()[end..])
   from = before.find_last_where(glyph => not glyph.is_attached()) else 0
   to = after.find_where(glyph => not glyph.is_attached()) else after.size
-  if misfit(before[from..] + glyphs + after[..to], @line_width) is some(reason) { fail reason }
+  if misfit(before[from..] + glyphs + after[..to], @line_width) is some(reason) {
+    spec checked = before[from..] + glyphs + after[..to]
+    proof middle_can_be_laid_out(before[..from], checked, after[to..], @line_width)
+    prove before[..from] + checked + after[to..] == before + glyphs + after
+    fail reason
+  }
 
   // What's outside the checked stretch fitted already, and no run crosses into it.
   proof parts_can_be_laid_out(@waiting(), from, @line_width)
@@ -74,7 +88,7 @@ pub fn Queue.release(edit self, count: Size) {
 
 // A glyph and those attached to it can't be split, so each such run has to fit on a line.
 fn misfit(glyphs: [Glyph], line_width: LineWidth) -> Misfit? {
-  claim if result is none { can_be_laid_out(glyphs, line_width) }
+  claim (result is none) == can_be_laid_out(glyphs, line_width)
 
   if glyphs.first() is some(first) and first.is_attached() { return :stray_mark }
 
@@ -86,7 +100,10 @@ fn misfit(glyphs: [Glyph], line_width: LineWidth) -> Misfit? {
 
     if not glyph.is_attached() { (start, used) = (at, 0) }
     used += advance(glyphs[start..], at - start)
-    if used > line_width { return :too_wide }
+    if used > line_width {
+      prove not run_fits(glyphs, start, at + 1, line_width)
+      return :too_wide
+    }
   }
 
   none

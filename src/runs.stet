@@ -42,3 +42,25 @@ pub proof fn joined_can_be_laid_out(front: [Glyph], back: [Glyph], line_width: I
       and run_fits(back, start - join, end - join, line_width)
   }
 }
+
+pub proof fn middle_can_be_laid_out(
+  front: [Glyph],
+  middle: [Glyph],
+  back: [Glyph],
+  line_width: Int,
+) {
+  require front.size == 0 or middle.size > 0 and can_begin_line(middle[0])
+
+  spec whole = front + middle + back
+  claim if can_be_laid_out(whole, line_width) { can_be_laid_out(middle, line_width) }
+
+  if can_be_laid_out(whole, line_width) {
+    prove every start: Int, end: Int { run_fits(middle, start, end, line_width) } by {
+      if is_run(middle, start, end) {
+        prove whole[front.size + start..front.size + end] == middle[start..end]
+        prove is_run(whole, front.size + start, front.size + end)
+        prove run_fits(whole, front.size + start, front.size + end, line_width)
+      }
+    }
+  }
+}
