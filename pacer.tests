@@ -120,6 +120,18 @@ test "bad text and bad times are refused, and change nothing" {
   expect live.shown(1 << 60) == "kept too"
 }
 
+test "the default settings are those in README.md" {
+  expect default_settings() == Settings {
+    line_width: 32,
+    characters_per_second: 15,
+    min_display_ms: 1500,
+    pause_ms: 1000,
+    max_wait_ms: 3000,
+    catch_up_from_ms: 4000,
+    catch_up_full_ms: 10_000,
+  }
+}
+
 test "bad settings are refused" {
   expect pacer(Settings { line_width: each(0, 256) }) fails :bad_line_width
   expect pacer(Settings { characters_per_second: 0 }) fails :bad_timing

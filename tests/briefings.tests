@@ -1,5 +1,6 @@
 // Runs generated briefings through the pacer, beside a plain list of what's still to be shown. The
-// list doesn't say where to break, but it checks every caption against the rules in NOTES.md.
+// list doesn't say where to break, but it says when a caption is due and for how long, and checks
+// each against the rules in NOTES.md.
 
 import random
 
@@ -26,29 +27,57 @@ const closing_marks = ".:»"
 
 type Width = Int where 3 <= it <= 40
 type Wait = Int where 0 <= it <= 2500
-type Step = say(Sample, Bool) | correct(u8, Sample, Bool) | remove(u8) | wait(Wait)
+type Limit = Int where 0 <= it <= 8000
 
-data Cell { character: Char, id: Int, speaker: Int, spoken_ms: Int }
+// A word is pushed some time after it's spoken. A `wait` ends with a poll, and an `idle` doesn't.
+type Step =
+  | say(Sample, Bool, Wait)
+  | correct(u8, Sample, Bool)
+  | remove(u8)
+  | wait(Wait)
+  | idle(Wait)
+
+data Pace {
+  speed: Int,
+  min_display: Limit,
+  pause: Wait,
+  max_wait: Limit,
+  catch_up_from: Limit,
+  catch_up_over: Limit,
+} where 1 <= speed <= 40 and min_display >= 1
+
+fn Pace.settings(self, line_width: Width) -> Settings {
+  Settings {
+    line_width,
+    characters_per_second: @speed,
+    min_display_ms: @min_display,
+    pause_ms: @pause,
+    max_wait_ms: @max_wait,
+    catch_up_from_ms: @catch_up_from,
+    catch_up_full_ms: @catch_up_from + @catch_up_over,
+  }
+}
+
+data Push { id: Int, spoken_ms: Int, arrived_ms: Int }
+data Cell { character: Char, speaker: Int, push: Push }
 
 fn Cell.is_mark(self) -> Bool { closing_marks.chars.has(@character) }
 fn Cell.is_spacing(self) -> Bool { " _~".chars.has(@character) }
 
 data Model {
-  line_width: Int,
+  settings: Settings,
   cells: List<Cell> = [],
   now: Int = 0,
+  // The time of the last push or poll, which is all that the pacer knows of the clock.
+  last_told: Int = 0,
+  last_typed: Int = 0,
   pushes: Int = 0,
   released_id: Int = 0,
   screen_free_at: Int = 0,
 }
 
-fn cells_of(sample: Sample, id: Int, is_guest: Bool, spoken_ms: Int) -> List<Cell> {
-  "{sample.shown} ".chars.map(character => Cell {
-    character,
-    id,
-    speaker: speaker(is_guest),
-    spoken_ms,
-  })
+fn cells_of(sample: Sample, is_guest: Bool, push: Push) -> List<Cell> {
+  "{sample.shown} ".chars.map(character => Cell { character, speaker: speaker(is_guest), push })
 }
 
 fn speaker(is_guest: Bool) -> Int {
@@ -89,32 +118,80 @@ fn text_of(letters: [Letter]) -> Text {
 }
 
 // Makes a change, unless it would leave a mark with no word, or with no room beside a letter.
-fn Model.change(edit self, cells: [Cell]) -> Problem? {
+fn Model.change(edit self, cells: [Cell], typed_at: Int) -> Problem? {
   letters = letters_of(cells)
   if letters.first()?.cell.is_mark() == true { return :stray_mark }
 
   var start = 0
   for at, letter in letters {
     if not letter.cell.is_mark() { start = at }
-    if text_of(letters[start..at + 1]).char_count() > @line_width { return :too_wide }
+    if text_of(letters[start..at + 1]).char_count() > @settings.line_width { return :too_wide }
   }
 
   @cells = cells
+  @last_typed = typed_at
+  @last_told = typed_at
   none
 }
 
-fn Model.rewrite(edit self, id: Int, cells_at: fn(Int) -> List<Cell>) -> Problem? {
+fn Model.rewrite(edit self, id: Int, cells_for: fn(Push) -> List<Cell>) -> Problem? {
   if 1 <= id <= @released_id { return :already_released }
-  start = @cells.find_where(cell => cell.id == id) else return :unknown_id
-  after = @cells.filter(cell => cell.id > id)
-  @change(@cells[..start] + cells_at(@cells[start].spoken_ms) + after)
+  start = @cells.find_where(cell => cell.push.id == id) else return :unknown_id
+  after = @cells.filter(cell => cell.push.id > id)
+  @change(@cells[..start] + cells_for(@cells[start].push) + after, @last_told)
+}
+
+fn changes_speaker(letters: [Letter], at: Int) -> Bool {
+  not letters[at].cell.is_mark() and letters[at].cell.speaker != letters[0].cell.speaker
+}
+
+fn ends_word(letters: [Letter], count: Int) -> Bool {
+  count == letters.size or letters[count].gap == " " or changes_speaker(letters, count)
+}
+
+// Returns the most letters that the first line could take.
+fn Model.fullest_line(self, letters: [Letter]) -> Int {
+  var whole_words = 0, split_word = 0
+  for count in 1..=letters.size {
+    if changes_speaker(letters, count - 1) { break }
+    if text_of(letters[..count]).char_count() > @settings.line_width { break }
+    if ends_word(letters, count) {
+      whole_words = count
+    } else if not letters[count].cell.is_mark() {
+      split_word = count
+    }
+  }
+
+  if whole_words > 0 { whole_words } else { split_word }
+}
+
+fn Model.is_due(self) -> Bool {
+  first = @cells.first() else return false
+  if @now >= @last_typed + @settings.pause_ms { return true }
+
+  letters = letters_of(@cells)
+  top = @fullest_line(letters)
+  is_one_word = top == letters.size and letters.all(letter => letter.gap != " ")
+  if is_one_word { return false }
+
+  overflows = top + @fullest_line(letters[top..]) < letters.size
+  overflows or @now >= first.push.arrived_ms + @settings.max_wait_ms
+}
+
+fn Model.display_time(self, reading_ms: Int, delay_ms: Int) -> Int {
+  (from, full) = (@settings.catch_up_from_ms, @settings.catch_up_full_ms)
+  if delay_ms <= from or not @is_due() { return reading_ms }
+
+  spare_ms = reading_ms - @settings.min_display_ms
+  reading_ms
+    - if delay_ms >= full { spare_ms } else { spare_ms * (delay_ms - from) / (full - from) }
 }
 
 fn Model.check_line(edit self, text: Str, line_speaker: Int) {
   letters = letters_of(@cells)
   count = text.chars.filter(character => character != ' ').size
   expect 1 <= count <= letters.size and text == text_of(letters[..count])
-  expect text.char_count() <= @line_width
+  expect text.char_count() <= @settings.line_width
   expect letters[..count].all(each => each.cell.is_mark() or each.cell.speaker == line_speaker)
 
   if letters.get(count) is some(next) {
@@ -122,11 +199,12 @@ fn Model.check_line(edit self, text: Str, line_speaker: Int) {
     if next.gap != " " and next.cell.speaker == line_speaker {
       // A word is only split if it began the line, and still didn't fit.
       word_end = letters[1..].find_where(each => each.gap == " ") else letters.size - 1
-      expect count <= word_end and text_of(letters[..word_end + 1]).char_count() > @line_width
+      expect count <= word_end
+        and text_of(letters[..word_end + 1]).char_count() > @settings.line_width
     }
   }
 
-  @released_id = letters[count - 1].cell.id
+  @released_id = letters[count - 1].cell.push.id
   var left = count
   while @cells.first() is some(cell) and (left > 0 or cell.is_spacing()) {
     if not cell.is_spacing() { left -= 1 }
@@ -136,16 +214,17 @@ fn Model.check_line(edit self, text: Str, line_speaker: Int) {
 
 fn Model.check_caption(edit self, caption: Caption) {
   expect caption.start_ms == @now and @now >= @screen_free_at
-  expect caption.delay_ms == @now - @cells[0].spoken_ms
+  expect caption.delay_ms == @now - @cells[0].push.spoken_ms
   expect 1 <= caption.lines.size <= 2
   for line in caption.lines { @check_line(line.text, line.speaker) }
   expect caption.last_id == @released_id
 
   columns = caption.lines.sum(line => line.text.char_count())
-  expect caption.reading_ms == max(1500, (columns * 1000).ceil_div(15))
+  unhurried_ms = (columns * 1000).ceil_div(@settings.characters_per_second)
+  expect caption.reading_ms == max(@settings.min_display_ms, unhurried_ms)
   shown_ms = caption.end_ms - caption.start_ms
-  expect 1500 <= shown_ms <= caption.reading_ms
-  if caption.delay_ms <= 4000 or @cells.is_empty() { expect shown_ms == caption.reading_ms }
+  expect @settings.min_display_ms <= shown_ms <= caption.reading_ms
+  expect shown_ms == @display_time(caption.reading_ms, caption.delay_ms)
   @screen_free_at = caption.end_ms
 }
 
@@ -156,17 +235,25 @@ fn problem_in(call: fn() fails Problem) -> Problem? {
 
 fn take_step(edit live: Pacer, edit model: Model, step: Step) {
   match step {
-    :say(sample, is_guest) => {
-      spoken_ms = max(0, model.now - 500)
-      added = cells_of(sample, model.pushes + 1, is_guest, spoken_ms)
-      problem = problem_in(() => { _ = live.push(word(sample, is_guest), spoken_ms, model.now) })
-      expect problem == model.change(model.cells + added)
+    :say(sample, is_guest, lag) => {
+      push = Push {
+        id: model.pushes + 1,
+        spoken_ms: max(0, model.now - lag),
+        arrived_ms: model.now,
+      }
+
+      problem = problem_in(() => {
+        id = live.push(word(sample, is_guest), push.spoken_ms, model.now)
+        expect id == push.id
+      })
+
+      expect problem == model.change(model.cells + cells_of(sample, is_guest, push), model.now)
       if problem is none { model.pushes += 1 }
     }
     :correct(back, sample, is_guest) => {
       id = model.pushes + 1 - back % 8
       expect problem_in(() => live.correct(id, word(sample, is_guest)))
-        == model.rewrite(id, spoken_ms => cells_of(sample, id, is_guest, spoken_ms))
+        == model.rewrite(id, push => cells_of(sample, is_guest, push))
     }
     :remove(back) => {
       id = model.pushes + 1 - back % 8
@@ -174,43 +261,71 @@ fn take_step(edit live: Pacer, edit model: Model, step: Step) {
     }
     :wait(ms) => {
       model.now += ms
-      if live.poll(model.now) is some(caption) { model.check_caption(caption) }
+      model.last_told = model.now
+      polled = live.poll(model.now)
+      expect (polled is not none) == (model.now >= model.screen_free_at and model.is_due())
+      if polled is some(caption) { model.check_caption(caption) }
     }
+    :idle(ms) => model.now += ms
   }
 
   expect live.has_waiting_words() == not model.cells.is_empty()
+  expect live.delay_ms()
+    == model.last_told - (model.cells.first()?.push.spoken_ms else model.last_told)
 }
 
-fn run(line_width: Width, steps: [Step]) {
-  var live = Pacer(Settings { line_width }, english_rules(), french_rules())
-  var model = Model { line_width }
+fn run(settings: Settings, steps: [Step]) {
+  var live = Pacer(settings, english_rules(), french_rules())
+  var model = Model { settings }
   for step in steps { take_step(edit live, edit model, step) }
 
   // Once the captioner has stopped, a caption follows whenever the screen is free.
   while not model.cells.is_empty() {
-    model.now = max(model.now + 1000, model.screen_free_at)
+    model.now = max(model.now + settings.pause_ms, model.screen_free_at)
     model.check_caption(live.poll(model.now) else panic("words are stuck"))
   }
 
   expect not live.has_waiting_words()
 }
 
-test "any steps keep the rules" (line_width: Width, steps: List<Step>) { run(line_width, steps) }
+test "any steps keep the rules" (line_width: Width, pace: Pace, steps: List<Step>) {
+  run(Settings { line_width }, steps)
+  run(pace.settings(line_width), steps)
+}
 
 // Generated steps are few, so these runs are for backlogs, and for one speaker's full captions.
 test "a long briefing keeps the rules" (line_width: Width, seed: Int) {
   var rng = random.new(seed), steps = List<Step>(), is_guest = false
-  longest_wait = 1 + rng.below(2500)
+
+  // On a coarse clock, a poll often lands just on a limit.
+  tick = if rng.below(2) == 0 { 1 } else { 250 }
+  longest_wait = tick + time_up_to(edit rng, 2500 - tick, tick)
+  kinds_of_step = if rng.below(2) == 0 { 10 } else { 25 }  // The rest are waits, for slow speech.
   for _ in 0..120 {
     sample = Sample.all[rng.below(Sample.all.size)]
     if rng.below(12) == 0 { is_guest = not is_guest }
-    steps.push(match rng.below(10) {
+    if rng.below(10) == 0 { steps.push(:idle(time_up_to(edit rng, longest_wait, tick))) }
+    steps.push(match rng.below(kinds_of_step) {
       0 => :correct(u8(rng.below(8)), sample, is_guest)
       1 => :remove(u8(rng.below(8)))
-      2..=4 => :wait(rng.below(longest_wait))
-      else => :say(sample, is_guest)
+      2..=6 => :say(sample, is_guest, time_up_to(edit rng, 2500, tick))
+      else => :wait(time_up_to(edit rng, longest_wait, tick))
     })
   }
 
-  run(line_width, steps)
+  pace = Pace {
+    speed: 1 + rng.below(40),
+    min_display: tick + time_up_to(edit rng, 2000, tick),
+    pause: time_up_to(edit rng, 2500, tick),
+    max_wait: time_up_to(edit rng, 6000, tick),
+    catch_up_from: time_up_to(edit rng, 8000, tick),
+    catch_up_over: time_up_to(edit rng, 8000, tick),
+  }
+
+  run(Settings { line_width }, steps)
+  run(pace.settings(line_width), steps)
+}
+
+fn time_up_to(edit rng: random.Rng, most_ms: Int, tick: Int) -> Int {
+  tick * rng.below(most_ms / tick + 1)
 }
