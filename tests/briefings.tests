@@ -6,7 +6,7 @@ import random
 
 import /pacer { Caption, Pacer, Problem, Settings, Word }
 import /src/language { Language }
-import /src/samples { english_rules, french_rules }
+import ./shipped { shipped_rules }
 
 // What's typed, and how it should look. A _ is a space that a line shouldn't end at, and a ~ joins
 // it to its neighbor.
@@ -21,9 +21,28 @@ table Sample | typed: Str                 | language: Language | shown: Str {
   bracket    | "("                        | :english           | "(~"
   period     | "."                        | :english           | "~."
   colon      | ":"                        | :french            | "~_:"
+  possessive | "members’"                 | :english           | "members’"
+  shortened  | "don’t"                    | :english           | "don’t"
+  decade     | "’90s"                     | :english           | "’90s"
+  quote      | "‘"                        | :english           | "‘~"
+  unquote    | "’"                        | :english           | "~’"
+  unelided   | "l’"                       | :english           | "l’"
+  today      | "aujourd’hui"              | :french            | "aujourd’hui"
+  apostrophe | "’"                        | :french            | "’"
+  inner_end  | "!’"                       | :french            | "~!’~"
+  straight   | `"no"`                     | :french            | `"no"`
+  lone_quote | `"`                        | :english           | `~"`
+  guillemet  | "»"                        | :english           | "~_»"
+  dashed     | "»—"                       | :french            | "~_»—"
+  dollars    | "$ 5"                      | :english           | "$5"
+  piastres   | "5$"                       | :french            | "5_$"
 }
 
-const closing_marks = ".:»"
+// A ’ closes in English, and joins in French. A $ opens in English, and closes in French.
+table closing_marks(language: Language) -> Str {
+  :english => `.:!»"’`
+  :french  => `.:!»"$`
+}
 
 type Width = Int where 3 <= it <= 40
 type Wait = Int where 0 <= it <= 2500
@@ -59,9 +78,8 @@ fn Pace.settings(self, line_width: Width) -> Settings {
 }
 
 data Push { id: Int, spoken_ms: Int, arrived_ms: Int }
-data Cell { character: Char, speaker: Int, push: Push }
+data Cell { character: Char, is_mark: Bool, speaker: Int, push: Push }
 
-fn Cell.is_mark(self) -> Bool { closing_marks.chars.has(@character) }
 fn Cell.is_spacing(self) -> Bool { " _~".chars.has(@character) }
 
 data Model {
@@ -77,7 +95,14 @@ data Model {
 }
 
 fn cells_of(sample: Sample, is_guest: Bool, push: Push) -> List<Cell> {
-  "{sample.shown} ".chars.map(character => Cell { character, speaker: speaker(is_guest), push })
+  var cells = List<Cell>()
+  for at, character in "{sample.shown} ".char_list() {
+    // A sample that begins with a mark is a word, unless a ~ comes first.
+    is_mark = at > 0 and closing_marks(sample.language).chars.has(character)
+    cells.push(Cell { character, is_mark, speaker: speaker(is_guest), push })
+  }
+
+  cells
 }
 
 fn speaker(is_guest: Bool) -> Int {
@@ -120,11 +145,11 @@ fn text_of(letters: [Letter]) -> Text {
 // Makes a change, unless it would leave a mark with no word, or with no room beside a letter.
 fn Model.change(edit self, cells: [Cell], typed_at: Int) -> Problem? {
   letters = letters_of(cells)
-  if letters.first()?.cell.is_mark() == true { return :stray_mark }
+  if letters.first()?.cell.is_mark == true { return :stray_mark }
 
   var start = 0
   for at, letter in letters {
-    if not letter.cell.is_mark() { start = at }
+    if not letter.cell.is_mark { start = at }
     if text_of(letters[start..at + 1]).char_count() > @settings.line_width { return :too_wide }
   }
 
@@ -142,7 +167,7 @@ fn Model.rewrite(edit self, id: Int, cells_for: fn(Push) -> List<Cell>) -> Probl
 }
 
 fn changes_speaker(letters: [Letter], at: Int) -> Bool {
-  not letters[at].cell.is_mark() and letters[at].cell.speaker != letters[0].cell.speaker
+  not letters[at].cell.is_mark and letters[at].cell.speaker != letters[0].cell.speaker
 }
 
 fn ends_word(letters: [Letter], count: Int) -> Bool {
@@ -157,7 +182,7 @@ fn Model.fullest_line(self, letters: [Letter]) -> Int {
     if text_of(letters[..count]).char_count() > @settings.line_width { break }
     if ends_word(letters, count) {
       whole_words = count
-    } else if not letters[count].cell.is_mark() {
+    } else if not letters[count].cell.is_mark {
       split_word = count
     }
   }
@@ -192,10 +217,10 @@ fn Model.check_line(edit self, text: Str, line_speaker: Int) {
   count = text.chars.filter(character => character != ' ').size
   expect 1 <= count <= letters.size and text == text_of(letters[..count])
   expect text.char_count() <= @settings.line_width
-  expect letters[..count].all(each => each.cell.is_mark() or each.cell.speaker == line_speaker)
+  expect letters[..count].all(each => each.cell.is_mark or each.cell.speaker == line_speaker)
 
   if letters.get(count) is some(next) {
-    expect not next.cell.is_mark()
+    expect not next.cell.is_mark
     if next.gap != " " and next.cell.speaker == line_speaker {
       // A word is only split if it began the line, and still didn't fit.
       word_end = letters[1..].find_where(each => each.gap == " ") else letters.size - 1
@@ -275,7 +300,7 @@ fn take_step(edit live: Pacer, edit model: Model, step: Step) {
 }
 
 fn run(settings: Settings, steps: [Step]) {
-  var live = Pacer(settings, english_rules(), french_rules())
+  var live = Pacer(settings, shipped_rules(:english), shipped_rules(:french))
   var model = Model { settings }
   for step in steps { take_step(edit live, edit model, step) }
 
@@ -291,6 +316,20 @@ fn run(settings: Settings, steps: [Step]) {
 test "any steps keep the rules" (line_width: Width, pace: Pace, steps: List<Step>) {
   run(Settings { line_width }, steps)
   run(pace.settings(line_width), steps)
+}
+
+test "any two samples keep the rules, after a word and before one" {
+  (line_width, is_guest) = (each(3, 4, 5, 8, 32), each(false, true))
+  for first in Sample.all {
+    for second in Sample.all {
+      run(Settings { line_width }, [
+        :say(:flood, false, 0),
+        :say(first, false, 0),
+        :say(second, is_guest, 0),
+        :say(:flood, is_guest, 0),
+      ])
+    }
+  }
 }
 
 // Generated steps are few, so these runs are for backlogs, and for one speaker's full captions.
