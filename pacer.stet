@@ -338,6 +338,12 @@ export fn Pacer.poll(edit self, now_ms: Int) -> Caption? fails Problem {
     @last_released_id == (result?.last_id else old @last_released_id)
   }
 
+  // Every push that it shows any of is closed to corrections, and none is ever opened again.
+  claim @last_released_id >= old @last_released_id
+  claim every at in 0..before.size - @queue.waiting().size {
+    before[at].source.id <= @last_released_id
+  }
+
   // Its delay is that of its first word.
   claim if succeeds and result is some(caption) {
     old @queue.waiting().first()?.source.spoken_ms == now_ms - caption.delay_ms
@@ -546,6 +552,8 @@ spec fn is_readable(caption: Caption, timing: Timing) -> Bool {
   shown_ms = caption.end_ms - caption.start_ms
   length = caption.lines.sum(line => columns(line.text.char_list()))
   caption.reading_ms * timing.characters_per_second >= length * 1000
+    and (caption.reading_ms == timing.min_display
+      or (caption.reading_ms - 1) * timing.characters_per_second < length * 1000)
     and timing.min_display <= shown_ms <= caption.reading_ms
     and (shown_ms == caption.reading_ms or caption.delay_ms > timing.catch_up_from)
 }

@@ -20,6 +20,7 @@ pub data Timing {
 // Returns how long a caption of this many columns takes to read.
 pub fn Timing.reading_time(self, columns: u16) -> Positive {
   claim result >= @min_display and result * @characters_per_second >= columns * 1000
+  claim result == @min_display or (result - 1) * @characters_per_second < columns * 1000
 
   max(@min_display, (Int(columns) * 1000).ceil_div(@characters_per_second))
 }
