@@ -8,15 +8,11 @@ must only panic explicitly
 import unicode
 
 import ./src/breaks { Layout, choose_layout, is_caption }
-import ./src/glyph {
-  Glyph, Source, can_begin_line, columns, render, spaced, text_of, text_splits, width,
-}
+import ./src/glyph { Glyph, Source, can_begin_line, columns, render, spaced, text_of, width }
 import ./src/language { Language, Rules, Style, Styles, has_marks_of }
 import ./src/lines { LineWidth, caption_capacity, has_finished_word, is_line }
 import ./src/marks { places_in_words, places_of }
-import ./src/pushes {
-  all_from, is_in_order, of_push, others, replaced, splice_is_in_order, splice_replaces,
-}
+import ./src/pushes { all_from, is_in_order, of_push, others, replaced, splice_replaces }
 import ./src/queue { Misfit, Queue }
 import ./src/runs { can_be_laid_out }
 import ./src/spelling { spell }
@@ -202,7 +198,6 @@ export fn Pacer.push(edit self, word: Word, spoken_ms: Int, now_ms: Int) -> Int 
   source = word.source(@next_id, spoken, now)
   glyphs = glyphs_for(word.text, source, @styles)
   end = @queue.waiting().size
-  proof splice_is_in_order(@queue.waiting(), glyphs, [], source)
   rewrite(edit @queue, end, end, glyphs)
   @now = now
   @last_typed_at = now
@@ -259,7 +254,6 @@ export fn Pacer.correct(edit self, id: Int, word: Word) fails Problem {
   pushed = @queue.waiting()[start].source
   source = word.source(id, pushed.spoken_ms, pushed.arrived_ms)
   glyphs = glyphs_for(word.text, source, @styles)
-  proof splice_is_in_order(@queue.waiting()[..start], glyphs, @queue.waiting()[end..], source)
   proof splice_replaces(@queue.waiting(), start, end, glyphs, id)
   rewrite(edit @queue, start, end, glyphs)
   @last_typed_at = @now
@@ -499,8 +493,6 @@ fn lines_of(glyphs: [Glyph], layout: Layout) -> List<Line> {
   require 1 <= layout.top, layout.top + layout.bottom <= glyphs.size
   claim text_on(result) + text_of(glyphs[layout.top + layout.bottom..]) == text_of(glyphs)
 
-  proof text_splits(glyphs, layout.top)
-  proof text_splits(glyphs[layout.top..], layout.bottom)
   top = line_of(glyphs[..layout.top])
   if layout.bottom == 0 { [top] } else { [top, line_of(glyphs[layout.top..][..layout.bottom])] }
 }

@@ -50,11 +50,6 @@ pub fn has_space_before(glyphs: [Glyph], at: Int) -> Bool {
 // The characters that the glyphs stand for, apart from white space.
 pub spec fn text_of(glyphs: [Glyph]) -> [Char] { printed(glyphs.map(glyph => glyph.character)) }
 
-pub proof fn text_splits(glyphs: [Glyph], at: Int) {
-  require 0 <= at <= glyphs.size
-  claim text_of(glyphs) == text_of(glyphs[..at]) + text_of(glyphs[at..])
-}
-
 // The characters that a line shows, with its spaces.
 pub spec fn spaced(line: [Glyph]) -> [Char] {
   claim without_spaces(result) == without_spaces(line.map(glyph => glyph.character))

@@ -31,13 +31,6 @@ pub spec fn replaced(glyphs: [Glyph], id: Int, replacement: [Glyph]) -> [Glyph] 
     + glyphs.filter(glyph => glyph.source.id > id)
 }
 
-pub proof fn splice_is_in_order(front: [Glyph], middle: [Glyph], back: [Glyph], source: Source) {
-  require is_in_order(front), all_from(middle, source), is_in_order(back)
-  require every glyph in front { glyph.source.id < source.id }
-  require every glyph in back { glyph.source.id > source.id }
-  claim is_in_order(front + middle + back)
-}
-
 pub proof fn splice_replaces(glyphs: [Glyph], start: Int, end: Int, replacement: [Glyph], id: Int) {
   require 0 <= start < end <= glyphs.size
   require every glyph in glyphs[..start] { glyph.source.id < id }
@@ -50,10 +43,8 @@ pub proof fn splice_replaces(glyphs: [Glyph], start: Int, end: Int, replacement:
   claim of_push(spliced, id) == replacement
   claim spliced == replaced(glyphs, id, replacement)
 
-  prove glyphs == glyphs[..start] + glyphs[start..end] + glyphs[end..]
   parts_go_by_id(glyphs[..start], glyphs[start..end], glyphs[end..], id)
   parts_go_by_id(glyphs[..start], replacement, glyphs[end..], id)
-  prove glyphs[start].source.id == id
 }
 
 proof fn parts_go_by_id(front: [Glyph], middle: [Glyph], back: [Glyph], id: Int) {

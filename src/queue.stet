@@ -63,7 +63,6 @@ pub fn Queue.replace(edit self, start: Size, end: Size, glyphs: [Glyph]) fails M
   if misfit(before[from..] + glyphs + after[..to], @line_width) is some(reason) {
     spec checked = before[from..] + glyphs + after[..to]
     proof middle_can_be_laid_out(before[..from], checked, after[to..], @line_width)
-    prove before[..from] + checked + after[to..] == before + glyphs + after
     fail reason
   }
 
@@ -100,10 +99,7 @@ fn misfit(glyphs: [Glyph], line_width: LineWidth) -> Misfit? {
 
     if not glyph.is_attached() { (start, used) = (at, 0) }
     used += advance(glyphs[start..], at - start)
-    if used > line_width {
-      prove not run_fits(glyphs, start, at + 1, line_width)
-      return :too_wide
-    }
+    if used > line_width { return :too_wide }
   }
 
   none

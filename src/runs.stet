@@ -57,8 +57,6 @@ pub proof fn middle_can_be_laid_out(
   if can_be_laid_out(whole, line_width) {
     prove every start: Int, end: Int { run_fits(middle, start, end, line_width) } by {
       if is_run(middle, start, end) {
-        prove whole[front.size + start..front.size + end] == middle[start..end]
-        prove is_run(whole, front.size + start, front.size + end)
         prove run_fits(whole, front.size + start, front.size + end, line_width)
       }
     }

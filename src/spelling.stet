@@ -19,9 +19,7 @@ pub fn spell(text: Str, source: Source, styles: Styles) -> List<Glyph> {
   var glyphs = List<Glyph>()
   words = words_of(unicode.nfc(text))
   for at, word in words {
-    invariant all_from(glyphs, source)
     invariant text_of(glyphs) == words[..at].flat_map(done => printed(characters_of(done)))
-    invariant places_of(glyphs) == places_in_words(words[..at], source.language, styles)
 
     spell_word(edit glyphs, graphemes_of(word), source, styles)
   }

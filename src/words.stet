@@ -79,6 +79,4 @@ pub fn graphemes_of(word: Str) -> List<Str> {
 proof fn characters_join(front: Str, back: Str, whole: Str) {
   require whole.bytes == front.bytes + back.bytes
   claim characters_of(whole) == characters_of(front) + characters_of(back)
-
-  utf8_chars_join(front, back)
 }
