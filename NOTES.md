@@ -4,6 +4,7 @@
 - **What if closing punctuation comes after its word was released?** It can't stay with its word, and the released caption can't change. The pacer holds the newest word back until another follows or the captioner pauses. A mark that's later than that is refused, and the caller is told.
 - **What if one word is wider than a line?** It can't be dropped or overflow, so it's split across lines. Its closing punctuation stays with its last letter.
 - **Is a caption cut short when nothing is ready to follow it?** No. That would lose reading time and win back no delay, as when the captioner is late but the speaker is slow.
+- **Should ’ ever close a quotation in French?** The shipped rules list it as closing in English, but only as joining in French, and a mark follows its own tag. So in French, ‘oui’ et comes out as ‘oui’et, and a ’ that's pushed alone is a word of its own, which can begin a line. For now, quote with « » or “ ” there, and push an apostrophe with its word.
 
 ## Rules that must always hold
 1. Two captions are never on screen at once.
@@ -27,5 +28,5 @@
 - Two speakers may share a caption, a line each. The library adds no speaker's mark such as >>.
 - The newest word waits for the next word or a pause, even past `max_wait_ms`. After a pause it's shown even if it's an opening mark or an elision such as l’.
 - Words are shown in the order pushed, whatever their times. A word timed later than now is refused.
-- A correction keeps its word's time, and restarts the pause from the last push or poll. A removed id can't be corrected.
+- A correction keeps its word's time and how long it has waited. It or a removal restarts the pause from the last push or poll. A removed id can't be corrected.
 - Nothing limits the backlog. If speech outruns even the minimum display time, the delay keeps growing.

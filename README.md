@@ -76,17 +76,31 @@ Times are milliseconds on one clock that never goes back. Use a pacer from one t
 ## What's proved
 
 - A caption never starts before the last one ends.
-- It has one or two lines, and none is wider than the line width, by Unicode's column widths.
-- It's shown for at least the minimum. It gets its full time at the reading speed unless its delay is past `catch_up_from_ms`, and that delay is measured from its first word.
-- Waiting text only leaves by a correction or in a caption, whose lines show just that text, in order. Once the captioner has paused, each poll of a free screen releases some of it.
-- The words of a line have one speaker, and no line begins with a closing mark.
-- A push adds only to the end. A correction changes no waiting text but its own push's, and is refused if its id is at or before the last caption's `last_id`. A refused call changes nothing.
+- It has one or two lines, and none is wider than the line width.
+- It's shown for at least the minimum. It gets its full time at the reading speed unless its delay is past `catch_up_from_ms`. Past `catch_up_full_ms` it gets just the minimum, if the captioner has paused and more text is waiting. The delay is measured from the time that you gave its first word.
+- No word is dropped. A push adds every character of your text, in Unicode's composed form and apart from white space, after those that are waiting. They only leave by a correction, a removal or in a caption, which shows them once and in order.
+- Once the captioner has paused, each poll of a free screen releases some of the waiting text. So does one after the first word has waited `max_wait_ms`, if a space and another word follow it. Until one of those, text that fits on one line keeps waiting.
+- The words of a line have one speaker. A closing mark goes with its word, whoever it's tagged with.
+- No line begins with a mark that your rules list as closing, unless it begins a word that goes on, as in .5 or "yes". A mark that its own language doesn't list follows the other's rules.
+- Ids count up from 1, and none is given twice.
+- A correction puts your new text in the old one's place, and keeps its id, its spoken time and how long it has waited. A removal leaves none of the push. Neither changes another push's text, and both are refused once any of the push has been released.
+- A call is only refused for one of these: a setting or a time that's out of range or out of order; text that's blank, isn't UTF-8 or has a control character; an id that's released or isn't waiting; a closing mark with no word to join; or a letter that with its marks is wider than a line. A refused call changes nothing.
 - No index or sum in this library's code goes out of range, short of 2^56 pushes.
+
+The proofs are about the Stet source, and calls that return. They take Unicode's composed form, column widths, kinds of character and grapheme boundaries from Stet's unicode package.
 
 out/pacer.h lists the claims behind these. It puts the two `every method` claims on `pacer_Pacer` under "not proved", as it does any claim of that form, though the release proves them. They say that no call changes the settings, and that only a poll moves the end of the caption on screen. Each call repeats them as `keeps_settings` and `releases_nothing`, and there the header lists them as proved. A header from `stet build`, which proves nothing, lists every claim as not proved.
 
 ## What's only tested
 
-Those proofs start from text that has been read into letters and marks. Reading it is only tested: that no character is lost there, which ones count as closing marks, and how they're spaced. So are which words and corrections get accepted, that a correction puts in the right text, the choice among allowed breaks, when a caption is due before a pause, and that catching up keeps pace with a fast speaker. Generated briefings are checked against a plain model, and test/hosts.sh runs the C callers, with a day's backlog among the inputs.
+- Where spaces go, which includes keeping two words apart and joining an elision such as l’ to the next.
+- That a word is only split if it's wider than a line, and the choice among allowed breaks.
+- Just when a caption counts as full, and so is due at once. Also that all of the newest word is kept back until a pause, since the proof only says that some text is.
+- The exact display time while catching up, and that catching up keeps pace with a fast speaker.
+- Which reason a refusal gives.
 
-The generated C checks its arguments at run time. A language tag that isn't one of the two constants, or rules that aren't UTF-8, abort the program, as does running out of memory. Damaged text in a word is only refused.
+Generated briefings are checked against a plain model, which says when each caption is due and how long it stays. They run at generated timings as well as the defaults, by the rules in hosts/c/canadian_rules.h. test/hosts.sh runs the C callers, with a day's backlog among the inputs, and test/header.sh checks what pacer.h lists as proved.
+
+## What's checked at run time
+
+The generated C checks its arguments. A language tag that isn't one of the two constants, or rules that aren't UTF-8, abort the program, as does running out of memory. It would also abort if the unicode package found no grapheme in text that isn't empty. Damaged text in a word is only refused.
