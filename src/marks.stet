@@ -38,7 +38,7 @@ pub spec fn places_in_grapheme(characters: [Char], can_begin: Bool) -> [Place] {
     + place(last, can_begin and characters.size == 1)
 }
 
-// A closing mark can only begin a line if it begins a word that goes on, as in .5, or opens one, as
+// A closing mark can only begin a line if it leads straight into a word, as in .5, or opens one, as
 // in "yes". Anything else can, unless it's inside a word and can't be seen.
 pub spec fn can_begin_at(word: [Str], at: Int, language: Language, styles: Styles) -> Bool {
   if not 0 <= at < word.size { return false }
@@ -53,7 +53,18 @@ pub spec fn can_begin_at(word: [Str], at: Int, language: Language, styles: Style
     not is_no_break(word[after]) and not closes(word[after], language, styles)
   }
 
-  is_first and goes_on and (opens(word[at], language, styles) or has_letter_or_digit(word))
+  is_first
+    and goes_on
+    and (opens(word[at], language, styles) or leads_into_word(word, at, language, styles))
+}
+
+// There are only closing marks from `at` up to a letter or a digit.
+pub spec fn leads_into_word(word: [Str], at: Int, language: Language, styles: Styles) -> Bool {
+  at >= 0 and any letter in at..word.size {
+    is_alphanumeric(word[letter])
+      and not closes(word[letter], language, styles)
+      and every mark in at..letter { closes(word[mark], language, styles) }
+  }
 }
 
 // Whatever else the rules say, a mark that its language lists as closing begins no line if it ends
@@ -66,6 +77,14 @@ pub proof fn closing_marks_stay(word: [Str], at: Int, language: Language, styles
   claim not can_begin_at(word, at, language, styles)
 }
 
+// Nor does one that only closes, if what follows is a dash, a bracket or any other such sign.
+pub proof fn marks_before_signs_stay(word: [Str], at: Int, language: Language, styles: Styles) {
+  require 0 <= at < word.size - 1
+  require styles.of(language).closing.has(word[at]), not styles.of(language).opening.has(word[at])
+  require not is_alphanumeric(word[at + 1]), not closes(word[at + 1], language, styles)
+  claim not can_begin_at(word, at, language, styles)
+}
+
 pub spec fn is_no_break(grapheme: Str) -> Bool {
   every character in characters_of(grapheme) { character is '\u{a0}' | '\u{2007}' | '\u{202f}' }
 }
@@ -73,10 +92,6 @@ pub spec fn is_no_break(grapheme: Str) -> Bool {
 pub spec fn can_be_seen(grapheme: Str) -> Bool {
   not is_no_break(grapheme)
     and any character in characters_of(grapheme) { unicode.char_width(character) > 0 }
-}
-
-pub spec fn has_letter_or_digit(word: [Str]) -> Bool {
-  any grapheme in word { is_alphanumeric(grapheme) }
 }
 
 pub spec fn is_alphanumeric(grapheme: Str) -> Bool {
