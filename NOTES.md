@@ -20,7 +20,7 @@
 - The rules decide the spaces around a mark at either end of a word, whatever was typed, and those come out as plain spaces. Marks inside a word, as in 10:30, are left alone, and so is a no-break space there, which keeps both sides on one line.
 - A mark follows the rules of its own language tag. If only the other language lists it, it follows that one's.
 - A mark that both opens and closes, such as ", closes when it's pushed alone. To open with it, push it with its word.
-- Text that begins with a closing mark and goes on with letters or digits, such as .5, is a word. If it has neither, as in »—, the mark closes the word before it.
+- Closing marks that lead straight into a letter or a digit, as in .5, begin a word. Before anything else, as in »—dit or $/h, they close the word before them.
 - A closing mark joins the word before it, even if it's tagged with another speaker, or its own word was removed. A push or a correction that would leave it with no waiting word is refused whole.
 - So is one that would leave a letter and its closing marks wider than a line.
 - A word that's too wide is split after a hyphen or another mark where that suits, and otherwise between letters. No hyphen is added, since it could spoil an address.

@@ -81,7 +81,7 @@ Times are milliseconds on one clock that never goes back. Use a pacer from one t
 - No word is dropped. A push adds every character of your text, in Unicode's composed form and apart from white space, after those that are waiting. They only leave by a correction, a removal or in a caption, which shows them once and in order.
 - Once the captioner has paused, each poll of a free screen releases some of the waiting text. So does one after the first word has waited `max_wait_ms`, if a space and another word follow it. Until one of those, text that fits on one line keeps waiting.
 - The words of a line have one speaker. A closing mark goes with its word, whoever it's tagged with.
-- No line begins with a mark that your rules list as closing, unless it begins a word that goes on, as in .5 or "yes". A mark that its own language doesn't list follows the other's rules.
+- No line begins with a mark that your rules list as closing, unless it leads straight into a word's first letter or digit, as in .5, or is also listed as opening and begins a word, as in "yes". A mark that its own language doesn't list follows the other's rules.
 - Ids count up from 1, and none is given twice.
 - A correction puts your new text in the old one's place, and keeps its id, its spoken time and how long it has waited. A removal leaves none of the push. Neither changes another push's text, and both are refused once any of the push has been released.
 - A call is only refused for one of these: a setting or a time that's out of range or out of order; text that's blank, isn't UTF-8 or has a control character; an id that's released or isn't waiting; a closing mark with no word to join; or a letter that with its marks is wider than a line. A refused call changes nothing.

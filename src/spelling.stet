@@ -3,10 +3,10 @@
 import unicode
 
 import ./glyph { Glyph, Role, Source, text_of }
-import ./language { Styles, closes, opens }
+import ./language { Language, Styles, closes, opens }
 import ./marks {
-  can_be_seen, is_alphanumeric, is_no_break, places_in_grapheme, places_in_word, places_in_words,
-  places_of,
+  can_be_seen, is_alphanumeric, is_no_break, leads_into_word, places_in_grapheme, places_in_word,
+  places_in_words, places_of,
 }
 import ./pushes { all_from }
 import ./words { characters_of, graphemes_of, is_no_break_space, printed, words_of }
@@ -54,17 +54,14 @@ fn spell_word(edit glyphs: List<Glyph>, word: [Str], source: Source, styles: Sty
     start += 1
   }
 
+  body = if start < end { body_start(word, start, language, styles) } else { start }
   for at, grapheme in word {
     invariant text_of(glyphs)
       == text_of(old glyphs) + printed(word[..at].flat_map(done => characters_of(done)))
     invariant places_of(glyphs)
       == places_of(old glyphs) + places_in_word(word, at, language, styles)
 
-    if at == start < end and styles.is_closing(grapheme, language) and not word.any(has_letter) {
-      // Unlike .5, text such as »— isn't a word, so its first mark closes the word before it.
-      is_spaced = styles.is_spaced(grapheme, language)
-      add_grapheme(edit glyphs, grapheme, :closing, is_spaced, false, source)
-    } else if start <= at < end {
+    if body <= at < end {
       is_bound = at > start and (is_unseen(grapheme) or styles.is_closing(grapheme, language))
       joins_next = at > start and styles.of(language).joining.has(grapheme)
       role = if is_bound { Role.bound } else { :letter }
@@ -74,10 +71,30 @@ fn spell_word(edit glyphs: List<Glyph>, word: [Str], source: Source, styles: Sty
       if at < start {
         add_grapheme(edit glyphs, grapheme, :opening, false, is_spaced, source)
       } else {
-        add_grapheme(edit glyphs, grapheme, :closing, is_spaced, true, source)
+        add_grapheme(edit glyphs, grapheme, :closing, is_spaced, at >= end, source)
       }
     }
   }
+}
+
+// Closing marks at `start` belong to this word if they lead straight into a letter or a digit, as
+// in .5. Otherwise, as in »—dit, they close the word before, and this one's body comes after them.
+fn body_start(word: [Str], start: Size, language: Language, styles: Styles) -> Size {
+  require start < word.size
+  claim start <= result <= word.size
+  claim every at in start..result { closes(word[at], language, styles) }
+  claim if closes(word[start], language, styles) {
+    (result == start) == leads_into_word(word, start, language, styles)
+  }
+
+  var after = start
+  while after < word.size and styles.is_closing(word[after], language) {
+    invariant every at in start..after { closes(word[at], language, styles) }
+
+    after += 1
+  }
+
+  if after < word.size and has_letter(word[after]) { start } else { after }
 }
 
 fn is_gap(grapheme: Str) -> Bool {

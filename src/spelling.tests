@@ -30,12 +30,14 @@ test "a mark that only the other language lists follows that language" {
 
 test "a word may begin with a closing mark" {
   expect respaced("about .5 at .gc.ca", :english) == "about .5 at .gc.ca"
+  expect respaced("so ...and then", :english) == "so ...and then"
 }
 
 test "a closing mark joins its word even if an unlisted mark follows it" {
   expect respaced("'stop .' Then", :english) == "'stop.' Then"
   expect respaced("(yes )— or", :english) == "(yes)— or"
   expect respaced("«oui »— ou", :french) == "« oui »— ou"
+  expect respaced("«oui .»—ou", :french) == "« oui. »—ou"
   expect respaced("stop .\u{200b}", :english) == "stop.\u{200b}"
 }
 

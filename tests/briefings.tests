@@ -34,6 +34,7 @@ table Sample | typed: Str                 | language: Language | shown: Str {
   lone_quote | `"`                        | :english           | `~"`
   guillemet  | "»"                        | :english           | "~_»"
   dashed     | "»—"                       | :french            | "~_»—"
+  resumed    | "»—dit"                    | :french            | "~_»—dit"
   dollars    | "$ 5"                      | :english           | "$5"
   piastres   | "5$"                       | :french            | "5_$"
 }
