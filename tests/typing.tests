@@ -25,3 +25,8 @@ test "a closing mark stays with its word when a dash and another word follow it"
   expect lines(["(at noon", ")—or so"], :english) == ["(at noon)—or so"]
   expect lines(["Environ 17,75 $/h"], :french, 13) == ["Environ", "17,75 $/h"]
 }
+
+test "a quotation opens after an elision" {
+  expect lines(["Voici l’« état »"], :french, 10) == ["Voici", "l’« état »"]
+  expect lines(["l’«eau»"], :french) == ["l’« eau »"]
+}
