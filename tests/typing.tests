@@ -30,3 +30,18 @@ test "a quotation opens after an elision" {
   expect lines(["Voici l’« état »"], :french, 10) == ["Voici", "l’« état »"]
   expect lines(["l’«eau»"], :french) == ["l’« eau »"]
 }
+
+table Enclosure | opening: Str | closing: Str | shown: Str {
+  guillemets    | "«"          | "»"          | "« eau »"
+  quotes        | "“"          | "”"          | "“eau”"
+  brackets      | "["          | "]"          | "[eau]"
+  nested        | "«\u{a0}("   | ")»"         | "« (eau) »"
+}
+
+test "an opening mark is spaced by the rules and keeps its word, whatever sign comes before it" {
+  before = each("", "l’", "qu'", "ex-", "ou/", "dit—", "dit,")
+  (marks, space) = (each(Enclosure.all), each("", " ", "\u{a0}", "\u{202f}"))
+  typed = "Ah {before}{marks.opening}{space}eau{space}{marks.closing}"
+  shown = "{before}{marks.shown}"
+  expect lines([typed], :french, shown.char_count()) == ["Ah", shown]
+}
