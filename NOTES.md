@@ -17,7 +17,7 @@
 
 ## Other rules
 - Text is shown in Unicode's composed form (NFC). Most characters take one column, a combining accent none, and a wide character two.
-- The rules decide the spaces around a mark at either end of a word, whatever was typed, and those come out as plain spaces. Marks inside a word, as in 10:30, are left alone, and so is a no-break space there, which keeps both sides on one line.
+- The rules decide the spaces around a mark at either end of a word, whatever was typed, and those come out as plain spaces. So they do for an opening mark that follows another sign, as in l’«eau». Other marks inside a word, as in 10:30, are left alone, and so is a no-break space there, which keeps both sides on one line.
 - A mark follows the rules of its own language tag. If only the other language lists it, it follows that one's.
 - A mark that both opens and closes, such as ", closes when it's pushed alone. To open with it, push it with its word.
 - Closing marks that lead straight into a letter or a digit, as in .5, begin a word. Before anything else, as in »—dit or $/h, they close the word before them.

@@ -61,20 +61,33 @@ fn spell_word(edit glyphs: List<Glyph>, word: [Str], source: Source, styles: Sty
     invariant places_of(glyphs)
       == places_of(old glyphs) + places_in_word(word, at, language, styles)
 
-    if body <= at < end {
+    is_in_body = body <= at < end
+    if is_gap(grapheme) and (not is_in_body or glyphs.last()?.role == :opening) { continue }
+
+    if at < start or is_in_body and opens_after(glyphs, grapheme, language, styles) {
+      is_spaced = styles.is_spaced(grapheme, language)
+      add_grapheme(edit glyphs, grapheme, :opening, false, is_spaced, source)
+    } else if is_in_body {
       is_bound = at > start and (is_unseen(grapheme) or styles.is_closing(grapheme, language))
       joins_next = at > start and styles.of(language).joining.has(grapheme)
       role = if is_bound { Role.bound } else { :letter }
       add_grapheme(edit glyphs, grapheme, role, false, at == end - 1 and not joins_next, source)
-    } else if not is_gap(grapheme) {
+    } else {
       is_spaced = styles.is_spaced(grapheme, language)
-      if at < start {
-        add_grapheme(edit glyphs, grapheme, :opening, false, is_spaced, source)
-      } else {
-        add_grapheme(edit glyphs, grapheme, :closing, is_spaced, at >= end, source)
-      }
+      add_grapheme(edit glyphs, grapheme, :closing, is_spaced, at >= end, source)
     }
   }
+}
+
+// Inside a word, a mark opens after another sign, as in l’«eau», but not as in élu(e) or US$.
+fn opens_after(before: [Glyph], mark: Str, language: Language, styles: Styles) -> Bool {
+  claim if result { can_be_seen(mark) and not closes(mark, language, styles) }
+
+  before.last() is some(last)
+    and unicode.is_punctuation_or_symbol(last.character)
+    and styles.is_opening(mark, language)
+    and not styles.is_closing(mark, language)
+    and not is_unseen(mark)
 }
 
 // Closing marks at `start` belong to this word if they lead straight into a letter or a digit, as

@@ -15,6 +15,7 @@ test respaced {
   "à 10:30 sur canada.ca", :french        => "à 10:30 sur canada.ca"
   "10\u{a0}000 doses", :french            => "10\u{a0}000 doses"
   "e\u{301}te\u{301}", :french            => "été"
+  "5$ or 5\u{a0}$ US$ each", :english     => "5$ or 5\u{a0}$ US$ each"
   "", :french                             => ""
 }
 
