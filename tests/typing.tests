@@ -45,3 +45,8 @@ test "an opening mark is spaced by the rules and keeps its word, whatever sign c
   shown = "{before}{marks.shown}"
   expect lines([typed], :french, shown.char_count()) == ["Ah", shown]
 }
+
+test "a ’ that's pushed alone in French stays with its word" {
+  expect lines(["Ah", "‘oui", "’", "."], :french, 7) == ["Ah", "‘oui’."]
+  expect lines(["l", "’", "eau"], :french) == ["l’eau"]
+}
