@@ -1,5 +1,5 @@
 import ./glyph { render, width }
-import ./language { Language }
+import ./language { Language, Rules, Style }
 import ./samples { said }
 
 fn respaced(text: Str, language: Language) -> Text { render(said(text, language)) }
@@ -27,6 +27,22 @@ test "a mark is spaced by its own language tag" {
 test "a mark that only the other language lists follows that language" {
   expect respaced("«thanks»", :english) == "« thanks »"
   expect respaced("“ merci ”", :french) == "“merci”"
+}
+
+test "a mark at the end of a word follows every list that it's in" {
+  (opening, closing, spaced, joining) = (each("", "/"), each("", "/"), each("", "/"), each("", "/"))
+  style = Style(Rules {
+    opening_marks: opening,
+    closing_marks: closing,
+    spaced_marks: spaced,
+    joining_marks: joining,
+  })
+
+  source = Source { id: 0, speaker: 1, language: :french, spoken_ms: 0, arrived_ms: 0 }
+  before = if closing != "" and spaced != "" { " " } else { "" }
+  after = if joining != "" { "" } else { " " }
+  expect render(spell("et/ ou", source, Styles { english: style, french: style }))
+    == "et{before}/{after}ou"
 }
 
 test "a word may begin with a closing mark" {

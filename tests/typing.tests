@@ -50,3 +50,10 @@ test "a ’ that's pushed alone in French stays with its word" {
   expect lines(["Ah", "‘oui", "’", "."], :french, 7) == ["Ah", "‘oui’."]
   expect lines(["l", "’", "eau"], :french) == ["l’eau"]
 }
+
+test "a mark that ends a word comes out the same if it's pushed alone" {
+  (language, line_width) = (each(Language.all), each(6, 7, 32))
+  mark = each(".", ",", ";", ":", "?", "!", "…", "%", ")", "]", "»", "”", "’", `"`)
+  expect lines(["Ah oui", mark, "et"], language, line_width)
+    == lines(["Ah oui{mark}", "et"], language, line_width)
+}
