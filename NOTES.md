@@ -4,7 +4,7 @@
 - **What if closing punctuation comes after its word was released?** It can't stay with its word, and the released caption can't change. The pacer holds the newest word back until another follows or the captioner pauses. A mark that's later than that is refused, and the caller is told.
 - **What if one word is wider than a line?** It can't be dropped or overflow, so it's split across lines. Its closing punctuation stays with its last letter.
 - **Is a caption cut short when nothing is ready to follow it?** No. That would lose reading time and win back no delay, as when the captioner is late but the speaker is slow.
-- **Should ’ ever close a quotation in French?** The shipped rules list it as closing in English, but only as joining in French, and a mark follows its own tag. So in French, ‘oui’ et comes out as ‘oui’et, and a ’ that's pushed alone is a word of its own, which can begin a line. For now, quote with « » or “ ” there, and push an apostrophe with its word.
+- **Should ’ ever end a quotation in French?** The rules can't tell that from an elision, so ‘oui’ et comes out as ‘oui’et, and 'oui' et likewise. The alternative is a new rule that lists the words that elide, such as l’ and qu’. For now, quote with « » or “ ” there.
 
 ## Rules that must always hold
 1. Two captions are never on screen at once.
@@ -18,7 +18,7 @@
 ## Other rules
 - Text is shown in Unicode's composed form (NFC). Most characters take one column, a combining accent none, and a wide character two.
 - The rules decide the spaces around a mark at either end of a word, whatever was typed, and those come out as plain spaces. So they do for an opening mark that follows another sign, as in l’«eau». Other marks inside a word, as in 10:30, are left alone, and so is a no-break space there, which keeps both sides on one line.
-- A mark follows the rules of its own language tag. If only the other language lists it, it follows that one's.
+- A mark follows the rules of its own language tag. If only the other language lists it, it follows that one's, except that it never joins the next word.
 - A mark that both opens and closes, such as ", closes when it's pushed alone. To open with it, push it with its word.
 - Closing marks that lead straight into a letter or a digit, as in .5, begin a word. Before anything else, as in »—dit or $/h, they close the word before them.
 - A closing mark joins the word before it, even if it's tagged with another speaker, or its own word was removed. A push or a correction that would leave it with no waiting word is refused whole.

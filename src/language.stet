@@ -15,7 +15,8 @@ pub data Rules {
   closing_marks: Text = "",
   // The opening and closing marks that a space sets off from their word, such as « » : in French.
   spaced_marks: Text = "",
-  // A word that ends in one of these joins the next with no space, as l’ does in French.
+  // A word that ends in one of these joins the next with no space, as l’ does in French. List it as
+  // closing too, if it may be pushed apart from its word.
   joining_marks: Text = "",
   // The closing marks that end a sentence, which is the best place for a break.
   sentence_marks: Text = "",

@@ -64,17 +64,18 @@ fn spell_word(edit glyphs: List<Glyph>, word: [Str], source: Source, styles: Sty
     is_in_body = body <= at < end
     if is_gap(grapheme) and (not is_in_body or glyphs.last()?.role == :opening) { continue }
 
+    is_joining = styles.of(language).joining.has(grapheme)
     if at < start or is_in_body and opens_after(glyphs, grapheme, language, styles) {
       is_spaced = styles.is_spaced(grapheme, language)
       add_grapheme(edit glyphs, grapheme, :opening, false, is_spaced, source)
     } else if is_in_body {
       is_bound = at > start and (is_unseen(grapheme) or styles.is_closing(grapheme, language))
-      joins_next = at > start and styles.of(language).joining.has(grapheme)
+      joins_next = at > start and is_joining
       role = if is_bound { Role.bound } else { :letter }
       add_grapheme(edit glyphs, grapheme, role, false, at == end - 1 and not joins_next, source)
     } else {
       is_spaced = styles.is_spaced(grapheme, language)
-      add_grapheme(edit glyphs, grapheme, :closing, is_spaced, at >= end, source)
+      add_grapheme(edit glyphs, grapheme, :closing, is_spaced, at >= end and not is_joining, source)
     }
   }
 }

@@ -28,7 +28,7 @@ table Sample | typed: Str                 | language: Language | shown: Str {
   unquote    | "’"                        | :english           | "~’"
   unelided   | "l’"                       | :english           | "l’"
   today      | "aujourd’hui"              | :french            | "aujourd’hui"
-  apostrophe | "’"                        | :french            | "’"
+  apostrophe | "’"                        | :french            | "~’~"
   inner_end  | "!’"                       | :french            | "~!’~"
   straight   | `"no"`                     | :french            | `"no"`
   lone_quote | `"`                        | :english           | `~"`
@@ -39,10 +39,10 @@ table Sample | typed: Str                 | language: Language | shown: Str {
   piastres   | "5$"                       | :french            | "5_$"
 }
 
-// A ’ closes in English, and joins in French. A $ opens in English, and closes in French.
+// A $ opens in English, and closes in French.
 table closing_marks(language: Language) -> Str {
   :english => `.:!»"’`
-  :french  => `.:!»"$`
+  :french  => `.:!»"’$`
 }
 
 type Width = Int where 3 <= it <= 40

@@ -22,7 +22,7 @@ static const pacer_Rules canadian_english = {
 // In Canada, French has a space before a colon, but none before ; ? or !
 static const pacer_Rules canadian_french = {
   .opening_marks = RULE("([«“"),
-  .closing_marks = RULE(".,;:?!…)]»”%$"),
+  .closing_marks = RULE(".,;:?!…)]»”’%$"),
   .spaced_marks = RULE("«»:%$"),
   .joining_marks = RULE("'’"),
   .sentence_marks = RULE(".?!…"),
