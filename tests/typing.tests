@@ -57,3 +57,10 @@ test "a mark that ends a word comes out the same if it's pushed alone" {
   expect lines(["Ah oui", mark, "et"], language, line_width)
     == lines(["Ah oui{mark}", "et"], language, line_width)
 }
+
+test "a character that can't be seen doesn't take a closing mark from its word" {
+  // This is how a typesetter glues a thin space in place.
+  expect lines(["Ah oui\u{2060}\u{2009}\u{2060}!"], :french, 6) == ["Ah", "oui!"]
+  expect lines(["\u{feff}«oui»"], :french) == ["« oui »"]
+  expect lines(["\u{feff}"], :french) fails :blank
+}
