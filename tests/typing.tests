@@ -64,3 +64,19 @@ test "a character that can't be seen doesn't take a closing mark from its word" 
   expect lines(["\u{feff}«oui»"], :french) == ["« oui »"]
   expect lines(["\u{feff}"], :french) fails :blank
 }
+
+test "a character that can't be seen changes no caption, wherever it's typed" {
+  invisible = each("\u{ad}", "\u{200b}", "\u{200e}", "\u{202e}", "\u{2060}", "\u{3164}", "\u{feff}")
+  (language, line_width) = (each(Language.all), each(7, 32))
+  typed = "Oui ! M. Roy a dit : l’«eau» ( 5 % ) monte ."
+  expected = lines([typed], language, line_width)
+  for size in 0..=typed.size {
+    front = typed.first_bytes(size)
+    expect lines(["{front}{invisible}{typed[front.size..]}"], language, line_width) == expected
+  }
+}
+
+test "a joiner or a selector is only kept as part of a character that can be seen" {
+  expect lines(["Ah oui {each("\u{200c}", "\u{200d}", "\u{fe0f}")}!"], :french) == ["Ah oui!"]
+  expect lines(["👩\u{200d}⚕\u{fe0f}"], :french) == ["👩\u{200d}⚕\u{fe0f}"]
+}
