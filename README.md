@@ -78,7 +78,7 @@ Times are milliseconds on one clock that never goes back. Use a pacer from one t
 - A caption never starts before the last one ends.
 - It has one or two lines, and none is wider than the line width.
 - It's shown for at least the minimum. It gets its full time at the reading speed unless its delay is past `catch_up_from_ms`. Past `catch_up_full_ms` it gets just the minimum, if the captioner has paused and more text is waiting. The delay is measured from the time that you gave its first word.
-- No word is dropped. A push adds every character of your text, in Unicode's composed form and apart from white space, after those that are waiting. They only leave by a correction, a removal or in a caption, which shows them once and in order.
+- No word is dropped. A push adds every character of your text, in Unicode's composed form and apart from white space and invisible characters, after those that are waiting. They only leave by a correction, a removal or in a caption, which shows them once and in order.
 - Once the captioner has paused, each poll of a free screen releases some of the waiting text. So does one after the first word has waited `max_wait_ms`, if a space and another word follow it. Until one of those, text that fits on one line keeps waiting.
 - The words of a line have one speaker. A closing mark goes with its word, whoever it's tagged with.
 - No line begins with a mark that your rules list as closing, unless it leads straight into a word's first letter or digit, as in .5, or is also listed as opening and begins a word, as in "yes". A mark that its own language doesn't list follows the other's rules.

@@ -17,7 +17,7 @@ import ./src/queue { Misfit, Queue }
 import ./src/runs { can_be_laid_out }
 import ./src/spelling { spell }
 import ./src/timing { Positive, Span, Time, Timing, max_time_ms }
-import ./src/words { characters_of, printed, words_of }
+import ./src/words { characters_of, printed, without_invisibles, words_of }
 
 // No setting may be negative, or over 2^31 - 1.
 pub data Settings {
@@ -177,7 +177,12 @@ export fn Pacer.push(edit self, word: Word, spoken_ms: Int, now_ms: Int) -> Int 
   // What's added is the text that was typed.
   claim if succeeds {
     word.text.utf8() is some(text)
-      and spells(@queue.waiting()[before.size..], unicode.nfc(text), word.language, @styles)
+      and spells(
+        @queue.waiting()[before.size..],
+        unicode.nfc(without_invisibles(text)),
+        word.language,
+        @styles,
+      )
   }
 
   // It's only refused for a bad time, bad text, or marks that no line could hold.
@@ -225,7 +230,12 @@ export fn Pacer.correct(edit self, id: Int, word: Word) fails Problem {
   // It's the text that was typed.
   claim if succeeds {
     word.text.utf8() is some(text)
-      and spells(of_push(@queue.waiting(), id), unicode.nfc(text), word.language, @styles)
+      and spells(
+        of_push(@queue.waiting(), id),
+        unicode.nfc(without_invisibles(text)),
+        word.language,
+        @styles,
+      )
   }
 
   // It has the new tags and the old times, so neither its delay nor its wait starts again.
@@ -428,19 +438,20 @@ fn Word.source(self, id: Int, spoken_ms: Time, arrived_ms: Time) -> Source {
 fn glyphs_for(typed: [u8], source: Source, styles: Styles) -> List<Glyph> fails Problem {
   claim if typed.utf8() is some(text)
       and (every c in characters_of(text) { c.is_space() or unicode.category(c) is not :control })
-      and printed(characters_of(unicode.nfc(text))).size > 0 {
+      and printed(characters_of(unicode.nfc(without_invisibles(text)))).size > 0 {
     succeeds
   }
 
   claim if succeeds { result.size > 0 and all_from(result, source) }
   claim if succeeds {
-    typed.utf8() is some(text) and spells(result, unicode.nfc(text), source.language, styles)
+    typed.utf8() is some(text)
+      and spells(result, unicode.nfc(without_invisibles(text)), source.language, styles)
   }
 
   text = typed.utf8() else fail :bad_text
   if text.chars.any(c => unicode.category(c) is :control and not c.is_space()) { fail :bad_text }
 
-  glyphs = spell(text, source, styles)
+  glyphs = spell(without_invisibles(text), source, styles)
   if glyphs.is_empty() { fail :blank }
   glyphs
 }

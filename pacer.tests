@@ -267,6 +267,14 @@ test "taking a word back to retype it doesn't count as a pause" {
   expect live.shown(3000) == "Good morning"
 }
 
+fn what_shows(grapheme: Str) -> Text {
+  if grapheme.chars.any(c => not c.is_space() and not unicode.is_default_ignorable(c)) {
+    return grapheme
+  }
+
+  if grapheme.chars.any(c => c.is_space()) { " " } else { "" }
+}
+
 test "any text that's accepted comes out whole, and within the width" (
   texts: List<Text>,
   narrow: Bool,
@@ -275,7 +283,7 @@ test "any text that's accepted comes out whole, and within the width" (
   var live = pacer(Settings { line_width }), typed = "", shown = "", now = 1000
   for text in texts {
     live.say(french(text), 0) catch _ { continue }
-    typed.add(unicode.nfc(text))
+    typed.add(unicode.nfc(unicode.graphemes(text).map(what_shows).join("")))
   }
 
   while live.has_waiting_words() {

@@ -18,6 +18,44 @@ spec fn with_plain_spaces(characters: [Char]) -> [Char] {
   characters.map(character => if parts_words(character) { ' ' } else { character })
 }
 
+// An invisible character, such as a zero-width space, would hide the mark beside it from the rules.
+// It's only kept in a grapheme that can be seen, as the joiner in an emoji is.
+pub fn without_invisibles(text: Str) -> Text {
+  claim visible(characters_of(result)) == visible(characters_of(text))
+
+  var kept = ""
+  graphemes = graphemes_of(text)
+  for at, grapheme in graphemes {
+    invariant visible(characters_of(kept))
+      == visible(graphemes[..at].flat_map(done => characters_of(done)))
+
+    add_if_seen(edit kept, grapheme.char_list())
+  }
+
+  kept
+}
+
+fn add_if_seen(edit kept: Text, grapheme: [Char]) {
+  claim visible(characters_of(kept)) == visible(characters_of(old kept)) + visible(grapheme)
+
+  is_seen = grapheme.any(c => not c.is_space() and not unicode.is_default_ignorable(c))
+  for at, character in grapheme {
+    invariant visible(characters_of(kept))
+      == visible(characters_of(old kept)) + visible(grapheme[..at])
+
+    if is_seen or not unicode.is_default_ignorable(character) {
+      spec before = kept
+      kept.push_char(character)
+      prove utf8_chars(kept) == utf8_chars(before) + [Int(character)]
+      prove characters_of(kept) == characters_of(before) + [character]
+    }
+  }
+}
+
+spec fn visible(characters: [Char]) -> [Char] {
+  characters.filter(character => not unicode.is_default_ignorable(character))
+}
+
 // Splits at any space but a no-break one. Two spaces in a row have an empty word between them.
 pub fn words_of(text: Str) -> List<Text> {
   claim result.flat_map(word => printed(characters_of(word))) == printed(characters_of(text))
