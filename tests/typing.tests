@@ -80,3 +80,8 @@ test "a joiner or a selector is only kept as part of a character that can be see
   expect lines(["Ah oui {each("\u{200c}", "\u{200d}", "\u{fe0f}")}!"], :french) == ["Ah oui!"]
   expect lines(["👩\u{200d}⚕\u{fe0f}"], :french) == ["👩\u{200d}⚕\u{fe0f}"]
 }
+
+test "a sign that's shown as an emoji takes two columns" {
+  expect lines(["⚠\u{fe0f} Flood"], :english, 7) == ["⚠\u{fe0f}", "Flood"]
+  expect lines(["⚠\u{fe0f} Flood"], :english, 8) == ["⚠\u{fe0f} Flood"]
+}
