@@ -1,5 +1,7 @@
 // Checks how the ways of typing a text come out on screen, by the rules that are shipped.
 
+import unicode
+
 import /pacer { Pacer, Settings, Word }
 import /src/language { Language }
 import ./shipped { shipped_rules }
@@ -84,4 +86,16 @@ test "a joiner or a selector is only kept as part of a character that can be see
 test "a sign that's shown as an emoji takes two columns" {
   expect lines(["⚠\u{fe0f} Flood"], :english, 7) == ["⚠\u{fe0f}", "Flood"]
   expect lines(["⚠\u{fe0f} Flood"], :english, 8) == ["⚠\u{fe0f} Flood"]
+}
+
+// `display_width` measures a whole line, where the pacer adds up its characters.
+test "no line looks too wide, however its characters combine" {
+  base = each("a", "1", "⚠", "☝", "日", "👩", "🇨")
+  parts = ["", "\u{301}", "\u{fe0e}", "\u{fe0f}", "\u{20e3}", "\u{200d}⚕", "🏽", "🇦"]
+  for first in parts {
+    for second in parts {
+      shown = lines(["{base}{first}{second}".repeat(12)], :english, 8)
+      expect shown.all(line => unicode.display_width(line) <= 8)
+    }
+  }
 }
