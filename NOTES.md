@@ -16,7 +16,7 @@
 7. A caption stays up long enough to read. Catching up may shorten that, but never below the minimum.
 
 ## Other rules
-- Text is shown in Unicode's composed form (NFC). Most characters take one column, a combining accent none, and a wide character two.
+- Text is shown in Unicode's composed form (NFC). Most characters take one column, a combining accent none, and a wide character two. The selector that turns a sign such as ⚠ into an emoji takes one.
 - A character that can't be seen, such as a zero-width space, a soft hyphen or a change of direction, is left out, and text with nothing else is blank. A joiner or a selector is kept if it's part of a visible character, as in an emoji.
 - The rules decide the spaces around a mark at either end of a word, whatever was typed, and those come out as plain spaces. So they do for an opening mark that follows another sign, as in l’«eau». Other marks inside a word, as in 10:30, are left alone, and so is a no-break space there, which keeps both sides on one line.
 - A mark follows the rules of its own language tag. If only the other language lists it, it follows that one's, except that it never joins the next word.

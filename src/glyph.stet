@@ -71,8 +71,15 @@ pub spec fn without_spaces(characters: [Char]) -> [Char] {
   characters.filter(character => character != ' ')
 }
 
+// This makes a narrow sign such as ⚠ a wide emoji, so it takes a column.
+const emoji_selector: Char = '\u{fe0f}'
+
 pub spec fn columns(characters: [Char]) -> Int {
-  characters.sum(character => unicode.char_width(character))
+  characters.sum(character => if character == emoji_selector {
+    1
+  } else {
+    unicode.char_width(character)
+  })
 }
 
 pub proof fn front_is_no_wider(line: [Glyph], size: Int) {
@@ -88,7 +95,9 @@ pub fn advance(line: [Glyph], at: Int) -> Int {
   claim 0 <= result <= 3
   claim columns(spaced(line[..at + 1])) == columns(spaced(line[..at])) + result
 
-  unicode.char_width(line[at].character) + if has_space_before(line, at) { 1 } else { 0 }
+  character = line[at].character
+  own = if character == emoji_selector { 1 } else { unicode.char_width(character) }
+  own + if has_space_before(line, at) { 1 } else { 0 }
 }
 
 pub fn width(line: [Glyph]) -> Int {
