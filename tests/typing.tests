@@ -99,3 +99,8 @@ test "no line looks too wide, however its characters combine" {
     }
   }
 }
+
+test "a sentence that ends in mm. isn't taken for the title MM." {
+  expect lines(["Il est tombé 50 mm. Les routes sont fermées"], :french)
+    == ["Il est tombé 50 mm.", "Les routes sont fermées"]
+}
