@@ -104,3 +104,18 @@ test "a sentence that ends in mm. isn't taken for the title MM." {
   expect lines(["Il est tombé 50 mm. Les routes sont fermées"], :french)
     == ["Il est tombé 50 mm.", "Les routes sont fermées"]
 }
+
+test "each title keeps its name, and in lower case ends a sentence like any word" {
+  language = each(Language.all)
+  rules = shipped_rules(language)
+  titles = rules.keep_with_next.words().filter(word => word.ends_with("."))
+  expect titles.size > 0
+  for title in titles {
+    for word in [Text(title), unicode.upper(title)] {
+      expect lines(["aaaa bbbb {word} cccc"], language, 14) == ["aaaa bbbb", "{word} cccc"]
+    }
+
+    word = unicode.lower(title)
+    expect lines(["aaaa bbbb {word} cccc"], language, 14) == ["aaaa bbbb {word}", "cccc"]
+  }
+}
