@@ -26,6 +26,7 @@
 - So is one that would leave a letter and its closing marks wider than a line.
 - A word that's too wide is split after a hyphen or another mark where that suits, and otherwise between letters. No hyphen is added, since it could spoil an address.
 - Breaks prefer, in order: a change of speaker or the end of a sentence, the end of a clause, and a change of language or a `break_before` word. They avoid stranding a sentence's last word, and following a `keep_with_next` word. Captions are packed fuller when they're behind.
+- The rules' words match in either case, but a title that's listed with a capital, such as MM., only matches as listed or all in capitals. So 50 mm. ends a sentence.
 - Two speakers may share a caption, a line each. The library adds no speaker's mark such as >>.
 - The newest word waits for the next word or a pause, even past `max_wait_ms`. After a pause it's shown even if it's an opening mark or an elision such as l’.
 - Words are shown in the order pushed, whatever their times. A word timed later than now is refused.

@@ -4,7 +4,7 @@
 import unicode
 
 import ./glyph { Glyph, has_space_before, render, width }
-import ./language { Styles }
+import ./language { Styles, is_among }
 import ./lines { LineWidth, caption_capacity, is_line, is_ready, line_sizes }
 
 // A break's cost is the share of a line, in percent, that's worth leaving empty to avoid it.
@@ -98,14 +98,14 @@ fn classify(glyphs: [Glyph], at: Size, styles: Styles) -> Break {
   if ends_sentence(next_word, styles) { return :stranding }
 
   begins_phrase = word[0].source.language != next.source.language
-    or styles.of(next.source.language).break_before.has(key(next_word))
+    or is_among(render(next_word), styles.of(next.source.language).break_before)
   if begins_phrase { :phrase } else { :between_words }
 }
 
 fn is_lead_in(word: [Glyph], styles: Styles) -> Bool {
   require word.size > 0
 
-  styles.of(word[0].source.language).keep_with_next.has(key(word))
+  is_among(render(word), styles.of(word[0].source.language).keep_with_next)
 }
 
 // The period of a title such as "Dr." ends no sentence.
@@ -154,5 +154,3 @@ fn starts_word(glyphs: [Glyph], at: Int) -> Bool {
     or previous.role is :opening
     or previous.source.speaker != glyph.source.speaker
 }
-
-fn key(word: [Glyph]) -> Text { unicode.lower(render(word)) }

@@ -7,7 +7,8 @@ import ./words { graphemes_of }
 pub type Language = english | french
 
 // One language's rules. A field of marks lists characters, as in ".,?!". A field of words lists
-// them with spaces between, and matches them in upper or lower case.
+// them with spaces between, and matches them in upper or lower case. But an abbreviation that's
+// listed with a capital needs it, so that "MM." doesn't match "mm."
 pub data Rules {
   // Marks that belong to the word after them, such as ( and «.
   opening_marks: Text = "",
@@ -87,8 +88,21 @@ fn mark_set(marks: Str) -> Set<Text> {
 
 fn word_set(words: Str) -> Set<Text> {
   var set = Set<Text>()
-  for word in unicode.words(unicode.nfc(words)) { set.add(unicode.lower(word)) }
+  for word in unicode.words(unicode.nfc(words)) {
+    if word.ends_with(".") {
+      set.add(word)
+      set.add(unicode.upper(word))
+    } else {
+      set.add(unicode.lower(word))
+    }
+  }
+
   set
+}
+
+// Looks a word up in one of a style's sets of words.
+pub fn is_among(word: Str, words: Set<Text>) -> Bool {
+  words.has(word) or words.has(unicode.lower(word))
 }
 
 pub data Styles { english: Style, french: Style }
