@@ -13,3 +13,16 @@ dist/test_pacer
 dist/replay < hosts/c/briefing.feed > dist/briefing.captions 2> dist/briefing.log
 diff hosts/c/briefing.captions dist/briefing.captions
 echo "line 28: the word has already been released" | diff - dist/briefing.log
+
+# Replays three words with the line $1 after the first, and expects just that line to be refused.
+expect_skipped() {
+  status=0
+  printf '%s\n' "0 say 0 1 en Stay" "$1" "300 say 200 1 en at" "600 say 500 1 en home" |
+    dist/replay > dist/damaged.captions 2> dist/damaged.log || status=$?
+  printf '%s\n' "1.60 to 3.10 s, 1.60 s behind" "  1| Stay at home" | diff - dist/damaged.captions &&
+    echo "line 2: expected say, fix or cut, with its fields" | diff - dist/damaged.log &&
+    [ "$status" = 1 ] || { echo "this line wasn't skipped: $1"; exit 1; }
+}
+
+expect_skipped "100 cut 1O"
+expect_skipped "5000 people"
