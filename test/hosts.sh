@@ -26,3 +26,19 @@ expect_skipped() {
 
 expect_skipped "100 cut 1O"
 expect_skipped "5000 people"
+expect_skipped "5000 cut 1 2"
+
+# Each field of each kind of line is damaged in turn, and then the line is cut off before it.
+for fields in "5000 say 0 1 en" "5000 fix 1 1 en" "5000 cut 1"; do
+  front=""
+  set -- $fields
+  while [ $# -gt 0 ]; do
+    field=$1
+    shift
+    expect_skipped "$front${field}x $*"
+    expect_skipped "$front$field-1 $*"
+    [ $# = 0 ] || expect_skipped "$front$field$*"
+    [ -z "$front" ] || expect_skipped "$front"
+    front="$front$field "
+  done
+done
