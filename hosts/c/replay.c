@@ -7,6 +7,7 @@
 //
 // Times are in milliseconds, and ids count the accepted `say` lines from 1.
 #define _POSIX_C_SOURCE 200809L
+#include <ctype.h>
 #include <errno.h>
 #include <inttypes.h>
 #include <stdio.h>
@@ -50,11 +51,13 @@ static void play(pacer_Pacer *pacer, int64_t *frame, int64_t until) {
   }
 }
 
+static bool is_blank(const char *rest, const char *end) { return rest + strspn(rest, " \t\r\n") == end; }
+
 static bool read_number(char **rest, int64_t *number) {
   char *start = *rest;
   errno = 0;
   *number = strtoll(start, rest, 10);
-  return *rest != start && errno == 0;
+  return *rest != start && errno == 0 && (**rest == '\0' || isspace((unsigned char)**rest));
 }
 
 static bool read_keyword(char **rest, const char *keyword) {
@@ -74,15 +77,16 @@ static bool read_word(char *rest, const char *end, pacer_Word *word) {
   return true;
 }
 
-// Returns false if the line can't be read. What the pacer refuses is reported, and the show goes on.
+// Returns false, and leaves the clock alone, if the line can't be read. What the pacer refuses is
+// reported, and the show goes on.
 static bool apply(pacer_Pacer *pacer, int64_t *frame, char *rest, const char *end) {
   int64_t now, spoken, id;
   pacer_Word word;
   if (!read_number(&rest, &now)) return false;
-  play(pacer, frame, now);
 
   if (read_keyword(&rest, "say")) {
     if (!read_number(&rest, &spoken) || !read_word(rest, end, &word)) return false;
+    play(pacer, frame, now);
     pacer_IntOrProblem pushed = pacer_Pacer_push(pacer, &word, spoken, now);
     if (pushed.kind == pacer_IntOrProblem_failed) report(pushed.failed);
     else if (*frame < now) *frame = (now + FRAME_MS - 1) / FRAME_MS * FRAME_MS;
@@ -92,8 +96,10 @@ static bool apply(pacer_Pacer *pacer, int64_t *frame, char *rest, const char *en
   pacer_NothingOrProblem changed;
   if (read_keyword(&rest, "fix")) {
     if (!read_number(&rest, &id) || !read_word(rest, end, &word)) return false;
+    play(pacer, frame, now);
     changed = pacer_Pacer_correct(pacer, id, &word);
-  } else if (read_keyword(&rest, "cut") && read_number(&rest, &id)) {
+  } else if (read_keyword(&rest, "cut") && read_number(&rest, &id) && is_blank(rest, end)) {
+    play(pacer, frame, now);
     changed = pacer_Pacer_remove(pacer, id);
   } else {
     return false;
@@ -116,7 +122,7 @@ int main(void) {
   size_t capacity = 0;
   for (ssize_t size; (size = getline(&line, &capacity, stdin)) >= 0;) {
     line_number++;
-    if (line[0] == '#' || strspn(line, " \t\r\n") == (size_t)size) continue;
+    if (line[0] == '#' || is_blank(line, line + size)) continue;
     if (!apply(&made.ok, &frame, line, line + size)) {
       fprintf(stderr, "line %ld: expected say, fix or cut, with its fields\n", line_number);
       status = 1;
