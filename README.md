@@ -77,14 +77,14 @@ Times are milliseconds on one clock that never goes back. Use a pacer from one t
 
 - A caption never starts before the last one ends.
 - It has one or two lines, and none is wider than the line width.
-- It's shown for at least the minimum. It gets its full time at the reading speed unless its delay is past `catch_up_from_ms`. Past `catch_up_full_ms` it gets just the minimum, if the captioner has paused and more text is waiting. The delay is measured from the time that you gave its first word.
+- It's shown for at least the minimum. It gets its full time at the reading speed unless its delay is past `catch_up_from_ms`. Past `catch_up_full_ms` it gets just the minimum, if more text is due by a pause or by `max_wait_ms`. The delay is measured from the time that you gave its first word.
 - No word is dropped. A push adds every character of your text, in Unicode's composed form and apart from white space and invisible characters, after those that are waiting. They only leave by a correction, a removal or in a caption, which shows them once and in order.
 - Once the captioner has paused, each poll of a free screen releases some of the waiting text. So does one after the first word has waited `max_wait_ms`, if a space and another word follow it. Until one of those, text that fits on one line keeps waiting.
 - The words of a line have one speaker. A closing mark goes with its word, whoever it's tagged with.
 - No line begins with a mark that your rules list as closing, unless it leads straight into a word's first letter or digit, as in .5, or is also listed as opening and begins a word, as in "yes". A mark that its own language doesn't list follows the other's rules.
 - Ids count up from 1, and none is given twice.
 - A correction puts your new text in the old one's place, and keeps its id, its spoken time and how long it has waited. A removal leaves none of the push. Neither changes another push's text, and both are refused once any of the push has been released.
-- A call is only refused for one of these: a setting or a time that's out of range or out of order; text that's blank, isn't UTF-8 or has a control character; an id that's released or isn't waiting; a closing mark with no word to join; or a letter that with its marks is wider than a line. A refused call changes nothing.
+- A call is only refused for one of these: a setting or a time that's out of range or out of order; text that's blank, isn't UTF-8 or has a control character; an id that's released or isn't waiting; a closing mark with no word to join; or a letter that with its marks is wider than a line. A refused call changes nothing. Text that isn't UTF-8, or has a control character other than white space, is always refused.
 - No index or sum in this library's code goes out of range, short of 2^56 pushes.
 
 The proofs are about the Stet source, and calls that return. They take Unicode's composed form, column widths, kinds of character and grapheme boundaries from Stet's unicode package.

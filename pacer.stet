@@ -356,12 +356,14 @@ export fn Pacer.poll(edit self, now_ms: Int) -> Caption? fails Problem {
   // It's shown long enough.
   claim if succeeds and result is some(caption) { is_readable(caption, @timing) }
 
-  // Far enough behind, it gets just the minimum if a pause has made more text due.
+  // Far enough behind, it gets just the minimum if a pause or a long wait has made more text due.
   claim if succeeds
       and result is some(caption)
       and caption.delay_ms > @timing.catch_up_full
       and @has_waiting_words()
-      and now_ms >= @last_typed_at + @timing.pause {
+      and (now_ms >= @last_typed_at + @timing.pause
+        or has_finished_word(@queue.waiting())
+          and now_ms >= @queue.waiting()[0].source.arrived_ms + @timing.max_wait) {
     caption.end_ms - caption.start_ms == @timing.min_display
   }
 
@@ -437,11 +439,12 @@ fn Word.source(self, id: Int, spoken_ms: Time, arrived_ms: Time) -> Source {
 
 fn glyphs_for(typed: [u8], source: Source, styles: Styles) -> List<Glyph> fails Problem {
   claim if typed.utf8() is some(text)
-      and (every c in characters_of(text) { c.is_space() or unicode.category(c) is not :control })
+      and has_no_controls(text)
       and printed(characters_of(unicode.nfc(without_invisibles(text)))).size > 0 {
     succeeds
   }
 
+  claim if succeeds { typed.utf8() is some(text) and has_no_controls(text) }
   claim if succeeds { result.size > 0 and all_from(result, source) }
   claim if succeeds {
     typed.utf8() is some(text)
@@ -539,6 +542,10 @@ spec fn keeps_settings(before: Pacer, after: Pacer) -> Bool {
 spec fn releases_nothing(before: Pacer, after: Pacer) -> Bool {
   after.screen_free_at == before.screen_free_at
     and after.last_released_id == before.last_released_id
+}
+
+spec fn has_no_controls(text: Str) -> Bool {
+  every c in characters_of(text) { c.is_space() or unicode.category(c) is not :control }
 }
 
 // The glyphs are the text's characters, and a line can begin just where the caller's rules allow.
