@@ -59,7 +59,7 @@ int main(void) {
 | `pacer_Pacer_correct`, `pacer_Pacer_remove` | Replace or take back a push, by its id, unless any of it has been released. |
 | `pacer_Pacer_poll` | Releases the next caption if the screen is free and one is due. Call it every frame, and show what it returns from now until `end_ms`. |
 | `pacer_Pacer_delay_ms` | Says how long ago the next word to be shown was spoken. Each caption has its own `delay_ms` too. |
-| `pacer_describe` | Says why a call was refused. Check each result, since a refused word isn't shown. |
+| `pacer_describe` | Says why a call was refused. Check each result, since none of a refused push is shown. A closing mark is refused if its word has been released, so don't push one together with the words that follow it. |
 
 Times are milliseconds on one clock that never goes back. Use a pacer from one thread at a time. out/pacer.h describes every field, and hosts/c/canadian_rules.h has rules to start from.
 
@@ -93,13 +93,14 @@ out/pacer.h lists the claims behind these. It puts the two `every method` claims
 
 ## What's only tested
 
-- Where spaces go, which includes keeping two words apart and joining an elision such as l’ to the next.
+- Where spaces go, which includes keeping two words apart and joining an elision such as l’ to the next. Also that an opening mark stays with its word.
+- Which invisible characters are left out, and that a line with emoji is no wider than the sum of its characters, which is what the proof limits.
 - That a word is only split if it's wider than a line, and the choice among allowed breaks.
-- Just when a caption counts as full, and so is due at once. Also that all of the newest word is kept back until a pause, since the proof only says that some text is.
+- Just when a caption counts as full, and so is due at once. Also that all of the newest word is kept back until a pause if it fits on a line, since the proof only says that some text is.
 - The exact display time while catching up, and that catching up keeps pace with a fast speaker.
-- Which reason a refusal gives.
+- Which reason a refusal gives, and that blank text is refused.
 
-Generated briefings are checked against a plain model, which says when each caption is due and how long it stays. They run at generated timings as well as the defaults, by the rules in hosts/c/canadian_rules.h. test/hosts.sh runs the C callers, with a day's backlog among the inputs, and test/header.sh checks what pacer.h lists as proved.
+Generated briefings are checked against a plain model, which says when each caption is due and how long it stays. They run at generated timings as well as the defaults, by the rules in hosts/c/canadian_rules.h. test/hosts.sh runs the C callers, with a day's backlog and damaged feed lines among the inputs, and test/header.sh checks what pacer.h lists as proved.
 
 ## What's checked at run time
 
