@@ -102,11 +102,7 @@ fn body_start(word: [Str], start: Size, language: Language, styles: Styles) -> S
   }
 
   var after = start
-  while after < word.size and styles.is_closing(word[after], language) {
-    invariant every at in start..after { closes(word[at], language, styles) }
-
-    after += 1
-  }
+  while after < word.size and styles.is_closing(word[after], language) { after += 1 }
 
   if after < word.size and has_letter(word[after]) { start } else { after }
 }

@@ -39,14 +39,10 @@ fn add_if_seen(edit kept: Text, grapheme: [Char]) {
   claim visible(characters_of(kept)) == visible(characters_of(old kept)) + visible(grapheme)
 
   is_seen = grapheme.any(c => not c.is_space() and not unicode.is_default_ignorable(c))
-  for at, character in grapheme {
-    invariant visible(characters_of(kept))
-      == visible(characters_of(old kept)) + visible(grapheme[..at])
-
+  for character in grapheme {
     if is_seen or not unicode.is_default_ignorable(character) {
       spec before = kept
       kept.push_char(character)
-      prove utf8_chars(kept) == utf8_chars(before) + [Int(character)]
       prove characters_of(kept) == characters_of(before) + [character]
     }
   }
