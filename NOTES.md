@@ -2,12 +2,8 @@
 
 ## Open questions
 - **What if closing punctuation comes after its word was released?** It can't stay with its word, and the released caption can't change. The pacer holds the newest word back until another follows or the captioner pauses. A mark that's later than that is refused, and the caller is told. So a late % is lost from 80%, and a late ". Do not drink" is refused along with its words, which are lost unless the caller pushes them again. The alternatives are to drop just the mark, or to let it begin a line.
-- **What if one word is wider than a line?** It can't be dropped or overflow, so it's split across lines. Its closing punctuation stays with its last letter.
-- **Is a caption cut short when nothing is ready to follow it?** No. That would lose reading time and win back no delay, as when the captioner is late but the speaker is slow.
 - **Should ’ ever end a quotation in French?** The rules can't tell that from an elision, so ‘oui’ et comes out as ‘oui’et, and 'oui' et likewise. The alternative is a new rule that lists the words that elide, such as l’ and qu’. For now, quote with « » or “ ” there.
-- **Should a lone mark ever go with the next word?** One that's listed as closing never does. So He said " hello " comes out as He said" hello", and if a new speaker begins with "… and", the dots end the last speaker's line. A lone ' isn't listed, so it's a word, which can begin a line. The alternative is to count open quotations, and to go by a mark's speaker.
 - **Which closing marks may begin a word?** All may, since the rules can't tell .5 from ,and. So wait ,and keeps its space and may break there, as does Canada ’s. The alternative is a new rule that lists them.
-- **Should numbers and their units get rules of their own?** They have none. So 10 000 may be broken unless it's typed with a no-break space, and in French 5 M$ comes out as 5 M $.
 - **Should a bad language tag be refused?** It aborts the caller, as a mistake in the C and not in the feed. Refusing it would take a plain integer in place of `pacer_Language`.
 
 ## Rules that must always hold
@@ -26,13 +22,16 @@
 - A mark follows the rules of its own language tag. If only the other language lists it, it follows that one's, except that it never joins the next word.
 - A mark that both opens and closes, such as ", closes when it stands alone. To open with it, type it against its word.
 - Closing marks that lead straight into a letter or a digit, as in .5, begin a word. Before anything else, as in »—dit or $/h, they close the word before them.
-- A closing mark joins the word before it, even if it's tagged with another speaker, or its own word was removed. A push or a correction that would leave it with no waiting word is refused whole.
+- A closing mark joins the word before it, even if it's tagged with another speaker, or its own word was removed. So a new speaker's lone … ends the last speaker's line.
+- A push or a correction that would leave a closing mark with no waiting word is refused whole.
 - So is one that would leave a letter and its closing marks wider than a line.
-- A word that's too wide is split after a hyphen or another mark where that suits, and otherwise between letters. No hyphen is added, since it could spoil an address.
+- A word that's wider than a line is split, after a hyphen or another mark where that suits, and otherwise between letters. Its closing punctuation stays with its last letter. No hyphen is added, since it could spoil an address.
 - Breaks prefer, in order: a change of speaker or the end of a sentence, the end of a clause, and a change of language or a `break_before` word. They avoid stranding a sentence's last word, and following a `keep_with_next` word. Captions are packed fuller when they're behind.
+- Numbers have no break rules, so 10 000 may be broken unless it's typed with a no-break space.
 - The rules' words match in either case, but a title that's listed with a capital, such as MM., only matches as listed or all in capitals. So 50 mm. ends a sentence.
 - Two speakers may share a caption, a line each. The library adds no speaker's mark such as >>.
 - The newest word waits for the next word or a pause, even past `max_wait_ms`, though the front of one that's wider than a line may go sooner. After a pause it's shown even if it's an opening mark or an elision such as l’.
 - Words are shown in the order pushed, whatever their times. A word timed later than now is refused.
 - A correction keeps its word's time and how long it has waited. It or a removal restarts the pause from the last push or poll. A removed id can't be corrected.
+- A caption is only shortened when another is ready to follow it.
 - Nothing limits the backlog. If speech outruns even the minimum display time, the delay keeps growing.

@@ -73,6 +73,10 @@ Times are milliseconds on one clock that never goes back. Use a pacer from one t
 | `catch_up_from_ms` | 4,000 | Past this delay, a caption is shortened if the next one is due |
 | `catch_up_full_ms` | 10,000 | At this delay, it's shortened to the minimum |
 
+## Limits
+
+- A lone " always closes, so `He said " hello "` shows as `He said" hello"`. To open a quotation, type it against its word.
+
 ## What's proved
 
 - A caption never starts before the last one ends.
