@@ -1,0 +1,42 @@
+// Plays one speaker's pushes as a broadcast program would, with the default settings, the shipped
+// rules and a poll every 40 ms.
+
+import /pacer { Pacer, Settings, Word }
+import /src/language { Language }
+import ./shipped { shipped_rules }
+
+pub data Feed { live: Pacer, frame: Int = 0, captions: List<Text> = [] }
+
+pub fn Feed.new() -> Feed {
+  Feed { live: Pacer(Settings {}, shipped_rules(:english), shipped_rules(:french)) }
+}
+
+pub fn word(text: Str, language: Language) -> Word {
+  Word { text: text.bytes, language, speaker: 1 }
+}
+
+pub fn Feed.say(edit self, now: Int, text: Str, language: Language = :english) -> Int {
+  @play_until(now)
+  @live.push(word(text, language), now, now)
+}
+
+pub fn Feed.fix(edit self, now: Int, id: Int, text: Str, language: Language = :english) {
+  @play_until(now)
+  @live.correct(id, word(text, language))
+}
+
+// Plays to the end, and returns every caption, with / between its lines.
+pub fn Feed.shown(edit self) -> List<Text> {
+  while @live.has_waiting_words() { @play_until(@frame + 1) }
+  @captions
+}
+
+fn Feed.play_until(edit self, now: Int) {
+  while @frame < now {
+    if @live.poll(@frame) is some(caption) {
+      @captions.push(caption.lines.map(line => line.text).join(" / "))
+    }
+
+    @frame += 40
+  }
+}
