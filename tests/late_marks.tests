@@ -1,5 +1,8 @@
 // Checks what viewers get when a closing mark comes after its word has been released.
 
+import sim
+
+import /src/language { Language }
 import ./feeds { Feed }
 
 test "the words after a late period are shown" {
@@ -17,4 +20,40 @@ test "a correction may begin with a late period" {
   _ = feed.say(1700, "the water.")
   feed.fix(1800, 2, ". Do not boil")
   expect feed.shown() == ["Stay home", "Do not boil the water."]
+}
+
+const punctuation: List<Text> = [".", ",", ";", ":", "?", "!", "…", ")", "]", "»", "”", "’", `" `]
+const spaces: List<Text> = [" ", "\u{a0}", "\u{202f}"]
+
+// Each of these is shown as it's typed, in either language.
+const beginnings: List<Text> = ["Do not", "(go)", "« go »", `"go"`, ".5 m", "…and", "’90s", "—dit"]
+
+fn pick(choices: [Text]) -> Text { choices[Sim.below(choices.size)] }
+
+fn unspaced(text: Str) -> List<Char> { text.chars.filter(character => not character.is_space()) }
+
+type Lateness = Int where 0 <= it <= 3000
+type Count = Int where 1 <= it <= 4
+
+test "however late punctuation comes, all that follows it is shown" (
+  now: Lateness,
+  count: Count,
+  language: Language,
+  is_correction: Bool,
+) {
+  var marks = ""
+  for _ in 0..count { marks += pick(spaces + [""]) + pick(punctuation) }
+  rest = pick(beginnings)
+  typed = marks + pick(spaces) + rest
+
+  var feed = Feed()
+  _ = feed.say(0, "Stay")
+  expect feed.say(now, if is_correction { "um" } else { typed }, language) == 2
+  if is_correction { feed.fix(now, 2, typed, language) }
+
+  if now > 1000 {
+    expect feed.shown() == ["Stay", rest]
+  } else {
+    expect feed.shown().map(caption => unspaced(caption)) == [unspaced("Stay{typed}")]
+  }
 }
