@@ -1,7 +1,6 @@
 # Notes
 
 ## Open questions
-- **What if closing punctuation comes after its word was released?** It can't stay with its word, and the released caption can't change. The pacer holds the newest word back until another follows or the captioner pauses. A mark that's later than that is refused, and the caller is told. So a late % is lost from 80%, and a late ". Do not drink" is refused along with its words, which are lost unless the caller pushes them again. The alternatives are to drop just the mark, or to let it begin a line.
 - **Should ’ ever end a quotation in French?** The rules can't tell that from an elision, so ‘oui’ et comes out as ‘oui’et, and 'oui' et likewise. The alternative is a new rule that lists the words that elide, such as l’ and qu’. For now, quote with « » or “ ” there.
 - **Which closing marks may begin a word?** All may, since the rules can't tell .5 from ,and. So wait ,and keeps its space and may break there, as does Canada ’s. The alternative is a new rule that lists them.
 - **Should a bad language tag be refused?** It aborts the caller, as a mistake in the C and not in the feed. Refusing it would take a plain integer in place of `pacer_Language`.
@@ -14,6 +13,7 @@
 5. Closing punctuation is on the same line as the end of its word.
 6. A correction never changes a caption that has been released.
 7. A caption stays up long enough to read. Catching up may shorten that, but never below the minimum.
+8. However late a closing mark comes, every word pushed with it is shown, once and in order. Only punctuation with no waiting word is left out, and the caller is always told.
 
 ## Other rules
 - Text is shown in Unicode's composed form (NFC). Most characters take one column, a combining accent none, and a wide character two. The selector that turns a sign such as ⚠ into an emoji takes one.
@@ -23,8 +23,8 @@
 - A mark that both opens and closes, such as ", closes when it stands alone. To open with it, type it against its word.
 - Closing marks that lead straight into a letter or a digit, as in .5, begin a word. Before anything else, as in »—dit or $/h, they close the word before them.
 - A closing mark joins the word before it, even if it's tagged with another speaker, or its own word was removed. So a new speaker's lone … ends the last speaker's line.
-- A push or a correction that would leave a closing mark with no waiting word is refused whole.
-- So is one that would leave a letter and its closing marks wider than a line.
+- Late punctuation is left out up to the first thing that isn't closing punctuation, so a late »—dit shows as —dit.
+- A call that would leave a letter and its closing marks wider than a line is refused whole.
 - A word that's wider than a line is split, after a hyphen or another mark where that suits, and otherwise between letters. Its closing punctuation stays with its last letter. No hyphen is added, since it could spoil an address.
 - Breaks prefer, in order: a change of speaker or the end of a sentence, the end of a clause, and a change of language or a `break_before` word. They avoid stranding a sentence's last word, and following a `keep_with_next` word. Captions are packed fuller when they're behind.
 - Numbers have no break rules, so 10 000 may be broken unless it's typed with a no-break space.

@@ -10,9 +10,12 @@ import unicode
 import ./src/breaks { Layout, choose_layout, is_caption }
 import ./src/glyph { Glyph, Source, can_begin_line, columns, render, spaced, text_of, width }
 import ./src/language { Language, Rules, Style, Styles, has_marks_of }
+import ./src/late { kept_after, leave_out_strays }
 import ./src/lines { LineWidth, caption_capacity, has_finished_word, is_line }
 import ./src/marks { places_in_words, places_of }
-import ./src/pushes { all_from, is_in_order, of_push, others, replaced, splice_replaces }
+import ./src/pushes {
+  all_from, before_push, is_in_order, of_push, others, replaced, splice_replaces,
+}
 import ./src/queue { Misfit, Queue }
 import ./src/runs { can_be_laid_out }
 import ./src/spelling { spell }
@@ -45,6 +48,13 @@ pub data Word {
   language: Language,
   // Any number that tells this speaker from the others.
   speaker: Int,
+}
+
+// What became of a push or a correction that was accepted.
+pub data Receipt {
+  id: Int,
+  // The text began with closing punctuation that had no waiting word to join. The rest is kept.
+  is_punctuation_left_out: Bool,
 }
 
 pub data Line { text: Text, speaker: Int }
@@ -153,13 +163,13 @@ fn read_timing(settings: Settings) -> Timing? {
   }
 }
 
-// Adds a word after those already pushed, and returns its id. Ids count up from 1.
-export fn Pacer.push(edit self, word: Word, spoken_ms: Int, now_ms: Int) -> Int fails Problem {
+// Adds a word after those already pushed, and gives it an id. Ids count up from 1.
+export fn Pacer.push(edit self, word: Word, spoken_ms: Int, now_ms: Int) -> Receipt fails Problem {
   claim keeps_settings(old self, self) and releases_nothing(old self, self)
   claim if fails { identical(self, old self) }
 
   // Ids count up, so none is given twice.
-  claim if succeeds { result == old @next_id and @next_id == result + 1 }
+  claim if succeeds { result.id == old @next_id and @next_id == result.id + 1 }
 
   // It moves the clock on, and restarts the pause.
   claim if succeeds {
@@ -171,21 +181,21 @@ export fn Pacer.push(edit self, word: Word, spoken_ms: Int, now_ms: Int) -> Int 
   claim if succeeds {
     before.size < @queue.waiting().size
       and @queue.waiting()[..before.size] == before
-      and all_from(@queue.waiting()[before.size..], word.source(result, spoken_ms, now_ms))
+      and all_from(@queue.waiting()[before.size..], word.source(result.id, spoken_ms, now_ms))
   }
 
-  // What's added is the text that was typed.
+  // What's added is the text that was typed, apart from stray punctuation, which is reported.
   claim if succeeds {
-    word.text.utf8() is some(text)
-      and spells(
-        @queue.waiting()[before.size..],
-        unicode.nfc(without_invisibles(text)),
-        word.language,
-        @styles,
-      )
+    added = @queue.waiting()[before.size..]
+    glyphs_for(word.text, word.source(result.id, spoken_ms, now_ms), old @styles) returns typed
+      and word.text.utf8() is some(text)
+      and spells(typed, unicode.nfc(without_invisibles(text)), word.language, @styles)
+      and added == kept_after(before, typed)
+      and result.is_punctuation_left_out == (added.size < typed.size)
   }
 
-  // It's only refused for a bad time, bad text, or marks that no line could hold.
+  // It's only refused for a bad time, bad text, nothing but stray punctuation, or marks that no
+  // line could hold.
   claim succeeds
     == (old @now <= now_ms <= max_time_ms
       and 0 <= spoken_ms <= now_ms
@@ -193,26 +203,28 @@ export fn Pacer.push(edit self, word: Word, spoken_ms: Int, now_ms: Int) -> Int 
         word.text,
         word.source(old @next_id, spoken_ms, now_ms),
         old @styles,
-      ) returns glyphs
-      and can_be_laid_out(before + glyphs, @queue.line_width))
+      ) returns typed
+      and kept_after(before, typed).size > 0
+      and can_be_laid_out(before + kept_after(before, typed), @queue.line_width))
 
   now = @checked_now(now_ms)
   spoken = Time.of(spoken_ms) else fail :bad_time
   if spoken > now { fail :not_yet_spoken }
 
   source = word.source(@next_id, spoken, now)
-  glyphs = glyphs_for(word.text, source, @styles)
+  var glyphs = glyphs_for(word.text, source, @styles)
+  is_punctuation_left_out = fit_after(@queue.waiting(), edit glyphs)
   end = @queue.waiting().size
   rewrite(edit @queue, end, end, glyphs)
   @now = now
   @last_typed_at = now
   @next_id += 1
-  source.id
+  Receipt { id: source.id, is_punctuation_left_out }
 }
 
 // Replaces the text, language and speaker of a push, unless any of it has been released. It keeps
 // its id and its time. To insert a word, give it along with its neighbor.
-export fn Pacer.correct(edit self, id: Int, word: Word) fails Problem {
+export fn Pacer.correct(edit self, id: Int, word: Word) -> Receipt fails Problem {
   claim keeps_settings(old self, self) and releases_nothing(old self, self)
   claim @next_id == old @next_id and @now == old @now
   claim if fails { identical(self, old self) }
@@ -227,15 +239,16 @@ export fn Pacer.correct(edit self, id: Int, word: Word) fails Problem {
       and @last_typed_at == @now
   }
 
-  // It's the text that was typed.
+  // It's the text that was typed, apart from stray punctuation, which is reported.
+  spec before = before_push(old @queue.waiting(), id)
   claim if succeeds {
-    word.text.utf8() is some(text)
-      and spells(
-        of_push(@queue.waiting(), id),
-        unicode.nfc(without_invisibles(text)),
-        word.language,
-        @styles,
-      )
+    corrected = of_push(@queue.waiting(), id)
+    corrected.size > 0
+      and glyphs_for(word.text, corrected[0].source, old @styles) returns typed
+      and word.text.utf8() is some(text)
+      and spells(typed, unicode.nfc(without_invisibles(text)), word.language, @styles)
+      and corrected == kept_after(before, typed)
+      and result == Receipt { id, is_punctuation_left_out: corrected.size < typed.size }
   }
 
   // It has the new tags and the old times, so neither its delay nor its wait starts again.
@@ -256,17 +269,24 @@ export fn Pacer.correct(edit self, id: Int, word: Word) fails Problem {
           word.text,
           word.source(id, pushed.source.spoken_ms, pushed.source.arrived_ms),
           old @styles,
-        ) returns glyphs
-        and can_be_laid_out(replaced(old @queue.waiting(), id, glyphs), @queue.line_width)
+        ) returns typed
+        and kept_after(before, typed).size > 0
+        and can_be_laid_out(
+          replaced(old @queue.waiting(), id, kept_after(before, typed)),
+          @queue.line_width,
+        )
     })
 
   (start, end) = @find(id)
   pushed = @queue.waiting()[start].source
   source = word.source(id, pushed.spoken_ms, pushed.arrived_ms)
-  glyphs = glyphs_for(word.text, source, @styles)
+  var glyphs = glyphs_for(word.text, source, @styles)
+  proof splice_replaces(@queue.waiting(), start, end, [], id)
+  is_punctuation_left_out = fit_after(@queue.waiting()[..start], edit glyphs)
   proof splice_replaces(@queue.waiting(), start, end, glyphs, id)
   rewrite(edit @queue, start, end, glyphs)
   @last_typed_at = @now
+  Receipt { id, is_punctuation_left_out }
 }
 
 // Takes a push back, unless any of it has been released. Closing marks that were pushed after it
@@ -457,6 +477,19 @@ fn glyphs_for(typed: [u8], source: Source, styles: Styles) -> List<Glyph> fails 
   glyphs = spell(without_invisibles(text), source, styles)
   if glyphs.is_empty() { fail :blank }
   glyphs
+}
+
+// Readies new text to go after what's waiting `before` it. Returns true if punctuation was left
+// out.
+fn fit_after(before: [Glyph], edit glyphs: List<Glyph>) -> Bool fails Problem {
+  claim succeeds == (kept_after(before, old glyphs).size > 0)
+  claim if succeeds {
+    glyphs == kept_after(before, old glyphs) and result == (glyphs.size < old glyphs.size)
+  }
+
+  is_punctuation_left_out = before.is_empty() and leave_out_strays(edit glyphs)
+  if glyphs.is_empty() { fail :stray_mark }
+  is_punctuation_left_out
 }
 
 fn Pacer.find(self, id: Int) -> (Size, Size) fails Problem {

@@ -23,8 +23,8 @@ fn Pacer.shown(edit self, now_ms: Int) -> Text {
 
 test "words are released when the captioner pauses" {
   var live = pacer()
-  expect live.push(english("Good morning,", 7), 100, 500) == 1
-  expect live.push(french("bonjour!", 8), 600, 900) == 2
+  expect live.push(english("Good morning,", 7), 100, 500).id == 1
+  expect live.push(french("bonjour!", 8), 600, 900).id == 2
   expect live.poll(1899) is none and live.delay_ms() == 1799 and live.has_waiting_words()
   expect live.poll(1900) == Caption {
     lines: [Line { text: "Good morning,", speaker: 7 }, Line { text: "bonjour!", speaker: 8 }],
@@ -83,9 +83,10 @@ test "a closing mark that overflows the line takes its word along" {
 
 test "a closing mark doesn't begin a line when a dash follows it" {
   var live = pacer(Settings { line_width: 12 })
-  expect live.say(french("»—"), 0) fails :stray_mark
   live.say(french("dit « partez »—"), 0)
   expect live.shown(1000) == "dit / « partez »—"
+  expect live.push(french("»—"), 1000, 1000).is_punctuation_left_out
+  expect live.shown(2500) == "—"
 }
 
 test "a closing mark is refused once its word has been released" {
@@ -116,7 +117,7 @@ test "bad text and bad times are refused, and change nothing" {
   expect live.push(english("a"), -1, 900) fails :bad_time
   expect live.poll(99) fails :clock_went_back
   expect live.poll(Int.max_value()) fails :bad_time
-  expect live.push(english("too"), 100, 100) == 2
+  expect live.push(english("too"), 100, 100).id == 2
   expect live.shown(1 << 60) == "kept too"
 }
 
@@ -193,8 +194,8 @@ test "a correction can change a word's text, language and speaker, and keeps its
   var live = pacer()
   live.say(english("Note"), 100)
   live.say(english("Gatino"), 200)
-  live.correct(1, french("Note:"))
-  live.correct(2, english("in Gatineau", 2))
+  _ = live.correct(1, french("Note:"))
+  _ = live.correct(2, english("in Gatineau", 2))
   caption = live.poll(1200) else panic("no caption was due")
   expect caption.lines
     == [Line { text: "Note :", speaker: 1 }, Line { text: "in Gatineau", speaker: 2 }]
@@ -205,7 +206,7 @@ test "a correction restarts the pause, but not its word's wait" {
   var live = pacer()
   for at, word in ["won", "two", "three", "four"] { live.say(english(word), 900 * at) }
   expect live.shown(2999) == ""
-  live.correct(1, english("one"))
+  _ = live.correct(1, english("one"))
   expect live.shown(each(3000, 3998)) == "one two three"
 }
 
@@ -218,7 +219,7 @@ test "a word can be corrected until its caption is released, even while another 
   expect live.shown(2000) == ""
   expect live.correct(1, english("Third")) fails :already_released
   expect live.remove(1) fails :already_released
-  live.correct(2, english("Second"))
+  _ = live.correct(2, english("Second"))
   expect live.shown(3000) == "Second."
 }
 
@@ -275,14 +276,21 @@ fn what_shows(grapheme: Str) -> Text {
   if grapheme.chars.any(c => c.is_space()) { " " } else { "" }
 }
 
-test "any text that's accepted comes out whole, and within the width" (
+test "any text that's accepted comes out within the width, and whole but for late punctuation" (
   texts: List<Text>,
   narrow: Bool,
+  has_periods: Bool,
 ) {
   line_width = if narrow { 3 } else { 32 }
-  var live = pacer(Settings { line_width }), typed = "", shown = "", now = 1000
-  for text in texts {
-    live.say(french(text), 0) catch _ { continue }
+  var live = pacer(Settings { line_width }), typed = "", shown = "", now = 1000, is_trimmed = false
+  for drawn in texts {
+    text = if has_periods { ".{drawn}" } else { drawn }
+    receipt = live.push(french(text), 0, 0) catch _ { continue }
+    if receipt.is_punctuation_left_out {
+      expect receipt.id == 1
+      is_trimmed = true
+    }
+
     typed.add(unicode.nfc(unicode.graphemes(text).map(what_shows).join("")))
   }
 
@@ -296,5 +304,9 @@ test "any text that's accepted comes out whole, and within the width" (
     now = caption.end_ms
   }
 
-  expect shown.chars.filter(c => not c.is_space()) == typed.chars.filter(c => not c.is_space())
+  (all, kept) =
+    (typed.chars.filter(c => not c.is_space()), shown.chars.filter(c => not c.is_space()))
+  left_out = all[..all.size - kept.size]
+  expect left_out + kept == all and is_trimmed == (left_out.size > 0)
+  expect left_out.all(mark => `.,;:?!…)»”"%$`.chars.has(mark))
 }

@@ -20,6 +20,8 @@ pub data Glyph {
   // Only a closing mark has a say in the space before it.
   wants_space_before: Bool,
   wants_space_after: Bool,
+  // It's part of a closing mark, or a no-break space, so it can be spared if its word is gone.
+  is_punctuation: Bool,
   source: Source,
 }
 

@@ -7,11 +7,11 @@ import ./glyph { Glyph, can_begin_line }
 import ./language { Language, Styles, closes, opens }
 import ./words { characters_of, graphemes_of, printed }
 
-// A character that isn't white space, and whether a line can begin with it.
-pub data Place { character: Char, can_begin_line: Bool }
+// A character that isn't white space, and what the rules say of it.
+pub data Place { character: Char, can_begin_line: Bool, is_punctuation: Bool }
 
 pub spec fn places_of(glyphs: [Glyph]) -> [Place] {
-  glyphs.flat_map(glyph => place(glyph.character, can_begin_line(glyph)))
+  glyphs.flat_map(glyph => place(glyph.character, can_begin_line(glyph), glyph.is_punctuation))
 }
 
 pub spec fn places_in_words(words: [Text], language: Language, styles: Styles) -> [Place] {
@@ -26,16 +26,21 @@ pub spec fn places_in_word(word: [Str], count: Int, language: Language, styles: 
   places_in_word(word, count - 1, language, styles) + places_in_grapheme(
     characters_of(word[count - 1]),
     can_begin_at(word, count - 1, language, styles),
+    is_punctuation_at(word, count - 1, language, styles),
   )
 }
 
 // An accent stays with its letter.
-pub spec fn places_in_grapheme(characters: [Char], can_begin: Bool) -> [Place] {
+pub spec fn places_in_grapheme(
+  characters: [Char],
+  can_begin: Bool,
+  is_punctuation: Bool,
+) -> [Place] {
   claim if printed(characters).size == 0 { result.size == 0 }
 
   last = characters.last() else return []
-  places_in_grapheme(characters[..characters.size - 1], can_begin)
-    + place(last, can_begin and characters.size == 1)
+  places_in_grapheme(characters[..characters.size - 1], can_begin, is_punctuation)
+    + place(last, can_begin and characters.size == 1, is_punctuation)
 }
 
 // A closing mark can only begin a line if it leads straight into a word, as in .5, or opens one, as
@@ -56,6 +61,14 @@ pub spec fn can_begin_at(word: [Str], at: Int, language: Language, styles: Style
   is_first
     and goes_on
     and (opens(word[at], language, styles) or leads_into_word(word, at, language, styles))
+}
+
+// A mark that's between a no-break space and a word, such as the point of .5, is part of that word.
+pub spec fn is_punctuation_at(word: [Str], at: Int, language: Language, styles: Styles) -> Bool {
+  if not 0 <= at < word.size { return false }
+
+  begins_word = at > 0 and is_no_break(word[at - 1]) and leads_into_word(word, at, language, styles)
+  is_no_break(word[at]) or closes(word[at], language, styles) and not begins_word
 }
 
 // There are only closing marks from `at` up to a letter or a digit.
@@ -100,6 +113,10 @@ pub spec fn is_alphanumeric(grapheme: Str) -> Bool {
   }
 }
 
-spec fn place(character: Char, can_begin: Bool) -> [Place] {
-  if character.is_space() { [] } else { [Place { character, can_begin_line: can_begin }] }
+spec fn place(character: Char, can_begin: Bool, is_punctuation: Bool) -> [Place] {
+  if character.is_space() {
+    []
+  } else {
+    [Place { character, can_begin_line: can_begin, is_punctuation }]
+  }
 }

@@ -24,11 +24,13 @@ pub spec fn others(glyphs: [Glyph], id: Int) -> [Glyph] {
   glyphs.filter(glyph => glyph.source.id != id)
 }
 
+pub spec fn before_push(glyphs: [Glyph], id: Int) -> [Glyph] {
+  glyphs.filter(glyph => glyph.source.id < id)
+}
+
 // The glyphs of earlier pushes, then `replacement`, and then those of later ones.
 pub spec fn replaced(glyphs: [Glyph], id: Int, replacement: [Glyph]) -> [Glyph] {
-  glyphs.filter(glyph => glyph.source.id < id)
-    + replacement
-    + glyphs.filter(glyph => glyph.source.id > id)
+  before_push(glyphs, id) + replacement + glyphs.filter(glyph => glyph.source.id > id)
 }
 
 pub proof fn splice_replaces(glyphs: [Glyph], start: Int, end: Int, replacement: [Glyph], id: Int) {
@@ -41,6 +43,7 @@ pub proof fn splice_replaces(glyphs: [Glyph], start: Int, end: Int, replacement:
   spec spliced = glyphs[..start] + replacement + glyphs[end..]
   claim others(spliced, id) == others(glyphs, id)
   claim of_push(spliced, id) == replacement
+  claim before_push(glyphs, id) == glyphs[..start]
   claim spliced == replaced(glyphs, id, replacement)
 
   parts_go_by_id(glyphs[..start], glyphs[start..end], glyphs[end..], id)
@@ -56,4 +59,8 @@ proof fn parts_go_by_id(front: [Glyph], middle: [Glyph], back: [Glyph], id: Int)
   claim whole.filter(glyph => glyph.source.id < id) == front
   claim whole.filter(glyph => glyph.source.id > id) == back
   claim of_push(whole, id) == middle and others(whole, id) == front + back
+
+  prove of_push(front, id).size == 0 and of_push(back, id).size == 0
+  prove of_push(middle, id) == middle and others(middle, id).size == 0
+  prove others(front, id) == front and others(back, id) == back
 }

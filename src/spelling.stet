@@ -5,8 +5,8 @@ import unicode
 import ./glyph { Glyph, Role, Source, text_of }
 import ./language { Language, Styles, closes, opens }
 import ./marks {
-  can_be_seen, is_alphanumeric, is_no_break, leads_into_word, places_in_grapheme, places_in_word,
-  places_in_words, places_of,
+  can_be_seen, is_alphanumeric, is_no_break, is_punctuation_at, leads_into_word, places_in_grapheme,
+  places_in_word, places_in_words, places_of,
 }
 import ./pushes { all_from }
 import ./words { characters_of, graphemes_of, is_no_break_space, printed, words_of }
@@ -65,18 +65,24 @@ fn spell_word(edit glyphs: List<Glyph>, word: [Str], source: Source, styles: Sty
     if is_gap(grapheme) and (not is_in_body or glyphs.last()?.role == :opening) { continue }
 
     is_joining = styles.of(language).joining.has(grapheme)
-    if at < start or is_in_body and opens_after(glyphs, grapheme, language, styles) {
-      is_spaced = styles.is_spaced(grapheme, language)
-      add_grapheme(edit glyphs, grapheme, :opening, false, is_spaced, source)
+    is_opening = at < start or is_in_body and opens_after(glyphs, grapheme, language, styles)
+    (role, space_before, space_after) = if is_opening {
+      (Role.opening, false, styles.is_spaced(grapheme, language))
     } else if is_in_body {
       is_bound = at > start and (is_unseen(grapheme) or styles.is_closing(grapheme, language))
       joins_next = at > start and is_joining
-      role = if is_bound { Role.bound } else { :letter }
-      add_grapheme(edit glyphs, grapheme, role, false, at == end - 1 and not joins_next, source)
+      (if is_bound { Role.bound } else { :letter }, false, at == end - 1 and not joins_next)
     } else {
-      is_spaced = styles.is_spaced(grapheme, language)
-      add_grapheme(edit glyphs, grapheme, :closing, is_spaced, at >= end and not is_joining, source)
+      (Role.closing, styles.is_spaced(grapheme, language), at >= end and not is_joining)
     }
+
+    is_punctuation = punctuates(word, at, language, styles)
+    add_grapheme(
+      edit glyphs,
+      grapheme,
+      Form { role, space_before, space_after, is_punctuation },
+      source,
+    )
   }
 }
 
@@ -107,6 +113,15 @@ fn body_start(word: [Str], start: Size, language: Language, styles: Styles) -> S
   if after < word.size and has_letter(word[after]) { start } else { after }
 }
 
+fn punctuates(word: [Str], at: Size, language: Language, styles: Styles) -> Bool {
+  require at < word.size
+  claim result == is_punctuation_at(word, at, language, styles)
+
+  if is_gap(word[at]) { return true }
+  styles.is_closing(word[at], language)
+    and not (at > 0 and is_gap(word[at - 1]) and body_start(word, at, language, styles) == at)
+}
+
 fn is_gap(grapheme: Str) -> Bool {
   claim if result { printed(characters_of(grapheme)).size == 0 }
   claim result == is_no_break(grapheme)
@@ -126,32 +141,31 @@ fn is_unseen(grapheme: Str) -> Bool {
   is_gap(grapheme) or grapheme.chars.all(character => unicode.char_width(character) == 0)
 }
 
+// How a grapheme is set.
+data Form { role: Role, space_before: Bool, space_after: Bool, is_punctuation: Bool }
+
 // A grapheme is what a reader sees as one character, so all but its first glyph are bound.
-fn add_grapheme(
-  edit glyphs: List<Glyph>,
-  grapheme: Str,
-  role: Role,
-  space_before: Bool,
-  space_after: Bool,
-  source: Source,
-) {
+fn add_grapheme(edit glyphs: List<Glyph>, grapheme: Str, form: Form, source: Source) {
+  spec can_begin = form.role is :letter | :opening
   claim if all_from(old glyphs, source) { all_from(glyphs, source) }
   claim text_of(glyphs) == text_of(old glyphs) + printed(characters_of(grapheme))
   claim places_of(glyphs)
     == places_of(old glyphs)
-      + places_in_grapheme(characters_of(grapheme), role is :letter | :opening)
+      + places_in_grapheme(characters_of(grapheme), can_begin, form.is_punctuation)
 
   characters = grapheme.char_list()
   for at, character in characters {
     invariant text_of(glyphs) == text_of(old glyphs) + printed(characters[..at])
     invariant places_of(glyphs)
-      == places_of(old glyphs) + places_in_grapheme(characters[..at], role is :letter | :opening)
+      == places_of(old glyphs)
+        + places_in_grapheme(characters[..at], can_begin, form.is_punctuation)
 
     glyphs.push(Glyph {
       character,
-      role: if at == 0 { role } else { :bound },
-      wants_space_before: at == 0 and space_before,
-      wants_space_after: at == characters.size - 1 and space_after,
+      role: if at == 0 { form.role } else { :bound },
+      wants_space_before: at == 0 and form.space_before,
+      wants_space_after: at == characters.size - 1 and form.space_after,
+      is_punctuation: form.is_punctuation,
       source,
     })
   }

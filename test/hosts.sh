@@ -14,6 +14,13 @@ dist/replay < hosts/c/briefing.feed > dist/briefing.captions 2> dist/briefing.lo
 diff hosts/c/briefing.captions dist/briefing.captions
 echo "line 28: the word has already been released" | diff - dist/briefing.log
 
+printf '%s\n' "0 say 0 1 en Stay home" "1500 say 1500 1 en . Do not drink" \
+  "1700 say 1700 1 en the water." "1800 fix 2 1 en . Do not boil" |
+  dist/replay > dist/late.captions 2> dist/late.log
+printf '%s\n' "1.00 to 2.50 s, 1.00 s behind" "  1| Stay home" \
+  "2.76 to 4.26 s, 1.26 s behind" "  1| Do not boil the water." | diff - dist/late.captions
+printf 'line %s: punctuation with no waiting word was left out\n' 2 4 | diff - dist/late.log
+
 # Replays three words with the line $1 after the first, and expects just that line to be refused.
 expect_skipped() {
   status=0

@@ -4,7 +4,7 @@
 
 import random
 
-import /pacer { Caption, Pacer, Problem, Settings, Word }
+import /pacer { Caption, Pacer, Problem, Receipt, Settings, Word }
 import /src/language { Language }
 import ./shipped { shipped_rules }
 
@@ -160,6 +160,14 @@ fn Model.change(edit self, cells: [Cell], typed_at: Int) -> Problem? {
   none
 }
 
+// With no word waiting before it, a push loses the punctuation at its front.
+fn Model.kept(self, id: Int, typed: [Cell]) -> List<Cell> {
+  if @cells.any(cell => cell.push.id < id) { return typed }
+
+  // If there's nothing else, it stays for `change` to refuse.
+  typed[(typed.find_where(cell => not cell.is_mark and not cell.is_spacing()) else 0)..]
+}
+
 fn Model.rewrite(edit self, id: Int, cells_for: fn(Push) -> List<Cell>) -> Problem? {
   if 1 <= id <= @released_id { return :already_released }
   start = @cells.find_where(cell => cell.push.id == id) else return :unknown_id
@@ -254,6 +262,10 @@ fn Model.check_caption(edit self, caption: Caption) {
   @screen_free_at = caption.end_ms
 }
 
+fn is_shorter(kept: [Cell], typed: [Cell]) -> Bool {
+  letters_of(kept).size < letters_of(typed).size
+}
+
 fn problem_in(call: fn() fails Problem) -> Problem? {
   call() catch problem { return problem }
   none
@@ -268,18 +280,26 @@ fn take_step(edit live: Pacer, edit model: Model, step: Step) {
         arrived_ms: model.now,
       }
 
+      typed = cells_of(sample, is_guest, push)
+      kept = model.kept(push.id, typed)
       problem = problem_in(() => {
-        id = live.push(word(sample, is_guest), push.spoken_ms, model.now)
-        expect id == push.id
+        receipt = live.push(word(sample, is_guest), push.spoken_ms, model.now)
+        expect receipt == Receipt { id: push.id, is_punctuation_left_out: is_shorter(kept, typed) }
       })
 
-      expect problem == model.change(model.cells + cells_of(sample, is_guest, push), model.now)
+      expect problem == model.change(model.cells + kept, model.now)
       if problem is none { model.pushes += 1 }
     }
     :correct(back, sample, is_guest) => {
       id = model.pushes + 1 - back % 8
-      expect problem_in(() => live.correct(id, word(sample, is_guest)))
-        == model.rewrite(id, push => cells_of(sample, is_guest, push))
+      typed = cells_of(sample, is_guest, Push { id, spoken_ms: 0, arrived_ms: 0 })
+      kept = model.kept(id, typed)
+      problem = problem_in(() => {
+        receipt = live.correct(id, word(sample, is_guest))
+        expect receipt == Receipt { id, is_punctuation_left_out: is_shorter(kept, typed) }
+      })
+
+      expect problem == model.rewrite(id, push => kept.map(cell => Cell { ..cell, push }))
     }
     :remove(back) => {
       id = model.pushes + 1 - back % 8

@@ -1,7 +1,7 @@
 // Plays one speaker's pushes as a broadcast program would, with the default settings, the shipped
 // rules and a poll every 40 ms.
 
-import /pacer { Pacer, Settings, Word }
+import /pacer { Pacer, Receipt, Settings, Word }
 import /src/language { Language }
 import ./shipped { shipped_rules }
 
@@ -15,12 +15,12 @@ pub fn word(text: Str, language: Language) -> Word {
   Word { text: text.bytes, language, speaker: 1 }
 }
 
-pub fn Feed.say(edit self, now: Int, text: Str, language: Language = :english) -> Int {
+pub fn Feed.say(edit self, now: Int, text: Str, language: Language = :english) -> Receipt {
   @play_until(now)
   @live.push(word(text, language), now, now)
 }
 
-pub fn Feed.fix(edit self, now: Int, id: Int, text: Str, language: Language = :english) {
+pub fn Feed.fix(edit self, now: Int, id: Int, text: Str, language: Language = :english) -> Receipt {
   @play_until(now)
   @live.correct(id, word(text, language))
 }

@@ -2,14 +2,18 @@
 
 import sim
 
+import /pacer { Receipt }
 import /src/language { Language }
 import ./feeds { Feed }
 
+fn whole(id: Int) -> Receipt { Receipt { id, is_punctuation_left_out: false } }
+fn trimmed(id: Int) -> Receipt { Receipt { id, is_punctuation_left_out: true } }
+
 test "the words after a late period are shown" {
   var feed = Feed()
-  expect feed.say(0, "Stay home") == 1
-  expect feed.say(1500, ". Do not drink") == 2
-  expect feed.say(1700, "the water.") == 3
+  expect feed.say(0, "Stay home") == whole(1)
+  expect feed.say(1500, ". Do not drink") == trimmed(2)
+  expect feed.say(1700, "the water.") == whole(3)
   expect feed.shown() == ["Stay home", "Do not drink the water."]
 }
 
@@ -18,8 +22,33 @@ test "a correction may begin with a late period" {
   _ = feed.say(0, "Stay home")
   _ = feed.say(1500, each("Do not drink", ". Do not drink"))
   _ = feed.say(1700, "the water.")
-  feed.fix(1800, 2, ". Do not boil")
+  expect feed.fix(1800, 2, ". Do not boil") == trimmed(2)
   expect feed.shown() == ["Stay home", "Do not boil the water."]
+}
+
+test "a late period is refused if it comes alone" {
+  var feed = Feed()
+  _ = feed.say(0, "Stay home")
+  expect feed.say(1500, each(".", ". »", "\u{a0}?\u{a0}")) fails :stray_mark
+  expect feed.say(1600, "Thanks") == whole(2)
+  expect feed.fix(1700, 2, ".") fails :stray_mark
+  expect feed.shown() == ["Stay home", "Thanks"]
+}
+
+test "a period that comes in time is kept" {
+  var feed = Feed()
+  _ = feed.say(0, "Stay home")
+  expect feed.say(500, ".") == whole(2)
+  expect feed.say(1600, "Thanks") == whole(3)
+  expect feed.shown() == ["Stay home.", "Thanks"]
+}
+
+test "a removal is refused if it would strand a mark, even one with words after it" {
+  var feed = Feed()
+  _ = feed.say(0, "Stay")
+  _ = feed.say(100, ". Do not")
+  expect feed.live.remove(1) fails :stray_mark
+  expect feed.shown() == ["Stay. Do not"]
 }
 
 const punctuation: List<Text> = [".", ",", ";", ":", "?", "!", "…", ")", "]", "»", "”", "’", `" `]
@@ -48,12 +77,15 @@ test "however late punctuation comes, all that follows it is shown" (
 
   var feed = Feed()
   _ = feed.say(0, "Stay")
-  expect feed.say(now, if is_correction { "um" } else { typed }, language) == 2
-  if is_correction { feed.fix(now, 2, typed, language) }
+  var receipt = feed.say(now, if is_correction { "um" } else { typed }, language)
+  if is_correction { receipt = feed.fix(now, 2, typed, language) }
 
   if now > 1000 {
+    expect receipt == trimmed(2)
     expect feed.shown() == ["Stay", rest]
   } else {
-    expect feed.shown().map(caption => unspaced(caption)) == [unspaced("Stay{typed}")]
+    expect receipt == whole(2)
+    expect feed.shown().map(caption => unspaced(caption.replace(" / ", " ")))
+      == [unspaced("Stay{typed}")]
   }
 }

@@ -26,6 +26,18 @@ static void report(pacer_Problem problem) {
   fprintf(stderr, "line %ld: %.*s\n", line_number, (int)message.size, message.data);
 }
 
+// Reports what a push or a correction lost, and returns true if it was accepted.
+static bool check(pacer_ReceiptOrProblem answer) {
+  if (answer.kind == pacer_ReceiptOrProblem_failed) {
+    report(answer.failed);
+    return false;
+  }
+  if (answer.ok.is_punctuation_left_out) {
+    fprintf(stderr, "line %ld: punctuation with no waiting word was left out\n", line_number);
+  }
+  return true;
+}
+
 static void print_caption(const pacer_Caption *caption) {
   printf("%.2f to %.2f s, %.2f s behind%s\n", caption->start_ms / 1e3, caption->end_ms / 1e3,
          caption->delay_ms / 1e3,
@@ -87,24 +99,20 @@ static bool apply(pacer_Pacer *pacer, int64_t *frame, char *rest, const char *en
   if (read_keyword(&rest, "say")) {
     if (!read_number(&rest, &spoken) || !read_word(rest, end, &word)) return false;
     play(pacer, frame, now);
-    pacer_IntOrProblem pushed = pacer_Pacer_push(pacer, &word, spoken, now);
-    if (pushed.kind == pacer_IntOrProblem_failed) report(pushed.failed);
-    else if (*frame < now) *frame = (now + FRAME_MS - 1) / FRAME_MS * FRAME_MS;
-    return true;
-  }
-
-  pacer_NothingOrProblem changed;
-  if (read_keyword(&rest, "fix")) {
+    if (check(pacer_Pacer_push(pacer, &word, spoken, now)) && *frame < now) {
+      *frame = (now + FRAME_MS - 1) / FRAME_MS * FRAME_MS;
+    }
+  } else if (read_keyword(&rest, "fix")) {
     if (!read_number(&rest, &id) || !read_word(rest, end, &word)) return false;
     play(pacer, frame, now);
-    changed = pacer_Pacer_correct(pacer, id, &word);
+    check(pacer_Pacer_correct(pacer, id, &word));
   } else if (read_keyword(&rest, "cut") && read_number(&rest, &id) && is_blank(rest, end)) {
     play(pacer, frame, now);
-    changed = pacer_Pacer_remove(pacer, id);
+    pacer_NothingOrProblem removed = pacer_Pacer_remove(pacer, id);
+    if (removed.kind == pacer_NothingOrProblem_failed) report(removed.failed);
   } else {
     return false;
   }
-  if (changed.kind == pacer_NothingOrProblem_failed) report(changed.failed);
   return true;
 }
 

@@ -14,7 +14,7 @@ static pacer_Word french(const char *text, int64_t speaker) {
     .text = {(const uint8_t *)text, strlen(text)}, .language = pacer_Language_french, .speaker = speaker};
 }
 
-static pacer_IntOrProblem say(pacer_Pacer *pacer, const char *text, int64_t speaker, int64_t now) {
+static pacer_ReceiptOrProblem say(pacer_Pacer *pacer, const char *text, int64_t speaker, int64_t now) {
   pacer_Word word = french(text, speaker);
   return pacer_Pacer_push(pacer, &word, now, now);
 }
@@ -38,16 +38,16 @@ static bool reads(const pacer_Line *line, const char *text) {
 
 static void test_a_caption_outlives_corrections_and_its_pacer(void) {
   pacer_Pacer pacer = new_pacer(&canadian_french);
-  pacer_IntOrProblem pushed = say(&pacer, "Pret", 4, 100);
-  EXPECT(pushed.kind == pacer_IntOrProblem_ok && pushed.ok == 1);
-  EXPECT(say(&pacer, "«Oui»", 5, 200).kind == pacer_IntOrProblem_ok);
+  pacer_ReceiptOrProblem pushed = say(&pacer, "Pret", 4, 100);
+  EXPECT(pushed.kind == pacer_ReceiptOrProblem_ok && pushed.ok.id == 1 && !pushed.ok.is_punctuation_left_out);
+  EXPECT(say(&pacer, "«Oui»", 5, 200).kind == pacer_ReceiptOrProblem_ok);
   pacer_Word mended = french("Prêt?", 4), too_late = french("Non", 4);
-  EXPECT(pacer_Pacer_correct(&pacer, 1, &mended).kind == pacer_NothingOrProblem_ok);
+  EXPECT(pacer_Pacer_correct(&pacer, 1, &mended).kind == pacer_ReceiptOrProblem_ok);
   EXPECT(pacer_Pacer_delay_ms(&pacer) == 100);
 
   pacer_Caption caption = next_caption(&pacer, 1200);
-  pacer_NothingOrProblem refused = pacer_Pacer_correct(&pacer, 1, &too_late);
-  EXPECT(refused.kind == pacer_NothingOrProblem_failed && refused.failed == pacer_Problem_already_released);
+  pacer_ReceiptOrProblem refused = pacer_Pacer_correct(&pacer, 1, &too_late);
+  EXPECT(refused.kind == pacer_ReceiptOrProblem_failed && refused.failed == pacer_Problem_already_released);
   pacer_drop_Pacer(&pacer);
 
   EXPECT(caption.lines.size == 2);
@@ -64,7 +64,7 @@ static void test_buffers_can_be_reused_and_rules_left_zero(void) {
   pacer_Pacer pacer = new_pacer(&rules);
   rules.closing_marks.size = 0;
   marks[0] = 'i';
-  EXPECT(say(&pacer, text, 1, 0).kind == pacer_IntOrProblem_ok);
+  EXPECT(say(&pacer, text, 1, 0).kind == pacer_ReceiptOrProblem_ok);
   memset(text, 'x', strlen(text));
 
   pacer_Caption caption = next_caption(&pacer, 1000);
@@ -79,11 +79,11 @@ static void test_bad_input_is_refused_and_stops_nothing(void) {
   EXPECT(made.kind == pacer_PacerOrProblem_failed && made.failed == pacer_Problem_bad_line_width);
 
   pacer_Pacer pacer = new_pacer(&canadian_french);
-  pacer_IntOrProblem latin1 = say(&pacer, "\xe9t\xe9", 1, 0);
-  EXPECT(latin1.kind == pacer_IntOrProblem_failed && latin1.failed == pacer_Problem_bad_text);
+  pacer_ReceiptOrProblem latin1 = say(&pacer, "\xe9t\xe9", 1, 0);
+  EXPECT(latin1.kind == pacer_ReceiptOrProblem_failed && latin1.failed == pacer_Problem_bad_text);
   pacer_Word nothing = {0};
-  pacer_IntOrProblem blank = pacer_Pacer_push(&pacer, &nothing, 0, 0);
-  EXPECT(blank.kind == pacer_IntOrProblem_failed && blank.failed == pacer_Problem_blank);
+  pacer_ReceiptOrProblem blank = pacer_Pacer_push(&pacer, &nothing, 0, 0);
+  EXPECT(blank.kind == pacer_ReceiptOrProblem_failed && blank.failed == pacer_Problem_blank);
   pacer_CaptionOrNoneOrProblem polled = pacer_Pacer_poll(&pacer, INT64_MIN);
   EXPECT(polled.kind == pacer_CaptionOrNoneOrProblem_failed && polled.failed == pacer_Problem_bad_time);
   EXPECT(!pacer_Pacer_has_waiting_words(&pacer));
@@ -96,7 +96,7 @@ static void expect_backlog_drains(int64_t line_width, const char *text, size_t t
   settings.line_width = line_width;
   pacer_PacerOrProblem made = pacer_Pacer_new(&settings, &canadian_english, &canadian_french);
   EXPECT(made.kind == pacer_PacerOrProblem_ok);
-  for (size_t done = 0; done < times; done++) EXPECT(say(&made.ok, text, 1, 0).kind == pacer_IntOrProblem_ok);
+  for (size_t done = 0; done < times; done++) EXPECT(say(&made.ok, text, 1, 0).kind == pacer_ReceiptOrProblem_ok);
 
   size_t size = strlen(text), shown = 0;
   for (int64_t now = settings.pause_ms; pacer_Pacer_has_waiting_words(&made.ok);) {
