@@ -51,6 +51,26 @@ test "a removal is refused if it would strand a mark, even one with words after 
   expect feed.shown() == ["Stay. Do not"]
 }
 
+test "a late sign begins a word" {
+  var feed = Feed()
+  _ = feed.say(0, "80")
+  expect feed.say(1500, "% are out") == whole(2)
+  expect feed.shown() == ["80", "% are out"]
+
+  feed = Feed()
+  _ = feed.say(0, "20", :french)
+  expect feed.say(1500, "$/h", :french) == whole(2)
+  expect feed.shown() == ["20", "$/h"]
+}
+
+test "a sign that comes in time stays with its word, and can't be stranded" {
+  var feed = Feed()
+  _ = feed.say(0, "80")
+  expect feed.say(500, "% are out") == whole(2)
+  expect feed.live.remove(1) fails :stray_mark
+  expect feed.shown() == ["80% are out"]
+}
+
 const punctuation: List<Text> = [".", ",", ";", ":", "?", "!", "…", ")", "]", "»", "”", "’", `" `]
 const spaces: List<Text> = [" ", "\u{a0}", "\u{202f}"]
 
