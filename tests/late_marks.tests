@@ -109,3 +109,20 @@ test "however late punctuation comes, all that follows it is shown" (
       == [unspaced("Stay{typed}")]
   }
 }
+
+test "a late sign is shown, whatever is typed before it and after it" {
+  (language, sign) = each((Language.english, "%"), (Language.french, "%"), (Language.french, "$"))
+  before = each("", "\u{a0}", ")", ") ", ")\u{a0}", ". » ")
+  (after, is_correction) = (each("", ".", " more", "/h", "), then"), each(false, true))
+  typed = "{before}{sign}{after}"
+
+  var feed = Feed()
+  _ = feed.say(0, "80")
+  var receipt = feed.say(1500, if is_correction { "um" } else { typed }, language)
+  if is_correction { receipt = feed.fix(1600, 2, typed, language) }
+  expect receipt == if unspaced(before).is_empty() { whole(2) } else { trimmed(2) }
+
+  // It's now a word, which another mark can join.
+  expect feed.say(1700, "!", language) == whole(3)
+  expect feed.shown() == ["80", "{sign}{after}!"]
+}
