@@ -13,7 +13,7 @@
 5. Closing punctuation is on the same line as the end of its word.
 6. A correction never changes a caption that has been released.
 7. A caption stays up long enough to read. Catching up may shorten that, but never below the minimum.
-8. However late a closing mark comes, every word pushed with it is shown, once and in order. Only punctuation with no waiting word is left out, and the caller is always told.
+8. However late a closing mark comes, every word and sign pushed with it is shown, once and in order. Only punctuation with no waiting word is left out, and the caller is always told.
 
 ## Other rules
 - Text is shown in Unicode's composed form (NFC). Most characters take one column, a combining accent none, and a wide character two. The selector that turns a sign such as ⚠ into an emoji takes one.

@@ -61,7 +61,7 @@ int main(void) {
 | `pacer_Pacer_delay_ms` | Says how long ago the next word to be shown was spoken. Each caption has its own `delay_ms` too. |
 | `pacer_describe` | Says why a call was refused. Check each result, since none of a refused push is shown. |
 
-If a push or a correction begins with closing punctuation that has no waiting word to join, just that punctuation is left out, and the receipt says so in `is_punctuation_left_out`. Text with nothing else in it is refused, and so is a removal that would strand a mark.
+If a push or a correction begins with closing punctuation that has no waiting word to join, just that punctuation is left out, and the receipt says so in `is_punctuation_left_out`. Text with nothing else in it is refused, and so is a removal that would strand a mark. A sign such as %, which your rules list in `sign_marks`, is never left out. With no word to join, it begins one.
 
 Times are milliseconds on one clock that never goes back. Use a pacer from one thread at a time. out/pacer.h describes every field, and hosts/c/canadian_rules.h has rules to start from.
 
@@ -84,10 +84,10 @@ Times are milliseconds on one clock that never goes back. Use a pacer from one t
 - A caption never starts before the last one ends.
 - It has one or two lines, and none is wider than the line width.
 - It's shown for at least the minimum. It gets its full time at the reading speed unless its delay is past `catch_up_from_ms`. Past `catch_up_full_ms` it gets just the minimum, if more text is due by a pause or by `max_wait_ms`. The delay is measured from the time that you gave its first word.
-- No word is dropped. A push adds every character of your text, in Unicode's composed form and apart from white space and invisible characters, after those that are waiting. The one exception is closing punctuation at its front when no word is waiting, and the receipt says just when any was left out. Characters only leave by a correction, a removal or in a caption, which shows them once and in order.
+- No word is dropped. A push adds every character of your text, in Unicode's composed form and apart from white space and invisible characters, after those that are waiting. The one exception is closing punctuation at its front when no word is waiting, and the receipt says just when any was left out. A mark that your rules list as a sign is always kept. Characters only leave by a correction, a removal or in a caption, which shows them once and in order.
 - Once the captioner has paused, each poll of a free screen releases some of the waiting text. So does one after the first word has waited `max_wait_ms`, if a space and another word follow it. Until one of those, text that fits on one line keeps waiting.
 - The words of a line have one speaker. A closing mark goes with its word, whoever it's tagged with.
-- No line begins with a mark that your rules list as closing, unless it leads straight into a word's first letter or digit, as in .5, or is also listed as opening and begins a word, as in "yes". A mark that its own language doesn't list follows the other's rules.
+- No line begins with a mark that your rules list as closing, unless it leads straight into a word's first letter or digit, as in .5, is also listed as opening and begins a word, as in "yes", or is a sign that was typed with no waiting word to join. A mark that its own language doesn't list follows the other's rules.
 - Ids count up from 1, and none is given twice.
 - A correction puts your new text in the old one's place, with the same exception and receipt. It keeps its id, its spoken time and how long it has waited. A removal leaves none of the push. Neither changes another push's text, and both are refused once any of the push has been released.
 - A call is only refused for one of these: a setting or a time that's out of range or out of order; text that's blank, isn't UTF-8 or has a control character; an id that's released or isn't waiting; text that's all closing punctuation with no word to join; a removal that would strand a mark; or a letter that with its marks is wider than a line. A refused call changes nothing. Text that isn't UTF-8, or has a control character other than white space, is always refused.

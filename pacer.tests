@@ -308,5 +308,5 @@ test "any text that's accepted comes out within the width, and whole but for lat
     (typed.chars.filter(c => not c.is_space()), shown.chars.filter(c => not c.is_space()))
   left_out = all[..all.size - kept.size]
   expect left_out + kept == all and is_trimmed == (left_out.size > 0)
-  expect left_out.all(mark => `.,;:?!…)»”"%$`.chars.has(mark))
+  expect left_out.all(mark => `.,;:?!…)»”"`.chars.has(mark))
 }

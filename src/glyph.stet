@@ -20,7 +20,7 @@ pub data Glyph {
   // Only a closing mark has a say in the space before it.
   wants_space_before: Bool,
   wants_space_after: Bool,
-  // It's part of a closing mark, or a no-break space, so it can be spared if its word is gone.
+  // A closing mark that isn't a sign can be spared if its word is gone, as can a no-break space.
   is_punctuation: Bool,
   source: Source,
 }

@@ -27,6 +27,9 @@ pub data Rules {
   break_before: Text = "",
   // Words that are bad to break after, such as articles and titles. Give "Dr." its period.
   keep_with_next: Text = "",
+  // The closing marks that are signs and not punctuation, such as %. One that's typed with no
+  // waiting word to join begins a word.
+  sign_marks: Text = "",
 }
 
 // A language's rules, in a form that's quick to look things up in.
@@ -39,13 +42,16 @@ pub data Style {
   clause: Set<Text>,
   break_before: Set<Text>,
   keep_with_next: Set<Text>,
+  signs: Set<Text>,
 }
 
-// The style has just the caller's marks, of the three kinds that decide where a line can begin.
+// The style has just the caller's marks, of the kinds that decide what's kept and where a line can
+// begin.
 pub spec fn has_marks_of(style: Style, rules: Rules) -> Bool {
   lists(rules.opening_marks, style.opening)
     and lists(rules.closing_marks, style.closing)
     and lists(rules.joining_marks, style.joining)
+    and lists(rules.sign_marks, style.signs)
 }
 
 spec fn lists(marks: Str, set: Set<Text>) -> Bool {
@@ -66,6 +72,7 @@ pub fn Style.new(rules: Rules) -> Style {
     clause: mark_set(rules.clause_marks),
     break_before: word_set(rules.break_before),
     keep_with_next: word_set(rules.keep_with_next),
+    signs: mark_set(rules.sign_marks),
   }
 }
 
@@ -131,6 +138,14 @@ pub spec fn closes(mark: Str, language: Language, styles: Styles) -> Bool {
   }
 }
 
+pub spec fn counts_as_sign(mark: Str, language: Language, styles: Styles) -> Bool {
+  if is_english_mark(mark, language, styles) {
+    styles.english.signs.has(mark)
+  } else {
+    styles.french.signs.has(mark)
+  }
+}
+
 spec fn is_english_mark(mark: Str, language: Language, styles: Styles) -> Bool {
   if language is :english {
     is_listed(mark, styles.english)
@@ -153,6 +168,12 @@ pub fn Styles.is_closing(self, mark: Str, language: Language) -> Bool {
   claim result == closes(mark, language, self)
 
   @for_mark(mark, language).closing.has(mark)
+}
+
+pub fn Styles.is_sign(self, mark: Str, language: Language) -> Bool {
+  claim result == counts_as_sign(mark, language, self)
+
+  @for_mark(mark, language).signs.has(mark)
 }
 
 pub fn Styles.is_spaced(self, mark: Str, language: Language) -> Bool {

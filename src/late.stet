@@ -17,8 +17,8 @@ pub spec fn kept_after(before: [Glyph], typed: [Glyph]) -> [Glyph] {
   [Glyph { ..typed[start], role: :letter }] + typed[start + 1..]
 }
 
-// Leaves out the closing punctuation at the front, and has what follows it begin a word. Returns
-// true if there was any.
+// Leaves out the closing punctuation at the front, and returns true if there was any. What's then
+// first begins a word, even if it's a sign such as %.
 pub fn leave_out_strays(edit glyphs: List<Glyph>) -> Bool {
   claim glyphs == kept_after([], old glyphs)
   claim result == (glyphs.size < old glyphs.size)

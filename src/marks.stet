@@ -4,7 +4,7 @@
 import unicode
 
 import ./glyph { Glyph, can_begin_line }
-import ./language { Language, Styles, closes, opens }
+import ./language { Language, Styles, closes, counts_as_sign, opens }
 import ./words { characters_of, graphemes_of, printed }
 
 // A character that isn't white space, and what the rules say of it.
@@ -68,7 +68,10 @@ pub spec fn is_punctuation_at(word: [Str], at: Int, language: Language, styles: 
   if not 0 <= at < word.size { return false }
 
   begins_word = at > 0 and is_no_break(word[at - 1]) and leads_into_word(word, at, language, styles)
-  is_no_break(word[at]) or closes(word[at], language, styles) and not begins_word
+  is_no_break(word[at])
+    or closes(word[at], language, styles)
+      and not counts_as_sign(word[at], language, styles)
+      and not begins_word
 }
 
 // There are only closing marks from `at` up to a letter or a digit.

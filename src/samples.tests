@@ -12,6 +12,7 @@ pub fn english_rules() -> Rules {
     clause_marks: ",;:",
     break_before: "and but because",
     keep_with_next: "a an the of to Dr.",
+    sign_marks: "%",
   }
 }
 
@@ -25,6 +26,7 @@ pub fn french_rules() -> Rules {
     clause_marks: ",;:",
     break_before: "et mais car",
     keep_with_next: "le la les un une de à M.",
+    sign_marks: "%$",
   }
 }
 

@@ -119,6 +119,7 @@ fn punctuates(word: [Str], at: Size, language: Language, styles: Styles) -> Bool
 
   if is_gap(word[at]) { return true }
   styles.is_closing(word[at], language)
+    and not styles.is_sign(word[at], language)
     and not (at > 0 and is_gap(word[at - 1]) and body_start(word, at, language, styles) == at)
 }
 

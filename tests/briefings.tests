@@ -37,12 +37,15 @@ table Sample | typed: Str                 | language: Language | shown: Str {
   resumed    | "»—dit"                    | :french            | "~_»—dit"
   dollars    | "$ 5"                      | :english           | "$5"
   piastres   | "5$"                       | :french            | "5_$"
+  percent    | "%"                        | :english           | "~%"
+  rate       | "$/h"                      | :french            | "~_$/h"
+  estimate   | ". % or"                   | :english           | "~.% or"
 }
 
 // A $ opens in English, and closes in French.
 table closing_marks(language: Language) -> Str {
-  :english => `.:!»"’`
-  :french  => `.:!»"’$`
+  :english => `.:!»"’%`
+  :french  => `.:!»"’%$`
 }
 
 type Width = Int where 3 <= it <= 40
@@ -82,6 +85,7 @@ data Push { id: Int, spoken_ms: Int, arrived_ms: Int }
 data Cell { character: Char, is_mark: Bool, speaker: Int, push: Push }
 
 fn Cell.is_spacing(self) -> Bool { " _~".chars.has(@character) }
+fn Cell.is_sign(self) -> Bool { @character is '%' | '$' }
 
 data Model {
   settings: Settings,
@@ -160,12 +164,14 @@ fn Model.change(edit self, cells: [Cell], typed_at: Int) -> Problem? {
   none
 }
 
-// With no word waiting before it, a push loses the punctuation at its front.
+// With no word waiting before it, a push loses the punctuation at its front, and a sign is a word.
 fn Model.kept(self, id: Int, typed: [Cell]) -> List<Cell> {
   if @cells.any(cell => cell.push.id < id) { return typed }
 
   // If there's nothing else, it stays for `change` to refuse.
-  typed[(typed.find_where(cell => not cell.is_mark and not cell.is_spacing()) else 0)..]
+  start = typed.find_where(cell => cell.is_sign() or not cell.is_mark and not cell.is_spacing())
+    else return typed
+  [Cell { ..typed[start], is_mark: false }] + typed[start + 1..]
 }
 
 fn Model.rewrite(edit self, id: Int, cells_for: fn(Push) -> List<Cell>) -> Problem? {

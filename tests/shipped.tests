@@ -16,6 +16,7 @@ pub fn shipped_rules(language: Language) -> Rules {
     clause_marks: rule(fields, "clause_marks"),
     break_before: rule(fields, "break_before"),
     keep_with_next: rule(fields, "keep_with_next"),
+    sign_marks: rule(fields, "sign_marks"),
   }
 }
 

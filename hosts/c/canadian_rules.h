@@ -17,6 +17,7 @@ static const pacer_Rules canadian_english = {
                        "in on at for from with by to"),
   .keep_with_next = RULE("a an the this our your their its of to in on at for from with by "
                          "and or Mr. Mrs. Ms. Dr. Hon. St."),
+  .sign_marks = RULE("%"),
 };
 
 // In Canada, French has a space before a colon, but none before ; ? or !
@@ -31,6 +32,7 @@ static const pacer_Rules canadian_french = {
                        "à au aux dans sur pour par avec"),
   .keep_with_next = RULE("le la les un une des du de ce cet cette ces notre nos votre vos leur "
                          "à au aux en dans sur pour par avec et ou ne M. MM. Mme Dr Dre"),
+  .sign_marks = RULE("%$"),
 };
 
 #undef RULE
