@@ -31,6 +31,13 @@ pub fn Feed.shown(edit self) -> List<Text> {
   @captions
 }
 
+// Returns the captions for pushes that are 100 ms apart.
+pub fn captions(pushes: [Str], language: Language) -> List<Text> {
+  var feed = Feed()
+  for at, text in pushes { _ = feed.say(100 * at, text, language) }
+  feed.shown()
+}
+
 fn Feed.play_until(edit self, now: Int) {
   while @frame < now {
     if @live.poll(@frame) is some(caption) {
