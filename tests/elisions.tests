@@ -1,6 +1,10 @@
 // Checks that words which are typed apart stay apart, unless the first is a listed elision.
 
-import ./feeds { Feed, captions }
+import unicode
+
+import /pacer { Settings }
+import /src/language { Language }
+import ./feeds { Feed, captions, word }
 
 test "a French word that doesn't elide keeps its space after an apostrophe" {
   expect captions(["‘oui’ et", "Workers' Board"], :french) == ["‘oui’ et Workers' Board"]
@@ -16,4 +20,98 @@ test "a correction can end an elision" {
   for at, text in ["l", "’", "eau"] { _ = feed.say(100 * at, text, :french) }
   _ = feed.fix(300, 1, "‘oui", :french)
   expect feed.shown() == ["‘oui’ eau"]
+}
+
+const eliding = "c d j l m n s t qu jusqu lorsqu puisqu quoiqu quelqu presqu aujourd"
+
+test "a listed word joins the next in French, if it's the whole run of letters" {
+  (mark, is_alone) = (each("'", "’"), each(false, true))
+  for listed in eliding.words() {
+    for cased in [Text(listed), unicode.upper(listed), unicode.upper(listed[..1]) + listed[1..]] {
+      for front in ["", "(", "‘", "ex-", "qu’", "de ", "de\u{a0}", "⚠\u{fe0f}"] {
+        expect is_joined(front + cased, mark, is_alone, :french)
+      }
+
+      for front in ["a", "é", "x\u{331}", "3"] {
+        expect not is_joined(front + cased, mark, is_alone, :french)
+      }
+
+      expect not is_joined(cased + "!", mark, is_alone, :french)
+      expect not is_joined(cased, mark, is_alone, :english)
+    }
+  }
+}
+
+fn is_joined(first: Str, mark: Str, is_alone: Bool, language: Language) -> Bool {
+  shown = if is_alone {
+    captions([first, mark, "eau"], language)
+  } else {
+    captions([first + mark, "eau"], language)
+  }
+
+  if shown == ["{first}{mark}eau"] { return true }
+
+  expect shown == ["{first}{mark} eau"]
+  false
+}
+
+test "a word that's partly released doesn't elide" {
+  typed = each("aujourd", "placard")
+  var feed = Feed(Settings { line_width: 3 })
+  for at, text in [typed, "’", "a"] { _ = feed.say(100 * at, text, :french) }
+  expect feed.shown() == ["{typed[..3]} / {typed[3..6]}", "d’ / a"]
+}
+
+table Piece | letters: Str | mark: Str | language: Language {
+  article   | "l"          | ""        | :french
+  elided    | "Qu"         | "'"       | :french
+  noun      | "mal"        | ""        | :french
+  quoted    | "‘oui"       | "’"       | :french
+  curly     | ""           | "’"       | :french
+  straight  | ""           | "'"       | :french
+  initial   | "C"          | ""        | :english
+  unquote   | ""           | "'"       | :english
+}
+
+fn expected_text(pieces: [Piece]) -> Text {
+  var text = "", is_listed = false, needs_space = false
+  for piece in pieces {
+    if piece.letters != "" {
+      if needs_space { text.add(" ") }
+      is_listed = eliding.words().has(unicode.lower(piece.letters))
+    }
+
+    text.add(piece.letters + piece.mark)
+    needs_space = not (is_listed and piece.mark != "" and piece.language is :french)
+    if piece.mark != "" { is_listed = false }
+  }
+
+  text
+}
+
+type Edit = say(Piece) | correct(u8, Piece) | remove(u8)
+
+test "after any pushes, corrections and removals, just the listed elisions are joined" (
+  edits: List<Edit>,
+) {
+  var feed = Feed(Settings { line_width: 255 }), waiting = List<(Int, Piece)>()
+
+  // The first word is left alone, so that every mark has one to join.
+  _ = feed.say(0, Piece.article.letters, :french)
+  for change in edits {
+    match change {
+      :say(piece) =>
+        waiting.push((feed.say(0, piece.letters + piece.mark, piece.language).id, piece))
+      _ if waiting.is_empty() => {}
+      :correct(drawn, piece) => {
+        edit pushed = waiting[drawn % waiting.size]
+        _ = feed.fix(0, pushed.0, piece.letters + piece.mark, piece.language)
+        pushed.1 = piece
+      }
+      :remove(drawn) => feed.live.remove(waiting.remove(drawn % waiting.size).0)
+    }
+  }
+
+  expect feed.shown().join(" ").replace(" / ", " ")
+    == expected_text([Piece.article] + waiting.map(pushed => pushed.1))
 }

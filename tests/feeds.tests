@@ -1,5 +1,4 @@
-// Plays one speaker's pushes as a broadcast program would, with the default settings, the shipped
-// rules and a poll every 40 ms.
+// Plays one speaker's pushes as a broadcast program would, with the shipped rules and a poll every 40 ms.
 
 import /pacer { Pacer, Receipt, Settings, Word }
 import /src/language { Language }
@@ -7,8 +6,8 @@ import ./shipped { shipped_rules }
 
 pub data Feed { live: Pacer, frame: Int = 0, captions: List<Text> = [] }
 
-pub fn Feed.new() -> Feed {
-  Feed { live: Pacer(Settings {}, shipped_rules(:english), shipped_rules(:french)) }
+pub fn Feed.new(settings: Settings = Settings {}) -> Feed {
+  Feed { live: Pacer(settings, shipped_rules(:english), shipped_rules(:french)) }
 }
 
 pub fn word(text: Str, language: Language) -> Word {
