@@ -1,7 +1,6 @@
 # Notes
 
 ## Open questions
-- **Should ’ ever end a quotation in French?** The rules can't tell that from an elision, so ‘oui’ et comes out as ‘oui’et, and 'oui' et likewise. The alternative is a new rule that lists the words that elide, such as l’ and qu’. For now, quote with « » or “ ” there.
 - **Which closing marks may begin a word?** All may, since the rules can't tell .5 from ,and. So wait ,and keeps its space and may break there, as does Canada ’s. The alternative is a new rule that lists them.
 - **Should a bad language tag be refused?** It aborts the caller, as a mistake in the C and not in the feed. Refusing it would take a plain integer in place of `pacer_Language`.
 
@@ -14,13 +13,15 @@
 6. A correction never changes a caption that has been released.
 7. A caption stays up long enough to read. Catching up may shorten that, but never below the minimum.
 8. However late a closing mark comes, every word and sign pushed with it is shown, once and in order. Only punctuation with no waiting word is left out, and the caller is always told.
+9. Two words typed apart are never run together, unless the first is a listed elision.
 
 ## Other rules
 - Text is shown in Unicode's composed form (NFC). Most characters take one column, a combining accent none, and a wide character two. The selector that turns a sign such as ⚠ into an emoji takes one.
 - A character that can't be seen, such as a zero-width space, a soft hyphen or a change of direction, is left out, and text with nothing else is blank. A joiner or a selector is kept if it's part of a visible character, as in an emoji.
 - The rules decide the spaces around a mark at either end of a word, whatever was typed, and those come out as plain spaces. So they do for an opening mark that follows another sign, as in l’«eau». Other marks inside a word, as in 10:30, are left alone, and so is a no-break space there, which keeps both sides on one line.
 - A mark follows the rules of its own language tag. If only the other language lists it, it follows that one's, except that it never joins the next word.
-- A mark that both opens and closes, such as ", closes when it stands alone. To open with it, type it against its word.
+- A joining mark joins the next word if the whole run of letters before it is waiting, and is listed by the mark's own language. A digit counts as part of the run, so ‘3D’ doesn't elide. That's settled when the mark is typed, and again if the push before it is corrected or removed.
+- A mark that both opens and closes, such as " or ', closes when it stands alone. To open with it, type it against its word.
 - Closing marks that lead straight into a letter or a digit, as in .5, begin a word. Before anything else, as in »—dit or $/h, they close the word before them.
 - A closing mark joins the word before it, even if it's tagged with another speaker, or its own word was removed. So a new speaker's lone … ends the last speaker's line.
 - Late punctuation is left out up to the first thing that isn't closing punctuation, so a late »—dit shows as —dit.

@@ -77,7 +77,8 @@ Times are milliseconds on one clock that never goes back. Use a pacer from one t
 
 ## Limits
 
-- A lone " always closes, so `He said " hello "` shows as `He said" hello"`. To open a quotation, type it against its word.
+- A lone " always closes, so `He said " hello "` shows as `He said" hello"`. To open a quotation, type it against its word. The same goes for a lone '.
+- In French, an apostrophe joins the next word if it follows one of the rules' `eliding_words`. A quotation that ends in one of those looks the same, so `‘vitamine C’ et` shows as `‘vitamine C’et`. Quote it with « » or “ ”.
 
 ## What's proved
 
@@ -89,7 +90,7 @@ Times are milliseconds on one clock that never goes back. Use a pacer from one t
 - The words of a line have one speaker. A closing mark goes with its word, whoever it's tagged with.
 - No line begins with a mark that your rules list as closing, unless it leads straight into a word's first letter or digit, as in .5, is also listed as opening and begins a word, as in "yes", or is a sign that was typed with no waiting word to join. A mark that its own language doesn't list follows the other's rules.
 - Ids count up from 1, and none is given twice.
-- A correction puts your new text in the old one's place, with the same exception and receipt. It keeps its id, its spoken time and how long it has waited. A removal leaves none of the push. Neither changes another push's text, and both are refused once any of the push has been released.
+- A correction puts your new text in the old one's place, with the same exception and receipt. It keeps its id, its spoken time and how long it has waited. A removal leaves none of the push. Neither changes another push's text, apart from the space after a joining mark, and both are refused once any of the push has been released.
 - A call is only refused for one of these: a setting or a time that's out of range or out of order; text that's blank, isn't UTF-8 or has a control character; an id that's released or isn't waiting; text that's all closing punctuation with no word to join; a removal that would strand a mark; or a letter that with its marks is wider than a line. A refused call changes nothing. Text that isn't UTF-8, or has a control character other than white space, is always refused.
 - No index or sum in this library's code goes out of range, short of 2^56 pushes.
 
@@ -99,7 +100,7 @@ out/pacer.h lists the claims behind these. It puts the two `every method` claims
 
 ## What's only tested
 
-- Where spaces go, which includes keeping two words apart and joining an elision such as l’ to the next. Also that an opening mark stays with its word.
+- Where spaces go, which includes keeping two words apart and joining just a listed elision such as l’ to the next. Also that an opening mark stays with its word.
 - Which invisible characters are left out, and that a line with emoji is no wider than the sum of its characters, which is what the proof limits.
 - That a word is only split if it's wider than a line, and the choice among allowed breaks.
 - Just when a caption counts as full, and so is due at once. Also that all of the newest word is kept back until a pause if it fits on a line, since the proof only says that some text is.

@@ -8,13 +8,14 @@ must only panic explicitly
 import unicode
 
 import ./src/breaks { Layout, choose_layout, is_caption }
+import ./src/elision { linked, spaced_after, unjoined }
 import ./src/glyph { Glyph, Source, can_begin_line, columns, render, spaced, text_of, width }
 import ./src/language { Language, Rules, Style, Styles, has_marks_of }
 import ./src/late { kept_after, leave_out_strays }
 import ./src/lines { LineWidth, caption_capacity, has_finished_word, is_line }
 import ./src/marks { places_in_words, places_of }
 import ./src/pushes {
-  all_from, before_push, is_in_order, of_push, others, replaced, splice_replaces,
+  all_from, before_push, is_in_order, of_push, others, replaced, splice_replaces, spliced,
 }
 import ./src/queue { Misfit, Queue }
 import ./src/runs { can_be_laid_out }
@@ -190,7 +191,7 @@ export fn Pacer.push(edit self, word: Word, spoken_ms: Int, now_ms: Int) -> Rece
     glyphs_for(word.text, word.source(result.id, spoken_ms, now_ms), old @styles) returns typed
       and word.text.utf8() is some(text)
       and spells(typed, unicode.nfc(without_invisibles(text)), word.language, @styles)
-      and added == kept_after(before, typed)
+      and added == fitted(before, typed, @styles)
       and result.is_punctuation_left_out == (added.size < typed.size)
   }
 
@@ -204,8 +205,8 @@ export fn Pacer.push(edit self, word: Word, spoken_ms: Int, now_ms: Int) -> Rece
         word.source(old @next_id, spoken_ms, now_ms),
         old @styles,
       ) returns typed
-      and kept_after(before, typed).size > 0
-      and can_be_laid_out(before + kept_after(before, typed), @queue.line_width))
+      and fitted(before, typed, @styles).size > 0
+      and can_be_laid_out(before + fitted(before, typed, @styles), @queue.line_width))
 
   now = @checked_now(now_ms)
   spoken = Time.of(spoken_ms) else fail :bad_time
@@ -213,9 +214,9 @@ export fn Pacer.push(edit self, word: Word, spoken_ms: Int, now_ms: Int) -> Rece
 
   source = word.source(@next_id, spoken, now)
   var glyphs = glyphs_for(word.text, source, @styles)
-  is_punctuation_left_out = fit_after(@queue.waiting(), edit glyphs)
+  is_punctuation_left_out = fit_after(@queue.waiting(), edit glyphs, @styles)
   end = @queue.waiting().size
-  rewrite(edit @queue, end, end, glyphs)
+  rewrite(edit @queue, end, end, glyphs, @styles)
   @now = now
   @last_typed_at = now
   @next_id += 1
@@ -229,13 +230,13 @@ export fn Pacer.correct(edit self, id: Int, word: Word) -> Receipt fails Problem
   claim @next_id == old @next_id and @now == old @now
   claim if fails { identical(self, old self) }
   claim if 1 <= id <= old @last_released_id { fails }
-  claim others(@queue.waiting(), id) == others(old @queue.waiting(), id)
+  claim others(@queue.waiting(), id).map(unjoined) == others(old @queue.waiting(), id).map(unjoined)
 
   // The new text takes the old one's place, and the pause restarts.
   claim if succeeds {
     corrected = of_push(@queue.waiting(), id)
     corrected.size > 0
-      and @queue.waiting() == replaced(old @queue.waiting(), id, corrected)
+      and @queue.waiting() == replaced(old @queue.waiting(), id, corrected, @styles)
       and @last_typed_at == @now
   }
 
@@ -247,7 +248,7 @@ export fn Pacer.correct(edit self, id: Int, word: Word) -> Receipt fails Problem
       and glyphs_for(word.text, corrected[0].source, old @styles) returns typed
       and word.text.utf8() is some(text)
       and spells(typed, unicode.nfc(without_invisibles(text)), word.language, @styles)
-      and corrected == kept_after(before, typed)
+      and corrected == fitted(before, typed, @styles)
       and result == Receipt { id, is_punctuation_left_out: corrected.size < typed.size }
   }
 
@@ -270,9 +271,9 @@ export fn Pacer.correct(edit self, id: Int, word: Word) -> Receipt fails Problem
           word.source(id, pushed.source.spoken_ms, pushed.source.arrived_ms),
           old @styles,
         ) returns typed
-        and kept_after(before, typed).size > 0
+        and fitted(before, typed, @styles).size > 0
         and can_be_laid_out(
-          replaced(old @queue.waiting(), id, kept_after(before, typed)),
+          replaced(old @queue.waiting(), id, fitted(before, typed, @styles), @styles),
           @queue.line_width,
         )
     })
@@ -281,10 +282,10 @@ export fn Pacer.correct(edit self, id: Int, word: Word) -> Receipt fails Problem
   pushed = @queue.waiting()[start].source
   source = word.source(id, pushed.spoken_ms, pushed.arrived_ms)
   var glyphs = glyphs_for(word.text, source, @styles)
-  proof splice_replaces(@queue.waiting(), start, end, [], id)
-  is_punctuation_left_out = fit_after(@queue.waiting()[..start], edit glyphs)
-  proof splice_replaces(@queue.waiting(), start, end, glyphs, id)
-  rewrite(edit @queue, start, end, glyphs)
+  proof splice_replaces(@queue.waiting(), start, end, [], id, @styles)
+  is_punctuation_left_out = fit_after(@queue.waiting()[..start], edit glyphs, @styles)
+  proof splice_replaces(@queue.waiting(), start, end, glyphs, id, @styles)
+  rewrite(edit @queue, start, end, glyphs, @styles)
   @last_typed_at = @now
   Receipt { id, is_punctuation_left_out }
 }
@@ -296,11 +297,11 @@ export fn Pacer.remove(edit self, id: Int) fails Problem {
   claim @next_id == old @next_id and @now == old @now
   claim if fails { identical(self, old self) }
   claim if 1 <= id <= old @last_released_id { fails }
-  claim others(@queue.waiting(), id) == others(old @queue.waiting(), id)
+  claim others(@queue.waiting(), id).map(unjoined) == others(old @queue.waiting(), id).map(unjoined)
 
   // All of it is gone, and the pause restarts.
   claim if succeeds {
-    @queue.waiting() == replaced(old @queue.waiting(), id, [])
+    @queue.waiting() == replaced(old @queue.waiting(), id, [], @styles)
       and (every glyph in @queue.waiting() { glyph.source.id != id })
       and @last_typed_at == @now
   }
@@ -309,11 +310,11 @@ export fn Pacer.remove(edit self, id: Int) fails Problem {
   claim succeeds
     == (id > old @last_released_id
       and (any pushed in old @queue.waiting() { pushed.source.id == id })
-      and can_be_laid_out(replaced(old @queue.waiting(), id, []), @queue.line_width))
+      and can_be_laid_out(replaced(old @queue.waiting(), id, [], @styles), @queue.line_width))
 
   (start, end) = @find(id)
-  proof splice_replaces(@queue.waiting(), start, end, [], id)
-  rewrite(edit @queue, start, end, [])
+  proof splice_replaces(@queue.waiting(), start, end, [], id, @styles)
+  rewrite(edit @queue, start, end, [], @styles)
   @last_typed_at = @now
 }
 
@@ -481,14 +482,20 @@ fn glyphs_for(typed: [u8], source: Source, styles: Styles) -> List<Glyph> fails 
 
 // Readies new text to go after what's waiting `before` it. Returns true if punctuation was left
 // out.
-fn fit_after(before: [Glyph], edit glyphs: List<Glyph>) -> Bool fails Problem {
-  claim succeeds == (kept_after(before, old glyphs).size > 0)
+fn fit_after(before: [Glyph], edit glyphs: List<Glyph>, styles: Styles) -> Bool fails Problem {
+  claim every source: Source {
+    if all_from(old glyphs, source) { all_from(glyphs, source) }
+  }
+
+  claim succeeds == (fitted(before, old glyphs, styles).size > 0)
   claim if succeeds {
-    glyphs == kept_after(before, old glyphs) and result == (glyphs.size < old glyphs.size)
+    glyphs == fitted(before, old glyphs, styles) and result == (glyphs.size < old glyphs.size)
   }
 
   is_punctuation_left_out = before.is_empty() and leave_out_strays(edit glyphs)
   if glyphs.is_empty() { fail :stray_mark }
+
+  glyphs[0] = spaced_after(before, glyphs[0], styles)
   is_punctuation_left_out
 }
 
@@ -497,10 +504,23 @@ fn Pacer.find(self, id: Int) -> (Size, Size) fails Problem {
   @queue.find(id) else fail :unknown_id
 }
 
-fn rewrite(edit queue: Queue, start: Size, end: Size, glyphs: [Glyph]) fails Problem {
+// The next glyph is rewritten too, in case it's a joining mark that now follows a different word.
+fn rewrite(edit queue: Queue, start: Size, end: Size, take glyphs: List<Glyph>, styles: Styles)
+    fails Problem {
   require start <= end <= queue.waiting().size
+  spec changed =
+    spliced(old queue.waiting()[..start], old glyphs, old queue.waiting()[end..], styles)
+  claim succeeds == can_be_laid_out(changed, queue.line_width)
+  claim if succeeds { queue.waiting() == changed } else { identical(queue, old queue) }
 
-  queue.replace(start, end, glyphs) catch misfit { fail problem_of(misfit) }
+  var stop = end
+  if queue.waiting().get(end) is some(next) {
+    before = if glyphs.is_empty() { queue.waiting()[..start] } else { glyphs[..] }
+    glyphs.push(spaced_after(before, next, styles))
+    stop += 1
+  }
+
+  queue.replace(start, stop, glyphs) catch misfit { fail problem_of(misfit) }
 }
 
 table problem_of(misfit: Misfit) -> Problem {
@@ -585,6 +605,10 @@ spec fn has_no_controls(text: Str) -> Bool {
 spec fn spells(glyphs: [Glyph], text: Str, language: Language, styles: Styles) -> Bool {
   text_of(glyphs) == printed(characters_of(text))
     and places_of(glyphs) == places_in_words(words_of(text), language, styles)
+}
+
+spec fn fitted(before: [Glyph], typed: [Glyph], styles: Styles) -> [Glyph] {
+  linked(before, kept_after(before, typed), styles)
 }
 
 spec fn text_on(lines: [Line]) -> [Char] {

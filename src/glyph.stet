@@ -22,6 +22,10 @@ pub data Glyph {
   wants_space_after: Bool,
   // A closing mark that isn't a sign can be spared if its word is gone, as can a no-break space.
   is_punctuation: Bool,
+  // A joining mark at the end of a word wants a space after it unless that word elides.
+  is_joining: Bool,
+  // It was typed straight after a letter or a digit, or it's an accent.
+  follows_letter: Bool,
   source: Source,
 }
 

@@ -16,8 +16,8 @@ pub data Rules {
   closing_marks: Text = "",
   // The opening and closing marks that a space sets off from their word, such as « » : in French.
   spaced_marks: Text = "",
-  // A word that ends in one of these joins the next with no space, as l’ does in French. List it as
-  // closing too, if it may be pushed apart from its word.
+  // After one of the `eliding_words`, these join the next word with no space, as in l’eau. List one
+  // as closing too, if it may be pushed apart from its word.
   joining_marks: Text = "",
   // The closing marks that end a sentence, which is the best place for a break.
   sentence_marks: Text = "",
@@ -30,6 +30,8 @@ pub data Rules {
   // The closing marks that are signs and not punctuation, such as %. One that's typed with no
   // waiting word to join begins a word.
   sign_marks: Text = "",
+  // Words that a joining mark joins to the next, such as l and qu. List them without the mark.
+  eliding_words: Text = "",
 }
 
 // A language's rules, in a form that's quick to look things up in.
@@ -43,6 +45,7 @@ pub data Style {
   break_before: Set<Text>,
   keep_with_next: Set<Text>,
   signs: Set<Text>,
+  eliding: Set<Text>,
 }
 
 // The style has just the caller's marks, of the kinds that decide what's kept and where a line can
@@ -73,6 +76,7 @@ pub fn Style.new(rules: Rules) -> Style {
     break_before: word_set(rules.break_before),
     keep_with_next: word_set(rules.keep_with_next),
     signs: mark_set(rules.sign_marks),
+    eliding: word_set(rules.eliding_words),
   }
 }
 

@@ -1,6 +1,8 @@
 // Terms and lemmas for claims about which waiting glyphs came from which push.
 
+import ./elision { linked, unjoined }
 import ./glyph { Glyph, Source }
+import ./language { Styles }
 
 // Ids never go down, so each push's glyphs are together, and no two pushes share an id.
 pub spec fn is_in_order(glyphs: [Glyph]) -> Bool {
@@ -29,25 +31,44 @@ pub spec fn before_push(glyphs: [Glyph], id: Int) -> [Glyph] {
 }
 
 // The glyphs of earlier pushes, then `replacement`, and then those of later ones.
-pub spec fn replaced(glyphs: [Glyph], id: Int, replacement: [Glyph]) -> [Glyph] {
-  before_push(glyphs, id) + replacement + glyphs.filter(glyph => glyph.source.id > id)
+pub spec fn replaced(glyphs: [Glyph], id: Int, replacement: [Glyph], styles: Styles) -> [Glyph] {
+  spliced(
+    before_push(glyphs, id),
+    replacement,
+    glyphs.filter(glyph => glyph.source.id > id),
+    styles,
+  )
 }
 
-pub proof fn splice_replaces(glyphs: [Glyph], start: Int, end: Int, replacement: [Glyph], id: Int) {
+// A joining mark that begins `back` is spaced to suit the word that's now before it.
+pub spec fn spliced(front: [Glyph], middle: [Glyph], back: [Glyph], styles: Styles) -> [Glyph] {
+  front + middle + linked(if middle.size == 0 { front } else { middle }, back, styles)
+}
+
+pub proof fn splice_replaces(
+  glyphs: [Glyph],
+  start: Int,
+  end: Int,
+  replacement: [Glyph],
+  id: Int,
+  styles: Styles,
+) {
   require 0 <= start < end <= glyphs.size
   require every glyph in glyphs[..start] { glyph.source.id < id }
   require every glyph in glyphs[start..end] { glyph.source.id == id }
   require every glyph in glyphs[end..] { glyph.source.id > id }
   require every glyph in replacement { glyph.source.id == id }
 
-  spec spliced = glyphs[..start] + replacement + glyphs[end..]
-  claim others(spliced, id) == others(glyphs, id)
-  claim of_push(spliced, id) == replacement
+  spec changed = spliced(glyphs[..start], replacement, glyphs[end..], styles)
+  claim others(changed, id).map(unjoined) == others(glyphs, id).map(unjoined)
+  claim of_push(changed, id) == replacement
   claim before_push(glyphs, id) == glyphs[..start]
-  claim spliced == replaced(glyphs, id, replacement)
+  claim changed == replaced(glyphs, id, replacement, styles)
 
   parts_go_by_id(glyphs[..start], glyphs[start..end], glyphs[end..], id)
-  parts_go_by_id(glyphs[..start], replacement, glyphs[end..], id)
+  back =
+    linked(if replacement.size == 0 { glyphs[..start] } else { replacement }, glyphs[end..], styles)
+  parts_go_by_id(glyphs[..start], replacement, back, id)
 }
 
 proof fn parts_go_by_id(front: [Glyph], middle: [Glyph], back: [Glyph], id: Int) {

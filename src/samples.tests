@@ -27,6 +27,7 @@ pub fn french_rules() -> Rules {
     break_before: "et mais car",
     keep_with_next: "le la les un une de à M.",
     sign_marks: "%$",
+    eliding_words: "l qu",
   }
 }
 

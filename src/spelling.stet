@@ -2,6 +2,7 @@
 
 import unicode
 
+import ./elision { ends_in_elision }
 import ./glyph { Glyph, Role, Source, text_of }
 import ./language { Language, Styles, closes, opens }
 import ./marks {
@@ -64,25 +65,28 @@ fn spell_word(edit glyphs: List<Glyph>, word: [Str], source: Source, styles: Sty
     is_in_body = body <= at < end
     if is_gap(grapheme) and (not is_in_body or glyphs.last()?.role == :opening) { continue }
 
-    is_joining = styles.of(language).joining.has(grapheme)
     is_opening = at < start or is_in_body and opens_after(glyphs, grapheme, language, styles)
-    (role, space_before, space_after) = if is_opening {
+    (role, space_before, wants_space) = if is_opening {
       (Role.opening, false, styles.is_spaced(grapheme, language))
     } else if is_in_body {
       is_bound = at > start and (is_unseen(grapheme) or styles.is_closing(grapheme, language))
-      joins_next = at > start and is_joining
-      (if is_bound { Role.bound } else { :letter }, false, at == end - 1 and not joins_next)
+      (if is_bound { Role.bound } else { :letter }, false, at == end - 1)
     } else {
-      (Role.closing, styles.is_spaced(grapheme, language), at >= end and not is_joining)
+      (Role.closing, styles.is_spaced(grapheme, language), at >= end)
     }
 
-    is_punctuation = punctuates(word, at, language, styles)
-    add_grapheme(
-      edit glyphs,
-      grapheme,
-      Form { role, space_before, space_after, is_punctuation },
-      source,
-    )
+    ends_word = wants_space and not is_opening and (at > start or role is :closing)
+    is_joining = ends_word and styles.of(language).joining.has(grapheme)
+    form = Form {
+      role,
+      space_before,
+      space_after: wants_space and not (is_joining and ends_in_elision(glyphs, language, styles)),
+      is_punctuation: punctuates(word, at, language, styles),
+      is_joining,
+      follows_letter: at > 0 and has_letter(word[at - 1]),
+    }
+
+    add_grapheme(edit glyphs, grapheme, form, source)
   }
 }
 
@@ -143,7 +147,14 @@ fn is_unseen(grapheme: Str) -> Bool {
 }
 
 // How a grapheme is set.
-data Form { role: Role, space_before: Bool, space_after: Bool, is_punctuation: Bool }
+data Form {
+  role: Role,
+  space_before: Bool,
+  space_after: Bool,
+  is_punctuation: Bool,
+  is_joining: Bool,
+  follows_letter: Bool,
+}
 
 // A grapheme is what a reader sees as one character, so all but its first glyph are bound.
 fn add_grapheme(edit glyphs: List<Glyph>, grapheme: Str, form: Form, source: Source) {
@@ -167,6 +178,8 @@ fn add_grapheme(edit glyphs: List<Glyph>, grapheme: Str, form: Form, source: Sou
       wants_space_before: at == 0 and form.space_before,
       wants_space_after: at == characters.size - 1 and form.space_after,
       is_punctuation: form.is_punctuation,
+      is_joining: at == characters.size - 1 and form.is_joining,
+      follows_letter: at > 0 or form.follows_letter,
       source,
     })
   }

@@ -31,16 +31,18 @@ test "a mark that only the other language lists follows that language" {
 
 test "a mark at the end of a word follows every list that it's in" {
   (opening, closing, spaced, joining) = (each("", "/"), each("", "/"), each("", "/"), each("", "/"))
+  eliding = each("", "et")
   style = Style(Rules {
     opening_marks: opening,
     closing_marks: closing,
     spaced_marks: spaced,
     joining_marks: joining,
+    eliding_words: eliding,
   })
 
   source = Source { id: 0, speaker: 1, language: :french, spoken_ms: 0, arrived_ms: 0 }
   before = if closing != "" and spaced != "" { " " } else { "" }
-  after = if joining != "" { "" } else { " " }
+  after = if joining != "" and eliding != "" { "" } else { " " }
   expect render(spell("et/ ou", source, Styles { english: style, french: style }))
     == "et{before}/{after}ou"
 }

@@ -9,7 +9,8 @@ import /src/language { Language }
 import ./shipped { shipped_rules }
 
 // What's typed, and how it should look. A _ is a space that a line shouldn't end at, and a ~ joins
-// it to its neighbor.
+// it to its neighbor. A ^ is a space that becomes a = and joins, if a listed word is waiting before
+// its mark.
 table Sample | typed: Str                 | language: Language | shown: Str {
   article    | "the"                      | :english           | "the"
   flood      | "flood"                    | :english           | "flood"
@@ -28,8 +29,9 @@ table Sample | typed: Str                 | language: Language | shown: Str {
   unquote    | "’"                        | :english           | "~’"
   unelided   | "l’"                       | :english           | "l’"
   today      | "aujourd’hui"              | :french            | "aujourd’hui"
-  apostrophe | "’"                        | :french            | "~’~"
-  inner_end  | "!’"                       | :french            | "~!’~"
+  apostrophe | "’"                        | :french            | "~’^"
+  pronoun    | "J"                        | :french            | "J"
+  inner_end  | "!’"                       | :french            | "~!’"
   straight   | `"no"`                     | :french            | `"no"`
   lone_quote | `"`                        | :english           | `~"`
   guillemet  | "»"                        | :english           | "~_»"
@@ -82,9 +84,9 @@ fn Pace.settings(self, line_width: Width) -> Settings {
 }
 
 data Push { id: Int, spoken_ms: Int, arrived_ms: Int }
-data Cell { character: Char, is_mark: Bool, speaker: Int, push: Push }
+data Cell { character: Char, is_mark: Bool, elides: Bool, speaker: Int, push: Push }
 
-fn Cell.is_spacing(self) -> Bool { " _~".chars.has(@character) }
+fn Cell.is_spacing(self) -> Bool { " _~^=".chars.has(@character) }
 fn Cell.is_sign(self) -> Bool { @character is '%' | '$' }
 
 data Model {
@@ -104,7 +106,8 @@ fn cells_of(sample: Sample, is_guest: Bool, push: Push) -> List<Cell> {
   for at, character in "{sample.shown} ".char_list() {
     // A sample that begins with a mark is a word, unless a ~ comes first.
     is_mark = at > 0 and closing_marks(sample.language).chars.has(character)
-    cells.push(Cell { character, is_mark, speaker: speaker(is_guest), push })
+    elides = sample is :pronoun | :shortened and character is 'J' | 't'
+    cells.push(Cell { character, is_mark, elides, speaker: speaker(is_guest), push })
   }
 
   cells
@@ -129,7 +132,8 @@ fn letters_of(cells: [Cell]) -> List<Letter> {
       continue
     }
 
-    gap = if spacing.has('_') { "_" } else if spacing.has('~') or spacing == "" { "" } else { " " }
+    is_joined = spacing.has('~') or spacing.has('=') or spacing == ""
+    gap = if spacing.has('_') { "_" } else if is_joined { "" } else { " " }
     letters.push(Letter { cell, gap })
     spacing = ""
   }
@@ -159,6 +163,13 @@ fn Model.change(edit self, cells: [Cell], typed_at: Int) -> Problem? {
   }
 
   @cells = cells
+  for at, cell in cells {
+    if cell.character is '^' | '=' {
+      elides = letters_of(cells[..at - 1]).last()?.cell.elides == true
+      @cells[at].character = if elides { '=' } else { '^' }
+    }
+  }
+
   @last_typed = typed_at
   @last_told = typed_at
   none

@@ -15,6 +15,16 @@ test "a lone ' closes the word before it, and joins the next if that word elides
   expect captions(["'go", "'", "."], each(:english, :french)) == ["'go'."]
 }
 
+test "a ' that's typed at the front of a word stays there" {
+  typed = each("'go'", "'(go)'", "'-5'", "'#go'", "'…go'")
+  expect captions(["plan C", typed], each(:english, :french)) == ["plan C {typed}"]
+}
+
+test "the limits that README.md gives" {
+  expect captions([`He said " hello "`], :english) == [`He said" hello"`]
+  expect captions(["‘vitamine C’ et"], :french) == ["‘vitamine C’et"]
+}
+
 test "a correction can end an elision" {
   var feed = Feed()
   for at, text in ["l", "’", "eau"] { _ = feed.say(100 * at, text, :french) }
@@ -36,7 +46,7 @@ test "a listed word joins the next in French, if it's the whole run of letters" 
         expect not is_joined(front + cased, mark, is_alone, :french)
       }
 
-      expect not is_joined(cased + "!", mark, is_alone, :french)
+      expect not is_joined(cased + ")", mark, is_alone, :french)
       expect not is_joined(cased, mark, is_alone, :english)
     }
   }

@@ -1,4 +1,5 @@
-// Plays one speaker's pushes as a broadcast program would, with the shipped rules and a poll every 40 ms.
+// Plays one speaker's pushes as a broadcast program would, with the shipped rules and a poll every
+// 40 ms.
 
 import /pacer { Pacer, Receipt, Settings, Word }
 import /src/language { Language }

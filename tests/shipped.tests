@@ -17,6 +17,7 @@ pub fn shipped_rules(language: Language) -> Rules {
     break_before: rule(fields, "break_before"),
     keep_with_next: rule(fields, "keep_with_next"),
     sign_marks: rule(fields, "sign_marks"),
+    eliding_words: rule(fields, "eliding_words"),
   }
 }
 

@@ -55,7 +55,7 @@ test "a ’ that's pushed alone in French stays with its word" {
 
 test "a mark that ends a word comes out the same if it's pushed alone" {
   (language, line_width) = (each(Language.all), each(6, 7, 32))
-  mark = each(".", ",", ";", ":", "?", "!", "…", "%", ")", "]", "»", "”", "’", `"`)
+  mark = each(".", ",", ";", ":", "?", "!", "…", "%", ")", "]", "»", "”", "’", "'", `"`)
   expect lines(["Ah oui", mark, "et"], language, line_width)
     == lines(["Ah oui{mark}", "et"], language, line_width)
 }

@@ -6,9 +6,10 @@
 
 #define RULE(literal) {.data = (literal), .size = sizeof(literal) - 1, .capacity = 0}
 
+// A ' or a " is listed as both opening and closing. It opens in '$5, and closes when it's alone.
 static const pacer_Rules canadian_english = {
-  .opening_marks = RULE("([“‘\"$"),
-  .closing_marks = RULE(".,;:?!…)]”’\"%"),
+  .opening_marks = RULE("([“‘\"'$"),
+  .closing_marks = RULE(".,;:?!…)]”’\"'%"),
   .spaced_marks = RULE(""),
   .joining_marks = RULE(""),
   .sentence_marks = RULE(".?!…"),
@@ -18,12 +19,13 @@ static const pacer_Rules canadian_english = {
   .keep_with_next = RULE("a an the this our your their its of to in on at for from with by "
                          "and or Mr. Mrs. Ms. Dr. Hon. St."),
   .sign_marks = RULE("%"),
+  .eliding_words = RULE(""),
 };
 
 // In Canada, French has a space before a colon, but none before ; ? or !
 static const pacer_Rules canadian_french = {
-  .opening_marks = RULE("([«“"),
-  .closing_marks = RULE(".,;:?!…)]»”’%$"),
+  .opening_marks = RULE("([«“'"),
+  .closing_marks = RULE(".,;:?!…)]»”’'%$"),
   .spaced_marks = RULE("«»:%$"),
   .joining_marks = RULE("'’"),
   .sentence_marks = RULE(".?!…"),
@@ -33,6 +35,7 @@ static const pacer_Rules canadian_french = {
   .keep_with_next = RULE("le la les un une des du de ce cet cette ces notre nos votre vos leur "
                          "à au aux en dans sur pour par avec et ou ne M. MM. Mme Dr Dre"),
   .sign_marks = RULE("%$"),
+  .eliding_words = RULE("c d j l m n s t qu jusqu lorsqu puisqu quoiqu quelqu presqu aujourd"),
 };
 
 #undef RULE
