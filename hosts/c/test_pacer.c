@@ -90,6 +90,21 @@ static void test_bad_input_is_refused_and_stops_nothing(void) {
   pacer_drop_Pacer(&pacer);
 }
 
+static void test_a_bad_language_tag_is_refused(void) {
+  pacer_Pacer pacer = new_pacer(&canadian_french);
+  pacer_Word good = {.text = {(const uint8_t *)"hi", 2}, .language = pacer_Language_english}, bad = good;
+  bad.language = 7;
+  EXPECT(pacer_Pacer_push(&pacer, &bad, 0, 0).kind == pacer_ReceiptOrProblem_failed);
+  pacer_ReceiptOrProblem pushed = pacer_Pacer_push(&pacer, &good, 100, 100);
+  EXPECT(pushed.kind == pacer_ReceiptOrProblem_ok && pushed.ok.id == 1);
+  EXPECT(pacer_Pacer_correct(&pacer, 1, &bad).kind == pacer_ReceiptOrProblem_failed);
+
+  pacer_Caption caption = next_caption(&pacer, 1100);
+  EXPECT(caption.lines.size == 1 && reads(&caption.lines.data[0], "hi"));
+  pacer_drop_Caption(&caption);
+  pacer_drop_Pacer(&pacer);
+}
+
 // Pushes `text` many times before the first poll, and checks that every byte of it comes out.
 static void expect_backlog_drains(int64_t line_width, const char *text, size_t times) {
   pacer_Settings settings = pacer_default_settings();
@@ -132,5 +147,6 @@ int main(void) {
   test_a_caption_outlives_corrections_and_its_pacer();
   test_buffers_can_be_reused_and_rules_left_zero();
   test_bad_input_is_refused_and_stops_nothing();
+  test_a_bad_language_tag_is_refused();
   test_the_largest_inputs();
 }
