@@ -105,6 +105,36 @@ static void test_a_bad_language_tag_is_refused(void) {
   pacer_drop_Pacer(&pacer);
 }
 
+#define DRAW(choices) (choices)[(size_t)rand() % (sizeof(choices) / sizeof(choices)[0])]
+
+static void test_no_text_or_tag_stops_the_program(void) {
+  const int64_t tags[] = {-1, 2, 7, 255, 256, 257, INT64_C(1) << 32, INT64_MIN, INT64_MAX};
+  const int64_t languages[] = {pacer_Language_english, pacer_Language_french};
+  const char *pieces[] = {"l", "é", "5", " ", ".", ",", "'", "’", "\"", "«", "»", "%", "$", "—", "👩",
+                          "\u00a0", "\u0301", "\u0600", "\u200d", "\ufe0f", "\ufff9"};
+  pacer_Pacer pacer = new_pacer(&canadian_french);
+  for (int64_t now = 0, last_id = 0; now < 50000000; now += rand() % 2000) {
+    char text[64] = "";
+    for (int left = rand() % 8; left > 0; left--) strcat(text, DRAW(pieces));
+    size_t size = strlen(text);
+    if (size > 0 && rand() % 8 == 0) text[(size_t)rand() % size] = (char)rand();
+
+    bool has_bad_tag = rand() % 4 == 0;
+    pacer_Word word = {
+      .text = {(const uint8_t *)text, size}, .language = has_bad_tag ? DRAW(tags) : DRAW(languages)};
+    pacer_CaptionOrNoneOrProblem polled = pacer_Pacer_poll(&pacer, now);
+    EXPECT(polled.kind == pacer_CaptionOrNoneOrProblem_ok);
+    pacer_drop_CaptionOrNone(&polled.ok);
+
+    pacer_ReceiptOrProblem answer = rand() % 4 == 0 ? pacer_Pacer_correct(&pacer, last_id, &word)
+                                                    : pacer_Pacer_push(&pacer, &word, now, now);
+    if (answer.kind == pacer_ReceiptOrProblem_failed) continue;
+    EXPECT(!has_bad_tag);
+    last_id = answer.ok.id;
+  }
+  pacer_drop_Pacer(&pacer);
+}
+
 // Pushes `text` many times before the first poll, and checks that every byte of it comes out.
 static void expect_backlog_drains(int64_t line_width, const char *text, size_t times) {
   pacer_Settings settings = pacer_default_settings();
@@ -148,5 +178,6 @@ int main(void) {
   test_buffers_can_be_reused_and_rules_left_zero();
   test_bad_input_is_refused_and_stops_nothing();
   test_a_bad_language_tag_is_refused();
+  test_no_text_or_tag_stops_the_program();
   test_the_largest_inputs();
 }
