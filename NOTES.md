@@ -2,7 +2,6 @@
 
 ## Open questions
 - **Which closing marks may begin a word?** All may, since the rules can't tell .5 from ,and. So wait ,and keeps its space and may break there, as does Canada ’s. The alternative is a new rule that lists them.
-- **Should a bad language tag be refused?** It aborts the caller, as a mistake in the C and not in the feed. Refusing it would take a plain integer in place of `pacer_Language`.
 
 ## Rules that must always hold
 1. Two captions are never on screen at once.
@@ -14,6 +13,7 @@
 7. A caption stays up long enough to read. Catching up may shorten that, but never below the minimum.
 8. However late a closing mark comes, every word and sign pushed with it is shown, once and in order. Only punctuation with no waiting word is left out, and the caller is always told.
 9. Two words typed apart are never run together, unless the first is a listed elision.
+10. No text or language tag in a push or a correction stops the calling program.
 
 ## Other rules
 - Text is shown in Unicode's composed form (NFC). Most characters take one column, a combining accent none, and a wide character two. The selector that turns a sign such as ⚠ into an emoji takes one.

@@ -91,7 +91,7 @@ Times are milliseconds on one clock that never goes back. Use a pacer from one t
 - No line begins with a mark that your rules list as closing, unless it leads straight into a word's first letter or digit, as in .5, is also listed as opening and begins a word, as in "yes", or is a sign that was typed with no waiting word to join. A mark that its own language doesn't list follows the other's rules.
 - Ids count up from 1, and none is given twice.
 - A correction puts your new text in the old one's place, with the same exception and receipt. It keeps its id, its spoken time and how long it has waited. A removal leaves none of the push. Neither changes another push's text, apart from the space after a joining mark, and both are refused once any of the push has been released.
-- A call is only refused for one of these: a setting or a time that's out of range or out of order; text that's blank, isn't UTF-8 or has a control character; an id that's released or isn't waiting; text that's all closing punctuation with no word to join; a removal that would strand a mark; or a letter that with its marks is wider than a line. A refused call changes nothing. Text that isn't UTF-8, or has a control character other than white space, is always refused.
+- A call is only refused for one of these: a setting or a time that's out of range or out of order; a language tag that isn't one of the two constants; text that's blank, isn't UTF-8 or has a control character; an id that's released or isn't waiting; text that's all closing punctuation with no word to join; a removal that would strand a mark; or a letter that with its marks is wider than a line. A refused call changes nothing. Text that isn't UTF-8, or has a control character other than white space, is always refused, and so is a bad tag.
 - No index or sum in this library's code goes out of range, short of 2^56 pushes.
 
 The proofs are about the Stet source, and calls that return. They take Unicode's composed form, column widths, kinds of character and grapheme boundaries from Stet's unicode package.
@@ -107,8 +107,8 @@ out/pacer.h lists the claims behind these. It puts the two `every method` claims
 - The exact display time while catching up, and that catching up keeps pace with a fast speaker.
 - Which reason a refusal gives, and that blank text is refused.
 
-Generated briefings are checked against a plain model, which says when each caption is due and how long it stays. They run at generated timings as well as the defaults, by the rules in hosts/c/canadian_rules.h. test/hosts.sh runs the C callers, with a day's backlog and damaged feed lines among the inputs, and test/header.sh checks what pacer.h lists as proved.
+Generated briefings are checked against a plain model, which says when each caption is due and how long it stays. They run at generated timings as well as the defaults, by the rules in hosts/c/canadian_rules.h. test/hosts.sh runs the C callers, with a day's backlog, drawn bytes and tags, and damaged feed lines among the inputs, and test/header.sh checks what pacer.h lists as proved.
 
 ## What's checked at run time
 
-The generated C checks its arguments. A language tag that isn't one of the two constants, or rules that aren't UTF-8, abort the program, as does running out of memory. It would also abort if the unicode package found no grapheme in text that isn't empty. Damaged text in a word is only refused.
+The generated C checks its arguments. Rules that aren't UTF-8 abort the program, as does running out of memory. It would also abort if the unicode package found no grapheme in text that isn't empty. Damaged text or a bad language tag in a push or a correction is only refused.

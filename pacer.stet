@@ -46,7 +46,9 @@ pub data Settings {
 pub data Word {
   // UTF-8. These are bytes so that a damaged feed is refused, and doesn't stop the program.
   text: [u8],
-  language: Language,
+  // pacer_Language_english or pacer_Language_french. It's a plain number so that any other is
+  // refused, and doesn't stop the program.
+  language: Int,
   // Any number that tells this speaker from the others.
   speaker: Int,
 }
@@ -88,6 +90,7 @@ pub table Problem  | message: Str {
   too_wide         | "a letter and its closing marks are wider than a line"
   already_released | "the word has already been released"
   unknown_id       | "no waiting word has that id"
+  bad_language     | "the language tag is neither English nor French"
 }
 
 // One stream of captions.
@@ -121,6 +124,10 @@ export fn default_settings() -> Settings { Settings {} }
 
 // Returns a message in English, for a log. It needn't be freed.
 export fn describe(problem: Problem) -> Str { problem.message }
+
+// Returns the number for a word's `language`. In C that's just the language's constant, and this
+// export is what puts those constants in pacer.h.
+export fn language_tag(language: Language) -> Int { Int(language) }
 
 // The pacer keeps its own copy of the rules.
 export fn Pacer.new(settings: Settings, english: Rules, french: Rules) -> Pacer fails Problem {
@@ -190,16 +197,17 @@ export fn Pacer.push(edit self, word: Word, spoken_ms: Int, now_ms: Int) -> Rece
     added = @queue.waiting()[before.size..]
     glyphs_for(word.text, word.source(result.id, spoken_ms, now_ms), old @styles) returns typed
       and word.text.utf8() is some(text)
-      and spells(typed, unicode.nfc(without_invisibles(text)), word.language, @styles)
+      and spells(typed, unicode.nfc(without_invisibles(text)), added[0].source.language, @styles)
       and added == fitted(before, typed, @styles)
       and result.is_punctuation_left_out == (added.size < typed.size)
   }
 
-  // It's only refused for a bad time, bad text, nothing but stray punctuation, or marks that no
+  // It's only refused for a bad time, tag or text, nothing but stray punctuation, or marks that no
   // line could hold.
   claim succeeds
     == (old @now <= now_ms <= max_time_ms
       and 0 <= spoken_ms <= now_ms
+      and has_known_tag(word)
       and glyphs_for(
         word.text,
         word.source(old @next_id, spoken_ms, now_ms),
@@ -247,7 +255,12 @@ export fn Pacer.correct(edit self, id: Int, word: Word) -> Receipt fails Problem
     corrected.size > 0
       and glyphs_for(word.text, corrected[0].source, old @styles) returns typed
       and word.text.utf8() is some(text)
-      and spells(typed, unicode.nfc(without_invisibles(text)), word.language, @styles)
+      and spells(
+        typed,
+        unicode.nfc(without_invisibles(text)),
+        corrected[0].source.language,
+        @styles,
+      )
       and corrected == fitted(before, typed, @styles)
       and result == Receipt { id, is_punctuation_left_out: corrected.size < typed.size }
   }
@@ -264,7 +277,7 @@ export fn Pacer.correct(edit self, id: Int, word: Word) -> Receipt fails Problem
 
   // A push that's all still waiting can be corrected, to any good text that lines can hold.
   claim succeeds
-    == (id > old @last_released_id and any pushed in old @queue.waiting() {
+    == (id > old @last_released_id and has_known_tag(word) and any pushed in old @queue.waiting() {
       pushed.source.id == id
         and glyphs_for(
           word.text,
@@ -451,11 +464,18 @@ fn Pacer.checked_now(self, now_ms: Int) -> Time fails Problem {
   now
 }
 
-fn Word.source(self, id: Int, spoken_ms: Time, arrived_ms: Time) -> Source {
-  claim result.id == id and result.speaker == @speaker and result.language == @language
-  claim result.spoken_ms == spoken_ms and result.arrived_ms == arrived_ms
+fn Word.source(self, id: Int, spoken_ms: Time, arrived_ms: Time) -> Source fails Problem {
+  claim succeeds == has_known_tag(self)
+  claim if succeeds {
+    result.id == id
+      and result.speaker == @speaker
+      and language_tag(result.language) == @language
+      and result.spoken_ms == spoken_ms
+      and result.arrived_ms == arrived_ms
+  }
 
-  Source { id, speaker: @speaker, language: @language, spoken_ms, arrived_ms }
+  language = Language.all.get(@language) else fail :bad_language
+  Source { id, speaker: @speaker, language, spoken_ms, arrived_ms }
 }
 
 fn glyphs_for(typed: [u8], source: Source, styles: Styles) -> List<Glyph> fails Problem {
@@ -595,6 +615,10 @@ spec fn keeps_settings(before: Pacer, after: Pacer) -> Bool {
 spec fn releases_nothing(before: Pacer, after: Pacer) -> Bool {
   after.screen_free_at == before.screen_free_at
     and after.last_released_id == before.last_released_id
+}
+
+spec fn has_known_tag(word: Word) -> Bool {
+  word.language == language_tag(:english) or word.language == language_tag(:french)
 }
 
 spec fn has_no_controls(text: Str) -> Bool {

@@ -5,11 +5,11 @@ fn pacer(settings: Settings = Settings {}) -> Pacer {
 }
 
 fn english(text: Str, speaker: Int = 1) -> Word {
-  Word { text: text.bytes, language: :english, speaker }
+  Word { text: text.bytes, language: language_tag(:english), speaker }
 }
 
 fn french(text: Str, speaker: Int = 1) -> Word {
-  Word { text: text.bytes, language: :french, speaker }
+  Word { text: text.bytes, language: language_tag(:french), speaker }
 }
 
 // Pushes a word at the moment when it's spoken.
@@ -106,12 +106,18 @@ test "marks that no line could hold are refused" {
   expect live.shown(1000) == "n / o!!!"
 }
 
-test "bad text and bad times are refused, and change nothing" {
+test "bad text, tags and times are refused, and change nothing" {
   var live = pacer()
   live.say(english("kept"), 100)
-  expect live.say(Word { text: [0xe9], language: :french, speaker: 1 }, 900) fails :bad_text
+  expect live.say(
+    Word { text: [0xe9], language: language_tag(:french), speaker: 1 },
+    900,
+  ) fails :bad_text
   expect live.say(english("a\u{0}b"), 900) fails :bad_text
   expect live.say(english(" \u{a0}\n"), 900) fails :blank
+  untagged = Word { ..english("a"), language: each(-1, 2, 7, 256) }
+  expect live.say(untagged, 900) fails :bad_language
+  expect live.correct(1, untagged) fails :bad_language
   expect live.say(english("a"), 99) fails :clock_went_back
   expect live.push(english("a"), 901, 900) fails :not_yet_spoken
   expect live.push(english("a"), -1, 900) fails :bad_time

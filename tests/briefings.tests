@@ -4,7 +4,7 @@
 
 import random
 
-import /pacer { Caption, Pacer, Problem, Receipt, Settings, Word }
+import /pacer { Caption, Pacer, Problem, Receipt, Settings, Word, language_tag }
 import /src/language { Language }
 import ./shipped { shipped_rules }
 
@@ -118,7 +118,11 @@ fn speaker(is_guest: Bool) -> Int {
 }
 
 fn word(sample: Sample, is_guest: Bool) -> Word {
-  Word { text: sample.typed.bytes, language: sample.language, speaker: speaker(is_guest) }
+  Word {
+    text: sample.typed.bytes,
+    language: language_tag(sample.language),
+    speaker: speaker(is_guest),
+  }
 }
 
 // A visible character, and the space before it: "", " " or "_".

@@ -99,29 +99,55 @@ fn expected_text(pieces: [Piece]) -> Text {
   text
 }
 
+fn Piece.typed(self) -> Text { @letters + @mark }
+
+// A letter and 32 marks are wider than a line.
+fn has_too_many_marks(text: Str) -> Bool { text.replace("’", "'").contains("'".repeat(32)) }
+
+// A line may only end at a space, or inside a word that's wider than a line.
+fn expect_lines_read(captions: [Text], text: Str) {
+  var rest = text
+  for line in captions.join(" / ").split_text(" / ") {
+    expect rest.starts_with(line)
+    after = rest[line.size..]
+    expect after == "" or after.starts_with(" ") or rest.cut(' ').0.char_count() > 32
+    rest = after.trim_start()
+  }
+
+  expect rest == ""
+}
+
 type Edit = say(Piece) | correct(u8, Piece) | remove(u8)
 
 test "after any pushes, corrections and removals, just the listed elisions are joined" (
   edits: List<Edit>,
 ) {
-  var feed = Feed(Settings { line_width: 255 }), waiting = List<(Int, Piece)>()
-
   // The first word is left alone, so that every mark has one to join.
-  _ = feed.say(0, Piece.article.letters, :french)
+  var feed = Feed(), waiting = List<(Int, Piece)>(), text = Piece.article.typed()
+  var last_id = feed.say(0, text, :french).id
   for change in edits {
-    match change {
-      :say(piece) =>
-        waiting.push((feed.say(0, piece.letters + piece.mark, piece.language).id, piece))
-      _ if waiting.is_empty() => {}
-      :correct(drawn, piece) => {
-        edit pushed = waiting[drawn % waiting.size]
-        _ = feed.fix(0, pushed.0, piece.letters + piece.mark, piece.language)
-        pushed.1 = piece
+    var changed = copy waiting, is_refused = false
+    {
+      match change {
+        :say(piece) => {
+          changed.push((last_id + 1, piece))
+          last_id = feed.say(0, piece.typed(), piece.language).id
+        }
+        _ if waiting.is_empty() => {}
+        :correct(drawn, piece) => {
+          changed[drawn % waiting.size].1 = piece
+          _ = feed.fix(0, waiting[drawn % waiting.size].0, piece.typed(), piece.language)
+        }
+        :remove(drawn) => feed.live.remove(changed.remove(drawn % waiting.size).0)
       }
-      :remove(drawn) => feed.live.remove(waiting.remove(drawn % waiting.size).0)
+    } catch :too_wide {
+      is_refused = true
     }
+
+    changed_text = expected_text([Piece.article] + changed.map(pushed => pushed.1))
+    expect is_refused == has_too_many_marks(changed_text)
+    if not is_refused { (waiting, text) = (changed, changed_text) }
   }
 
-  expect feed.shown().join(" ").replace(" / ", " ")
-    == expected_text([Piece.article] + waiting.map(pushed => pushed.1))
+  expect_lines_read(feed.shown(), text)
 }

@@ -1,7 +1,7 @@
 // Plays one speaker's pushes as a broadcast program would, with the shipped rules and a poll every
 // 40 ms.
 
-import /pacer { Pacer, Receipt, Settings, Word }
+import /pacer { Pacer, Receipt, Settings, Word, language_tag }
 import /src/language { Language }
 import ./shipped { shipped_rules }
 
@@ -12,7 +12,7 @@ pub fn Feed.new(settings: Settings = Settings {}) -> Feed {
 }
 
 pub fn word(text: Str, language: Language) -> Word {
-  Word { text: text.bytes, language, speaker: 1 }
+  Word { text: text.bytes, language: language_tag(language), speaker: 1 }
 }
 
 pub fn Feed.say(edit self, now: Int, text: Str, language: Language = :english) -> Receipt {

@@ -2,7 +2,7 @@
 
 import unicode
 
-import /pacer { Pacer, Settings, Word }
+import /pacer { Pacer, Settings, Word, language_tag }
 import /src/language { Language }
 import ./shipped { shipped_rules }
 
@@ -10,7 +10,7 @@ import ./shipped { shipped_rules }
 fn lines(pushes: [Str], language: Language, line_width: Int = 32) -> List<Text> {
   var live = Pacer(Settings { line_width }, shipped_rules(:english), shipped_rules(:french))
   for text in pushes {
-    _ = live.push(Word { text: text.bytes, language, speaker: 1 }, 0, 0)
+    _ = live.push(Word { text: text.bytes, language: language_tag(language), speaker: 1 }, 0, 0)
   }
 
   var shown = List<Text>(), now = 1000

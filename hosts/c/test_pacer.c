@@ -94,10 +94,12 @@ static void test_a_bad_language_tag_is_refused(void) {
   pacer_Pacer pacer = new_pacer(&canadian_french);
   pacer_Word good = {.text = {(const uint8_t *)"hi", 2}, .language = pacer_Language_english}, bad = good;
   bad.language = 7;
-  EXPECT(pacer_Pacer_push(&pacer, &bad, 0, 0).kind == pacer_ReceiptOrProblem_failed);
+  pacer_ReceiptOrProblem refused = pacer_Pacer_push(&pacer, &bad, 0, 0);
+  EXPECT(refused.kind == pacer_ReceiptOrProblem_failed && refused.failed == pacer_Problem_bad_language);
   pacer_ReceiptOrProblem pushed = pacer_Pacer_push(&pacer, &good, 100, 100);
   EXPECT(pushed.kind == pacer_ReceiptOrProblem_ok && pushed.ok.id == 1);
-  EXPECT(pacer_Pacer_correct(&pacer, 1, &bad).kind == pacer_ReceiptOrProblem_failed);
+  refused = pacer_Pacer_correct(&pacer, 1, &bad);
+  EXPECT(refused.kind == pacer_ReceiptOrProblem_failed && refused.failed == pacer_Problem_bad_language);
 
   pacer_Caption caption = next_caption(&pacer, 1100);
   EXPECT(caption.lines.size == 1 && reads(&caption.lines.data[0], "hi"));
