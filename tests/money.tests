@@ -1,5 +1,6 @@
 // Checks the spaces around $ and %.
 
+import /src/language { Language }
 import ./feeds { captions }
 
 test "a sign that ends a word is shown as typed" {
@@ -8,4 +9,26 @@ test "a sign that ends a word is shown as typed" {
 
 test "French sets a sign off from a number, but not from a letter" {
   expect captions(["5 M$ et 5$"], :french) == ["5 M$ et 5 $"]
+}
+
+test "a sign at the end of a word never takes the space from the next" {
+  (language, sign) = (each(Language.all), each("$", "%"))
+  (front, next) = (each("5", "US", "U.S.", "(US)", "km/", "Can-", "5,"), each("now", "20", "(net)"))
+  shown = captions([front + sign], language).map(alone => "{alone} {next}")
+  expect captions(["{front}{sign} {next}"], language) == shown
+  expect captions([front + sign, next], language) == shown
+}
+
+test "a sign that's typed against any letter stays against it" {
+  (language, sign) = (each(Language.all), each("$", "%"))
+  (letters, after) = (each("M", "k", "5G", "US", "é", "x\u{331}"), each("", ".", ")", "/h", " net"))
+  typed = "de {letters}{sign}{after}"
+  expect captions([typed], language) == [typed]
+}
+
+test "French sets off a sign that isn't typed against a letter" {
+  sign = each("$", "%")
+  expect captions(["M{each(" ", "\u{a0}")}{sign}"], :french) == ["M {sign}"]
+  expect captions(["M", sign], :french) == ["M {sign}"]
+  expect captions(["(5){sign}"], :french) == ["(5) {sign}"]
 }
