@@ -18,7 +18,8 @@
 ## Other rules
 - Text is shown in Unicode's composed form (NFC). Most characters take one column, a combining accent none, and a wide character two. The selector that turns a sign such as ⚠ into an emoji takes one.
 - A character that can't be seen, such as a zero-width space, a soft hyphen or a change of direction, is left out, and text with nothing else is blank. A joiner or a selector is kept if it's part of a visible character, as in an emoji.
-- The rules decide the spaces around a mark at either end of a word, whatever was typed, and those come out as plain spaces. So they do for an opening mark that follows another sign, as in l’«eau». Other marks inside a word, as in 10:30, are left alone, and so is a no-break space there, which keeps both sides on one line.
+- The rules decide the spaces around a mark at either end of a word, whatever was typed, and those come out as plain spaces. So they do for an opening mark that follows another mark, as in l’«eau», unless it's a currency sign, as in U.S.$. Other marks inside a word, as in 10:30, are left alone, and so is a no-break space there, which keeps both sides on one line.
+- A sign that's typed against a letter stays against it, as in 5 M$. One that's pushed alone isn't against anything, so in French M and then $ show as M $.
 - A mark follows the rules of its own language tag. If only the other language lists it, it follows that one's, except that it never joins the next word.
 - A joining mark joins the next word if the whole run of letters before it is waiting, and is listed by the mark's own language. A digit counts as part of the run, so ‘3D’ doesn't elide. That's settled when the mark is typed, and again if the push before it is corrected or removed.
 - A mark that both opens and closes, such as " or ', closes when it stands alone. To open with it, type it against its word.

@@ -72,7 +72,7 @@ fn spell_word(edit glyphs: List<Glyph>, word: [Str], source: Source, styles: Sty
       is_bound = at > start and (is_unseen(grapheme) or styles.is_closing(grapheme, language))
       (if is_bound { Role.bound } else { :letter }, false, at == end - 1)
     } else {
-      (Role.closing, styles.is_spaced(grapheme, language), at >= end)
+      (Role.closing, is_set_off(word, at, language, styles), at >= end)
     }
 
     ends_word = wants_space and not is_opening and (at > start or role is :closing)
@@ -90,7 +90,8 @@ fn spell_word(edit glyphs: List<Glyph>, word: [Str], source: Source, styles: Sty
   }
 }
 
-// Inside a word, a mark opens after another sign, as in l’«eau», but not as in élu(e) or US$.
+// Inside a word, a mark opens after another mark, as in l’«eau», but not as in élu(e). A currency
+// sign doesn't, since it may end the word, as in U.S.$
 fn opens_after(before: [Glyph], mark: Str, language: Language, styles: Styles) -> Bool {
   claim if result { can_be_seen(mark) and not closes(mark, language, styles) }
 
@@ -99,6 +100,18 @@ fn opens_after(before: [Glyph], mark: Str, language: Language, styles: Styles) -
     and styles.is_opening(mark, language)
     and not styles.is_closing(mark, language)
     and not is_unseen(mark)
+    and not mark.chars.any(character => unicode.category(character) is :currency_symbol)
+}
+
+// Says if a closing mark has a space before it. A sign that's typed against a letter doesn't, as in
+// M$.
+fn is_set_off(word: [Str], at: Size, language: Language, styles: Styles) -> Bool {
+  require at < word.size
+
+  styles.is_spaced(word[at], language)
+    and not (at > 0
+      and word[at - 1].chars.any(unicode.is_letter)
+      and styles.is_sign(word[at], language))
 }
 
 // Closing marks at `start` belong to this word if they lead straight into a letter or a digit, as

@@ -38,6 +38,11 @@ pub fn captions(pushes: [Str], language: Language) -> List<Text> {
   feed.shown()
 }
 
+// The same, with a space for each break.
+pub fn unbroken(pushes: [Str], language: Language) -> Text {
+  captions(pushes, language).join(" ").replace(" / ", " ")
+}
+
 fn Feed.play_until(edit self, now: Int) {
   while @frame < now {
     if @live.poll(@frame) is some(caption) {

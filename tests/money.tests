@@ -1,7 +1,7 @@
 // Checks the spaces around $ and %.
 
 import /src/language { Language }
-import ./feeds { captions }
+import ./feeds { captions, unbroken }
 
 test "a sign that ends a word is shown as typed" {
   expect captions(["in U.S.$ today"], :english) == ["in U.S.$ today"]
@@ -14,9 +14,9 @@ test "French sets a sign off from a number, but not from a letter" {
 test "a sign at the end of a word never takes the space from the next" {
   (language, sign) = (each(Language.all), each("$", "%"))
   (front, next) = (each("5", "US", "U.S.", "(US)", "km/", "Can-", "5,"), each("now", "20", "(net)"))
-  shown = captions([front + sign], language).map(alone => "{alone} {next}")
-  expect captions(["{front}{sign} {next}"], language) == shown
-  expect captions([front + sign, next], language) == shown
+  shown = "{unbroken([front + sign], language)} {next}"
+  expect unbroken(["{front}{sign} {next}"], language) == shown
+  expect unbroken([front + sign, next], language) == shown
 }
 
 test "a sign that's typed against any letter stays against it" {

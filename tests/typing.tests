@@ -30,6 +30,7 @@ test "a closing mark stays with its word when a dash and another word follow it"
 
 test "a quotation opens after an elision" {
   expect lines(["Voici l’« état »"], :french, 10) == ["Voici", "l’« état »"]
+  expect lines(["l’«", "état", "»"], :french) == ["l’« état »"]
   expect lines(["l’«eau»"], :french) == ["l’« eau »"]
 }
 
@@ -56,8 +57,11 @@ test "a ’ that's pushed alone in French stays with its word" {
 test "a mark that ends a word comes out the same if it's pushed alone" {
   (language, line_width) = (each(Language.all), each(6, 7, 32))
   mark = each(".", ",", ";", ":", "?", "!", "…", "%", ")", "]", "»", "”", "’", "'", `"`)
-  expect lines(["Ah oui", mark, "et"], language, line_width)
-    == lines(["Ah oui{mark}", "et"], language, line_width)
+
+  // French sets off a lone sign, but not one that's typed against a letter.
+  front = if mark == "%" and language is :french { "Ah 100" } else { "Ah oui" }
+  expect lines([front, mark, "et"], language, line_width)
+    == lines([front + mark, "et"], language, line_width)
 }
 
 test "a character that can't be seen doesn't take a closing mark from its word" {
