@@ -55,6 +55,7 @@ pub spec fn has_marks_of(style: Style, rules: Rules) -> Bool {
     and lists(rules.closing_marks, style.closing)
     and lists(rules.joining_marks, style.joining)
     and lists(rules.sign_marks, style.signs)
+    and lists(rules.clause_marks, style.clause)
 }
 
 spec fn lists(marks: Str, set: Set<Text>) -> Bool {
@@ -147,6 +148,14 @@ pub spec fn counts_as_sign(mark: Str, language: Language, styles: Styles) -> Boo
     styles.english.signs.has(mark)
   } else {
     styles.french.signs.has(mark)
+  }
+}
+
+pub spec fn is_clause_mark(mark: Str, language: Language, styles: Styles) -> Bool {
+  if is_english_mark(mark, language, styles) {
+    styles.english.clause.has(mark)
+  } else {
+    styles.french.clause.has(mark)
   }
 }
 

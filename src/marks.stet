@@ -4,7 +4,7 @@
 import unicode
 
 import ./glyph { Glyph, can_begin_line }
-import ./language { Language, Styles, closes, counts_as_sign, opens }
+import ./language { Language, Styles, closes, counts_as_sign, is_clause_mark, opens }
 import ./words { characters_of, graphemes_of, printed }
 
 // A character that isn't white space, and what the rules say of it.
@@ -74,12 +74,14 @@ pub spec fn is_punctuation_at(word: [Str], at: Int, language: Language, styles: 
       and not begins_word
 }
 
-// There are only closing marks from `at` up to a letter or a digit.
+// There are only closing marks from `at` up to a letter or a digit, and none of them ends a clause.
 pub spec fn leads_into_word(word: [Str], at: Int, language: Language, styles: Styles) -> Bool {
   at >= 0 and any letter in at..word.size {
     is_alphanumeric(word[letter])
       and not closes(word[letter], language, styles)
-      and every mark in at..letter { closes(word[mark], language, styles) }
+      and every mark in at..letter {
+        closes(word[mark], language, styles) and not is_clause_mark(word[mark], language, styles)
+      }
   }
 }
 
@@ -98,6 +100,13 @@ pub proof fn marks_before_signs_stay(word: [Str], at: Int, language: Language, s
   require 0 <= at < word.size - 1
   require styles.of(language).closing.has(word[at]), not styles.of(language).opening.has(word[at])
   require not is_alphanumeric(word[at + 1]), not closes(word[at + 1], language, styles)
+  claim not can_begin_at(word, at, language, styles)
+}
+
+// Nor does one that only closes and ends a clause, whatever is around it.
+pub proof fn clause_marks_stay(word: [Str], at: Int, language: Language, styles: Styles) {
+  require 0 <= at < word.size, styles.of(language).clause.has(word[at])
+  require styles.of(language).closing.has(word[at]), not styles.of(language).opening.has(word[at])
   claim not can_begin_at(word, at, language, styles)
 }
 

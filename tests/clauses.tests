@@ -1,7 +1,41 @@
 // Checks closing marks that are typed against the front of the next word.
 
-import ./feeds { captions }
+import /pacer { Settings }
+import /src/language { Language }
+import ./feeds { Feed, captions, unbroken }
 
 test "a comma closes the word before it, though a period may begin one" {
   expect captions(["wait", ",and", "add", ".5"], :english) == ["wait, and add .5"]
+}
+
+test "a clause mark that's typed against the next word comes out as if it had its space" {
+  (language, mark) = (each(Language.all), each(",", ";", ":"))
+  before = each("", "\u{a0}", ")", ".", "”", `"`, "'", "%", ",")
+  next = each("and", "É", "5", ".5", "…and", "’90s", `"and"`, "(and)", "«et»", "$5")
+  shown = unbroken(["wait", "{before}{mark} {next}"], language)
+  expect unbroken(["wait", "{before}{mark}{next}"], language) == shown
+  expect unbroken(["wait {before}{mark}{next}"], language) == shown
+}
+
+test "no line begins with a clause mark, whatever is typed around it" {
+  (language, mark, line_width) = (each(Language.all), each(",", ";", ":"), each(5, 8))
+  for before in ["", "(", "«", `"`, ".", "—", "a\u{a0}"] {
+    for after in ["", "and", "000000000", "—", "\u{a0}and"] {
+      var feed = Feed(Settings { line_width })
+      _ = feed.say(0, "wait {before}{mark}{after}", language)
+      expect not feed.shown().join(" / ").contains("/ {mark}")
+    }
+  }
+}
+
+test "a late clause mark is left out, and its word is kept" {
+  var feed = Feed()
+  expect feed.say(0, "{each(",", ";", ":", "),")}and", each(Language.all)).is_punctuation_left_out
+  expect feed.shown() == ["and"]
+}
+
+test "other closing marks may begin a word, even with none waiting" {
+  (language, typed) = (each(Language.all), each(".5", "…and", "’90s", "...and"))
+  expect captions(["so", typed], language) == ["so {typed}"]
+  expect captions([typed], language) == [typed]
 }
