@@ -88,7 +88,7 @@ Times are milliseconds on one clock that never goes back. Use a pacer from one t
 - No word is dropped. A push adds every character of your text, in Unicode's composed form and apart from white space and invisible characters, after those that are waiting. The one exception is closing punctuation at its front when no word is waiting, and the receipt says just when any was left out. A mark that your rules list as a sign is always kept. Characters only leave by a correction, a removal or in a caption, which shows them once and in order.
 - Once the captioner has paused, each poll of a free screen releases some of the waiting text. So does one after the first word has waited `max_wait_ms`, if a space and another word follow it. Until one of those, text that fits on one line keeps waiting.
 - The words of a line have one speaker. A closing mark goes with its word, whoever it's tagged with.
-- No line begins with a mark that your rules list as closing, unless it leads straight into a word's first letter or digit, as in .5, is also listed as opening and begins a word, as in "yes", or is a sign that was typed with no waiting word to join. A mark that its own language doesn't list follows the other's rules.
+- No line begins with a mark that your rules list as closing, unless it leads straight into a word's first letter or digit, as in .5, is also listed as opening and begins a word, as in "yes", or is a sign that was typed with no waiting word to join. The first of those never applies to a mark that ends a clause, so no line begins with the comma of ,and. A mark that its own language doesn't list follows the other's rules.
 - Ids count up from 1, and none is given twice.
 - A correction puts your new text in the old one's place, with the same exception and receipt. It keeps its id, its spoken time and how long it has waited. A removal leaves none of the push. Neither changes another push's text, apart from the space after a joining mark, and both are refused once any of the push has been released.
 - A call is only refused for one of these: a setting or a time that's out of range or out of order; a language tag that isn't one of the two constants; text that's blank, isn't UTF-8 or has a control character; an id that's released or isn't waiting; text that's all closing punctuation with no word to join; a removal that would strand a mark; or a letter that with its marks is wider than a line. A refused call changes nothing. Text that isn't UTF-8, or has a control character other than white space, is always refused, and so is a bad tag.

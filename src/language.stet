@@ -21,7 +21,8 @@ pub data Rules {
   joining_marks: Text = "",
   // The closing marks that end a sentence, which is the best place for a break.
   sentence_marks: Text = "",
-  // The closing marks that end a clause, which is the next best.
+  // The closing marks that end a clause, which is the next best. They never begin a word, as the
+  // period of .5 does.
   clause_marks: Text = "",
   // Words that are good to break before, such as conjunctions.
   break_before: Text = "",
@@ -198,6 +199,8 @@ pub fn Styles.ends_sentence(self, mark: Str, language: Language) -> Bool {
 }
 
 pub fn Styles.ends_clause(self, mark: Str, language: Language) -> Bool {
+  claim result == is_clause_mark(mark, language, self)
+
   @for_mark(mark, language).clause.has(mark)
 }
 

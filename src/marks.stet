@@ -15,9 +15,24 @@ pub spec fn places_of(glyphs: [Glyph]) -> [Place] {
 }
 
 pub spec fn places_in_words(words: [Text], language: Language, styles: Styles) -> [Place] {
-  words.flat_map(
-    word => places_in_word(graphemes_of(word), graphemes_of(word).size, language, styles)
-  )
+  words.flat_map(word => places_in_typed(graphemes_of(word), language, styles))
+}
+
+// Text such as ,and counts as two words.
+pub spec fn places_in_typed(word: [Str], language: Language, styles: Styles) -> [Place] {
+  split = end_of_clause(word, language, styles)
+  places_in_word(word[..split], split, language, styles)
+    + places_in_word(word[split..], word.size - split, language, styles)
+}
+
+pub spec fn end_of_clause(word: [Str], language: Language, styles: Styles) -> Int {
+  claim 0 <= result <= word.size
+
+  next = word.find_where(mark => not is_no_break(mark) and not closes(mark, language, styles))
+    else return 0
+  last = word[..next].find_last_where(mark => is_clause_mark(mark, language, styles)) else return 0
+  begins_word = is_alphanumeric(word[next]) or opens(word[next], language, styles)
+  if begins_word and not is_no_break(word[last + 1]) { last + 1 } else { 0 }
 }
 
 // The places in the word's first `count` graphemes.

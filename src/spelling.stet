@@ -6,8 +6,8 @@ import ./elision { ends_in_elision }
 import ./glyph { Glyph, Role, Source, text_of }
 import ./language { Language, Styles, closes, opens }
 import ./marks {
-  can_be_seen, is_alphanumeric, is_no_break, is_punctuation_at, leads_into_word, places_in_grapheme,
-  places_in_word, places_in_words, places_of,
+  can_be_seen, end_of_clause, is_alphanumeric, is_no_break, is_punctuation_at, leads_into_word,
+  places_in_grapheme, places_in_typed, places_in_word, places_in_words, places_of,
 }
 import ./pushes { all_from }
 import ./words { characters_of, graphemes_of, is_no_break_space, printed, words_of }
@@ -22,10 +22,34 @@ pub fn spell(text: Str, source: Source, styles: Styles) -> List<Glyph> {
   for at, word in words {
     invariant text_of(glyphs) == words[..at].flat_map(done => printed(characters_of(done)))
 
-    spell_word(edit glyphs, graphemes_of(word), source, styles)
+    spell_typed(edit glyphs, graphemes_of(word), source, styles)
   }
 
   glyphs
+}
+
+fn spell_typed(edit glyphs: List<Glyph>, word: [Str], source: Source, styles: Styles) {
+  claim if all_from(old glyphs, source) { all_from(glyphs, source) }
+  claim text_of(glyphs)
+    == text_of(old glyphs) + printed(word.flat_map(grapheme => characters_of(grapheme)))
+  claim places_of(glyphs) == places_of(old glyphs) + places_in_typed(word, source.language, styles)
+
+  split = missing_space(word, source.language, styles)
+  prove word[..split] + word[split..] == word
+  spell_word(edit glyphs, word[..split], source, styles)
+  spell_word(edit glyphs, word[split..], source, styles)
+}
+
+// Text such as ,and or ),(and ends a clause and then begins a word. Returns where the space between
+// them belongs, or 0 for other text.
+fn missing_space(word: [Str], language: Language, styles: Styles) -> Size {
+  claim result == end_of_clause(word, language, styles)
+
+  next = word.find_where(mark => not is_gap(mark) and not styles.is_closing(mark, language))
+    else return 0
+  last = word[..next].find_last_where(mark => styles.ends_clause(mark, language)) else return 0
+  begins_word = has_letter(word[next]) or styles.is_opening(word[next], language)
+  if begins_word and not is_gap(word[last + 1]) { last + 1 } else { 0 }
 }
 
 // A word is its opening marks, its letters and then its closing marks, any of which may be missing.
@@ -115,7 +139,8 @@ fn is_set_off(word: [Str], at: Size, language: Language, styles: Styles) -> Bool
 }
 
 // Closing marks at `start` belong to this word if they lead straight into a letter or a digit, as
-// in .5. Otherwise, as in »—dit, they close the word before, and this one's body comes after them.
+// in .5, and end no clause. Otherwise, as in »—dit, they close the word before, and this one's body
+// comes after them.
 fn body_start(word: [Str], start: Size, language: Language, styles: Styles) -> Size {
   require start < word.size
   claim start <= result <= word.size
@@ -127,7 +152,8 @@ fn body_start(word: [Str], start: Size, language: Language, styles: Styles) -> S
   var after = start
   while after < word.size and styles.is_closing(word[after], language) { after += 1 }
 
-  if after < word.size and has_letter(word[after]) { start } else { after }
+  ends_clause = word[start..after].any(mark => styles.ends_clause(mark, language))
+  if after < word.size and has_letter(word[after]) and not ends_clause { start } else { after }
 }
 
 fn punctuates(word: [Str], at: Size, language: Language, styles: Styles) -> Bool {

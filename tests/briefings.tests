@@ -37,6 +37,7 @@ table Sample | typed: Str                 | language: Language | shown: Str {
   guillemet  | "»"                        | :english           | "~_»"
   dashed     | "»—"                       | :french            | "~_»—"
   resumed    | "»—dit"                    | :french            | "~_»—dit"
+  hurried    | ",and"                     | :english           | "~, and"
   dollars    | "$ 5"                      | :english           | "$5"
   piastres   | "5$"                       | :french            | "5_$"
   percent    | "%"                        | :english           | "~%"
@@ -46,8 +47,8 @@ table Sample | typed: Str                 | language: Language | shown: Str {
 
 // A $ opens in English, and closes in French.
 table closing_marks(language: Language) -> Str {
-  :english => `.:!»"’%`
-  :french  => `.:!»"’%$`
+  :english => `.,:!»"’%`
+  :french  => `.,:!»"’%$`
 }
 
 type Width = Int where 3 <= it <= 40
