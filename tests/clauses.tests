@@ -39,3 +39,7 @@ test "other closing marks may begin a word, even with none waiting" {
   expect captions(["so", typed], language) == ["so {typed}"]
   expect captions([typed], language) == [typed]
 }
+
+test "a period that's typed against a quotation doesn't run it into the word before" {
+  expect unbroken(["Stay home", ".“Go”"], :english) == "Stay home. “Go”"
+}
