@@ -43,3 +43,15 @@ test "other closing marks may begin a word, even with none waiting" {
 test "a period that's typed against a quotation doesn't run it into the word before" {
   expect unbroken(["Stay home", ".“Go”"], :english) == "Stay home. “Go”"
 }
+
+test "closing marks that are typed against an opening one come out as if they had their space" {
+  (language, first) = (each(Language.all), each("oui", "l"))
+  marks = each(".", "?", "…", ")", "»", "’", "%", ",”", "!\u{a0}»")
+  next = each("(go)", "«go»", "“go”", `"(go)"`)
+  expect unbroken([first, marks + next], language) == unbroken([first, marks, next], language)
+}
+
+test "a straight quote still opens, whatever marks follow it" {
+  typed = each(`"$5"`, `"(go)"`, `"…$5"`, "'…(go)'")
+  expect unbroken(["said", typed], :english) == "said {typed}"
+}
