@@ -24,7 +24,8 @@ None.
 - A joining mark joins the next word if the whole run of letters before it is waiting, and is listed by the mark's own language. A digit counts as part of the run, so ‘3D’ doesn't elide. That's settled when the mark is typed, and again if the push before it is corrected or removed.
 - A mark that both opens and closes, such as " or ', closes when it stands alone. To open with it, type it against its word.
 - Closing marks that lead straight into a letter or a digit, as in .5, begin a word. Before anything else, as in »—dit or $/h, they close the word before them.
-- A mark that ends a clause never begins a word. It closes the word before, along with any closing marks in front of it, and a space parts it from a letter, a digit or an opening mark. So ),and shows as ), and.
+- A mark that ends a clause never begins a word. It closes the word before, along with any closing marks in front of it, and a space parts it from a letter or a digit. So ),and shows as ), and.
+- Marks that close the word before are parted from an opening mark by a space, so home and then .“Go” show as home. “Go”.
 - A closing mark joins the word before it, even if it's tagged with another speaker, or its own word was removed. So a new speaker's lone … ends the last speaker's line.
 - Late punctuation is left out up to the first thing that isn't closing punctuation, so a late »—dit shows as —dit.
 - A call that would leave a letter and its closing marks wider than a line is refused whole.

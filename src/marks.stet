@@ -18,21 +18,31 @@ pub spec fn places_in_words(words: [Text], language: Language, styles: Styles) -
   words.flat_map(word => places_in_typed(graphemes_of(word), language, styles))
 }
 
-// Text such as ,and counts as two words.
+// Text such as ,and or .“Go” counts as two words.
 pub spec fn places_in_typed(word: [Str], language: Language, styles: Styles) -> [Place] {
-  split = end_of_clause(word, language, styles)
+  split = second_word_start(word, language, styles)
   places_in_word(word[..split], split, language, styles)
     + places_in_word(word[split..], word.size - split, language, styles)
 }
 
-pub spec fn end_of_clause(word: [Str], language: Language, styles: Styles) -> Int {
+pub spec fn second_word_start(word: [Str], language: Language, styles: Styles) -> Int {
   claim 0 <= result <= word.size
 
   next = word.find_where(mark => not is_no_break(mark) and not closes(mark, language, styles))
     else return 0
-  last = word[..next].find_last_where(mark => is_clause_mark(mark, language, styles)) else return 0
-  begins_word = is_alphanumeric(word[next]) or opens(word[next], language, styles)
-  if begins_word and not is_no_break(word[last + 1]) { last + 1 } else { 0 }
+  is_opening = opens(word[next], language, styles)
+  last = word[..next].find_last_where(
+    mark => is_clause_mark(mark, language, styles)
+      or is_opening
+        and not opens(word[0], language, styles)
+        and not opens(mark, language, styles)
+        and not is_no_break(mark)
+  ) else return 0
+  if (is_opening or is_alphanumeric(word[next])) and not is_no_break(word[last + 1]) {
+    last + 1
+  } else {
+    0
+  }
 }
 
 // The places in the word's first `count` graphemes.

@@ -6,7 +6,7 @@ import ./elision { ends_in_elision }
 import ./glyph { Glyph, Role, Source, text_of }
 import ./language { Language, Styles, closes, opens }
 import ./marks {
-  can_be_seen, end_of_clause, is_alphanumeric, is_no_break, is_punctuation_at, leads_into_word,
+  can_be_seen, second_word_start, is_alphanumeric, is_no_break, is_punctuation_at, leads_into_word,
   places_in_grapheme, places_in_typed, places_in_word, places_in_words, places_of,
 }
 import ./pushes { all_from }
@@ -40,16 +40,25 @@ fn spell_typed(edit glyphs: List<Glyph>, word: [Str], source: Source, styles: St
   spell_word(edit glyphs, word[split..], source, styles)
 }
 
-// Text such as ,and or ),(and ends a clause and then begins a word. Returns where the space between
-// them belongs, or 0 for other text.
+// Text such as ,and or .“Go” closes one word and then begins another. Returns where the space
+// between them belongs, or 0 for other text.
 fn missing_space(word: [Str], language: Language, styles: Styles) -> Size {
-  claim result == end_of_clause(word, language, styles)
+  claim result == second_word_start(word, language, styles)
 
   next = word.find_where(mark => not is_gap(mark) and not styles.is_closing(mark, language))
     else return 0
-  last = word[..next].find_last_where(mark => styles.ends_clause(mark, language)) else return 0
-  begins_word = has_letter(word[next]) or styles.is_opening(word[next], language)
-  if begins_word and not is_gap(word[last + 1]) { last + 1 } else { 0 }
+  if next == 0 { return 0 }
+
+  // Before an opening mark, any mark that only closes will do, unless the word opened as "…$5 does.
+  is_opening = styles.is_opening(word[next], language)
+  last = word[..next].find_last_where(
+    mark => styles.ends_clause(mark, language)
+      or is_opening
+        and not styles.is_opening(word[0], language)
+        and not styles.is_opening(mark, language)
+        and not is_gap(mark)
+  ) else return 0
+  if (is_opening or has_letter(word[next])) and not is_gap(word[last + 1]) { last + 1 } else { 0 }
 }
 
 // A word is its opening marks, its letters and then its closing marks, any of which may be missing.
