@@ -1,7 +1,9 @@
 # Notes
 
 ## Open questions
-None.
+- **Are two words typed apart if the only space is between a mark and its own word?** That space is taken to be the mark's, as in l’« état, so the rules decide it. So 20 %/h still shows as 20%/h, noon )—or as noon)—or, and dit,( eau as dit,(eau. The alternative is to add a space on the mark's other side, which would spoil %/h.
+- **Should an apostrophe that's typed against the next word elide?** It begins that word, as in ’90s, so l and then ’eau show as l ’eau. Joining them would also turn plan C 'go' into plan C'go'.
+- **Does a digit end the run of letters before an apostrophe?** It's taken to be part of the run, so ‘3D’ et shows as typed. Otherwise its D would elide.
 
 ## Rules that must always hold
 1. Two captions are never on screen at once.
@@ -21,11 +23,11 @@ None.
 - The rules decide the spaces around a mark at either end of a word, whatever was typed, and those come out as plain spaces. So they do for an opening mark that follows another mark, as in l’«eau», unless it's a currency sign, as in U.S.$. Other marks inside a word, as in 10:30, are left alone, and so is a no-break space there, which keeps both sides on one line.
 - A sign that's typed against a letter stays against it, as in 5 M$. One that's pushed alone isn't against anything, so in French M and then $ show as M $.
 - A mark follows the rules of its own language tag. If only the other language lists it, it follows that one's, except that it never joins the next word.
-- A joining mark joins the next word if the whole run of letters before it is waiting, and is listed by the mark's own language. A digit counts as part of the run, so ‘3D’ doesn't elide. That's settled when the mark is typed, and again if the push before it is corrected or removed.
+- A joining mark joins the next word if the whole run of letters before it is waiting, and is listed by the mark's own language. That's settled when the mark is typed, and again if the push before it is corrected or removed.
 - A mark that both opens and closes, such as " or ', closes when it stands alone. To open with it, type it against its word.
 - Closing marks that lead straight into a letter or a digit, as in .5, begin a word. Before anything else, as in »—dit or $/h, they close the word before them.
 - A mark that ends a clause never begins a word. It closes the word before, along with any closing marks in front of it, and a space parts it from a letter or a digit. So ),and shows as ), and.
-- Marks that close the word before are parted from an opening mark by a space, so home and then .“Go” show as home. “Go”.
+- Marks that close the word before are parted from an opening mark by a space, unless they end an elision. So home and then .“Go” show as home. “Go”.
 - A closing mark joins the word before it, even if it's tagged with another speaker, or its own word was removed. So a new speaker's lone … ends the last speaker's line.
 - Late punctuation is left out up to the first thing that isn't closing punctuation, so a late »—dit shows as —dit.
 - A call that would leave a letter and its closing marks wider than a line is refused whole.

@@ -85,10 +85,10 @@ Times are milliseconds on one clock that never goes back. Use a pacer from one t
 - A caption never starts before the last one ends.
 - It has one or two lines, and none is wider than the line width.
 - It's shown for at least the minimum. It gets its full time at the reading speed unless its delay is past `catch_up_from_ms`. Past `catch_up_full_ms` it gets just the minimum, if more text is due by a pause or by `max_wait_ms`. The delay is measured from the time that you gave its first word.
-- No word is dropped. A push adds every character of your text, in Unicode's composed form and apart from white space and invisible characters, after those that are waiting. The one exception is closing punctuation at its front when no word is waiting, and the receipt says just when any was left out. A mark that your rules list as a sign is always kept. Characters only leave by a correction, a removal or in a caption, which shows them once and in order.
+- No word is dropped. A push adds every character of your text, in Unicode's composed form and apart from white space and invisible characters, after those that are waiting. The one exception is closing punctuation at its front when no word is waiting, and the receipt says so whenever any was left out. A mark that your rules list as a sign is always kept. Characters only leave by a correction, a removal or in a caption, which shows them once and in order.
 - Once the captioner has paused, each poll of a free screen releases some of the waiting text. So does one after the first word has waited `max_wait_ms`, if a space and another word follow it. Until one of those, text that fits on one line keeps waiting.
 - The words of a line have one speaker. A closing mark goes with its word, whoever it's tagged with.
-- No line begins with a mark that your rules list as closing, unless it leads straight into a word's first letter or digit, as in .5, is also listed as opening and begins a word, as in "yes", or is a sign that was typed with no waiting word to join. The first of those never applies to a mark that ends a clause, so no line begins with the comma of ,and. A mark that its own language doesn't list follows the other's rules.
+- No line begins with a mark that your rules list as closing, unless it leads straight into a word's first letter or digit, as in .5, is also listed as opening and begins a word, as in "yes", or is a sign that was typed with no waiting word to join. Leading into a word isn't enough for a mark that ends a clause, so no line begins with the comma of `,and`. A mark that its own language doesn't list follows the other's rules.
 - Ids count up from 1, and none is given twice.
 - A correction puts your new text in the old one's place, with the same exception and receipt. It keeps its id, its spoken time and how long it has waited. A removal leaves none of the push. Neither changes another push's text, apart from the space after a joining mark, and both are refused once any of the push has been released.
 - A call is only refused for one of these: a setting or a time that's out of range or out of order; a language tag that isn't one of the two constants; text that's blank, isn't UTF-8 or has a control character; an id that's released or isn't waiting; text that's all closing punctuation with no word to join; a removal that would strand a mark; or a letter that with its marks is wider than a line. A refused call changes nothing. Text that isn't UTF-8, or has a control character other than white space, is always refused, and so is a bad tag.
@@ -100,15 +100,16 @@ out/pacer.h lists the claims behind these. It puts the two `every method` claims
 
 ## What's only tested
 
-- Where spaces go, which includes keeping two words apart and joining just a listed elision such as l’ to the next. Also that an opening mark stays with its word.
+- Where spaces go, which includes keeping two words apart and joining just a listed elision such as l’ to the next. So is the spacing of money, and that an opening mark stays with its word.
 - Which invisible characters are left out, and that a line with emoji is no wider than the sum of its characters, which is what the proof limits.
 - That a word is only split if it's wider than a line, and the choice among allowed breaks.
 - Just when a caption counts as full, and so is due at once. Also that all of the newest word is kept back until a pause if it fits on a line, since the proof only says that some text is.
 - The exact display time while catching up, and that catching up keeps pace with a fast speaker.
 - Which reason a refusal gives, and that blank text is refused.
+- That no text or tag stops the program in the generated C or the unicode package.
 
 Generated briefings are checked against a plain model, which says when each caption is due and how long it stays. They run at generated timings as well as the defaults, by the rules in hosts/c/canadian_rules.h. test/hosts.sh runs the C callers, with a day's backlog, drawn bytes and tags, and damaged feed lines among the inputs, and test/header.sh checks what pacer.h lists as proved.
 
 ## What's checked at run time
 
-The generated C checks its arguments. Rules that aren't UTF-8 abort the program, as does running out of memory. It would also abort if the unicode package found no grapheme in text that isn't empty. Damaged text or a bad language tag in a push or a correction is only refused.
+The generated C checks its arguments. Rules that aren't UTF-8 abort the program, as do an impossible size, a word that overlaps the pacer in memory, and running out of memory. It would also abort if the unicode package found no grapheme in text that isn't empty. Damaged text or a bad language tag in a push or a correction is only refused.

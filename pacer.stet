@@ -631,6 +631,7 @@ spec fn spells(glyphs: [Glyph], text: Str, language: Language, styles: Styles) -
     and places_of(glyphs) == places_in_words(words_of(text), language, styles)
 }
 
+// The typed glyphs without any stray punctuation, and spaced to suit the word before them.
 spec fn fitted(before: [Glyph], typed: [Glyph], styles: Styles) -> [Glyph] {
   linked(before, kept_after(before, typed), styles)
 }
