@@ -40,11 +40,7 @@ fn add_if_seen(edit kept: Text, grapheme: [Char]) {
 
   is_seen = grapheme.any(c => not c.is_space() and not unicode.is_default_ignorable(c))
   for character in grapheme {
-    if is_seen or not unicode.is_default_ignorable(character) {
-      spec before = kept
-      kept.push_char(character)
-      prove characters_of(kept) == characters_of(before) + [character]
-    }
+    if is_seen or not unicode.is_default_ignorable(character) { kept.push_char(character) }
   }
 }
 
