@@ -1,13 +1,13 @@
 # Notes
 
 ## Open questions
-- **Are two words typed apart if the only space is between a mark and its own word?** That space is taken to be the mark's, as in l’« état, so the rules decide it. So 20 %/h still shows as 20%/h, noon )—or as noon)—or, and dit,( eau as dit,(eau. The alternative is to add a space on the mark's other side, which would spoil %/h.
-- **Should an apostrophe that's typed against the next word elide?** It begins that word, as in ’90s, so l and then ’eau show as l ’eau. Joining them would also turn plan C 'go' into plan C'go'.
-- **Does a digit end the run of letters before an apostrophe?** It's taken to be part of the run, so ‘3D’ et shows as typed. Otherwise its D would elide.
+- **Must a name fit in the other language if the speaker has a name of their own there?** It's taken to, so at 32 columns an English name of 28 letters is refused even beside a short French one. Otherwise taking the French name away would have to be refused, or would leave a label that's too wide.
+- **Which language chooses the name if an opening mark is tagged differently from its word?** The word's, so a French « and then an English Yes get the English label. A mark with no word of its speaker's after it goes by its own tag.
+- **Should a turn begin in the middle of a word that's wider than a line?** It does if the caption is late enough, as every caption is when `turn_gap_ms` is 0. The rest of the word then counts as the turn's first word.
 
 ## Rules that must always hold
 1. Two captions are never on screen at once.
-2. A caption has one or two lines, and no line is wider than the line width.
+2. A caption has one or two lines, and no line is wider than the line width, counting its label.
 3. Every word that was accepted is shown, once and in order, however far behind the captions are.
 4. A change of speaker starts a new line.
 5. Closing punctuation is on the same line as the end of its word.
@@ -15,15 +15,20 @@
 7. A caption stays up long enough to read. Catching up may shorten that, but never below the minimum.
 8. However late a closing mark comes, every word and sign pushed with it is shown, once and in order. Only punctuation with no waiting word is left out, and the caller is always told.
 9. Two words typed apart are never run together, unless the first is a listed elision.
-10. No text or language tag in a push or a correction stops the calling program.
+10. No text or language tag in a push, a correction or a name stops the calling program.
+11. With labels on, every turn begins with its own speaker's label, in the same caption as the start of its first word, and no label is shown anywhere else.
+12. Labels never cause a word to be lost, repeated, reordered or left waiting forever.
 
 ## Other rules
 - Text is shown in Unicode's composed form (NFC). Most characters take one column, a combining accent none, and a wide character two. The selector that turns a sign such as ⚠ into an emoji takes one.
 - A character that can't be seen, such as a zero-width space, a soft hyphen or a change of direction, is left out, and text with nothing else is blank. A joiner or a selector is kept if it's part of a visible character, as in an emoji.
 - The rules decide the spaces around a mark at either end of a word, whatever was typed, and those come out as plain spaces. So they do for an opening mark that follows another mark, as in l’«eau», unless it's a currency sign, as in U.S.$. Other marks inside a word, as in 10:30, are left alone, and so is a no-break space there, which keeps both sides on one line.
+- A space between a mark and its own word is the mark's, so it doesn't count as typing two words apart. So 20 %/h shows as 20%/h, noon )—or as noon)—or, and dit,( eau as dit,(eau.
 - A sign that's typed against a letter stays against it, as in 5 M$. One that's pushed alone isn't against anything, so in French M and then $ show as M $.
 - A mark follows the rules of its own language tag. If only the other language lists it, it follows that one's, except that it never joins the next word.
 - A joining mark joins the next word if the whole run of letters before it is waiting, and is listed by the mark's own language. That's settled when the mark is typed, and again if the push before it is corrected or removed.
+- A digit is part of that run of letters, so ‘3D’ et shows as typed.
+- An apostrophe that's typed against the next word begins that word, as in ’90s, and doesn't elide. So l and then ’eau show as l ’eau.
 - A mark that both opens and closes, such as " or ', closes when it stands alone. To open with it, type it against its word.
 - Closing marks that lead straight into a letter or a digit, as in .5, begin a word. Before anything else, as in »—dit or $/h, they close the word before them.
 - A mark that ends a clause never begins a word. It closes the word before, along with any closing marks in front of it, and a space parts it from a letter or a digit. So ),and shows as ), and.
@@ -35,9 +40,13 @@
 - Breaks prefer, in order: a change of speaker or the end of a sentence, the end of a clause, and a change of language or a `break_before` word. They avoid stranding a sentence's last word, and following a `keep_with_next` word. Captions are packed fuller when they're behind.
 - Numbers have no break rules, so 10 000 may be broken unless it's typed with a no-break space.
 - The rules' words match in either case, but a title that's listed with a capital, such as MM., only matches as listed or all in capitals. So 50 mm. ends a sentence.
-- Two speakers may share a caption, a line each. The library adds no speaker's mark such as >>.
+- Two speakers may share a caption, a line each.
+- A label counts as part of its line when breaks are chosen. One that's alone on a line has its turn's speaker.
+- A label's colon is spaced as a pushed one would be, so the rules have to list it as closing and as spaced.
+- A no-break space in a name is white space like any other. A blank name is never refused as too wide, or because there's no name to take away.
+- `turn_gap_ms` has to be in range even with labels off.
 - The newest word waits for the next word or a pause, even past `max_wait_ms`, though the front of one that's wider than a line may go sooner. After a pause it's shown even if it's an opening mark or an elision such as l’.
 - Words are shown in the order pushed, whatever their times. A word timed later than now is refused.
 - A correction keeps its word's time and how long it has waited. It or a removal restarts the pause from the last push or poll. A removed id can't be corrected.
-- A caption is only shortened when another is ready to follow it.
+- A caption is only shortened when another is ready to follow it. That one is judged with the label that it would have if it followed at once.
 - Nothing limits the backlog. If speech outruns even the minimum display time, the delay keeps growing.
