@@ -14,6 +14,7 @@ import ./src/language { Language, Rules, Style, Styles, has_marks_of }
 import ./src/late { kept_after, leave_out_strays }
 import ./src/lines { LineWidth, caption_capacity, has_finished_word, is_line }
 import ./src/marks { places_in_words, places_of }
+import ./src/names { Names, tidied }
 import ./src/pushes {
   all_from, before_push, is_in_order, of_push, others, replaced, splice_replaces, spliced,
 }
@@ -91,6 +92,7 @@ pub table Problem  | message: Str {
   already_released | "the word has already been released"
   unknown_id       | "no waiting word has that id"
   bad_language     | "the language tag is neither English nor French"
+  name_too_wide    | "the name's label would be wider than a line"
 }
 
 // One stream of captions.
@@ -98,6 +100,7 @@ pub type Pacer {
   timing: Timing,
   styles: Styles,
   queue: Queue,
+  names: Names,
   now: Time = 0,
   last_typed_at: Time = 0,
   screen_free_at: Int = 0,
@@ -113,6 +116,7 @@ pub type Pacer {
   claim every glyph in @queue.waiting() {
     glyph.source.spoken_ms <= glyph.source.arrived_ms <= @last_typed_at
   }
+  claim @names.line_width == @queue.line_width
   // These two are proved, though pacer.h lists any `every method` claim as not proved. They're here
   // for methods that are added later. Each export repeats them, and pacer.h gives its verdict
   // there.
@@ -148,6 +152,7 @@ export fn Pacer.new(settings: Settings, english: Rules, french: Rules) -> Pacer 
 
   claim if succeeds {
     not result.has_waiting_words()
+      and result.names.given.size == 0
       and result.next_id == 1
       and result.now == 0
       and result.screen_free_at == 0
@@ -156,7 +161,7 @@ export fn Pacer.new(settings: Settings, english: Rules, french: Rules) -> Pacer 
   line_width = LineWidth.of(settings.line_width) else fail :bad_line_width
   timing = read_timing(settings) else fail :bad_timing
   styles = Styles { english: Style(english), french: Style(french) }
-  Pacer { timing, styles, queue: Queue(line_width) }
+  Pacer { timing, styles, queue: Queue(line_width), names: Names(line_width, styles) }
 }
 
 fn read_timing(settings: Settings) -> Timing? {
@@ -174,6 +179,7 @@ fn read_timing(settings: Settings) -> Timing? {
 // Adds a word after those already pushed, and gives it an id. Ids count up from 1.
 export fn Pacer.push(edit self, word: Word, spoken_ms: Int, now_ms: Int) -> Receipt fails Problem {
   claim keeps_settings(old self, self) and releases_nothing(old self, self)
+  claim identical(@names, old @names)
   claim if fails { identical(self, old self) }
 
   // Ids count up, so none is given twice.
@@ -235,6 +241,7 @@ export fn Pacer.push(edit self, word: Word, spoken_ms: Int, now_ms: Int) -> Rece
 // its id and its time. To insert a word, give it along with its neighbor.
 export fn Pacer.correct(edit self, id: Int, word: Word) -> Receipt fails Problem {
   claim keeps_settings(old self, self) and releases_nothing(old self, self)
+  claim identical(@names, old @names)
   claim @next_id == old @next_id and @now == old @now
   claim if fails { identical(self, old self) }
   claim if 1 <= id <= old @last_released_id { fails }
@@ -307,6 +314,7 @@ export fn Pacer.correct(edit self, id: Int, word: Word) -> Receipt fails Problem
 // join the word before it.
 export fn Pacer.remove(edit self, id: Int) fails Problem {
   claim keeps_settings(old self, self) and releases_nothing(old self, self)
+  claim identical(@names, old @names)
   claim @next_id == old @next_id and @now == old @now
   claim if fails { identical(self, old self) }
   claim if 1 <= id <= old @last_released_id { fails }
@@ -331,9 +339,44 @@ export fn Pacer.remove(edit self, id: Int) fails Problem {
   @last_typed_at = @now
 }
 
+// Gives `name.speaker` a name in `name.language`, for the labels of captions that haven't been
+// released. Blank text takes that name away. A speaker with only one name has it in both languages.
+export fn Pacer.name_speaker(edit self, name: Word) fails Problem {
+  claim keeps_settings(old self, self) and releases_nothing(old self, self)
+  claim if fails { identical(self, old self) }
+
+  // It takes no id, doesn't restart the pause and begins no turn.
+  claim identical(self, Pacer { ..old self, names: @names })
+
+  // It's only refused for a bad tag or text, or a label that wouldn't fit in both languages.
+  claim succeeds
+    == (has_known_tag(name)
+      and name.text.utf8() is some(text)
+      and has_no_controls(text)
+      and (tidied(text).size == 0 or (old @names).has_room_for(tidied(text))))
+
+  // It sets that name, and no other.
+  claim if succeeds and name.text.utf8() is some(text) {
+    every speaker: Int, language: Language {
+      kept = @names.given.get((speaker, language))
+      if speaker != name.speaker or language_tag(language) != name.language {
+        kept == (old @names).given.get((speaker, language))
+      } else if tidied(text).size == 0 {
+        kept is none
+      } else {
+        kept == tidied(text)
+      }
+    }
+  }
+
+  language = name.checked_language()
+  if not @names.set(name.speaker, language, tidied(checked_text(name.text))) { fail :name_too_wide }
+}
+
 // Releases the next caption, if the screen is free and one is due. Show it at once.
 export fn Pacer.poll(edit self, now_ms: Int) -> Caption? fails Problem {
   claim keeps_settings(old self, self)
+  claim identical(@names, old @names)
   claim @next_id == old @next_id and @last_typed_at == old @last_typed_at
   claim if succeeds { @now == now_ms }
   claim if fails { identical(self, old self) }
@@ -474,8 +517,17 @@ fn Word.source(self, id: Int, spoken_ms: Time, arrived_ms: Time) -> Source fails
       and result.arrived_ms == arrived_ms
   }
 
-  language = Language.all.get(@language) else fail :bad_language
-  Source { id, speaker: @speaker, language, spoken_ms, arrived_ms }
+  Source { id, speaker: @speaker, language: @checked_language(), spoken_ms, arrived_ms }
+}
+
+fn Word.checked_language(self) -> Language fails Problem {
+  Language.all.get(@language) else fail :bad_language
+}
+
+fn checked_text(typed: [u8]) -> Str fails Problem {
+  text = typed.utf8() else fail :bad_text
+  if text.chars.any(c => unicode.category(c) is :control and not c.is_space()) { fail :bad_text }
+  text
 }
 
 fn glyphs_for(typed: [u8], source: Source, styles: Styles) -> List<Glyph> fails Problem {
@@ -492,10 +544,7 @@ fn glyphs_for(typed: [u8], source: Source, styles: Styles) -> List<Glyph> fails 
       and spells(result, unicode.nfc(without_invisibles(text)), source.language, styles)
   }
 
-  text = typed.utf8() else fail :bad_text
-  if text.chars.any(c => unicode.category(c) is :control and not c.is_space()) { fail :bad_text }
-
-  glyphs = spell(without_invisibles(text), source, styles)
+  glyphs = spell(without_invisibles(checked_text(typed)), source, styles)
   if glyphs.is_empty() { fail :blank }
   glyphs
 }

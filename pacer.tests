@@ -274,6 +274,30 @@ test "taking a word back to retype it doesn't count as a pause" {
   expect live.shown(3000) == "Good morning"
 }
 
+test "a name is refused for a bad tag or text, or a label that's too wide" {
+  var live = pacer()
+  live.name_speaker(english("a".repeat(27)))
+  expect live.name_speaker(english("b".repeat(28))) fails :name_too_wide
+  expect live.name_speaker(Word { ..english(each("Roy", "")), language: 7 }) fails :bad_language
+  expect live.name_speaker(Word { ..english(""), text: [0xe9] }) fails :bad_text
+  expect live.name_speaker(english("a\u{0}b")) fails :bad_text
+  expect live.names.label(1, :english) == ">> {"a".repeat(27)}:"
+}
+
+test "a blank name is accepted at any width" {
+  var live = pacer(Settings { line_width: each(1, 2, 32) })
+  expect live.name_speaker(french(each("", " \u{200b}"))) succeeds
+}
+
+test "naming takes no id, and doesn't restart the pause" {
+  var live = pacer()
+  live.say(english("Hello."), 0)
+  expect live.shown(900) == ""
+  live.name_speaker(english("Roy"))
+  expect live.shown(1000) == "Hello."
+  expect live.push(english("Welcome."), 1000, 1000).id == 2
+}
+
 fn what_shows(grapheme: Str) -> Text {
   if grapheme.chars.any(c => not c.is_space() and not unicode.is_default_ignorable(c)) {
     return grapheme

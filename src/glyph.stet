@@ -5,7 +5,7 @@ import unicode
 
 import ./language { Language }
 import ./timing { Time }
-import ./words { printed }
+import ./words { characters_of, printed }
 
 // A `bound` glyph is inside a word but can't begin a line, such as a combining accent or the comma
 // in 1,000.
@@ -101,9 +101,17 @@ pub fn advance(line: [Glyph], at: Int) -> Int {
   claim 0 <= result <= 3
   claim columns(spaced(line[..at + 1])) == columns(spaced(line[..at])) + result
 
-  character = line[at].character
-  own = if character == emoji_selector { 1 } else { unicode.char_width(character) }
-  own + if has_space_before(line, at) { 1 } else { 0 }
+  character_width(line[at].character) + if has_space_before(line, at) { 1 } else { 0 }
+}
+
+fn character_width(character: Char) -> Int {
+  if character == emoji_selector { 1 } else { unicode.char_width(character) }
+}
+
+pub fn text_width(text: Str) -> Size {
+  claim result == columns(characters_of(text))
+
+  text.char_list().sum(character_width)
 }
 
 pub fn width(line: [Glyph]) -> Int {

@@ -22,7 +22,7 @@ awk '
   !/^\/\// { proved = "" }
 
   END {
-    if (editing_calls < 4) fail("push, correct, remove and poll were not all found")
+    if (editing_calls < 5) fail("push, correct, remove, name_speaker and poll were not all found")
     exit failed
   }
 ' dist/release/pacer.h
