@@ -10,6 +10,7 @@ import unicode
 import ./src/breaks { Layout, choose_layout, is_caption }
 import ./src/elision { linked, spaced_after, unjoined }
 import ./src/glyph { Glyph, Source, can_begin_line, columns, render, spaced, text_of, width }
+import ./src/labels { Labels }
 import ./src/language { Language, Rules, Style, Styles, has_marks_of }
 import ./src/late { kept_after, leave_out_strays }
 import ./src/lines { LineWidth, caption_capacity, has_finished_word, is_line }
@@ -458,7 +459,7 @@ export fn Pacer.poll(edit self, now_ms: Int) -> Caption? fails Problem {
   // Its lines show just the text that left the front of the queue.
   claim if succeeds and result is some(caption) {
     any layout: Layout {
-      is_caption(old @queue.waiting(), layout, @queue.line_width)
+      is_caption(old @queue.waiting(), layout, @queue.line_width, Labels {})
         and shows(caption.lines, old @queue.waiting(), layout)
         and @queue.waiting() == old @queue.waiting()[layout.top + layout.bottom..]
         and caption.last_id == old @queue.waiting()[layout.top + layout.bottom - 1].source.id
@@ -601,7 +602,10 @@ table problem_of(misfit: Misfit) -> Problem {
 // would fit in it. The pause and the wait run from when words arrived, and not from when they were
 // spoken, or a late captioner's words would each go out alone.
 fn Pacer.due_layout(self) -> Layout? {
-  claim if result is some(layout) { is_caption(@queue.waiting(), layout, @queue.line_width) }
+  claim if result is some(layout) {
+    is_caption(@queue.waiting(), layout, @queue.line_width, Labels {})
+  }
+
   claim if @has_waiting_words() and @now >= @last_typed_at + @timing.pause { result is not none }
   claim if has_finished_word(@queue.waiting())
       and @now >= @queue.waiting()[0].source.arrived_ms + @timing.max_wait {

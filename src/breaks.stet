@@ -4,8 +4,11 @@
 import unicode
 
 import ./glyph { Glyph, has_space_before, render, width }
+import ./labels { Labels, bottom_label, indent_for, indent_of, top_label }
 import ./language { Styles, is_among }
-import ./lines { LineWidth, caption_capacity, is_line, is_ready, line_sizes }
+import ./lines {
+  LineWidth, caption_capacity, is_crowded_out, is_indented_line, is_ready, line_sizes, top_sizes,
+}
 
 // A break's cost is the share of a line, in percent, that's worth leaving empty to avoid it.
 table Break     | cost: Int {
@@ -22,26 +25,42 @@ table Break     | cost: Int {
 // Lines of about the same width only matter a little.
 const uneven_cost = 25
 
-// How many glyphs go on each line of a caption. A caption of one line has none on the bottom.
+// How many glyphs go on each line of a caption. A caption of one line has none on the bottom, and
+// one whose label stands alone has none on the top.
 pub data Layout { top: Size, bottom: Size }
 
-pub spec fn is_caption(glyphs: [Glyph], layout: Layout, line_width: Int) -> Bool {
-  is_line(glyphs, layout.top, line_width)
-    and (layout.bottom == 0 or is_line(glyphs[layout.top..], layout.bottom, line_width))
+pub spec fn is_caption(glyphs: [Glyph], layout: Layout, line_width: Int, labels: Labels) -> Bool {
+  top_indent = indent_of(top_label(glyphs, labels))
+  bottom_indent = indent_of(bottom_label(glyphs, layout.top, labels))
+  has_top = if layout.top == 0 {
+    is_crowded_out(glyphs, line_width, top_indent) and layout.bottom > 0
+  } else {
+    is_indented_line(glyphs, layout.top, line_width, top_indent)
+  }
+
+  has_top
+    and (layout.bottom == 0
+      or is_indented_line(glyphs[layout.top..], layout.bottom, line_width, bottom_indent))
 }
 
-fn allowed_layouts(glyphs: [Glyph], line_width: LineWidth, is_complete: Bool) -> List<Layout> {
+fn allowed_layouts(
+  glyphs: [Glyph],
+  line_width: LineWidth,
+  is_complete: Bool,
+  labels: Labels,
+) -> List<Layout> {
   claim every layout in result {
-    is_caption(glyphs, layout, line_width)
+    is_caption(glyphs, layout, line_width, labels)
       and (is_complete or layout.top + layout.bottom < glyphs.size)
   }
 
   claim if is_ready(glyphs, line_width, is_complete) { result.size > 0 }
 
   var layouts = List<Layout>()
-  for top in line_sizes(glyphs, line_width, is_complete) {
-    layouts.push(Layout { top, bottom: 0 })
-    for bottom in line_sizes(glyphs[top..], line_width, is_complete) {
+  for top in top_sizes(glyphs, line_width, is_complete, indent_for(labels.top(glyphs))) {
+    if top > 0 { layouts.push(Layout { top, bottom: 0 }) }
+    indent = indent_for(labels.bottom(glyphs, top))
+    for bottom in line_sizes(glyphs[top..], line_width, is_complete, indent) {
       layouts.push(Layout { top, bottom })
     }
   }
@@ -56,9 +75,10 @@ pub fn choose_layout(
   is_complete: Bool,
   is_behind: Bool,
   styles: Styles,
+  labels: Labels = Labels {},
 ) -> Layout? {
   claim if result is some(layout) {
-    is_caption(glyphs, layout, line_width)
+    is_caption(glyphs, layout, line_width, labels)
       and (is_complete or layout.top + layout.bottom < glyphs.size)
   }
 
@@ -66,13 +86,24 @@ pub fn choose_layout(
 
   // Even a short caption takes the minimum time, so empty room costs more when catching up.
   room_cost = if is_behind { 300 } else { 100 }
-  capacity = caption_capacity(glyphs, line_width)
-  allowed_layouts(glyphs, line_width, is_complete).min_by(layout => {
+  capacity = caption_capacity(glyphs, line_width, labels)
+  top_indent = indent_for(labels.top(glyphs))
+  allowed_layouts(glyphs, line_width, is_complete, labels).min_by(layout => {
     // The break between captions counts double, since the reader can't see past it.
     (top, end) = (layout.top, layout.top + layout.bottom)
-    breaks = classify(glyphs, top, styles).cost + 2 * classify(glyphs, end, styles).cost
-    unused = if end < capacity { width(glyphs[end..capacity]) } else { 0 }
-    uneven = if end > top { (width(glyphs[..top]) - width(glyphs[top..end])).abs() } else { 0 }
+    top_break = if top > 0 { classify(glyphs, top, styles).cost } else { 0 }
+    breaks = top_break + 2 * classify(glyphs, end, styles).cost
+
+    // A bottom line that's left out doesn't use its label's room either.
+    bottom_indent = indent_for(labels.bottom(glyphs, top))
+    unused_indent = if end > top { 0 } else { bottom_indent }
+    unused = if end < capacity { unused_indent + width(glyphs[end..capacity]) } else { 0 }
+    uneven = if end > top {
+      (top_indent + width(glyphs[..top]) - bottom_indent - width(glyphs[top..end])).abs()
+    } else {
+      0
+    }
+
     breaks * line_width + room_cost * unused + uneven_cost * uneven
   })
 }

@@ -1,6 +1,7 @@
 // Finds where a line is allowed to end. The hard rules of layout are all here.
 
 import ./glyph { Glyph, advance, can_begin_line, columns, front_is_no_wider, spaced }
+import ./labels { Indent, Labels, indent_for }
 import ./runs { can_be_laid_out, run_fits }
 
 // Broadcast lines have 32 to 42 columns. There's a limit because the time to choose a caption's
@@ -16,6 +17,21 @@ pub spec fn is_line(glyphs: [Glyph], size: Int, line_width: Int) -> Bool {
       not can_begin_line(glyphs[at]) or glyphs[at].source.speaker == glyphs[0].source.speaker
     })
     and (size == glyphs.size or can_begin_line(glyphs[size]))
+}
+
+// The same, after a label that takes `indent` columns. No word is split to fit beside a label.
+pub spec fn is_indented_line(glyphs: [Glyph], size: Int, line_width: Int, indent: Int) -> Bool {
+  is_line(glyphs, size, line_width - indent)
+    and (indent == 0
+      or size == glyphs.size
+      or glyphs[size].source.speaker != glyphs[0].source.speaker
+      or glyphs[size - 1].wants_space_after and glyphs[size - 1].role is not :opening)
+}
+
+// There's a label, and the first word doesn't fit beside it.
+pub spec fn is_crowded_out(glyphs: [Glyph], line_width: Int, indent: Int) -> Bool {
+  indent > 0
+    and every size in 1..=glyphs.size { not is_indented_line(glyphs, size, line_width, indent) }
 }
 
 // Some word is followed by another, so no more punctuation can join it.
@@ -34,19 +50,30 @@ pub spec fn is_ready(glyphs: [Glyph], line_width: Int, is_complete: Bool) -> Boo
 }
 
 // Returns the sizes that a line at the front of `glyphs` may have, smallest first. It only splits a
-// word that's wider than a line. Unless the text `is_complete`, its last word is kept back, since
-// closing punctuation may still follow it.
-pub fn line_sizes(glyphs: [Glyph], line_width: LineWidth, is_complete: Bool) -> List<Size> {
+// word that's wider than a line, and never beside a label. Unless the text `is_complete`, its last
+// word is kept back, since closing punctuation may still follow it.
+pub fn line_sizes(
+  glyphs: [Glyph],
+  line_width: LineWidth,
+  is_complete: Bool,
+  indent: Indent = 0,
+) -> List<Size> {
   claim every size in result {
-    is_line(glyphs, size, line_width) and (is_complete or size < glyphs.size)
+    is_indented_line(glyphs, size, line_width, indent) and (is_complete or size < glyphs.size)
   }
 
-  claim if is_ready(glyphs, line_width, is_complete) { result.size > 0 }
-  claim if is_complete and is_line(glyphs, glyphs.size, line_width) { result.last() == glyphs.size }
+  claim if is_ready(glyphs, line_width, is_complete) or is_complete and indent > 0 {
+    result.size > 0 or is_crowded_out(glyphs, line_width, indent)
+  }
 
+  claim if is_complete and is_line(glyphs, glyphs.size, line_width - indent) {
+    result.last() == glyphs.size
+  }
+
+  room = line_width - indent
   var between_words = List<Size>(), inside_word = List<Size>(), used = 0
   for at, glyph in glyphs {
-    invariant used == columns(spaced(glyphs[..at])) and used <= line_width
+    invariant used == columns(spaced(glyphs[..at])) and (at == 0 or used <= room)
 
     invariant if between_words.is_empty() and inside_word.is_empty() {
       every done in 1..at { not can_begin_line(glyphs[done]) }
@@ -60,10 +87,10 @@ pub fn line_sizes(glyphs: [Glyph], line_width: LineWidth, is_complete: Bool) -> 
     }
 
     used += advance(glyphs, at)
-    if used > line_width {
+    if used > room {
       prove if can_be_laid_out(glyphs, line_width) { run_fits(glyphs, 0, at + 1, line_width) }
       proof front_is_no_wider(glyphs, at + 1)
-      return if between_words.is_empty() { inside_word } else { between_words }
+      return if between_words.is_empty() and indent == 0 { inside_word } else { between_words }
     }
   }
 
@@ -71,11 +98,28 @@ pub fn line_sizes(glyphs: [Glyph], line_width: LineWidth, is_complete: Bool) -> 
   between_words
 }
 
+// The same for a top line, which a label takes alone if the first word doesn't fit beside it.
+pub fn top_sizes(
+  glyphs: [Glyph],
+  line_width: LineWidth,
+  is_complete: Bool,
+  indent: Indent,
+) -> List<Size> {
+  if indent > 0 and line_sizes(glyphs, line_width, true, indent).is_empty() { return [0] }
+  line_sizes(glyphs, line_width, is_complete, indent)
+}
+
 // Returns how many glyphs the fullest caption would take.
-pub fn caption_capacity(glyphs: [Glyph], line_width: LineWidth) -> Size {
+pub fn caption_capacity(
+  glyphs: [Glyph],
+  line_width: LineWidth,
+  labels: Labels = Labels {},
+) -> Size {
+  claim result <= glyphs.size
   claim if is_line(glyphs, glyphs.size, line_width) { result == glyphs.size }
 
-  top = line_sizes(glyphs, line_width, true).last() else return 0
-  bottom = line_sizes(glyphs[top..], line_width, true).last() else return top
+  top = top_sizes(glyphs, line_width, true, indent_for(labels.top(glyphs))).last() else return 0
+  indent = indent_for(labels.bottom(glyphs, top))
+  bottom = line_sizes(glyphs[top..], line_width, true, indent).last() else return top
   top + bottom
 }

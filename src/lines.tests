@@ -1,5 +1,6 @@
 import ./glyph { render }
-import ./samples { said }
+import ./names { Names }
+import ./samples { said, styles }
 
 fn lines(glyphs: [Glyph], line_width: LineWidth, is_complete: Bool = true) -> List<Text> {
   line_sizes(glyphs, line_width, is_complete).map(size => render(glyphs[..size]))
@@ -47,4 +48,26 @@ test "a caption holds two lines" {
   expect caption_capacity(said("aa bb cc dd ee"), 5) == 8
   expect caption_capacity(said("aa"), 5) == 2
   expect caption_capacity(said("a") + said("b", :english, 2) + said("c"), 5) == 2
+}
+
+test "a label leaves less room, and no word is split beside it" {
+  expect line_sizes(said("one two"), 10, true, 3) == [3, 6]
+  expect line_sizes(said("one two"), 9, true, 3) == [3]
+  expect line_sizes(said(each("one.", "abcdefg", "« a »"), :french), 6, true, each(3, 6, 7))
+    .is_empty()
+}
+
+test "a label only takes the top line alone if the first word doesn't fit beside it" {
+  expect top_sizes(said("No"), 5, true, 3) == [2]
+  expect top_sizes(said("No"), 5, false, 3).is_empty()
+  expect top_sizes(said("No."), 5, each(false, true), 3) == [0]
+}
+
+test "a caption holds less with labels" {
+  names = Names(5, styles())
+  expect caption_capacity(said("aa bb cc dd ee"), 5, Labels { names }) == 6
+  expect caption_capacity(said("aa bb cc dd ee"), 5, Labels { names, current_speaker: 1 }) == 8
+  expect caption_capacity(said("aaa b c"), 5, Labels { names }) == 4
+  expect caption_capacity(said("a") + said("bb", :english, 2), 5, Labels { names }) == 3
+  expect caption_capacity(said("a") + said("bbb", :english, 2), 5, Labels { names }) == 1
 }
