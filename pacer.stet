@@ -9,8 +9,8 @@ import unicode
 
 import ./src/breaks { Layout, choose_layout, is_caption }
 import ./src/elision { linked, spaced_after, unjoined }
-import ./src/glyph { Glyph, Source, can_begin_line, columns, render, spaced, text_of, width }
-import ./src/labels { Labels }
+import ./src/glyph { Glyph, Source, can_begin_line, columns, render, spaced, text_of, text_width }
+import ./src/labels { Labels, bottom_label, top_label }
 import ./src/language { Language, Rules, Style, Styles, has_marks_of }
 import ./src/late { kept_after, leave_out_strays }
 import ./src/lines { LineWidth, caption_capacity, has_finished_word, is_line }
@@ -27,7 +27,7 @@ import ./src/words { characters_of, printed, without_invisibles, words_of }
 
 // No setting may be negative, or over 2^31 - 1.
 pub data Settings {
-  // The most columns in a line, from 1 to 255.
+  // The most columns in a line, from 1 to 255. With labels it can't be 1.
   line_width: Int = 32,
   // The reading speed, which counts spaces too. It can't be 0.
   characters_per_second: Int = 15,
@@ -41,6 +41,10 @@ pub data Settings {
   catch_up_from_ms: Int = 4000,
   // They reach the minimum at this delay, which can't be less than `catch_up_from_ms`.
   catch_up_full_ms: Int = 10_000,
+  // Begins each speaker's turn with a label, such as ">> Minister:".
+  has_labels: Bool = false,
+  // A caption that starts this long after the last one ended begins a turn, whoever is speaking.
+  turn_gap_ms: Int = 10_000,
 }
 
 // What the captioner typed: usually one word or one mark, but it may be several with spaces
@@ -62,7 +66,12 @@ pub data Receipt {
   is_punctuation_left_out: Bool,
 }
 
-pub data Line { text: Text, speaker: Int }
+pub data Line {
+  text: Text,
+  speaker: Int,
+  // How many bytes at the front of `text` are its label, without the space after it.
+  label_bytes: Int = 0,
+}
 
 pub data Caption {
   // One or two lines, top first.
@@ -81,7 +90,7 @@ pub data Caption {
 
 // Why a call was refused. A refused call changes nothing.
 pub table Problem  | message: Str {
-  bad_line_width   | "the line width must be from 1 to 255"
+  bad_line_width   | "the line width must be from 1 to 255, and at least 2 with labels"
   bad_timing       | "a timing setting is out of range"
   bad_time         | "a time is negative, or over 2^60 ms"
   clock_went_back  | "the time is earlier than in a previous call"
@@ -102,11 +111,14 @@ pub type Pacer {
   styles: Styles,
   queue: Queue,
   names: Names,
+  has_labels: Bool,
   now: Time = 0,
   last_typed_at: Time = 0,
   screen_free_at: Int = 0,
   next_id: Size = 1,
   last_released_id: Int = 0,
+  // The speaker of the last line that was shown.
+  last_speaker: Int? = none,
 }
   // Waiting words are in the order of their ids. No id that's waiting or released is given again.
   claim is_in_order(@queue.waiting())
@@ -117,7 +129,8 @@ pub type Pacer {
   claim every glyph in @queue.waiting() {
     glyph.source.spoken_ms <= glyph.source.arrived_ms <= @last_typed_at
   }
-  claim @names.line_width == @queue.line_width
+  // Every label fits on a line.
+  claim @names.line_width == @queue.line_width and (not @has_labels or @queue.line_width >= 2)
   // These two are proved, though pacer.h lists any `every method` claim as not proved. They're here
   // for methods that are added later. Each export repeats them, and pacer.h gives its verdict
   // there.
@@ -145,6 +158,8 @@ export fn Pacer.new(settings: Settings, english: Rules, french: Rules) -> Pacer 
       and result.timing.max_wait == settings.max_wait_ms
       and result.timing.catch_up_from == settings.catch_up_from_ms
       and result.timing.catch_up_full == settings.catch_up_full_ms
+      and result.timing.turn_gap == settings.turn_gap_ms
+      and result.has_labels == settings.has_labels
   }
 
   claim if succeeds {
@@ -157,12 +172,16 @@ export fn Pacer.new(settings: Settings, english: Rules, french: Rules) -> Pacer 
       and result.next_id == 1
       and result.now == 0
       and result.screen_free_at == 0
+      and result.last_speaker is none
   }
 
   line_width = LineWidth.of(settings.line_width) else fail :bad_line_width
+  if settings.has_labels and line_width == 1 { fail :bad_line_width }
+
   timing = read_timing(settings) else fail :bad_timing
   styles = Styles { english: Style(english), french: Style(french) }
-  Pacer { timing, styles, queue: Queue(line_width), names: Names(line_width, styles) }
+  names = Names(line_width, styles)
+  Pacer { timing, styles, queue: Queue(line_width), names, has_labels: settings.has_labels }
 }
 
 fn read_timing(settings: Settings) -> Timing? {
@@ -174,6 +193,7 @@ fn read_timing(settings: Settings) -> Timing? {
     max_wait: try Span.of(settings.max_wait_ms),
     catch_up_from: try Span.of(settings.catch_up_from_ms),
     catch_up_full: try Span.of(settings.catch_up_full_ms),
+    turn_gap: try Span.of(settings.turn_gap_ms),
   }
 }
 
@@ -451,16 +471,45 @@ export fn Pacer.poll(edit self, now_ms: Int) -> Caption? fails Problem {
       and every line in caption.lines { columns(line.text.char_list()) <= @queue.line_width }
   }
 
+  // A line has a label just if it begins a turn.
+  claim if succeeds {
+    @last_speaker == (result?.lines.last()?.speaker else old @last_speaker)
+  }
+
+  spec silence_ms = now_ms - old @screen_free_at
+  claim if succeeds and result is some(caption) {
+    every at, line in caption.lines {
+      begins_turn = if at == 0 {
+        old @last_speaker != line.speaker or silence_ms >= @timing.turn_gap
+      } else {
+        caption.lines[at - 1].speaker != line.speaker
+      }
+
+      (line.label_bytes > 0) == (@has_labels and begins_turn)
+    }
+  }
+
+  // Nobody's words are put under another's name, and no caption ends with a bare label.
+  claim if succeeds and result is some(caption) {
+    every at, line in caption.lines {
+      line.label_bytes == 0
+        or has_own_label(line, @names)
+          and (line.label_bytes < line.text.size
+            or caption.lines.get(at + 1)?.speaker == line.speaker)
+    }
+  }
+
   // No text is dropped, repeated or reordered.
   claim if succeeds and result is some(caption) {
     text_on(caption.lines) + text_of(@queue.waiting()) == text_of(before)
   }
 
-  // Its lines show just the text that left the front of the queue.
+  // Its lines show just the text that left the front of the queue, after their labels.
   claim if succeeds and result is some(caption) {
+    labels = (old self).labels_after(silence_ms)
     any layout: Layout {
-      is_caption(old @queue.waiting(), layout, @queue.line_width, Labels {})
-        and shows(caption.lines, old @queue.waiting(), layout)
+      is_caption(old @queue.waiting(), layout, @queue.line_width, labels)
+        and shows(caption.lines, old @queue.waiting(), layout, labels)
         and @queue.waiting() == old @queue.waiting()[layout.top + layout.bottom..]
         and caption.last_id == old @queue.waiting()[layout.top + layout.bottom - 1].source.id
     }
@@ -469,17 +518,19 @@ export fn Pacer.poll(edit self, now_ms: Int) -> Caption? fails Problem {
   @now = @checked_now(now_ms)
   if @now < @screen_free_at { return none }
 
-  layout = try @due_layout()
-  lines = lines_of(@queue.waiting(), layout)
-  reading_ms = @timing.reading_time(u16(columns_of(@queue.waiting(), layout)))
+  labels = @labels_after(@now - @screen_free_at)
+  layout = try @due_layout(labels)
+  lines = lines_of(@queue.waiting(), layout, labels)
+  reading_ms = @timing.reading_time(u16(lines.sum(line => text_width(line.text))))
   delay_ms = @delay_ms()
   count = layout.top + layout.bottom
   last_id = @queue.waiting()[count - 1].source.id
   @queue.release(count)
   @last_released_id = last_id
+  @last_speaker = lines.last()?.speaker
 
   // Cutting a caption short only wins time back if the next one is ready to take its place.
-  is_next_due = @due_layout() is not none
+  is_next_due = @due_layout(@labels_after(0)) is not none
   display_ms = if is_next_due { @timing.shortened(reading_ms, delay_ms) } else { reading_ms }
   @screen_free_at = @now + display_ms
   Caption { lines, start_ms: @now, end_ms: @screen_free_at, delay_ms, reading_ms, last_id }
@@ -598,12 +649,21 @@ table problem_of(misfit: Misfit) -> Problem {
   :too_wide   => :too_wide
 }
 
+// Returns the labels for a caption that starts this long after the last one ended.
+fn Pacer.labels_after(self, silence_ms: Int) -> Labels {
+  if not @has_labels { return Labels {} }
+  Labels {
+    names: @names,
+    current_speaker: if silence_ms < @timing.turn_gap { @last_speaker } else { none },
+  }
+}
+
 // A caption is due when the captioner has paused, its first word has waited long enough, or no more
 // would fit in it. The pause and the wait run from when words arrived, and not from when they were
 // spoken, or a late captioner's words would each go out alone.
-fn Pacer.due_layout(self) -> Layout? {
+fn Pacer.due_layout(self, labels: Labels) -> Layout? {
   claim if result is some(layout) {
-    is_caption(@queue.waiting(), layout, @queue.line_width, Labels {})
+    is_caption(@queue.waiting(), layout, @queue.line_width, labels)
   }
 
   claim if @has_waiting_words() and @now >= @last_typed_at + @timing.pause { result is not none }
@@ -622,52 +682,54 @@ fn Pacer.due_layout(self) -> Layout? {
   first = try waiting.first()
   has_paused = @now - @last_typed_at >= @timing.pause
   is_overdue = @now - first.source.arrived_ms >= @timing.max_wait
-  is_due = has_paused or is_overdue or caption_capacity(waiting, @queue.line_width) < waiting.size
+  is_due =
+    has_paused or is_overdue or caption_capacity(waiting, @queue.line_width, labels) < waiting.size
   if not is_due { return none }
 
   is_behind = @delay_ms() > @timing.catch_up_from
-  choose_layout(waiting, @queue.line_width, has_paused, is_behind, @styles)
+  choose_layout(waiting, @queue.line_width, has_paused, is_behind, @styles, labels)
 }
 
-fn lines_of(glyphs: [Glyph], layout: Layout) -> List<Line> {
-  require 1 <= layout.top, layout.top + layout.bottom <= glyphs.size
+fn lines_of(glyphs: [Glyph], layout: Layout, labels: Labels) -> List<Line> {
+  require 1 <= layout.top + layout.bottom <= glyphs.size
   claim text_on(result) + text_of(glyphs[layout.top + layout.bottom..]) == text_of(glyphs)
 
-  top = line_of(glyphs[..layout.top])
-  if layout.bottom == 0 { [top] } else { [top, line_of(glyphs[layout.top..][..layout.bottom])] }
+  top = line_of(labels.top(glyphs), glyphs, layout.top)
+  if layout.bottom == 0 { return [top] }
+  [top, line_of(labels.bottom(glyphs, layout.top), glyphs[layout.top..], layout.bottom)]
 }
 
-fn line_of(glyphs: [Glyph]) -> Line {
-  require glyphs.size > 0
-  claim printed(characters_of(result.text)) == text_of(glyphs)
+// Returns a line of the label and the first `size` glyphs, either of which may be empty.
+fn line_of(label: Str, glyphs: [Glyph], size: Size) -> Line {
+  require glyphs.size > 0, size <= glyphs.size
+  claim printed(words_on(result)) == text_of(glyphs[..size])
 
-  Line { text: render(glyphs), speaker: glyphs[0].source.speaker }
-}
-
-fn columns_of(glyphs: [Glyph], layout: Layout) -> Int {
-  require layout.top + layout.bottom <= glyphs.size
-
-  width(glyphs[..layout.top]) + width(glyphs[layout.top..][..layout.bottom])
+  words = render(glyphs[..size])
+  text = if label.is_empty() { words } else if size == 0 { Text(label) } else { "{label} {words}" }
+  Line { text, speaker: glyphs[0].source.speaker, label_bytes: label.size }
 }
 
 spec fn are_in_range(settings: Settings) -> Bool {
-  1 <= settings.line_width <= 255
+  (if settings.has_labels { 2 } else { 1 }) <= settings.line_width <= 255
     and 1 <= settings.characters_per_second < 1 << 31
     and 1 <= settings.min_display_ms < 1 << 31
     and 0 <= settings.pause_ms < 1 << 31
     and 0 <= settings.max_wait_ms < 1 << 31
+    and 0 <= settings.turn_gap_ms < 1 << 31
     and 0 <= settings.catch_up_from_ms <= settings.catch_up_full_ms < 1 << 31
 }
 
 spec fn keeps_settings(before: Pacer, after: Pacer) -> Bool {
   after.queue.line_width == before.queue.line_width
     and after.timing == before.timing
+    and after.has_labels == before.has_labels
     and identical(after.styles, before.styles)
 }
 
 spec fn releases_nothing(before: Pacer, after: Pacer) -> Bool {
   after.screen_free_at == before.screen_free_at
     and after.last_released_id == before.last_released_id
+    and after.last_speaker == before.last_speaker
 }
 
 spec fn has_known_tag(word: Word) -> Bool {
@@ -689,8 +751,22 @@ spec fn fitted(before: [Glyph], typed: [Glyph], styles: Styles) -> [Glyph] {
   linked(before, kept_after(before, typed), styles)
 }
 
-spec fn text_on(lines: [Line]) -> [Char] {
-  lines.flat_map(line => printed(characters_of(line.text)))
+spec fn text_on(lines: [Line]) -> [Char] { lines.flat_map(line => printed(words_on(line))) }
+
+// The caller finds a line's label and its words by cutting its text at `label_bytes`.
+spec fn label_on(line: Line) -> [Char] {
+  label = line.text.slice(0, line.label_bytes) else return []
+  characters_of(label)
+}
+
+spec fn words_on(line: Line) -> [Char] {
+  words = line.text.slice(line.label_bytes, line.text.size) else return []
+  characters_of(words)
+}
+
+spec fn has_own_label(line: Line, names: Names) -> Bool {
+  label_on(line) == names.label_of(line.speaker, :english)
+    or label_on(line) == names.label_of(line.speaker, :french)
 }
 
 spec fn is_readable(caption: Caption, timing: Timing) -> Bool {
@@ -703,16 +779,21 @@ spec fn is_readable(caption: Caption, timing: Timing) -> Bool {
     and (shown_ms == caption.reading_ms or caption.delay_ms > timing.catch_up_from)
 }
 
-spec fn shows(lines: [Line], glyphs: [Glyph], layout: Layout) -> Bool {
-  lines.size == (if layout.bottom == 0 { 1 } else { 2 })
-    and shows_line(lines[0], glyphs, layout.top)
-    and (layout.bottom == 0
-      or layout.top <= glyphs.size and shows_line(lines[1], glyphs[layout.top..], layout.bottom))
+spec fn shows(lines: [Line], glyphs: [Glyph], layout: Layout, labels: Labels) -> Bool {
+  (top, bottom) = (layout.top, layout.bottom)
+  lines.size == (if bottom == 0 { 1 } else { 2 })
+    and shows_line(lines[0], top_label(glyphs, labels), glyphs, top)
+    and (bottom == 0
+      or top <= glyphs.size
+        and shows_line(lines[1], bottom_label(glyphs, top, labels), glyphs[top..], bottom))
 }
 
-spec fn shows_line(line: Line, glyphs: [Glyph], size: Int) -> Bool {
-  1 <= size <= glyphs.size
+spec fn shows_line(line: Line, label: [Char], glyphs: [Glyph], size: Int) -> Bool {
+  front = if label.size > 0 and size > 0 { label + [' '] } else { label }
+  (if label.size > 0 { 0 } else { 1 }) <= size <= glyphs.size
+    and glyphs.size > 0
     and can_begin_line(glyphs[0])
-    and line.text.char_list() == spaced(glyphs[..size])
+    and line.text.char_list() == front + spaced(glyphs[..size])
+    and label_on(line) == label
     and line.speaker == glyphs[0].source.speaker
 }

@@ -136,11 +136,15 @@ test "the default settings are those in README.md" {
     max_wait_ms: 3000,
     catch_up_from_ms: 4000,
     catch_up_full_ms: 10_000,
+    has_labels: false,
+    turn_gap_ms: 10_000,
   }
 }
 
 test "bad settings are refused" {
   expect pacer(Settings { line_width: each(0, 256) }) fails :bad_line_width
+  expect pacer(Settings { line_width: 1, has_labels: true }) fails :bad_line_width
+  expect pacer(Settings { turn_gap_ms: each(-1, 1 << 31) }) fails :bad_timing
   expect pacer(Settings { characters_per_second: 0 }) fails :bad_timing
   expect pacer(Settings { min_display_ms: 0 }) fails :bad_timing
   expect pacer(Settings { pause_ms: -1 }) fails :bad_timing

@@ -15,6 +15,7 @@ pub data Timing {
   max_wait: Span,
   catch_up_from: Span,
   catch_up_full: Span,
+  turn_gap: Span,
 } where catch_up_from <= catch_up_full
 
 // Returns how long a caption of this many columns takes to read.
