@@ -4,7 +4,7 @@
 
 import random
 
-import /pacer { Caption, Pacer, Problem, Receipt, Settings, Word, language_tag }
+import /pacer { Caption, Line, Pacer, Problem, Receipt, Settings, Word, language_tag }
 import /src/language { Language }
 import ./shipped { shipped_rules }
 
@@ -51,6 +51,14 @@ table closing_marks(language: Language) -> Str {
   :french  => `.,:!»"’%$`
 }
 
+table Name | typed: Str                  | shown: Str {
+  blank    | " \u{200b}"                 | ""
+  initial  | "Q"                         | "Q"
+  surname  | "Co\u{302}te\u{301}"        | "Côté"
+  doctor   | " Dr.\u{a0} Roy "           | "Dr. Roy"
+  minister | "Minister of Public Safety" | "Minister of Public Safety"
+}
+
 type Width = Int where 3 <= it <= 40
 type Wait = Int where 0 <= it <= 2500
 type Limit = Int where 0 <= it <= 8000
@@ -60,6 +68,7 @@ type Step =
   | say(Sample, Bool, Wait)
   | correct(u8, Sample, Bool)
   | remove(u8)
+  | rename(Name, Language, Bool)
   | wait(Wait)
   | idle(Wait)
 
@@ -70,6 +79,7 @@ data Pace {
   max_wait: Limit,
   catch_up_from: Limit,
   catch_up_over: Limit,
+  turn_gap: Wait,
 } where 1 <= speed <= 40 and min_display >= 1
 
 fn Pace.settings(self, line_width: Width) -> Settings {
@@ -81,14 +91,17 @@ fn Pace.settings(self, line_width: Width) -> Settings {
     max_wait_ms: @max_wait,
     catch_up_from_ms: @catch_up_from,
     catch_up_full_ms: @catch_up_from + @catch_up_over,
+    turn_gap_ms: @turn_gap,
   }
 }
 
 data Push { id: Int, spoken_ms: Int, arrived_ms: Int }
-data Cell { character: Char, is_mark: Bool, elides: Bool, speaker: Int, push: Push }
+data Cell { character: Char, is_mark: Bool, elides: Bool, sample: Sample, speaker: Int, push: Push }
 
 fn Cell.is_spacing(self) -> Bool { " _~^=".chars.has(@character) }
 fn Cell.is_sign(self) -> Bool { @character is '%' | '$' }
+
+data GivenName { speaker: Int, language: Language, name: Name }
 
 data Model {
   settings: Settings,
@@ -100,6 +113,8 @@ data Model {
   pushes: Int = 0,
   released_id: Int = 0,
   screen_free_at: Int = 0,
+  names: List<GivenName> = [],
+  last_speaker: Int? = none,
 }
 
 fn cells_of(sample: Sample, is_guest: Bool, push: Push) -> List<Cell> {
@@ -108,7 +123,7 @@ fn cells_of(sample: Sample, is_guest: Bool, push: Push) -> List<Cell> {
     // A sample that begins with a mark is a word, unless a ~ comes first.
     is_mark = at > 0 and closing_marks(sample.language).chars.has(character)
     elides = sample is :pronoun | :shortened and character is 'J' | 't'
-    cells.push(Cell { character, is_mark, elides, speaker: speaker(is_guest), push })
+    cells.push(Cell { character, is_mark, elides, sample, speaker: speaker(is_guest), push })
   }
 
   cells
@@ -205,12 +220,47 @@ fn ends_word(letters: [Letter], count: Int) -> Bool {
   count == letters.size or letters[count].gap == " " or changes_speaker(letters, count)
 }
 
+fn Model.rename(edit self, given: GivenName) -> Problem? {
+  is_blank = given.name is :blank
+  if not is_blank and ">> {given.name.shown} :".char_count() > @settings.line_width {
+    return :name_too_wide
+  }
+
+  @names.retain(other => other.speaker != given.speaker or other.language != given.language)
+  if not is_blank { @names.push(given) }
+  none
+}
+
+// Returns whose turn a caption may go on with, if it starts this long after the last one ended.
+fn Model.speaker_after(self, silence_ms: Int) -> Int? {
+  if silence_ms >= @settings.turn_gap_ms { none } else { @last_speaker }
+}
+
+// Returns the label of a line that begins with these letters, or "".
+fn Model.label(self, letters: [Letter], previous_speaker: Int?) -> Text {
+  first = letters.first()?.cell else return ""
+  if not @settings.has_labels or previous_speaker == first.speaker { return "" }
+
+  own = letters[
+    ..letters.find_where(letter => letter.cell.is_mark or letter.cell.speaker != first.speaker)
+      else letters.size
+  ]
+  first_word =
+    own.first_where(letter => letter.cell.sample is not :bracket | :quote)?.cell else first
+  language = first_word.sample.language
+  names = @names.filter(given => given.speaker == first.speaker)
+  chosen =
+    names.first_where(given => given.language == language) else names.first() else return ">>"
+  ">> {chosen.name.shown}{if language is :french { " :" } else { ":" }}"
+}
+
 // Returns the most letters that the first line could take.
-fn Model.fullest_line(self, letters: [Letter]) -> Int {
+fn Model.fullest_line(self, letters: [Letter], label: Str = "") -> Int {
+  room = @settings.line_width - if label == "" { 0 } else { label.char_count() + 1 }
   var whole_words = 0, split_word = 0
   for count in 1..=letters.size {
     if changes_speaker(letters, count - 1) { break }
-    if text_of(letters[..count]).char_count() > @settings.line_width { break }
+    if text_of(letters[..count]).char_count() > room { break }
     if ends_word(letters, count) {
       whole_words = count
     } else if not letters[count].cell.is_mark {
@@ -218,36 +268,53 @@ fn Model.fullest_line(self, letters: [Letter]) -> Int {
     }
   }
 
-  if whole_words > 0 { whole_words } else { split_word }
+  if whole_words > 0 or label != "" { whole_words } else { split_word }
 }
 
-fn Model.is_due(self) -> Bool {
+fn Model.is_due(self, silence_ms: Int) -> Bool {
   first = @cells.first() else return false
   if @now >= @last_typed + @settings.pause_ms { return true }
 
   letters = letters_of(@cells)
-  top = @fullest_line(letters)
-  is_one_word = top == letters.size and letters.all(letter => letter.gap != " ")
+  is_one_word = @fullest_line(letters) == letters.size and letters.all(letter => letter.gap != " ")
   if is_one_word { return false }
 
-  overflows = top + @fullest_line(letters[top..]) < letters.size
+  top = @fullest_line(letters, @label(letters, @speaker_after(silence_ms)))
+  bottom = @fullest_line(letters[top..], @label(letters[top..], letters[0].cell.speaker))
+  overflows = top + bottom < letters.size
   overflows or @now >= first.push.arrived_ms + @settings.max_wait_ms
 }
 
 fn Model.display_time(self, reading_ms: Int, delay_ms: Int) -> Int {
   (from, full) = (@settings.catch_up_from_ms, @settings.catch_up_full_ms)
-  if delay_ms <= from or not @is_due() { return reading_ms }
+  if delay_ms <= from or not @is_due(0) { return reading_ms }
 
   spare_ms = reading_ms - @settings.min_display_ms
   reading_ms
     - if delay_ms >= full { spare_ms } else { spare_ms * (delay_ms - from) / (full - from) }
 }
 
-fn Model.check_line(edit self, text: Str, line_speaker: Int) {
+fn Model.check_line(edit self, line: Line, previous_speaker: Int?) {
+  letters = letters_of(@cells)
+  label = @label(letters, previous_speaker)
+  expect line.text[..line.label_bytes] == label and line.speaker == letters[0].cell.speaker
+  expect line.text.char_count() <= @settings.line_width
+  @last_speaker = line.speaker
+
+  if label == "" {
+    @check_words(line.text, line.speaker)
+  } else if @fullest_line(letters, label) == 0 {
+    expect line.text == label
+  } else {
+    expect line.text.starts_with("{label} ")
+    @check_words(line.text[label.size + 1..], line.speaker)
+  }
+}
+
+fn Model.check_words(edit self, text: Str, line_speaker: Int) {
   letters = letters_of(@cells)
   count = text.chars.filter(character => character != ' ').size
   expect 1 <= count <= letters.size and text == text_of(letters[..count])
-  expect text.char_count() <= @settings.line_width
   expect letters[..count].all(each => each.cell.is_mark or each.cell.speaker == line_speaker)
 
   if letters.get(count) is some(next) {
@@ -272,7 +339,9 @@ fn Model.check_caption(edit self, caption: Caption) {
   expect caption.start_ms == @now and @now >= @screen_free_at
   expect caption.delay_ms == @now - @cells[0].push.spoken_ms
   expect 1 <= caption.lines.size <= 2
-  for line in caption.lines { @check_line(line.text, line.speaker) }
+  @check_line(caption.lines[0], @speaker_after(@now - @screen_free_at))
+  if caption.lines.get(1) is some(bottom) { @check_line(bottom, caption.lines[0].speaker) }
+  expect caption.lines.last() is some(last) and last.label_bytes < last.text.size
   expect caption.last_id == @released_id
 
   columns = caption.lines.sum(line => line.text.char_count())
@@ -327,11 +396,22 @@ fn take_step(edit live: Pacer, edit model: Model, step: Step) {
       id = model.pushes + 1 - back % 8
       expect problem_in(() => live.remove(id)) == model.rewrite(id, _ => [])
     }
+    :rename(name, language, is_guest) => {
+      typed = Word {
+        text: name.typed.bytes,
+        language: language_tag(language),
+        speaker: speaker(is_guest),
+      }
+
+      expect problem_in(() => live.name_speaker(typed))
+        == model.rename(GivenName { speaker: typed.speaker, language, name })
+    }
     :wait(ms) => {
       model.now += ms
       model.last_told = model.now
       polled = live.poll(model.now)
-      expect (polled is not none) == (model.now >= model.screen_free_at and model.is_due())
+      silence_ms = model.now - model.screen_free_at
+      expect (polled is not none) == (silence_ms >= 0 and model.is_due(silence_ms))
       if polled is some(caption) { model.check_caption(caption) }
     }
     :idle(ms) => model.now += ms
@@ -343,6 +423,10 @@ fn take_step(edit live: Pacer, edit model: Model, step: Step) {
 }
 
 fn run(settings: Settings, steps: [Step]) {
+  for has_labels in [false, true] { run_once(Settings { ..settings, has_labels }, steps) }
+}
+
+fn run_once(settings: Settings, steps: [Step]) {
   var live = Pacer(settings, shipped_rules(:english), shipped_rules(:french))
   var model = Model { settings }
   for step in steps { take_step(edit live, edit model, step) }
@@ -387,6 +471,11 @@ test "a long briefing keeps the rules" (line_width: Width, seed: Int) {
     sample = Sample.all[rng.below(Sample.all.size)]
     if rng.below(12) == 0 { is_guest = not is_guest }
     if rng.below(10) == 0 { steps.push(:idle(time_up_to(edit rng, longest_wait, tick))) }
+    if rng.below(10) == 0 {
+      (name, language) = (Name.all[rng.below(Name.all.size)], Language.all[rng.below(2)])
+      steps.push(:rename(name, language, rng.below(2) == 0))
+    }
+
     steps.push(match rng.below(kinds_of_step) {
       0 => :correct(u8(rng.below(8)), sample, is_guest)
       1 => :remove(u8(rng.below(8)))
@@ -402,6 +491,7 @@ test "a long briefing keeps the rules" (line_width: Width, seed: Int) {
     max_wait: time_up_to(edit rng, 6000, tick),
     catch_up_from: time_up_to(edit rng, 8000, tick),
     catch_up_over: time_up_to(edit rng, 8000, tick),
+    turn_gap: if rng.below(4) == 0 { 0 } else { time_up_to(edit rng, 2500, tick) },
   }
 
   run(Settings { line_width }, steps)
