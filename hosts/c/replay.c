@@ -4,8 +4,10 @@
 //   NOW say SPOKEN SPEAKER en|fr TEXT
 //   NOW fix ID SPEAKER en|fr TEXT
 //   NOW cut ID
+//   NOW name SPEAKER en|fr TEXT
 //
-// Times are in milliseconds, and ids count the accepted `say` lines from 1.
+// Times are in milliseconds, and ids count the accepted `say` lines from 1. A `name` with no text
+// takes the name away. Names are only shown with --labels.
 #define _POSIX_C_SOURCE 200809L
 #include <ctype.h>
 #include <errno.h>
@@ -74,7 +76,7 @@ static bool read_number(char **rest, int64_t *number) {
 
 static bool read_keyword(char **rest, const char *keyword) {
   char *start = *rest + strspn(*rest, " \t");
-  size_t size = strcspn(start, " \t");
+  size_t size = strcspn(start, " \t\r\n");
   if (size != strlen(keyword) || memcmp(start, keyword, size) != 0) return false;
   *rest = start + size;
   return true;
@@ -89,6 +91,11 @@ static bool read_word(char *rest, const char *end, pacer_Word *word) {
   return true;
 }
 
+// Only a name may end at its language. Any other line that does has been cut off.
+static bool read_speech(char *rest, const char *end, pacer_Word *word) {
+  return read_word(rest, end, word) && word->text.data[0] != '\r' && word->text.data[0] != '\n';
+}
+
 // Returns false, and leaves the clock alone, if the line can't be read. What the pacer refuses is
 // reported, and the show goes on.
 static bool apply(pacer_Pacer *pacer, int64_t *frame, char *rest, const char *end) {
@@ -97,15 +104,20 @@ static bool apply(pacer_Pacer *pacer, int64_t *frame, char *rest, const char *en
   if (!read_number(&rest, &now)) return false;
 
   if (read_keyword(&rest, "say")) {
-    if (!read_number(&rest, &spoken) || !read_word(rest, end, &word)) return false;
+    if (!read_number(&rest, &spoken) || !read_speech(rest, end, &word)) return false;
     play(pacer, frame, now);
     if (check(pacer_Pacer_push(pacer, &word, spoken, now)) && *frame < now) {
       *frame = (now + FRAME_MS - 1) / FRAME_MS * FRAME_MS;
     }
   } else if (read_keyword(&rest, "fix")) {
-    if (!read_number(&rest, &id) || !read_word(rest, end, &word)) return false;
+    if (!read_number(&rest, &id) || !read_speech(rest, end, &word)) return false;
     play(pacer, frame, now);
     check(pacer_Pacer_correct(pacer, id, &word));
+  } else if (read_keyword(&rest, "name")) {
+    if (!read_word(rest, end, &word)) return false;
+    play(pacer, frame, now);
+    pacer_NothingOrProblem named = pacer_Pacer_name_speaker(pacer, &word);
+    if (named.kind == pacer_NothingOrProblem_failed) report(named.failed);
   } else if (read_keyword(&rest, "cut") && read_number(&rest, &id) && is_blank(rest, end)) {
     play(pacer, frame, now);
     pacer_NothingOrProblem removed = pacer_Pacer_remove(pacer, id);
@@ -116,8 +128,14 @@ static bool apply(pacer_Pacer *pacer, int64_t *frame, char *rest, const char *en
   return true;
 }
 
-int main(void) {
+int main(int argc, char **argv) {
   pacer_Settings settings = pacer_default_settings();
+  settings.has_labels = argc == 2 && strcmp(argv[1], "--labels") == 0;
+  if (argc > 1 && !settings.has_labels) {
+    fprintf(stderr, "usage: replay [--labels] < FEED\n");
+    return 2;
+  }
+
   pacer_PacerOrProblem made = pacer_Pacer_new(&settings, &canadian_english, &canadian_french);
   if (made.kind == pacer_PacerOrProblem_failed) {
     report(made.failed);
@@ -132,7 +150,7 @@ int main(void) {
     line_number++;
     if (line[0] == '#' || is_blank(line, line + size)) continue;
     if (!apply(&made.ok, &frame, line, line + size)) {
-      fprintf(stderr, "line %ld: expected say, fix or cut, with its fields\n", line_number);
+      fprintf(stderr, "line %ld: expected say, fix, cut or name, with its fields\n", line_number);
       status = 1;
     }
   }

@@ -26,6 +26,20 @@ static pacer_Pacer new_pacer(const pacer_Rules *french_rules) {
   return made.ok;
 }
 
+static pacer_Pacer pacer_with(pacer_Settings settings) {
+  pacer_PacerOrProblem made = pacer_Pacer_new(&settings, &canadian_english, &canadian_french);
+  EXPECT(made.kind == pacer_PacerOrProblem_ok);
+  return made.ok;
+}
+
+// Every caption begins a turn.
+static pacer_Settings labeled_settings(void) {
+  pacer_Settings settings = pacer_default_settings();
+  settings.has_labels = true;
+  settings.turn_gap_ms = 0;
+  return settings;
+}
+
 static pacer_Caption next_caption(pacer_Pacer *pacer, int64_t now) {
   pacer_CaptionOrNoneOrProblem polled = pacer_Pacer_poll(pacer, now);
   EXPECT(polled.kind == pacer_CaptionOrNoneOrProblem_ok && polled.ok.is_some);
@@ -109,12 +123,12 @@ static void test_a_bad_language_tag_is_refused(void) {
 
 #define DRAW(choices) (choices)[(size_t)rand() % (sizeof(choices) / sizeof(choices)[0])]
 
-static void test_no_text_or_tag_stops_the_program(void) {
+static void test_no_text_or_tag_stops_the_program(pacer_Settings settings) {
   const int64_t tags[] = {-1, 2, 7, 255, 256, 257, INT64_C(1) << 32, INT64_MIN, INT64_MAX};
   const int64_t languages[] = {pacer_Language_english, pacer_Language_french};
   const char *pieces[] = {"l", "é", "5", " ", ".", ",", "'", "’", "\"", "«", "»", "%", "$", "—", "👩",
                           "\u00a0", "\u0301", "\u0600", "\u200d", "\ufe0f", "\ufff9"};
-  pacer_Pacer pacer = new_pacer(&canadian_french);
+  pacer_Pacer pacer = pacer_with(settings);
   for (int64_t now = 0, last_id = 0; now < 50000000; now += rand() % 2000) {
     char text[64] = "";
     for (int left = rand() % 8; left > 0; left--) strcat(text, DRAW(pieces));
@@ -124,6 +138,12 @@ static void test_no_text_or_tag_stops_the_program(void) {
     bool has_bad_tag = rand() % 4 == 0;
     pacer_Word word = {
       .text = {(const uint8_t *)text, size}, .language = has_bad_tag ? DRAW(tags) : DRAW(languages)};
+    if (settings.has_labels) {
+      word.speaker = rand() % 2;
+      pacer_NothingOrProblem named = pacer_Pacer_name_speaker(&pacer, &word);
+      EXPECT(named.kind == pacer_NothingOrProblem_failed || !has_bad_tag);
+    }
+
     pacer_CaptionOrNoneOrProblem polled = pacer_Pacer_poll(&pacer, now);
     EXPECT(polled.kind == pacer_CaptionOrNoneOrProblem_ok);
     pacer_drop_CaptionOrNone(&polled.ok);
@@ -175,11 +195,40 @@ static void test_the_largest_inputs(void) {
   expect_backlog_drains(255, huge_word + HUGE_SIZE - 5000, 1);
 }
 
+static void test_each_of_a_day_of_speakers_has_their_label(void) {
+  enum { SPEAKERS = 250000 };
+  pacer_Pacer pacer = pacer_with(labeled_settings());
+  char text[64];
+  for (int speaker = 0; speaker < SPEAKERS; speaker++) {
+    snprintf(text, sizeof text, "Côté %d", speaker);
+    pacer_Word name = french(text, speaker);
+    EXPECT(pacer_Pacer_name_speaker(&pacer, &name).kind == pacer_NothingOrProblem_ok);
+    EXPECT(say(&pacer, "Oui.", speaker, 0).kind == pacer_ReceiptOrProblem_ok);
+  }
+
+  int shown = 0;
+  for (int64_t now = 1000; pacer_Pacer_has_waiting_words(&pacer);) {
+    pacer_Caption caption = next_caption(&pacer, now);
+    for (size_t row = 0; row < caption.lines.size; row++) {
+      const pacer_Line *line = &caption.lines.data[row];
+      EXPECT(line->label_bytes == snprintf(text, sizeof text, ">> Côté %d :", shown));
+      EXPECT(reads(line, strcat(text, " Oui.")) && line->speaker == shown++);
+    }
+    now = caption.end_ms;
+    pacer_drop_Caption(&caption);
+  }
+
+  EXPECT(shown == SPEAKERS);
+  pacer_drop_Pacer(&pacer);
+}
+
 int main(void) {
   test_a_caption_outlives_corrections_and_its_pacer();
   test_buffers_can_be_reused_and_rules_left_zero();
   test_bad_input_is_refused_and_stops_nothing();
   test_a_bad_language_tag_is_refused();
-  test_no_text_or_tag_stops_the_program();
+  test_no_text_or_tag_stops_the_program(pacer_default_settings());
+  test_no_text_or_tag_stops_the_program(labeled_settings());
   test_the_largest_inputs();
+  test_each_of_a_day_of_speakers_has_their_label();
 }
