@@ -125,7 +125,7 @@ pub type Pacer {
   claim 0 <= @last_released_id < @next_id
   claim every glyph in @queue.waiting() { max(1, @last_released_id) <= glyph.source.id < @next_id }
   // No delay or wait is negative.
-  claim @last_typed_at <= @now
+  claim @last_typed_at <= @now and @screen_free_at >= 0
   claim every glyph in @queue.waiting() {
     glyph.source.spoken_ms <= glyph.source.arrived_ms <= @last_typed_at
   }
@@ -180,7 +180,7 @@ export fn Pacer.new(settings: Settings, english: Rules, french: Rules) -> Pacer 
 
   timing = read_timing(settings) else fail :bad_timing
   styles = Styles { english: Style(english), french: Style(french) }
-  names = Names(line_width, styles)
+  names = Names(u8(line_width), styles)
   Pacer { timing, styles, queue: Queue(line_width), names, has_labels: settings.has_labels }
 }
 
@@ -478,26 +478,12 @@ export fn Pacer.poll(edit self, now_ms: Int) -> Caption? fails Problem {
 
   spec silence_ms = now_ms - old @screen_free_at
   claim if succeeds and result is some(caption) {
-    every at, line in caption.lines {
-      begins_turn = if at == 0 {
-        old @last_speaker != line.speaker or silence_ms >= @timing.turn_gap
-      } else {
-        caption.lines[at - 1].speaker != line.speaker
-      }
-
-      (line.label_bytes > 0) == (@has_labels and begins_turn)
-    }
+    previous_speaker = if silence_ms >= @timing.turn_gap { none } else { old @last_speaker }
+    labels_each_turn(caption.lines, previous_speaker, @has_labels)
   }
 
   // Nobody's words are put under another's name, and no caption ends with a bare label.
-  claim if succeeds and result is some(caption) {
-    every at, line in caption.lines {
-      line.label_bytes == 0
-        or has_own_label(line, @names)
-          and (line.label_bytes < line.text.size
-            or caption.lines.get(at + 1)?.speaker == line.speaker)
-    }
-  }
+  claim if succeeds and result is some(caption) { has_true_labels(caption.lines, @names) }
 
   // No text is dropped, repeated or reordered.
   claim if succeeds and result is some(caption) {
@@ -521,7 +507,8 @@ export fn Pacer.poll(edit self, now_ms: Int) -> Caption? fails Problem {
   labels = @labels_after(@now - @screen_free_at)
   layout = try @due_layout(labels)
   lines = lines_of(@queue.waiting(), layout, labels)
-  reading_ms = @timing.reading_time(u16(lines.sum(line => text_width(line.text))))
+  proof shown_lines_keep_the_rules(lines, @queue.waiting(), layout, @queue.line_width, labels)
+  reading_ms = @timing.reading_time(u16(columns_of(lines)))
   delay_ms = @delay_ms()
   count = layout.top + layout.bottom
   last_id = @queue.waiting()[count - 1].source.id
@@ -693,6 +680,11 @@ fn Pacer.due_layout(self, labels: Labels) -> Layout? {
 fn lines_of(glyphs: [Glyph], layout: Layout, labels: Labels) -> List<Line> {
   require 1 <= layout.top + layout.bottom <= glyphs.size
   claim text_on(result) + text_of(glyphs[layout.top + layout.bottom..]) == text_of(glyphs)
+  claim every line_width: Int {
+    if can_begin_line(glyphs[0]) and is_caption(glyphs, layout, line_width, labels) {
+      shows(result, glyphs, layout, labels)
+    }
+  }
 
   top = line_of(labels.top(glyphs), glyphs, layout.top)
   if layout.bottom == 0 { return [top] }
@@ -703,10 +695,20 @@ fn lines_of(glyphs: [Glyph], layout: Layout, labels: Labels) -> List<Line> {
 fn line_of(label: Str, glyphs: [Glyph], size: Size) -> Line {
   require glyphs.size > 0, size <= glyphs.size
   claim printed(words_on(result)) == text_of(glyphs[..size])
+  claim if can_begin_line(glyphs[0]) and (size > 0 or label.size > 0) {
+    shows_line(result, characters_of(label), glyphs, size)
+  }
 
   words = render(glyphs[..size])
   text = if label.is_empty() { words } else if size == 0 { Text(label) } else { "{label} {words}" }
   Line { text, speaker: glyphs[0].source.speaker, label_bytes: label.size }
+}
+
+fn columns_of(lines: [Line]) -> Int {
+  require 1 <= lines.size <= 2
+  claim result == lines.sum(line => columns(line.text.char_list()))
+
+  lines.sum(line => text_width(line.text))
 }
 
 spec fn are_in_range(settings: Settings) -> Bool {
@@ -764,6 +766,26 @@ spec fn words_on(line: Line) -> [Char] {
   characters_of(words)
 }
 
+spec fn labels_each_turn(lines: [Line], previous_speaker: Int?, has_labels: Bool) -> Bool {
+  every at, line in lines {
+    begins_turn = if at == 0 {
+      previous_speaker != line.speaker
+    } else {
+      lines[at - 1].speaker != line.speaker
+    }
+
+    if has_labels and begins_turn { line.label_bytes > 0 } else { line.label_bytes == 0 }
+  }
+}
+
+spec fn has_true_labels(lines: [Line], names: Names) -> Bool {
+  every at, line in lines {
+    line.label_bytes == 0
+      or has_own_label(line, names)
+        and (line.label_bytes < line.text.size or lines.get(at + 1)?.speaker == line.speaker)
+  }
+}
+
 spec fn has_own_label(line: Line, names: Names) -> Bool {
   label_on(line) == names.label_of(line.speaker, :english)
     or label_on(line) == names.label_of(line.speaker, :french)
@@ -795,5 +817,24 @@ spec fn shows_line(line: Line, label: [Char], glyphs: [Glyph], size: Int) -> Boo
     and can_begin_line(glyphs[0])
     and line.text.char_list() == front + spaced(glyphs[..size])
     and label_on(line) == label
+    and line.label_bytes >= 0
+    and (line.label_bytes > 0) == (label.size > 0)
+    and (line.label_bytes < line.text.size) == (size > 0)
     and line.speaker == glyphs[0].source.speaker
+}
+
+proof fn shown_lines_keep_the_rules(
+  lines: [Line],
+  glyphs: [Glyph],
+  layout: Layout,
+  line_width: Int,
+  labels: Labels,
+) {
+  require is_caption(glyphs, layout, line_width, labels), shows(lines, glyphs, layout, labels)
+  require if labels.names is some(names) { 2 <= names.line_width <= line_width }
+  claim 1 <= lines.size <= 2
+    and every line in lines { columns(line.text.char_list()) <= line_width }
+  claim lines.sum(line => columns(line.text.char_list())) <= 2 * line_width
+  claim labels_each_turn(lines, labels.current_speaker, labels.names is not none)
+  claim if labels.names is some(names) { has_true_labels(lines, names) }
 }

@@ -95,6 +95,13 @@ pub proof fn front_is_no_wider(line: [Glyph], size: Int) {
   if size < line.size { front_is_no_wider(line[..line.size - 1], size) }
 }
 
+pub proof fn back_is_no_wider(line: [Glyph], start: Int) {
+  require 0 <= start <= line.size
+  claim columns(spaced(line[start..])) <= columns(spaced(line))
+
+  if start < line.size { back_is_no_wider(line[..line.size - 1], start) }
+}
+
 // Returns the columns that a glyph adds to a line, including any space before it.
 pub fn advance(line: [Glyph], at: Int) -> Int {
   require 0 <= at < line.size

@@ -51,9 +51,10 @@ fn first_language(glyphs: [Glyph]) -> Language {
 }
 
 // The columns that a label and its space take from a line of words.
-pub type Indent = Int where it >= 0
+pub type Indent = Int where 0 <= it <= 256
 
 pub fn indent_for(label: Str) -> Indent {
+  proved require columns(characters_of(label)) <= 255
   claim result == indent_of(characters_of(label))
 
   if label.is_empty() { 0 } else { text_width(label) + 1 }
@@ -79,6 +80,8 @@ pub spec fn bottom_label(glyphs: [Glyph], top: Int, labels: Labels) -> [Char] {
 
 // The label of a line at the front of `glyphs`.
 pub spec fn label_after(previous_speaker: Int?, glyphs: [Glyph], labels: Labels) -> [Char] {
+  claim columns(result) <= max(2, labels.names?.line_width else 0)
+
   names = labels.names else return []
   first = glyphs.first() else return []
   if previous_speaker == first.source.speaker { return [] }

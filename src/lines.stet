@@ -1,6 +1,8 @@
 // Finds where a line is allowed to end. The hard rules of layout are all here.
 
-import ./glyph { Glyph, advance, can_begin_line, columns, front_is_no_wider, spaced }
+import ./glyph {
+  Glyph, advance, back_is_no_wider, can_begin_line, columns, front_is_no_wider, spaced,
+}
 import ./labels { Indent, Labels, indent_for }
 import ./runs { can_be_laid_out, run_fits }
 
@@ -81,6 +83,10 @@ pub fn line_sizes(
 
     invariant if between_words.is_empty() { not has_finished_word(glyphs[..at]) }
 
+    invariant if between_words.is_empty() and indent > 0 {
+      every size in 1..at { not is_indented_line(glyphs, size, line_width, indent) }
+    }
+
     if at > 0 and not glyph.is_attached() {
       if glyph.source.speaker != glyphs[0].source.speaker { return between_words + [at] }
       if glyphs[at - 1].ends_word() { between_words.push(at) } else { inside_word.push(at) }
@@ -90,6 +96,12 @@ pub fn line_sizes(
     if used > room {
       prove if can_be_laid_out(glyphs, line_width) { run_fits(glyphs, 0, at + 1, line_width) }
       proof front_is_no_wider(glyphs, at + 1)
+      prove every size in at + 1..=glyphs.size {
+        not is_indented_line(glyphs, size, line_width, indent)
+      } by {
+        front_is_no_wider(glyphs[..size], at + 1)
+      }
+
       return if between_words.is_empty() and indent == 0 { inside_word } else { between_words }
     }
   }
@@ -105,6 +117,19 @@ pub fn top_sizes(
   is_complete: Bool,
   indent: Indent,
 ) -> List<Size> {
+  claim every size in result {
+    if size == 0 {
+      is_crowded_out(glyphs, line_width, indent)
+    } else {
+      is_indented_line(glyphs, size, line_width, indent) and (is_complete or size < glyphs.size)
+    }
+  }
+
+  claim if is_ready(glyphs, line_width, is_complete)
+      or is_complete and is_line(glyphs, glyphs.size, line_width) {
+    result.size > 0
+  }
+
   if indent > 0 and line_sizes(glyphs, line_width, true, indent).is_empty() { return [0] }
   line_sizes(glyphs, line_width, is_complete, indent)
 }
@@ -119,6 +144,12 @@ pub fn caption_capacity(
   claim if is_line(glyphs, glyphs.size, line_width) { result == glyphs.size }
 
   top = top_sizes(glyphs, line_width, true, indent_for(labels.top(glyphs))).last() else return 0
+  prove if is_line(glyphs, glyphs.size, line_width) and top < glyphs.size {
+    is_line(glyphs[top..], glyphs.size - top, line_width)
+  } by {
+    back_is_no_wider(glyphs, top)
+  }
+
   indent = indent_for(labels.bottom(glyphs, top))
   bottom = line_sizes(glyphs[top..], line_width, true, indent).last() else return top
   top + bottom

@@ -7,7 +7,7 @@ import ./language { Language, Styles }
 import ./words { characters_of, without_invisibles }
 
 pub type Names {
-  pub readonly line_width: Size,
+  pub readonly line_width: u8,
   is_english_colon_spaced: Bool,
   is_french_colon_spaced: Bool,
   pub readonly given: Map<(Int, Language), Text> = Map(),
@@ -18,7 +18,7 @@ pub type Names {
       and columns(label_with(name, @is_french_colon_spaced)) <= @line_width
   }
 
-pub fn Names.new(line_width: Size, styles: Styles) -> Names {
+pub fn Names.new(line_width: u8, styles: Styles) -> Names {
   Names {
     line_width,
     is_english_colon_spaced: is_colon_spaced(:english, styles),
