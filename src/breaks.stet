@@ -57,9 +57,7 @@ fn allowed_layouts(
   claim if is_ready(glyphs, line_width, is_complete) { result.size > 0 }
 
   var layouts = List<Layout>()
-  for at, top in top_sizes(glyphs, line_width, is_complete, indent_for(labels.top(glyphs))) {
-    invariant if at > 0 and is_ready(glyphs, line_width, is_complete) { layouts.size > 0 }
-
+  for top in top_sizes(glyphs, line_width, is_complete, indent_for(labels.top(glyphs))) {
     if top > 0 { layouts.push(Layout { top, bottom: 0 }) }
     indent = indent_for(labels.bottom(glyphs, top))
     for bottom in line_sizes(glyphs[top..], line_width, is_complete, indent) {

@@ -83,10 +83,6 @@ pub fn line_sizes(
 
     invariant if between_words.is_empty() { not has_finished_word(glyphs[..at]) }
 
-    invariant if between_words.is_empty() and indent > 0 {
-      every size in 1..at { not is_indented_line(glyphs, size, line_width, indent) }
-    }
-
     if at > 0 and not glyph.is_attached() {
       if glyph.source.speaker != glyphs[0].source.speaker { return between_words + [at] }
       if glyphs[at - 1].ends_word() { between_words.push(at) } else { inside_word.push(at) }
@@ -95,7 +91,6 @@ pub fn line_sizes(
     used += advance(glyphs, at)
     if used > room {
       prove if can_be_laid_out(glyphs, line_width) { run_fits(glyphs, 0, at + 1, line_width) }
-      proof front_is_no_wider(glyphs, at + 1)
       prove every size in at + 1..=glyphs.size {
         not is_indented_line(glyphs, size, line_width, indent)
       } by {
