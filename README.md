@@ -1,6 +1,6 @@
 # Bilingual Live Caption Pacer
 
-A library for C that shapes bursts of live English and French words into timed two-line captions. Your program keeps the video and the clock, and pushes the captioner's words and corrections. The library spaces and breaks them by the rules that you supply for each language, holds each caption long enough to read, and shortens that toward a minimum when it falls behind.
+A library for C that shapes bursts of live English and French words into timed two-line captions. Your program keeps the video and the clock, and pushes the captioner's words and corrections. The library spaces and breaks them by the rules that you supply for each language, holds each caption long enough to read, and shortens that toward a minimum when it falls behind. It can also label who is speaking.
 
 ## Build it, and try it
 
@@ -13,6 +13,8 @@ That replays a sample briefing, in which one correction comes too late and is re
     11.92 to 14.99 s, 3.52 s behind
       2| Merci. La consigne :
       2| « faites bouillir l’eau ».
+
+Add `--labels` to show speakers' labels. The feed line `NOW name SPEAKER en|fr TEXT` names a speaker, and with no text takes the name away.
 
 ## Call it
 
@@ -57,6 +59,7 @@ int main(void) {
 |-|-|
 | `pacer_Pacer_push` | Adds a word, a mark or several, with a language, a speaker and a time. Its receipt has an id. |
 | `pacer_Pacer_correct`, `pacer_Pacer_remove` | Replace or take back a push, by its id, unless any of it has been released. |
+| `pacer_Pacer_name_speaker` | Gives a speaker a name in one language, from a `pacer_Word`. Blank text takes that name away. |
 | `pacer_Pacer_poll` | Releases the next caption if the screen is free and one is due. Call it every frame, and show what it returns from now until `end_ms`. |
 | `pacer_Pacer_delay_ms` | Says how long ago the next word to be shown was spoken. Each caption has its own `delay_ms` too. |
 | `pacer_describe` | Says why a call was refused. Check each result, since none of a refused push is shown. |
@@ -67,31 +70,49 @@ Times are milliseconds on one clock that never goes back. Use a pacer from one t
 
 | Setting | Default | Meaning |
 |-|-|-|
-| `line_width` | 32 | Columns in a line, up to 255 |
+| `line_width` | 32 | Columns in a line, up to 255, and at least 2 with labels |
 | `characters_per_second` | 15 | The reading speed |
 | `min_display_ms` | 1,500 | No caption is shown for less |
 | `pause_ms` | 1,000 | After this long with no push or correction, all that's waiting is due |
 | `max_wait_ms` | 3,000 | After this long, a word no longer waits for its caption to fill |
 | `catch_up_from_ms` | 4,000 | Past this delay, a caption is shortened if the next one is due |
 | `catch_up_full_ms` | 10,000 | At this delay, it's shortened to the minimum |
+| `has_labels` | false | Each turn begins with its speaker's label |
+| `turn_gap_ms` | 10,000 | A caption that starts this long after the last one ended begins a turn. At 0, each one does |
+
+## Speakers' labels
+
+    >> Quand?
+    >> Ministre : Demain.
+
+A turn begins with the first line, at each change of speaker, and after `turn_gap_ms` of empty screen. Its label is `>>`, and then the speaker's name and a colon if they have a name. The language of the turn's first word chooses the name and spaces the colon. A speaker who is named in only one language has that name in both.
+
+A label counts toward the line's width and the reading time. If the turn's first word doesn't fit beside it, it takes the top line alone. To colour it, use each line's `label_bytes`, which says how many bytes at the front are its label, without the space after it.
+
+You can name a speaker at any time. Labels follow names, corrections and removals until their caption is released. A name is shown as typed, once it's composed, its invisible characters are left out and its white space is tidied. It's refused with `name_too_wide` unless its label fits on a line in both languages, so the sample rules and 32 columns allow 27 letters.
 
 ## Limits
 
 - A lone " always closes, so `He said " hello "` shows as `He said" hello"`. To open a quotation, type it against its word. The same goes for a lone '.
 - In French, an apostrophe joins the next word if it follows one of the rules' `eliding_words`. A quotation that ends in one of those looks the same, so `‘vitamine C’ et` shows as `‘vitamine C’et`. Quote it with « » or “ ”.
+- A typed `>>` is an ordinary word. It begins no turn, and doesn't count in `label_bytes`.
+- A number such as 3,5 must be pushed whole. Pushed as `3` and then `,5`, it shows as `3, 5`.
 
 ## What's proved
 
 - A caption never starts before the last one ends.
-- It has one or two lines, and none is wider than the line width.
-- It's shown for at least the minimum. It gets its full time at the reading speed unless its delay is past `catch_up_from_ms`. Past `catch_up_full_ms` it gets just the minimum, if more text is due by a pause or by `max_wait_ms`. The delay is measured from the time that you gave its first word.
+- It has one or two lines, and none is wider than the line width, counting its label.
+- It's shown for at least the minimum. It gets its full time at the reading speed, labels included, unless its delay is past `catch_up_from_ms`. Past `catch_up_full_ms` it gets just the minimum, if more text is due by a pause or by `max_wait_ms`. The delay is measured from the time that you gave its first word.
 - No word is dropped. A push adds every character of your text, in Unicode's composed form and apart from white space and invisible characters, after those that are waiting. The one exception is closing punctuation at its front when no word is waiting, and the receipt says so whenever any was left out. A mark that your rules list as a sign is always kept. Characters only leave by a correction, a removal or in a caption, which shows them once and in order.
 - Once the captioner has paused, each poll of a free screen releases some of the waiting text. So does one after the first word has waited `max_wait_ms`, if a space and another word follow it. Until one of those, text that fits on one line keeps waiting.
 - The words of a line have one speaker. A closing mark goes with its word, whoever it's tagged with.
+- With labels on, a line has a label just if it begins a turn, however far behind the captions are. With labels off, none has. The label is whole, has the name that the line's speaker has at that poll, chosen by the first word's language, and is just the line's first `label_bytes`.
+- A label is followed by a space and the turn's whole first word if that fits. Otherwise it's alone on the top line, and the word begins the bottom one. What's said above of dropped and waiting words holds with labels too.
+- Naming sets or takes away that one name, and changes nothing else. No other call changes a name.
 - No line begins with a mark that your rules list as closing, unless it leads straight into a word's first letter or digit, as in .5, is also listed as opening and begins a word, as in "yes", or is a sign that was typed with no waiting word to join. Leading into a word isn't enough for a mark that ends a clause, so no line begins with the comma of `,and`. A mark that its own language doesn't list follows the other's rules.
 - Ids count up from 1, and none is given twice.
 - A correction puts your new text in the old one's place, with the same exception and receipt. It keeps its id, its spoken time and how long it has waited. A removal leaves none of the push. Neither changes another push's text, apart from the space after a joining mark, and both are refused once any of the push has been released.
-- A call is only refused for one of these: a setting or a time that's out of range or out of order; a language tag that isn't one of the two constants; text that's blank, isn't UTF-8 or has a control character; an id that's released or isn't waiting; text that's all closing punctuation with no word to join; a removal that would strand a mark; or a letter that with its marks is wider than a line. A refused call changes nothing. Text that isn't UTF-8, or has a control character other than white space, is always refused, and so is a bad tag.
+- A call is only refused for one of these: a setting or a time that's out of range or out of order; a language tag that isn't one of the two constants; text that's blank, isn't UTF-8 or has a control character; an id that's released or isn't waiting; text that's all closing punctuation with no word to join; a removal that would strand a mark; a letter that with its marks is wider than a line; or a name whose label would be wider than a line in either language. A refused call changes nothing. Text that isn't UTF-8, or has a control character other than white space, is always refused, and so is a bad tag.
 - No index or sum in this library's code goes out of range, short of 2^56 pushes.
 
 The proofs are about the Stet source, and calls that return. They take Unicode's composed form, column widths, kinds of character and grapheme boundaries from Stet's unicode package.
@@ -101,6 +122,7 @@ out/pacer.h lists the claims behind these. It puts the two `every method` claims
 ## What's only tested
 
 - Where spaces go, which includes keeping two words apart and joining just a listed elision such as l’ to the next. So is the spacing of money, and that an opening mark stays with its word.
+- The space before a label's colon, and how a name is composed and tidied, which includes what counts as blank.
 - Which invisible characters are left out, and that a line with emoji is no wider than the sum of its characters, which is what the proof limits.
 - That a word is only split if it's wider than a line, and the choice among allowed breaks.
 - Just when a caption counts as full, and so is due at once. Also that all of the newest word is kept back until a pause if it fits on a line, since the proof only says that some text is.
@@ -108,8 +130,8 @@ out/pacer.h lists the claims behind these. It puts the two `every method` claims
 - Which reason a refusal gives, and that blank text is refused.
 - That no text or tag stops the program in the generated C or the unicode package.
 
-Generated briefings are checked against a plain model, which says when each caption is due and how long it stays. They run at generated timings as well as the defaults, by the rules in hosts/c/canadian_rules.h. test/hosts.sh runs the C callers, with a day's backlog, drawn bytes and tags, and damaged feed lines among the inputs, and test/header.sh checks what pacer.h lists as proved.
+Generated briefings are checked against a plain model, which says when each caption is due and how long it stays. They run at generated timings as well as the defaults, with labels and without, by the rules in hosts/c/canadian_rules.h. test/hosts.sh runs the C callers, with a day's backlog, 250,000 named speakers, drawn bytes and tags, and damaged feed lines among the inputs, and test/header.sh checks what pacer.h lists as proved.
 
 ## What's checked at run time
 
-The generated C checks its arguments. Rules that aren't UTF-8 abort the program, as do an impossible size, a word that overlaps the pacer in memory, and running out of memory. It would also abort if the unicode package found no grapheme in text that isn't empty. Damaged text or a bad language tag in a push or a correction is only refused.
+The generated C checks its arguments. Rules that aren't UTF-8 abort the program, as do an impossible size, a word that overlaps the pacer in memory, and running out of memory. It would also abort if the unicode package found no grapheme in text that isn't empty. Damaged text or a bad language tag in a push, a correction or a name is only refused.

@@ -48,7 +48,7 @@ pub data Settings {
 }
 
 // What the captioner typed: usually one word or one mark, but it may be several with spaces
-// between.
+// between. It also carries a name to `name_speaker`.
 pub data Word {
   // UTF-8. These are bytes so that a damaged feed is refused, and doesn't stop the program.
   text: [u8],
