@@ -109,7 +109,7 @@ You can name a speaker at any time. Labels follow names, corrections and removal
 - With labels on, a line has a label just if it begins a turn, however far behind the captions are. With labels off, none has. The label is whole, has the name that the line's speaker has at that poll, chosen by the first word's language, and is just the line's first `label_bytes`.
 - A label is followed by a space and the turn's whole first word if that fits. Otherwise it's alone on the top line, and the word begins the bottom one. What's said above of dropped and waiting words holds with labels too.
 - Naming sets or takes away that one name, and changes nothing else. No other call changes a name.
-- No line begins with a mark that your rules list as closing, unless it leads straight into a word's first letter or digit, as in .5, is also listed as opening and begins a word, as in "yes", or is a sign that was typed with no waiting word to join. Leading into a word isn't enough for a mark that ends a clause, so no line begins with the comma of `,and`. A mark that its own language doesn't list follows the other's rules.
+- Labels apart, no line begins with a mark that your rules list as closing, unless it leads straight into a word's first letter or digit, as in .5, is also listed as opening and begins a word, as in "yes", or is a sign that was typed with no waiting word to join. Leading into a word isn't enough for a mark that ends a clause, so no line begins with the comma of `,and`. A mark that its own language doesn't list follows the other's rules.
 - Ids count up from 1, and none is given twice.
 - A correction puts your new text in the old one's place, with the same exception and receipt. It keeps its id, its spoken time and how long it has waited. A removal leaves none of the push. Neither changes another push's text, apart from the space after a joining mark, and both are refused once any of the push has been released.
 - A call is only refused for one of these: a setting or a time that's out of range or out of order; a language tag that isn't one of the two constants; text that's blank, isn't UTF-8 or has a control character; an id that's released or isn't waiting; text that's all closing punctuation with no word to join; a removal that would strand a mark; a letter that with its marks is wider than a line; or a name whose label would be wider than a line in either language. A refused call changes nothing. Text that isn't UTF-8, or has a control character other than white space, is always refused, and so is a bad tag.
