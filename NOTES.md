@@ -1,9 +1,7 @@
 # Notes
 
 ## Open questions
-- **Must a name fit in the other language if the speaker has a name of their own there?** It's taken to, so at 32 columns an English name of 28 letters is refused even beside a short French one. Otherwise taking the French name away would have to be refused, or would leave a label that's too wide.
-- **Which language chooses the name if an opening mark is tagged differently from its word?** The word's, so a French « and then an English Yes get the English label. A mark with no word of its speaker's after it goes by its own tag.
-- **Should a turn begin in the middle of a word that's wider than a line?** It does if the caption is late enough, as every caption is when `turn_gap_ms` is 0. The rest of the word then counts as the turn's first word.
+- **Should two speakers' short lines be put on one?** They aren't, so Ready? and another speaker's Yes. still take a line each. The request for one line makes no exception for them, but SPEC.md and rule 4 say that a change of speaker starts a new line.
 
 ## Rules that must always hold
 1. Two captions are never on screen at once.
@@ -18,6 +16,8 @@
 10. No text or language tag in a push, a correction or a name stops the calling program.
 11. With labels on, every turn begins with its own speaker's label, in the same caption as the start of its first word, and no label is shown anywhere else.
 12. Labels never cause a word to be lost, repeated, reordered or left waiting forever.
+13. One speaker's caption that fits on one line is shown on one line, unless it ends partway through a word.
+14. Putting a caption on one line never loses a word, or runs two words together.
 
 ## Other rules
 - Text is shown in Unicode's composed form (NFC). Most characters take one column, a combining accent none, and a wide character two. The selector that turns a sign such as ⚠ into an emoji takes one.
@@ -38,10 +38,15 @@
 - A call that would leave a letter and its closing marks wider than a line is refused whole.
 - A word that's wider than a line is split, after a hyphen or another mark where that suits, and otherwise between letters. Its closing punctuation stays with its last letter. No hyphen is added, since it could spoil an address.
 - Breaks prefer, in order: a change of speaker or the end of a sentence, the end of a clause, and a change of language or a `break_before` word. They avoid stranding a sentence's last word, and following a `keep_with_next` word. Captions are packed fuller when they're behind.
+- A caption's words and its break are chosen first. Its two lines then become one if they fit with a space between them, counting any label, whatever kind of break it was. The freed line takes no more words, and the reading time counts the new space.
+- An opening mark or an elision is part of the word after it, so a caption that ends between them keeps its break. If no word of that speaker's is waiting after it, the caption may go on one line.
 - Numbers have no break rules, so 10 000 may be broken unless it's typed with a no-break space.
 - The rules' words match in either case, but a title that's listed with a capital, such as MM., only matches as listed or all in capitals. So 50 mm. ends a sentence.
 - Two speakers may share a caption, a line each.
 - A label counts as part of its line when breaks are chosen. One that's alone on a line has its turn's speaker.
+- A name has to fit in both languages, even if the speaker has a name of their own in the other. So taking a name away is never refused.
+- If an opening mark is tagged differently from its word, the word's language chooses the name, so a French « and then an English Yes get the English label. A mark with no word of its speaker's after it goes by its own tag.
+- A turn begins in the middle of a word that's wider than a line if the caption is late enough, as every caption is when `turn_gap_ms` is 0. The rest of the word then counts as the turn's first word.
 - A label's colon is spaced as a pushed one would be, so the rules have to list it as closing and as spaced.
 - A no-break space in a name is white space like any other. A blank name is never refused as too wide, or because there's no name to take away.
 - `turn_gap_ms` has to be in range even with labels off.
