@@ -7,7 +7,7 @@ must only panic explicitly
 
 import unicode
 
-import ./src/breaks { Layout, choose_layout, is_caption }
+import ./src/breaks { Layout, choose_layout, is_caption, joined }
 import ./src/elision { linked, spaced_after, unjoined }
 import ./src/glyph { Glyph, Source, can_begin_line, columns, render, spaced, text_of, text_width }
 import ./src/labels { Labels, bottom_label, top_label }
@@ -505,7 +505,7 @@ export fn Pacer.poll(edit self, now_ms: Int) -> Caption? fails Problem {
   if @now < @screen_free_at { return none }
 
   labels = @labels_after(@now - @screen_free_at)
-  layout = try @due_layout(labels)
+  layout = joined(try @due_layout(labels), @queue.waiting(), @queue.line_width, labels)
   lines = lines_of(@queue.waiting(), layout, labels)
   proof shown_lines_keep_the_rules(lines, @queue.waiting(), layout, @queue.line_width, labels)
   reading_ms = @timing.reading_time(u16(columns_of(lines)))

@@ -108,6 +108,23 @@ pub fn choose_layout(
   })
 }
 
+// Puts a caption on one line if it fits there, has one speaker and doesn't end inside a word. This
+// comes after the choice of a layout, so that it has no say in which words a caption takes.
+pub fn joined(layout: Layout, glyphs: [Glyph], line_width: LineWidth, labels: Labels) -> Layout {
+  proved require is_caption(glyphs, layout, line_width, labels)
+  claim is_caption(glyphs, result, line_width, labels)
+  claim result.top + result.bottom == layout.top + layout.bottom
+
+  if layout.bottom == 0 { return layout }
+
+  (speaker, end) = (glyphs[0].source.speaker, layout.top + layout.bottom)
+  has_one_speaker = glyphs[layout.top].source.speaker == speaker
+  ends_word =
+    end == glyphs.size or glyphs[end].source.speaker != speaker or glyphs[end - 1].ends_word()
+  fits = indent_for(labels.top(glyphs)) + width(glyphs[..end]) <= line_width
+  if has_one_speaker and ends_word and fits { Layout { top: end, bottom: 0 } } else { layout }
+}
+
 // Says what kind of break it would be if a line ended just before `at`.
 fn classify(glyphs: [Glyph], at: Size, styles: Styles) -> Break {
   require 1 <= at <= glyphs.size

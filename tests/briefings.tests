@@ -339,10 +339,17 @@ fn Model.check_caption(edit self, caption: Caption) {
   expect caption.start_ms == @now and @now >= @screen_free_at
   expect caption.delay_ms == @now - @cells[0].push.spoken_ms
   expect 1 <= caption.lines.size <= 2
+  letters = letters_of(@cells)
   @check_line(caption.lines[0], @speaker_after(@now - @screen_free_at))
   if caption.lines.get(1) is some(bottom) { @check_line(bottom, caption.lines[0].speaker) }
   expect caption.lines.last() is some(last) and last.label_bytes < last.text.size
   expect caption.last_id == @released_id
+
+  // Two lines are only for two speakers, part of a word, or text that's too wide for one.
+  if caption.lines is [top, bottom] and top.speaker == bottom.speaker {
+    is_partway = not ends_word(letters, letters.size - letters_of(@cells).size)
+    expect is_partway or "{top.text} {bottom.text}".char_count() > @settings.line_width
+  }
 
   columns = caption.lines.sum(line => line.text.char_count())
   unhurried_ms = (columns * 1000).ceil_div(@settings.characters_per_second)
