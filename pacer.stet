@@ -7,13 +7,13 @@ must only panic explicitly
 
 import unicode
 
-import ./src/breaks { Layout, choose_layout, is_caption, joined }
+import ./src/breaks { Layout, choose_layout, is_caption, joined, needs_two_lines }
 import ./src/elision { linked, spaced_after, unjoined }
 import ./src/glyph { Glyph, Source, can_begin_line, columns, render, spaced, text_of, text_width }
 import ./src/labels { Labels, bottom_label, top_label }
 import ./src/language { Language, Rules, Style, Styles, has_marks_of }
 import ./src/late { kept_after, leave_out_strays }
-import ./src/lines { LineWidth, caption_capacity, has_finished_word, is_line }
+import ./src/lines { LineWidth, caption_capacity, has_finished_word, is_line, is_word_end }
 import ./src/marks { places_in_words, places_of }
 import ./src/names { Names, tidied }
 import ./src/pushes {
@@ -471,6 +471,13 @@ export fn Pacer.poll(edit self, now_ms: Int) -> Caption? fails Problem {
       and every line in caption.lines { columns(line.text.char_list()) <= @queue.line_width }
   }
 
+  // One speaker's caption is on one line if it fits there, unless it ends partway through a word.
+  claim if succeeds
+      and result is some(caption)
+      and is_word_end(before, before.size - @queue.waiting().size) {
+    not could_be_one_line(caption.lines, @queue.line_width)
+  }
+
   // A line has a label just if it begins a turn.
   claim if succeeds {
     @last_speaker == (result?.lines.last()?.speaker else old @last_speaker)
@@ -508,6 +515,7 @@ export fn Pacer.poll(edit self, now_ms: Int) -> Caption? fails Problem {
   layout = joined(try @due_layout(labels), @queue.waiting(), @queue.line_width, labels)
   lines = lines_of(@queue.waiting(), layout, labels)
   proof shown_lines_keep_the_rules(lines, @queue.waiting(), layout, @queue.line_width, labels)
+  proof shown_lines_are_needed(lines, @queue.waiting(), layout, @queue.line_width, labels)
   reading_ms = @timing.reading_time(u16(columns_of(lines)))
   delay_ms = @delay_ms()
   count = layout.top + layout.bottom
@@ -791,6 +799,12 @@ spec fn has_own_label(line: Line, names: Names) -> Bool {
     or label_on(line) == names.label_of(line.speaker, :french)
 }
 
+spec fn could_be_one_line(lines: [Line], line_width: Int) -> Bool {
+  lines.size == 2
+    and lines[0].speaker == lines[1].speaker
+    and columns(lines[0].text.char_list() + [' '] + lines[1].text.char_list()) <= line_width
+}
+
 spec fn is_readable(caption: Caption, timing: Timing) -> Bool {
   shown_ms = caption.end_ms - caption.start_ms
   length = caption.lines.sum(line => columns(line.text.char_list()))
@@ -837,4 +851,25 @@ proof fn shown_lines_keep_the_rules(
   claim lines.sum(line => columns(line.text.char_list())) <= 2 * line_width
   claim labels_each_turn(lines, labels.current_speaker, labels.names is not none)
   claim if labels.names is some(names) { has_true_labels(lines, names) }
+}
+
+proof fn shown_lines_are_needed(
+  lines: [Line],
+  glyphs: [Glyph],
+  layout: Layout,
+  line_width: Int,
+  labels: Labels,
+) {
+  require shows(lines, glyphs, layout, labels)
+  require layout.bottom == 0 or needs_two_lines(glyphs, layout, line_width, labels)
+  claim if is_word_end(glyphs, layout.top + layout.bottom) {
+    not could_be_one_line(lines, line_width)
+  }
+
+  if layout.bottom > 0 {
+    (top, bottom) = (lines[0].text.char_list(), lines[1].text.char_list())
+    prove columns([' ']) == 1
+    prove columns(top + [' '] + bottom) == columns(top) + 1 + columns(bottom)
+    prove columns(bottom) >= columns(spaced(glyphs[layout.top..layout.top + layout.bottom]))
+  }
 }

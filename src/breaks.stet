@@ -3,11 +3,12 @@
 
 import unicode
 
-import ./glyph { Glyph, has_space_before, render, width }
+import ./glyph { Glyph, columns, has_space_before, parts_make_the_line, render, spaced, width }
 import ./labels { Labels, bottom_label, indent_for, indent_of, top_label }
 import ./language { Styles, is_among }
 import ./lines {
-  LineWidth, caption_capacity, is_crowded_out, is_indented_line, is_ready, line_sizes, top_sizes,
+  LineWidth, caption_capacity, is_crowded_out, is_indented_line, is_ready, is_word_end, line_sizes,
+  top_sizes,
 }
 
 // A break's cost is the share of a line, in percent, that's worth leaving empty to avoid it.
@@ -41,6 +42,23 @@ pub spec fn is_caption(glyphs: [Glyph], layout: Layout, line_width: Int, labels:
   has_top
     and (layout.bottom == 0
       or is_indented_line(glyphs[layout.top..], layout.bottom, line_width, bottom_indent))
+}
+
+// Its two lines have different speakers, end partway through a word, or are too wide for one.
+pub spec fn needs_two_lines(
+  glyphs: [Glyph],
+  layout: Layout,
+  line_width: Int,
+  labels: Labels,
+) -> Bool {
+  (top, end) = (layout.top, layout.top + layout.bottom)
+  if not top < end <= glyphs.size { return false }
+
+  top_width = indent_of(top_label(glyphs, labels))
+    + if top == 0 { -1 } else { columns(spaced(glyphs[..top])) }
+  (glyphs[top].source.speaker != glyphs[0].source.speaker
+    or not is_word_end(glyphs, end)
+    or top_width + 1 + columns(spaced(glyphs[top..end])) > line_width)
 }
 
 fn allowed_layouts(
@@ -113,7 +131,17 @@ pub fn choose_layout(
 pub fn joined(layout: Layout, glyphs: [Glyph], line_width: LineWidth, labels: Labels) -> Layout {
   proved require is_caption(glyphs, layout, line_width, labels)
   claim is_caption(glyphs, result, line_width, labels)
-  claim result.top + result.bottom == layout.top + layout.bottom
+  claim result.bottom == 0 or needs_two_lines(glyphs, result, line_width, labels)
+
+  // It keeps the same words, and a break is never moved. One in a split word isn't removed either.
+  spec size = layout.top + layout.bottom
+  claim result == layout or result == Layout { top: size, bottom: 0 } and is_word_end(glyphs, size)
+
+  // A break between two words becomes one space.
+  claim if result != layout and is_word_end(glyphs, layout.top) {
+    spaced(glyphs[..result.top])
+      == spaced(glyphs[..layout.top]) + [' '] + spaced(glyphs[layout.top..size])
+  }
 
   if layout.bottom == 0 { return layout }
 
@@ -122,6 +150,10 @@ pub fn joined(layout: Layout, glyphs: [Glyph], line_width: LineWidth, labels: La
   ends_word =
     end == glyphs.size or glyphs[end].source.speaker != speaker or glyphs[end - 1].ends_word()
   fits = indent_for(labels.top(glyphs)) + width(glyphs[..end]) <= line_width
+  if layout.top > 0 {
+    proof parts_make_the_line(glyphs[..end], layout.top)
+  }
+
   if has_one_speaker and ends_word and fits { Layout { top: end, bottom: 0 } } else { layout }
 }
 

@@ -102,6 +102,17 @@ pub proof fn back_is_no_wider(line: [Glyph], start: Int) {
   if start < line.size { back_is_no_wider(line[..line.size - 1], start) }
 }
 
+// A line is its two parts, with a space between them just if the first one wants it.
+pub proof fn parts_make_the_line(line: [Glyph], at: Int) {
+  require 0 < at < line.size, can_begin_line(line[at])
+  claim spaced(line)
+    == spaced(line[..at])
+      + (if line[at - 1].wants_space_after { [' '] } else { [] })
+      + spaced(line[at..])
+
+  if at < line.size - 1 { parts_make_the_line(line[..line.size - 1], at) }
+}
+
 // Returns the columns that a glyph adds to a line, including any space before it.
 pub fn advance(line: [Glyph], at: Int) -> Int {
   require 0 <= at < line.size

@@ -23,9 +23,13 @@ pub spec fn is_line(glyphs: [Glyph], size: Int, line_width: Int) -> Bool {
 
 // The same, after a label that takes `indent` columns. No word is split to fit beside a label.
 pub spec fn is_indented_line(glyphs: [Glyph], size: Int, line_width: Int, indent: Int) -> Bool {
-  is_line(glyphs, size, line_width - indent)
-    and (indent == 0
-      or size == glyphs.size
+  is_line(glyphs, size, line_width - indent) and (indent == 0 or is_word_end(glyphs, size))
+}
+
+// The first `size` glyphs don't stop partway through a word of the first one's speaker.
+pub spec fn is_word_end(glyphs: [Glyph], size: Int) -> Bool {
+  1 <= size <= glyphs.size
+    and (size == glyphs.size
       or glyphs[size].source.speaker != glyphs[0].source.speaker
       or glyphs[size - 1].wants_space_after and glyphs[size - 1].role is not :opening)
 }
