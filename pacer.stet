@@ -868,8 +868,6 @@ proof fn shown_lines_are_needed(
 
   if layout.bottom > 0 {
     (top, bottom) = (lines[0].text.char_list(), lines[1].text.char_list())
-    prove columns([' ']) == 1
     prove columns(top + [' '] + bottom) == columns(top) + 1 + columns(bottom)
-    prove columns(bottom) >= columns(spaced(glyphs[layout.top..layout.top + layout.bottom]))
   }
 }
