@@ -1,5 +1,5 @@
-// Chooses the most natural of the breaks that lines.stet allows. Nothing here can break a hard
-// rule, so the costs are free to be tuned.
+// Chooses the most natural of the breaks that lines.stet allows, and then drops one that isn't
+// needed. No choice can break a hard rule, so the costs are free to be tuned.
 
 import unicode
 
@@ -54,11 +54,12 @@ pub spec fn needs_two_lines(
   (top, end) = (layout.top, layout.top + layout.bottom)
   if not top < end <= glyphs.size { return false }
 
-  top_width = indent_of(top_label(glyphs, labels))
-    + if top == 0 { -1 } else { columns(spaced(glyphs[..top])) }
-  (glyphs[top].source.speaker != glyphs[0].source.speaker
-    or not is_word_end(glyphs, end)
-    or top_width + 1 + columns(spaced(glyphs[top..end])) > line_width)
+  // A label that's alone on top already has its space, in the indent.
+  front = indent_of(top_label(glyphs, labels))
+    + if top == 0 { 0 } else { columns(spaced(glyphs[..top])) + 1 }
+  is_too_wide = front + columns(spaced(glyphs[top..end])) > line_width
+  has_two_speakers = glyphs[top].source.speaker != glyphs[0].source.speaker
+  has_two_speakers or not is_word_end(glyphs, end) or is_too_wide
 }
 
 fn allowed_layouts(
@@ -133,7 +134,7 @@ pub fn joined(layout: Layout, glyphs: [Glyph], line_width: LineWidth, labels: La
   claim is_caption(glyphs, result, line_width, labels)
   claim result.bottom == 0 or needs_two_lines(glyphs, result, line_width, labels)
 
-  // It keeps the same words, and a break is never moved. One in a split word isn't removed either.
+  // It keeps the same words and never moves a break. If it ends inside a word, nothing changes.
   spec size = layout.top + layout.bottom
   claim result == layout or result == Layout { top: size, bottom: 0 } and is_word_end(glyphs, size)
 
