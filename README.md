@@ -1,6 +1,6 @@
 # Bilingual Live Caption Pacer
 
-A library for C that shapes bursts of live English and French words into timed two-line captions. Your program keeps the video and the clock, and pushes the captioner's words and corrections. The library spaces and breaks them by the rules that you supply for each language, holds each caption long enough to read, and shortens that toward a minimum when it falls behind. It can also label who is speaking.
+A library for C that shapes bursts of live English and French words into timed captions of one or two lines. Your program keeps the video and the clock, and pushes the captioner's words and corrections. The library spaces and breaks them by the rules that you supply for each language, holds each caption long enough to read, and shortens that toward a minimum when it falls behind. It can also label who is speaking.
 
 ## Build it, and try it
 
@@ -80,6 +80,10 @@ Times are milliseconds on one clock that never goes back. Use a pacer from one t
 | `has_labels` | false | Each turn begins with its speaker's label |
 | `turn_gap_ms` | 10,000 | A caption that starts this long after the last one ended begins a turn. At 0, each one does |
 
+## One line or two
+
+If a caption's two lines fit within the line width with a space between them, counting any label, it's shown as that one line. It takes no more words for that, and its reading time counts the new space. Two speakers still get a line each, and a caption that ends partway through a word that's wider than a line keeps its break.
+
 ## Speakers' labels
 
     >> Quand?
@@ -102,7 +106,9 @@ You can name a speaker at any time. Labels follow names, corrections and removal
 
 - A caption never starts before the last one ends.
 - It has one or two lines, and none is wider than the line width, counting its label.
-- It's shown for at least the minimum. It gets its full time at the reading speed, labels included, unless its delay is past `catch_up_from_ms`. Past `catch_up_full_ms` it gets just the minimum, if more text is due by a pause or by `max_wait_ms`. The delay is measured from the time that you gave its first word.
+- It has just one line if its two would fit there with a space between them, unless they have different speakers or it ends partway through a word.
+- Putting it on one line keeps the same words, and puts one space where there was a break between two of them. It's never done to a caption that ends partway through a word. Where a word ends follows from where spaces go, which is only tested.
+- A caption is shown for at least the minimum. It gets its full time at the reading speed, labels included, unless its delay is past `catch_up_from_ms`. Past `catch_up_full_ms` it gets just the minimum, if more text is due by a pause or by `max_wait_ms`. The delay is measured from the time that you gave its first word.
 - No word is dropped. A push adds every character of your text, in Unicode's composed form and apart from white space and invisible characters, after those that are waiting. The one exception is closing punctuation at its front when no word is waiting, and the receipt says so whenever any was left out. A mark that your rules list as a sign is always kept. Characters only leave by a correction, a removal or in a caption, which shows them once and in order.
 - Once the captioner has paused, each poll of a free screen releases some of the waiting text. So does one after the first word has waited `max_wait_ms`, if a space and another word follow it. Until one of those, text that fits on one line keeps waiting.
 - The words of a line have one speaker. A closing mark goes with its word, whoever it's tagged with.
