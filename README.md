@@ -104,22 +104,50 @@ You can name a speaker at any time. Labels follow names, corrections and removal
 
 ## What's proved
 
+Lines:
+- A caption has one or two lines, and none is wider than the line width, counting its label.
+- One speaker's caption is on one line if it fits there, unless it ends partway through a word.
+- Putting a caption on one line keeps the same words, and turns a break between two of them into one space. It's never done to a caption that ends partway through a word.
+- The words of a line have one speaker. A closing mark goes with the waiting word before it, even if that's another speaker's.
+- Labels apart, a mark that your rules list as closing can only begin a line in these three cases. A mark that its own language doesn't list follows the other's rules.
+  - It's typed against the front of a word, as in `.5`, but also `.Do` or `»puis`. This excludes a mark that ends a clause, such as the comma of `,and`.
+  - It's also listed as opening, and begins a word, as in `"yes"`.
+  - It's a sign that was typed with no waiting word to join.
+
+Times:
 - A caption never starts before the last one ends.
-- It has one or two lines, and none is wider than the line width, counting its label.
-- It has just one line if its two would fit there with a space between them, unless they have different speakers or it ends partway through a word.
-- Putting it on one line keeps the same words, and puts one space where there was a break between two of them. It's never done to a caption that ends partway through a word. Where a word ends follows from where spaces go, which is only tested.
-- A caption is shown for at least the minimum. It gets its full time at the reading speed, labels included, unless its delay is past `catch_up_from_ms`. Past `catch_up_full_ms` it gets just the minimum, if more text is due by a pause or by `max_wait_ms`. The delay is measured from the time that you gave its first word.
-- No word is dropped. A push adds every character of your text, in Unicode's composed form and apart from white space and invisible characters, after those that are waiting. The one exception is closing punctuation at its front when no word is waiting, and the receipt says so whenever any was left out. A mark that your rules list as a sign is always kept. Characters only leave by a correction, a removal or in a caption, which shows them once and in order.
-- Once the captioner has paused, each poll of a free screen releases some of the waiting text. So does one after the first word has waited `max_wait_ms`, if a space and another word follow it. Until one of those, text that fits on one line keeps waiting.
-- The words of a line have one speaker. A closing mark goes with its word, whoever it's tagged with.
-- With labels on, a line has a label just if it begins a turn, however far behind the captions are. With labels off, none has. The label is whole, has the name that the line's speaker has at that poll, chosen by the first word's language, and is just the line's first `label_bytes`.
-- A label is followed by a space and the turn's whole first word if that fits. Otherwise it's alone on the top line, and the word begins the bottom one. What's said above of dropped and waiting words holds with labels too.
-- Naming sets or takes away that one name, and changes nothing else. No other call changes a name.
-- Labels apart, no line begins with a mark that your rules list as closing, unless it leads straight into a word's first letter or digit, as in .5, is also listed as opening and begins a word, as in "yes", or is a sign that was typed with no waiting word to join. Leading into a word isn't enough for a mark that ends a clause, so no line begins with the comma of `,and`. A mark that its own language doesn't list follows the other's rules.
+- Its delay is measured from the time that you gave its first word.
+- It's shown for at least the minimum. It gets its full time at the reading speed, labels included, unless its delay is past `catch_up_from_ms`.
+- Past `catch_up_full_ms` it gets just the minimum, if a pause or `max_wait_ms` has already made more text due when it starts.
+- Once the captioner has paused, each poll of a free screen releases some of the waiting text. So does a poll after the first word has waited `max_wait_ms`, if a space and another word follow it. One speaker's text that fits on one line is never released before a pause or `max_wait_ms`.
+
+Words:
+- No word is dropped. An accepted push adds all of your text after what's waiting, in Unicode's composed form, apart from white space and invisible characters.
+- The one exception is closing punctuation at the front of the text when no word is waiting. The receipt always says if any was left out, and a mark that your rules list as a sign is always kept.
+- Text only stops waiting when it's corrected, removed or shown. Captions show it once, and in order.
 - Ids count up from 1, and none is given twice.
-- A correction puts your new text in the old one's place, with the same exception and receipt. It keeps its id, its spoken time and how long it has waited. A removal leaves none of the push. Neither changes another push's text, apart from the space after a joining mark, and both are refused once any of the push has been released.
-- A call is only refused for one of these: a setting or a time that's out of range or out of order; a language tag that isn't one of the two constants; text that's blank, isn't UTF-8 or has a control character; an id that's released or isn't waiting; text that's all closing punctuation with no word to join; a removal that would strand a mark; a letter that with its marks is wider than a line; or a name whose label would be wider than a line in either language. A refused call changes nothing. Text that isn't UTF-8, or has a control character other than white space, is always refused, and so is a bad tag.
+- A correction puts your new text in the old one's place, and treats punctuation at its front as a push does. It keeps its id, its spoken time and how long it has waited. A removal leaves none of the push.
+- Neither changes another push's text, apart from the space after a joining mark. Both are refused once any of the push has been released.
+
+Labels:
+- With labels on, each line that begins a turn has a label, and no other line does. With labels off, none does. All the rules above hold either way.
+- A label is whole, and is exactly its line's first `label_bytes`. It has the name that the line's speaker has at that poll, chosen by the first word's language.
+- It's followed by a space and the turn's whole first word if that fits. Otherwise it's alone on the top line, and the word begins the bottom one.
+- Naming sets or takes away that one name, and changes nothing else. No other call changes a name.
+
+Refusals and errors:
+- A refused call changes nothing.
+- A bad language tag is always refused. So is text that isn't UTF-8, or has a control character other than white space.
+- Apart from those, a call is only refused for:
+  - a setting or a time that's out of range or out of order
+  - an id that's released or isn't waiting
+  - text that's blank, or is all closing punctuation with no word to join
+  - a removal that would strand a mark
+  - a letter that with its marks is wider than a line
+  - a name whose label would be wider than a line in either language
 - No index or sum in this library's code goes out of range, short of 2^56 pushes.
+
+Where spaces go is only tested, and it decides where a word ends. So in these rules a word is what the library takes for one, which isn't always what you typed as one: English `the $ is` shows as `the $is`. Likewise, a mark only counts as listed if nothing is combined with it, such as an accent or an invisible joiner.
 
 The proofs are about the Stet source, and calls that return. They take Unicode's composed form, column widths, kinds of character and grapheme boundaries from Stet's unicode package.
 
