@@ -1,7 +1,9 @@
 // Checks the spaces around $ and %.
 
+import /pacer { Settings }
 import /src/language { Language }
 import ./feeds { captions, unbroken }
+import ./stage { Stage }
 
 test "a sign that ends a word is shown as typed" {
   expect captions(["in U.S.$ today"], :english) == ["in U.S.$ today"]
@@ -31,4 +33,16 @@ test "French sets off a sign that isn't typed against a letter" {
   expect captions(["M{each(" ", "\u{a0}")}{sign}"], :french) == ["M {sign}"]
   expect captions(["M", sign], :french) == ["M {sign}"]
   expect captions(["(5){sign}"], :french) == ["(5) {sign}"]
+}
+
+test "a lone $ makes up no amount" {
+  (typed, is_whole) = ("a fine of 500 $ 30 days later", each(true, false))
+  var stage = Stage(Settings {})
+  for text in if is_whole { typed.lines() } else { typed.words().list() } { stage.say(0, 1, text) }
+  expect stage.shown() == [typed] and stage.times() == [(1000, 2934)]
+}
+
+test "an English $ is shown as typed" {
+  typed = each("the $ is weak", "$ 5", "$500")
+  expect captions([typed], :english) == [typed]
 }
