@@ -1,7 +1,7 @@
 // Checks the spaces around $ and %.
 
-import /pacer { Settings }
-import /src/language { Language }
+import /pacer { Pacer, Settings }
+import /src/language { Language, Rules }
 import ./feeds { captions, unbroken }
 import ./stage { Stage }
 
@@ -45,4 +45,35 @@ test "a lone $ makes up no amount" {
 test "an English $ is shown as typed" {
   typed = each("the $ is weak", "$ 5", "$500")
   expect captions([typed], :english) == [typed]
+}
+
+test "no currency sign joins a word that was typed apart from it, however the rules list it" {
+  sign = each("$", "€")
+  rules = Rules {
+    opening_marks: "({each("", sign)}",
+    closing_marks: ".){each("", sign)}",
+    spaced_marks: each("", sign),
+    joining_marks: each("", sign),
+    sign_marks: each("", sign),
+    eliding_words: "us",
+  }
+
+  for front in ["", "500 ", "500", "500\u{a0}", "US", "U.S.", "(", "( ", "a —", "a {sign}"] {
+    for next in ["30", "is", ".5", "(net)", "—or", "{sign}5"] {
+      ways: List<List<Text>> = [
+        ["{front}{sign}", next],
+        ["{front}{sign} {next}"],
+        ["{front}{sign}\u{a0}", next],
+        ["{front}{sign}\u{a0}{next}"],
+      ]
+      for pushes in ways {
+        var stage = Stage { live: Pacer(Settings { pause_ms: 0 }, rules, rules) }
+        stage.say(0, 1, "so")
+        for text in pushes { stage.say(0, 1, text) }
+        after_sign =
+          stage.shown()[0].split_text(sign).map(part => Text(part))[front.count(sign) + 1]
+        expect after_sign.starts_with(" ") or after_sign.starts_with("\u{a0}")
+      }
+    }
+  }
 }
