@@ -18,6 +18,7 @@
 12. Labels never cause a word to be lost, repeated, reordered or left waiting forever.
 13. One speaker's caption that fits on one line is shown on one line, unless it ends partway through a word.
 14. Putting a caption on one line never loses a word, or runs two words together.
+15. A currency sign is never run into a next word that was typed apart from it.
 
 ## Other rules
 - Text is shown in Unicode's composed form (NFC). Most characters take one column, a combining accent none, and a wide character two. The selector that turns a sign such as ⚠ into an emoji takes one.
@@ -25,6 +26,7 @@
 - The rules decide the spaces around a mark at either end of a word, whatever was typed, and those come out as plain spaces. So they do for an opening mark that follows another mark, as in l’«eau», unless it's a currency sign, as in U.S.$. Other marks inside a word, as in 10:30, are left alone, and so is a no-break space there, which keeps both sides on one line.
 - A space between a mark and its own word is the mark's, so it doesn't count as typing two words apart. So 20 %/h shows as 20%/h, noon )—or as noon)—or, and dit,( eau as dit,(eau.
 - A sign that's typed against a letter stays against it, as in 5 M$. One that's pushed alone isn't against anything, so in French M and then $ show as M $.
+- A currency sign is any character that Unicode calls one. It never joins as an elision does, even if the rules list it as joining. If it's listed as opening and begins a word, a no-break space after it shows as a plain one, and still keeps both sides on one line.
 - A mark follows the rules of its own language tag. If only the other language lists it, it follows that one's, except that it never joins the next word.
 - A joining mark joins the next word if the whole run of letters before it is waiting, and is listed by the mark's own language. That's settled when the mark is typed, and again if the push before it is corrected or removed.
 - A digit is part of that run of letters, so ‘3D’ et shows as typed.

@@ -99,6 +99,7 @@ You can name a speaker at any time. Labels follow names, corrections and removal
 
 - A lone " always closes, so `He said " hello "` shows as `He said" hello"`. To open a quotation, type it against its word. The same goes for a lone '.
 - In French, an apostrophe joins the next word if it follows one of the rules' `eliding_words`. A quotation that ends in one of those looks the same, so `‘vitamine C’ et` shows as `‘vitamine C’et`. Quote it with « » or “ ”.
+- A currency sign never joins a next word that was typed or pushed apart from it, since the text can't say whose sign it is. So English `$ 5` shows as typed, and a line may end on either side of that $. Push `$5` whole.
 - A typed `>>` is an ordinary word. It begins no turn, and doesn't count in `label_bytes`.
 - A number such as 3,5 must be pushed whole. Pushed as `3` and then `,5`, it shows as `3, 5`.
 
@@ -147,7 +148,7 @@ Refusals and errors:
   - a name whose label would be wider than a line in either language
 - No index or sum in this library's code goes out of range, short of 2^56 pushes.
 
-Where spaces go is only tested, and it decides where a word ends. So in these rules a word is what the library takes for one, which isn't always what you typed as one: English `the $ is` shows as `the $is`. Likewise, a mark only counts as listed if nothing is combined with it, such as an accent or an invisible joiner.
+Where spaces go is only tested, and it decides where a word ends. So in these rules a word is what the library takes for one, which isn't always what you typed as one: `the ( key` shows as `the (key`. Likewise, a mark only counts as listed if nothing is combined with it, such as an accent or an invisible joiner.
 
 The proofs are about the Stet source, and calls that return. They take Unicode's composed form, column widths, kinds of character and grapheme boundaries from Stet's unicode package.
 

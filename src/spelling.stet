@@ -99,7 +99,10 @@ fn spell_word(edit glyphs: List<Glyph>, word: [Str], source: Source, styles: Sty
     if is_gap(grapheme) and (not is_in_body or glyphs.last()?.role == :opening) { continue }
 
     is_opening = at < start or is_in_body and opens_after(glyphs, grapheme, language, styles)
-    (role, space_before, wants_space) = if is_opening {
+    (role, space_before, wants_space) = if is_opening and is_loose_currency(word, at) {
+      // It's a word of its own, unless a no-break space holds it to the next.
+      (if at == end - 1 { Role.letter } else { :opening }, false, true)
+    } else if is_opening {
       (Role.opening, false, styles.is_spaced(grapheme, language))
     } else if is_in_body {
       is_bound = at > start and (is_unseen(grapheme) or styles.is_closing(grapheme, language))
@@ -109,7 +112,8 @@ fn spell_word(edit glyphs: List<Glyph>, word: [Str], source: Source, styles: Sty
     }
 
     ends_word = wants_space and not is_opening and (at > start or role is :closing)
-    is_joining = ends_word and styles.of(language).joining.has(grapheme)
+    is_joining =
+      ends_word and styles.of(language).joining.has(grapheme) and not is_currency(grapheme)
     form = Form {
       role,
       space_before,
@@ -133,7 +137,14 @@ fn opens_after(before: [Glyph], mark: Str, language: Language, styles: Styles) -
     and styles.is_opening(mark, language)
     and not styles.is_closing(mark, language)
     and not is_unseen(mark)
-    and not mark.chars.any(character => unicode.category(character) is :currency_symbol)
+    and not is_currency(mark)
+}
+
+// A currency sign with a space after it may belong to either neighbor, as in 500 $ 30 days.
+fn is_loose_currency(word: [Str], at: Size) -> Bool {
+  require at < word.size
+
+  is_currency(word[at]) and (at == word.size - 1 or is_gap(word[at + 1]))
 }
 
 // Says if a closing mark has a space before it. A sign that's typed against a letter doesn't, as in
@@ -186,6 +197,10 @@ fn has_letter(grapheme: Str) -> Bool {
   claim result == is_alphanumeric(grapheme)
 
   grapheme.chars.any(character => unicode.is_letter(character) or unicode.is_digit(character))
+}
+
+fn is_currency(grapheme: Str) -> Bool {
+  grapheme.chars.any(character => unicode.category(character) is :currency_symbol)
 }
 
 fn is_unseen(grapheme: Str) -> Bool {

@@ -6,7 +6,7 @@ fn respaced(text: Str, language: Language) -> Text { render(said(text, language)
 
 test respaced {
   "  good \t morning\n", :english         => "good morning"
-  "Note : up 5 % ( to $ 20 ) !", :english => "Note: up 5% (to $20)!"
+  "Note : up 5 % ( to $ 20 ) !", :english => "Note: up 5% (to $ 20)!"
   `He said "no" .`, :english              => `He said "no".`
   "the members' vote", :english           => "the members' vote"
   "Note: «5%» ou 20$ ?", :french          => "Note : « 5 % » ou 20 $?"

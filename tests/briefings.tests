@@ -38,7 +38,9 @@ table Sample | typed: Str                 | language: Language | shown: Str {
   dashed     | "»—"                       | :french            | "~_»—"
   resumed    | "»—dit"                    | :french            | "~_»—dit"
   hurried    | ",and"                     | :english           | "~, and"
-  dollars    | "$ 5"                      | :english           | "$5"
+  dollars    | "$5"                       | :english           | "$5"
+  spaced_out | "$ 5"                      | :english           | "$ 5"
+  currency   | "$"                        | :english           | "$"
   piastres   | "5$"                       | :french            | "5_$"
   percent    | "%"                        | :english           | "~%"
   rate       | "$/h"                      | :french            | "~_$/h"
