@@ -1,13 +1,7 @@
 // Checks when a caption's two lines become one, with the shipped rules and a poll every 20 ms.
 
 import /pacer { Caption, Line, Settings }
-import /src/language { Language }
 import ./stage { Stage }
-
-// Pushes speaker 1's words one at a time, every 500 ms.
-fn Stage.dictate(edit self, text: Str, language: Language = :english, from: Int = 0) {
-  for at, typed in text.words().list() { @say(from + 500 * at, 1, typed, language) }
-}
 
 test "two short lines become one, which takes no more words, and whose new space takes time" {
   var stage = Stage(Settings {})

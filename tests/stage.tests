@@ -19,6 +19,11 @@ pub fn Stage.say(edit self, now: Int, speaker: Int, text: Str, language: Languag
   _ = @live.push(word(speaker, text, language), now, now)
 }
 
+// Pushes speaker 1's words one at a time, every 500 ms.
+pub fn Stage.dictate(edit self, text: Str, language: Language = :english, from: Int = 0) {
+  for at, typed in text.words().list() { @say(from + 500 * at, 1, typed, language) }
+}
+
 pub fn Stage.name(edit self, now: Int, speaker: Int, text: Str, language: Language = :english) {
   @play_until(now)
   @live.name_speaker(word(speaker, text, language))
