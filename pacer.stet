@@ -7,7 +7,7 @@ must only panic explicitly
 
 import unicode
 
-import ./src/breaks { Layout, choose_layout, is_caption, joined, needs_two_lines }
+import ./src/breaks { Layout, choose_layout, is_caption, joined, keeps_numbers, needs_two_lines }
 import ./src/elision { linked, spaced_after, unjoined }
 import ./src/glyph { Glyph, Source, can_begin_line, columns, render, spaced, text_of, text_width }
 import ./src/labels { Labels, bottom_label, top_label }
@@ -497,11 +497,14 @@ export fn Pacer.poll(edit self, now_ms: Int) -> Caption? fails Problem {
     text_on(caption.lines) + text_of(@queue.waiting()) == text_of(before)
   }
 
-  // Its lines show just the text that left the front of the queue, after their labels.
+  // Its lines show just the text that left the front of the queue, after their labels. They
+  // break no number where another break between words would do.
   claim if succeeds and result is some(caption) {
     labels = (old self).labels_after(silence_ms)
+    has_paused = now_ms >= @last_typed_at + @timing.pause
     any layout: Layout {
       is_caption(old @queue.waiting(), layout, @queue.line_width, labels)
+        and keeps_numbers(old @queue.waiting(), layout, @queue.line_width, has_paused, labels)
         and shows(caption.lines, old @queue.waiting(), layout, labels)
         and @queue.waiting() == old @queue.waiting()[layout.top + layout.bottom..]
         and caption.last_id == old @queue.waiting()[layout.top + layout.bottom - 1].source.id
@@ -658,7 +661,9 @@ fn Pacer.labels_after(self, silence_ms: Int) -> Labels {
 // spoken, or a late captioner's words would each go out alone.
 fn Pacer.due_layout(self, labels: Labels) -> Layout? {
   claim if result is some(layout) {
+    is_complete = @now >= @last_typed_at + @timing.pause
     is_caption(@queue.waiting(), layout, @queue.line_width, labels)
+      and keeps_numbers(@queue.waiting(), layout, @queue.line_width, is_complete, labels)
   }
 
   claim if @has_waiting_words() and @now >= @last_typed_at + @timing.pause { result is not none }

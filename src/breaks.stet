@@ -7,9 +7,10 @@ import ./glyph { Glyph, columns, has_space_before, parts_make_the_line, render, 
 import ./labels { Labels, bottom_label, indent_for, indent_of, top_label }
 import ./language { Styles, is_among }
 import ./lines {
-  LineWidth, caption_capacity, is_crowded_out, is_indented_line, is_ready, is_word_end, line_sizes,
-  top_sizes,
+  LineWidth, caption_capacity, has_clean_break, is_crowded_out, is_indented_line, is_ready,
+  is_word_end, line_sizes, top_sizes,
 }
+import ./numbers { is_inside_number }
 
 // A break's cost is the share of a line, in percent, that's worth leaving empty to avoid it.
 table Break     | cost: Int {
@@ -60,6 +61,28 @@ pub spec fn needs_two_lines(
   is_too_wide = front + columns(spaced(glyphs[top..end])) > line_width
   has_two_speakers = glyphs[top].source.speaker != glyphs[0].source.speaker
   has_two_speakers or not is_word_end(glyphs, end) or is_too_wide
+}
+
+// Neither line ends inside a number if the top one has a clean break, since the caption could end
+// there. Nor does the bottom one if it has its own.
+pub spec fn keeps_numbers(
+  glyphs: [Glyph],
+  layout: Layout,
+  line_width: Int,
+  is_complete: Bool,
+  labels: Labels,
+) -> Bool {
+  (top, end) = (layout.top, layout.top + layout.bottom)
+  if end > glyphs.size { return false }
+
+  if has_clean_break(glyphs, line_width, is_complete, indent_of(top_label(glyphs, labels))) {
+    return not is_inside_number(glyphs, top) and not is_inside_number(glyphs, end)
+  }
+
+  bottom_indent = indent_of(bottom_label(glyphs, top, labels))
+  top == end
+    or not is_inside_number(glyphs, end)
+    or not has_clean_break(glyphs[top..], line_width, is_complete, bottom_indent)
 }
 
 fn allowed_layouts(

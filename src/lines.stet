@@ -4,6 +4,7 @@ import ./glyph {
   Glyph, advance, back_is_no_wider, can_begin_line, columns, front_is_no_wider, spaced,
 }
 import ./labels { Indent, Labels, indent_for }
+import ./numbers { is_inside_number }
 import ./runs { can_be_laid_out, run_fits }
 
 // Broadcast lines have 32 to 42 columns. There's a limit because the time to choose a caption's
@@ -38,6 +39,21 @@ pub spec fn is_word_end(glyphs: [Glyph], size: Int) -> Bool {
 pub spec fn is_crowded_out(glyphs: [Glyph], line_width: Int, indent: Int) -> Bool {
   indent > 0
     and every size in 1..=glyphs.size { not is_indented_line(glyphs, size, line_width, indent) }
+}
+
+// A line can end between words, outside any number, and without a word that has to be kept back.
+pub spec fn has_clean_break(
+  glyphs: [Glyph],
+  line_width: Int,
+  is_complete: Bool,
+  indent: Int,
+) -> Bool {
+  any size in 1..=glyphs.size {
+    is_indented_line(glyphs, size, line_width, indent)
+      and is_word_end(glyphs, size)
+      and not is_inside_number(glyphs, size)
+      and (is_complete or size < glyphs.size)
+  }
 }
 
 // Some word is followed by another, so no more punctuation can join it.

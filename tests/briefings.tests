@@ -42,6 +42,8 @@ table Sample | typed: Str                 | language: Language | shown: Str {
   spaced_out | "$ 5"                      | :english           | "$ 5"
   currency   | "$"                        | :english           | "$"
   piastres   | "5$"                       | :french            | "5_$"
+  thousands  | "000"                      | :french            | "000"
+  million    | "1 250 000"                | :english           | "1 250 000"
   percent    | "%"                        | :english           | "~%"
   rate       | "$/h"                      | :french            | "~_$/h"
   estimate   | ". % or"                   | :english           | "~.% or"
@@ -222,6 +224,15 @@ fn ends_word(letters: [Letter], count: Int) -> Bool {
   count == letters.size or letters[count].gap == " " or changes_speaker(letters, count)
 }
 
+fn splits_number(letters: [Letter], count: Int) -> Bool {
+  if count == letters.size or changes_speaker(letters, count) { return false }
+
+  next = "{text_of(letters[count..].first_items(4))} ".char_list()
+  letters[count - 1].cell.character.is_digit()
+    and letters[count].gap == " "
+    and next.find_where(character => not character.is_digit()) == 3
+}
+
 fn Model.rename(edit self, given: GivenName) -> Problem? {
   is_blank = given.name is :blank
   if not is_blank and ">> {given.name.shown} :".char_count() > @settings.line_width {
@@ -259,18 +270,21 @@ fn Model.label(self, letters: [Letter], previous_speaker: Int?) -> Text {
 // Returns the most letters that the first line could take.
 fn Model.fullest_line(self, letters: [Letter], label: Str = "") -> Int {
   room = @settings.line_width - if label == "" { 0 } else { label.char_count() + 1 }
-  var whole_words = 0, split_word = 0
+  var whole_words = 0, split_number = 0, split_word = 0
   for count in 1..=letters.size {
     if changes_speaker(letters, count - 1) { break }
     if text_of(letters[..count]).char_count() > room { break }
-    if ends_word(letters, count) {
+    if splits_number(letters, count) {
+      split_number = count
+    } else if ends_word(letters, count) {
       whole_words = count
     } else if not letters[count].cell.is_mark {
       split_word = count
     }
   }
 
-  if whole_words > 0 or label != "" { whole_words } else { split_word }
+  if whole_words > 0 { return whole_words }
+  if split_number > 0 or label != "" { split_number } else { split_word }
 }
 
 fn Model.is_due(self, silence_ms: Int) -> Bool {
@@ -321,6 +335,13 @@ fn Model.check_words(edit self, text: Str, line_speaker: Int) {
 
   if letters.get(count) is some(next) {
     expect not next.cell.is_mark
+    if splits_number(letters, count) {
+      // A number is only broken if it began the line.
+      for size in 1..count {
+        expect splits_number(letters, size) or not ends_word(letters, size)
+      }
+    }
+
     if next.gap != " " and next.cell.speaker == line_speaker {
       // A word is only split if it began the line, and still didn't fit.
       word_end = letters[1..].find_where(each => each.gap == " ") else letters.size - 1
