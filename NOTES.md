@@ -19,6 +19,7 @@
 13. One speaker's caption that fits on one line is shown on one line, unless it ends partway through a word.
 14. Putting a caption on one line never loses a word, or runs two words together.
 15. A currency sign is never run into a next word that was typed apart from it.
+16. A waiting number is never broken between its thousands where another break between words would do.
 
 ## Other rules
 - Text is shown in Unicode's composed form (NFC). Most characters take one column, a combining accent none, and a wide character two. The selector that turns a sign such as ⚠ into an emoji takes one.
@@ -42,7 +43,7 @@
 - Breaks prefer, in order: a change of speaker or the end of a sentence, the end of a clause, and a change of language or a `break_before` word. They avoid stranding a sentence's last word, and following a `keep_with_next` word. Captions are packed fuller when they're behind.
 - A caption's words and its break are chosen first. Its two lines then become one if they fit with a space between them, counting any label, whatever kind of break it was. The freed line takes no more words, and the reading time counts the new space.
 - An opening mark or an elision is part of the word after it, so a caption that ends between them keeps its break. If no word of that speaker's is waiting after it, the caption may go on one line.
-- Numbers have no break rules, so 10 000 may be broken unless it's typed with a no-break space.
+- A number's digits may be of any script, and its parts may have different language tags. One that has to be broken begins a caption, and is kept in that one if it can be. A caption is full once the next number won't fit in it whole.
 - The rules' words match in either case, but a title that's listed with a capital, such as MM., only matches as listed or all in capitals. So 50 mm. ends a sentence.
 - Two speakers may share a caption, a line each.
 - A label counts as part of its line when breaks are chosen. One that's alone on a line has its turn's speaker.

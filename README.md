@@ -102,6 +102,11 @@ You can name a speaker at any time. Labels follow names, corrections and removal
 - A currency sign never joins a next word that was typed or pushed apart from it, since the text can't say whose sign it is. So English `$ 5` shows as typed, and a line may end on either side of that $. Push `$5` whole.
 - A typed `>>` is an ordinary word. It begins no turn, and doesn't count in `label_bytes`.
 - A number such as 3,5 must be pushed whole. Pushed as `3` and then `,5`, it shows as `3, 5`.
+- A word that begins with exactly three digits continues the same speaker's word before it, if that ends in a digit. So `250 000 $` is kept on one line, and so is `2019 300`. It's still broken at a space if no other break between words is left, which happens if:
+  - the number is wider than a line
+  - it begins a turn, and only its front fits beside the label
+  - its front was released before the rest was pushed
+  - it's all that's waiting, and has waited `max_wait_ms` with no pause, since the newest word is kept back
 
 ## What's proved
 

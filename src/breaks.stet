@@ -10,7 +10,7 @@ import ./lines {
   LineWidth, caption_capacity, has_clean_break, is_crowded_out, is_indented_line, is_ready,
   is_word_end, line_sizes, top_sizes,
 }
-import ./numbers { is_inside_number }
+import ./numbers { is_inside_number, splits_number }
 
 // A break's cost is the share of a line, in percent, that's worth leaving empty to avoid it.
 table Break     | cost: Int {
@@ -94,6 +94,7 @@ fn allowed_layouts(
   claim every layout in result {
     is_caption(glyphs, layout, line_width, labels)
       and (is_complete or layout.top + layout.bottom < glyphs.size)
+      and keeps_numbers(glyphs, layout, line_width, is_complete, labels)
   }
 
   claim if is_ready(glyphs, line_width, is_complete) { result.size > 0 }
@@ -101,8 +102,13 @@ fn allowed_layouts(
   var layouts = List<Layout>()
   for top in top_sizes(glyphs, line_width, is_complete, indent_for(labels.top(glyphs))) {
     if top > 0 { layouts.push(Layout { top, bottom: 0 }) }
+
+    // A number that the bottom line would split can wait for the next caption.
+    can_end_at_top = top > 0 and not splits_number(glyphs, top)
     indent = indent_for(labels.bottom(glyphs, top))
     for bottom in line_sizes(glyphs[top..], line_width, is_complete, indent) {
+      prove is_inside_number(glyphs[top..], bottom) == is_inside_number(glyphs, top + bottom)
+      if can_end_at_top and splits_number(glyphs, top + bottom) { continue }
       layouts.push(Layout { top, bottom })
     }
   }
@@ -122,6 +128,7 @@ pub fn choose_layout(
   claim if result is some(layout) {
     is_caption(glyphs, layout, line_width, labels)
       and (is_complete or layout.top + layout.bottom < glyphs.size)
+      and keeps_numbers(glyphs, layout, line_width, is_complete, labels)
   }
 
   claim if is_ready(glyphs, line_width, is_complete) { result is not none }
@@ -146,7 +153,8 @@ pub fn choose_layout(
       0
     }
 
-    breaks * line_width + room_cost * unused + uneven_cost * uneven
+    // A number that needs two lines is kept in one caption, whatever that costs.
+    (splits_number(glyphs, end), breaks * line_width + room_cost * unused + uneven_cost * uneven)
   })
 }
 

@@ -4,7 +4,7 @@ import ./glyph {
   Glyph, advance, back_is_no_wider, can_begin_line, columns, front_is_no_wider, spaced,
 }
 import ./labels { Indent, Labels, indent_for }
-import ./numbers { is_inside_number }
+import ./numbers { is_inside_number, splits_number }
 import ./runs { can_be_laid_out, run_fits }
 
 // Broadcast lines have 32 to 42 columns. There's a limit because the time to choose a caption's
@@ -72,8 +72,9 @@ pub spec fn is_ready(glyphs: [Glyph], line_width: Int, is_complete: Bool) -> Boo
 }
 
 // Returns the sizes that a line at the front of `glyphs` may have, smallest first. It only splits a
-// word that's wider than a line, and never beside a label. Unless the text `is_complete`, its last
-// word is kept back, since closing punctuation may still follow it.
+// number if there's no other break between words, and a word if it's wider than a line and isn't
+// beside a label. Unless the text `is_complete`, its last word is kept back, since closing
+// punctuation may still follow it.
 pub fn line_sizes(
   glyphs: [Glyph],
   line_width: LineWidth,
@@ -92,20 +93,42 @@ pub fn line_sizes(
     result.last() == glyphs.size
   }
 
+  claim if has_clean_break(glyphs, line_width, is_complete, indent) {
+    result.size > 0 and every size in result { not is_inside_number(glyphs, size) }
+  }
+
   room = line_width - indent
-  var between_words = List<Size>(), inside_word = List<Size>(), used = 0
+  var between_words = List<Size>(), inside_number = List<Size>(), inside_word = List<Size>()
+  var used = 0
   for at, glyph in glyphs {
     invariant used == columns(spaced(glyphs[..at])) and (at == 0 or used <= room)
 
-    invariant if between_words.is_empty() and inside_word.is_empty() {
+    invariant if between_words.is_empty() and inside_number.is_empty() and inside_word.is_empty() {
       every done in 1..at { not can_begin_line(glyphs[done]) }
     }
 
-    invariant if between_words.is_empty() { not has_finished_word(glyphs[..at]) }
+    invariant if between_words.is_empty() and inside_number.is_empty() {
+      not has_finished_word(glyphs[..at])
+    }
+
+    invariant every size in between_words { not is_inside_number(glyphs, size) }
+    invariant if between_words.is_empty() {
+      every done in 1..at {
+        not can_begin_line(glyphs[done])
+          or not is_word_end(glyphs, done)
+          or is_inside_number(glyphs, done)
+      }
+    }
 
     if at > 0 and not glyph.is_attached() {
       if glyph.source.speaker != glyphs[0].source.speaker { return between_words + [at] }
-      if glyphs[at - 1].ends_word() { between_words.push(at) } else { inside_word.push(at) }
+      if not glyphs[at - 1].ends_word() {
+        inside_word.push(at)
+      } else if splits_number(glyphs, at) {
+        inside_number.push(at)
+      } else {
+        between_words.push(at)
+      }
     }
 
     used += advance(glyphs, at)
@@ -117,12 +140,13 @@ pub fn line_sizes(
         front_is_no_wider(glyphs[..size], at + 1)
       }
 
-      return if between_words.is_empty() and indent == 0 { inside_word } else { between_words }
+      if not between_words.is_empty() { return between_words }
+      return if inside_number.is_empty() and indent == 0 { inside_word } else { inside_number }
     }
   }
 
   if is_complete and not glyphs.is_empty() { between_words.push(glyphs.size) }
-  between_words
+  if between_words.is_empty() { inside_number } else { between_words }
 }
 
 // The same for a top line, which a label takes alone if the first word doesn't fit beside it.
@@ -143,6 +167,10 @@ pub fn top_sizes(
   claim if is_ready(glyphs, line_width, is_complete)
       or is_complete and is_line(glyphs, glyphs.size, line_width) {
     result.size > 0
+  }
+
+  claim if has_clean_break(glyphs, line_width, is_complete, indent) {
+    every size in result { size > 0 and not is_inside_number(glyphs, size) }
   }
 
   if indent > 0 and line_sizes(glyphs, line_width, true, indent).is_empty() { return [0] }
