@@ -1,0 +1,29 @@
+// Checks whether a straight quote opens or closes.
+
+import /pacer { Settings }
+import /src/language { Language }
+import ./feeds { captions }
+import ./stage { Stage }
+
+test "a quotation that begins with an ellipsis stays with its speaker" {
+  var stage = Stage()
+  stage.say(0, 1, "Ready?")
+  stage.say(100, 2, `"... and then we left."`)
+  expect stage.shown() == [`>> Ready? / >> "... and then we left."`]
+  expect stage.times() == [(1100, 3434)]
+}
+
+test "a quoted sign, ellipsis or mark is shown as typed" {
+  typed = each(`Type the "%" sign.`, `He said "... and`, "the '?' key")
+  expect captions([typed], :english) == [typed]
+  expect captions([`le signe "$" ici`], :french) == [`le signe "$" ici`]
+}
+
+test "a quote that's typed against other punctuation closes" {
+  marks = each(`".`, `"?`, `"..`, `".'`, `"?…`, `")%`, `.""`, `?"...`)
+  expect captions([`He said "no`, marks], :english) == ["He said \"no{marks}"]
+}
+
+test "the same quote doesn't count if it comes after a space" {
+  expect captions(["no", "\"?{each(" ", "\u{a0}")}\""], :english) == [`no"?"`]
+}
