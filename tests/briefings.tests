@@ -34,6 +34,7 @@ table Sample | typed: Str                 | language: Language | shown: Str {
   inner_end  | "!’"                       | :french            | "~!’"
   straight   | `"no"`                     | :french            | `"no"`
   lone_quote | `"`                        | :english           | `~"`
+  quoted     | `"%"`                      | :french            | `"%"`
   guillemet  | "»"                        | :english           | "~_»"
   dashed     | "»—"                       | :french            | "~_»—"
   resumed    | "»—dit"                    | :french            | "~_»—dit"
@@ -258,8 +259,9 @@ fn Model.label(self, letters: [Letter], previous_speaker: Int?) -> Text {
     ..letters.find_where(letter => letter.cell.is_mark or letter.cell.speaker != first.speaker)
       else letters.size
   ]
-  first_word =
-    own.first_where(letter => letter.cell.sample is not :bracket | :quote)?.cell else first
+  first_word = own.first_where(
+    letter => letter.cell.sample is not :bracket | :quote | :quoted
+  )?.cell else first
   language = first_word.sample.language
   names = @names.filter(given => given.speaker == first.speaker)
   chosen =

@@ -27,3 +27,32 @@ test "a quote that's typed against other punctuation closes" {
 test "the same quote doesn't count if it comes after a space" {
   expect captions(["no", "\"?{each(" ", "\u{a0}")}\""], :english) == [`no"?"`]
 }
+
+// Returns each way to begin a quotation with closing marks.
+fn quotations(quote: Str) -> List<Text> {
+  var typed = List<Text>()
+  for mark in ["%", "$", "…", "..."] {
+    for after in ["", "?", "/h", "and", ",and"] { typed.push("{quote}{mark}{after}") }
+  }
+
+  for mark in ["", ".", ",", ";", ":", "?", "!", "…", ")", "]", "»", "”", "’", "'", `"`, "%", "$"] {
+    for after in ["", ".", "s", "—or", "(s)"] { typed.push("{quote}{mark}{quote}{after}") }
+  }
+
+  typed
+}
+
+test "any quotation that begins with a mark is shown as typed, and under its own speaker" {
+  (language, space) = (each(Language.all), each(" ", "\u{a0}"))
+  for quotation in quotations(each(`"`, "'")) {
+    expect captions(["C{space}{quotation} ok"], language) == ["C{space}{quotation} ok"]
+    expect captions(["C", quotation, "ok"], language) == ["C {quotation} ok"]
+    expect captions([space + quotation], language) == [quotation]
+    expect captions(["?{space}{quotation}"], language) == [quotation]
+
+    var stage = Stage(Settings {})
+    stage.say(0, 1, "Ready?")
+    stage.say(0, 2, space + quotation, language)
+    expect stage.shown() == ["Ready? / {quotation}"]
+  }
+}
