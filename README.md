@@ -98,6 +98,7 @@ You can name a speaker at any time. Labels follow names, corrections and removal
 ## Limits
 
 - A lone " always closes, so `He said " hello "` shows as `He said" hello"`. To open a quotation, type it against its word. The same goes for a lone '.
+- After a space or at the front of a push, a straight quote also opens if it's typed against a sign or an ellipsis, or comes again before the next space, as in `"%`, `"...` and `'?'`. So a closing one has to be pushed with its word if an ellipsis follows it: `"no` and then `"...` show as `"no "...`. Before other closing marks it closes, so `the "? key"` shows as `the"? key"`.
 - In French, an apostrophe joins the next word if it follows one of the rules' `eliding_words`. A quotation that ends in one of those looks the same, so `‘vitamine C’ et` shows as `‘vitamine C’et`. Quote it with « » or “ ”.
 - A currency sign never joins a next word that was typed or pushed apart from it, since the text can't say whose sign it is. So English `$ 5` shows as typed, and a line may end on either side of that $. Push `$5` whole.
 - A typed `>>` is an ordinary word. It begins no turn, and doesn't count in `label_bytes`.

@@ -30,6 +30,8 @@ pub spec fn second_word_start(word: [Str], language: Language, styles: Styles) -
 
   next = word.find_where(mark => not is_no_break(mark) and not closes(mark, language, styles))
     else return 0
+  if any at in 0..next { begins_quotation(word, at, language, styles) } { return 0 }
+
   is_opening = opens(word[next], language, styles)
   last = word[..next].find_last_where(
     mark => is_clause_mark(mark, language, styles)
@@ -72,6 +74,7 @@ pub spec fn places_in_grapheme(
 // in "yes". Anything else can, unless it's inside a word and can't be seen.
 pub spec fn can_begin_at(word: [Str], at: Int, language: Language, styles: Styles) -> Bool {
   if not 0 <= at < word.size { return false }
+  if begins_quotation(word, at, language, styles) { return true }
 
   is_first = every before in 0..at {
     is_no_break(word[before]) or opens(word[before], language, styles)
@@ -81,11 +84,29 @@ pub spec fn can_begin_at(word: [Str], at: Int, language: Language, styles: Style
 
   goes_on = any after in at..word.size {
     not is_no_break(word[after]) and not closes(word[after], language, styles)
+      or begins_quotation(word, after, language, styles)
   }
 
   is_first
     and goes_on
     and (opens(word[at], language, styles) or leads_into_word(word, at, language, styles))
+}
+
+// A straight quote opens whatever marks follow it, as in "%", "... and '?'.
+pub spec fn begins_quotation(word: [Str], at: Int, language: Language, styles: Styles) -> Bool {
+  if not 0 <= at < word.size - 1 { return false }
+
+  has_sign = counts_as_sign(word[at + 1], language, styles) or is_currency_sign(word[at + 1])
+  has_ellipsis = word[at + 1] == "…"
+    or at + 3 < word.size and every dot in at + 1..=at + 3 { word[dot] == "." }
+  comes_again = any again in at + 1..word.size {
+    word[again] == word[at] and every between in at + 1..again { not is_no_break(word[between]) }
+  }
+
+  word[at] is `"` | "'"
+    and opens(word[at], language, styles)
+    and (at == 0 or is_no_break(word[at - 1]))
+    and (has_sign or has_ellipsis or comes_again)
 }
 
 // A mark that's between a no-break space and a word, such as the point of .5, is part of that word.
@@ -111,11 +132,12 @@ pub spec fn leads_into_word(word: [Str], at: Int, language: Language, styles: St
 }
 
 // Whatever else the rules say, a mark that its language lists as closing begins no line if it ends
-// a word, stands alone or comes after a letter.
+// a word, stands alone or comes after a letter and begins no quotation.
 pub proof fn closing_marks_stay(word: [Str], at: Int, language: Language, styles: Styles) {
   require 0 <= at < word.size, styles.of(language).closing.has(word[at])
   require at == word.size - 1
-    or any before in word[..at] { can_be_seen(before) and not opens(before, language, styles) }
+    or not begins_quotation(word, at, language, styles)
+      and any before in word[..at] { can_be_seen(before) and not opens(before, language, styles) }
 
   claim not can_begin_at(word, at, language, styles)
 }
@@ -148,6 +170,10 @@ pub spec fn is_alphanumeric(grapheme: Str) -> Bool {
   any character in characters_of(grapheme) {
     unicode.is_letter(character) or unicode.is_digit(character)
   }
+}
+
+pub spec fn is_currency_sign(grapheme: Str) -> Bool {
+  any character in characters_of(grapheme) { unicode.category(character) is :currency_symbol }
 }
 
 spec fn place(character: Char, can_begin: Bool, is_punctuation: Bool) -> [Place] {

@@ -6,8 +6,9 @@ import ./elision { ends_in_elision }
 import ./glyph { Glyph, Role, Source, text_of }
 import ./language { Language, Styles, closes, opens }
 import ./marks {
-  can_be_seen, second_word_start, is_alphanumeric, is_no_break, is_punctuation_at, leads_into_word,
-  places_in_grapheme, places_in_typed, places_in_word, places_in_words, places_of,
+  begins_quotation, can_be_seen, second_word_start, is_alphanumeric, is_currency_sign, is_no_break,
+  is_punctuation_at, leads_into_word, places_in_grapheme, places_in_typed, places_in_word,
+  places_in_words, places_of,
 }
 import ./pushes { all_from }
 import ./words { characters_of, graphemes_of, is_no_break_space, printed, words_of }
@@ -48,6 +49,11 @@ fn missing_space(word: [Str], language: Language, styles: Styles) -> Size {
   next = word.find_where(mark => not is_gap(mark) and not styles.is_closing(mark, language))
     else return 0
   if next == 0 { return 0 }
+  for at in 0..next {
+    invariant every done in 0..at { not begins_quotation(word, done, language, styles) }
+
+    if opens_quotation(word, at, language, styles) { return 0 }
+  }
 
   // Before an opening mark, any mark that only closes will do, unless the word opened as "…$5 does.
   is_opening = styles.is_opening(word[next], language)
@@ -73,9 +79,12 @@ fn spell_word(edit glyphs: List<Glyph>, word: [Str], source: Source, styles: Sty
   language = source.language
 
   var end = word.size
-  while end > 0 and (is_gap(word[end - 1]) or styles.is_closing(word[end - 1], language)) {
+  while end > 0
+      and (is_gap(word[end - 1]) or styles.is_closing(word[end - 1], language))
+      and not opens_quotation(word, end - 1, language, styles) {
     invariant every at in end..word.size {
-      is_no_break(word[at]) or closes(word[at], language, styles)
+      (is_no_break(word[at]) or closes(word[at], language, styles))
+        and not begins_quotation(word, at, language, styles)
     }
 
     end -= 1
@@ -104,6 +113,8 @@ fn spell_word(edit glyphs: List<Glyph>, word: [Str], source: Source, styles: Sty
       (if at == end - 1 { Role.letter } else { :opening }, false, true)
     } else if is_opening {
       (Role.opening, false, styles.is_spaced(grapheme, language))
+    } else if opens_quotation(word, at, language, styles) {
+      (Role.letter, false, false)
     } else if is_in_body {
       is_bound = at > start and (is_unseen(grapheme) or styles.is_closing(grapheme, language))
       (if is_bound { Role.bound } else { :letter }, false, at == end - 1)
@@ -127,6 +138,25 @@ fn spell_word(edit glyphs: List<Glyph>, word: [Str], source: Source, styles: Sty
   }
 }
 
+// A straight quote that follows a space opens if it's typed against a sign or an ellipsis, or comes
+// again before the next space.
+fn opens_quotation(word: [Str], at: Size, language: Language, styles: Styles) -> Bool {
+  require at < word.size
+  claim result == begins_quotation(word, at, language, styles)
+
+  quote = word[at]
+  if quote is not `"` | "'" or not styles.is_opening(quote, language) { return false }
+  if at > 0 and not is_gap(word[at - 1]) { return false }
+
+  rest = word[at + 1..]
+  next = rest.first() else return false
+  styles.is_sign(next, language)
+    or is_currency(next)
+    or next == "…"
+    or rest.size >= 3 and rest[..3].all(mark => mark == ".")
+    or rest.find_where(mark => mark == quote or is_gap(mark)) is some(stop) and rest[stop] == quote
+}
+
 // Inside a word, a mark opens after another mark, as in l’«eau», but not as in élu(e). A currency
 // sign doesn't, since it may end the word, as in U.S.$
 fn opens_after(before: [Glyph], mark: Str, language: Language, styles: Styles) -> Bool {
@@ -148,7 +178,7 @@ fn is_loose_currency(word: [Str], at: Size) -> Bool {
 }
 
 // Says if a closing mark has a space before it. A sign that's typed against a letter doesn't, as in
-// M$.
+// M$, and nor does a mark that's quoted, as in "$".
 fn is_set_off(word: [Str], at: Size, language: Language, styles: Styles) -> Bool {
   require at < word.size
 
@@ -156,6 +186,7 @@ fn is_set_off(word: [Str], at: Size, language: Language, styles: Styles) -> Bool
     and not (at > 0
       and word[at - 1].chars.any(unicode.is_letter)
       and styles.is_sign(word[at], language))
+    and not (at > 0 and opens_quotation(word, at - 1, language, styles))
 }
 
 // Closing marks at `start` belong to this word if they lead straight into a letter or a digit, as
@@ -200,6 +231,8 @@ fn has_letter(grapheme: Str) -> Bool {
 }
 
 fn is_currency(grapheme: Str) -> Bool {
+  claim result == is_currency_sign(grapheme)
+
   grapheme.chars.any(character => unicode.category(character) is :currency_symbol)
 }
 

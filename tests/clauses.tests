@@ -12,7 +12,14 @@ test "a clause mark that's typed against the next word comes out as if it had it
   (language, mark) = (each(Language.all), each(",", ";", ":"))
   before = each("", "\u{a0}", ")", ".", "”", `"`, "'", "%", ",")
   next = each("and", "É", "5", ".5", "…and", "’90s", `"and"`, "(and)", "«et»", "$5")
-  shown = unbroken(["wait", "{before}{mark} {next}"], language)
+
+  // A quote that comes again opens, so the mark is inside a word.
+  shown = if before == `"` and next == `"and"` {
+    "wait {before}{mark}{next}"
+  } else {
+    unbroken(["wait", "{before}{mark} {next}"], language)
+  }
+
   expect unbroken(["wait", "{before}{mark}{next}"], language) == shown
   expect unbroken(["wait {before}{mark}{next}"], language) == shown
 }
