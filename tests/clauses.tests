@@ -3,6 +3,7 @@
 import /pacer { Settings }
 import /src/language { Language }
 import ./feeds { Feed, captions, unbroken }
+import ./stage { Stage }
 
 test "a comma closes the word before it, though a period may begin one" {
   expect captions(["wait", ",and", "add", ".5"], :english) == ["wait, and add .5"]
@@ -61,4 +62,38 @@ test "closing marks that are typed against an opening one come out as if they ha
 test "a straight quote still opens, whatever marks follow it" {
   typed = each(`"$5"`, `"(go)"`, `"…$5"`, "'…(go)'")
   expect unbroken(["said", typed], :english) == "said {typed}"
+}
+
+test "a » that's typed against the next word stays on its own word's line" {
+  var stage = Stage(Settings {})
+  stage.say(0, 1, "Il a dit « faites bouillir", :french)
+  stage.say(0, 1, "»puis il est parti sans un mot.", :french)
+  expect stage.shown() == ["Il a dit « faites bouillir » / puis il est parti sans un mot."]
+  expect stage.times() == [(1000, 4867)]
+}
+
+test "a bracket that's typed against the next word closes the one before" {
+  expect captions(["(at noon )or later"], :english) == ["(at noon) or later"]
+}
+
+test "a ? that's typed against the next word is only left out if it's late" {
+  var feed = Feed()
+  _ = feed.say(0, "Safe")
+  expect not feed.say(500, "?Do not go.").is_punctuation_left_out
+  expect feed.shown() == ["Safe? Do not go."]
+
+  feed = Feed()
+  _ = feed.say(0, "Safe")
+  expect feed.say(1500, "?Do not go.").is_punctuation_left_out
+
+  var stage = Stage(Settings {})
+  stage.say(0, 1, "Safe")
+  stage.say(1500, 1, "?Do not go.")
+  expect stage.shown() == ["Safe", "Do not go."] and stage.times()[1] == (2500, 4000)
+}
+
+test "a period, an ellipsis, an apostrophe, a sign or a mark that also opens begins a word" {
+  typed =
+    each("visit any .ca site", "add .5 mm", "wait ...and go", "the ’90s", "a %s", "a $5", `a "b`)
+  expect captions([typed], each(Language.all)) == [typed]
 }
