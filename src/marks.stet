@@ -157,6 +157,14 @@ pub proof fn clause_marks_stay(word: [Str], at: Int, language: Language, styles:
   claim not can_begin_at(word, at, language, styles)
 }
 
+// Nor does any other punctuation that only closes, except what words such as .ca and ’90s begin with.
+pub proof fn closing_punctuation_stays(word: [Str], at: Int, language: Language, styles: Styles) {
+  require 0 <= at < word.size, word[at] is not "." | "…" | "'" | "’"
+  require closes(word[at], language, styles), not opens(word[at], language, styles)
+  require not counts_as_sign(word[at], language, styles), not is_currency_sign(word[at])
+  claim not can_begin_at(word, at, language, styles)
+}
+
 pub spec fn is_no_break(grapheme: Str) -> Bool {
   every character in characters_of(grapheme) { character is '\u{a0}' | '\u{2007}' | '\u{202f}' }
 }

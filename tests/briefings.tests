@@ -39,6 +39,7 @@ table Sample | typed: Str                 | language: Language | shown: Str {
   dashed     | "»—"                       | :french            | "~_»—"
   resumed    | "»—dit"                    | :french            | "~_»—dit"
   hurried    | ",and"                     | :english           | "~, and"
+  rushed     | "»puis"                    | :french            | "~_» puis"
   dollars    | "$5"                       | :english           | "$5"
   spaced_out | "$ 5"                      | :english           | "$ 5"
   currency   | "$"                        | :english           | "$"

@@ -5,12 +5,15 @@ import /src/language { Language }
 import ./feeds { Feed, captions, unbroken }
 import ./stage { Stage }
 
+// These never begin a word.
+const punctuation: List<Text> = [",", ";", ":", "?", "!", ")", "]", "»", "”"]
+
 test "a comma closes the word before it, though a period may begin one" {
   expect captions(["wait", ",and", "add", ".5"], :english) == ["wait, and add .5"]
 }
 
-test "a clause mark that's typed against the next word comes out as if it had its space" {
-  (language, mark) = (each(Language.all), each(",", ";", ":"))
+test "punctuation that's typed against the next word comes out as if it had its space" {
+  (language, mark) = (each(Language.all), each(punctuation))
   before = each("", "\u{a0}", ")", ".", "”", `"`, "'", "%", ",")
   next = each("and", "É", "5", ".5", "…and", "’90s", `"and"`, "(and)", "«et»", "$5")
 
@@ -25,8 +28,8 @@ test "a clause mark that's typed against the next word comes out as if it had it
   expect unbroken(["wait {before}{mark}{next}"], language) == shown
 }
 
-test "no line begins with a clause mark, whatever is typed around it" {
-  (language, mark, line_width) = (each(Language.all), each(",", ";", ":"), each(5, 8))
+test "no line begins with punctuation, whatever is typed around it" {
+  (language, mark, line_width) = (each(Language.all), each(punctuation), each(5, 8))
   for before in ["", "(", "«", `"`, ".", "—", "a\u{a0}"] {
     for after in ["", "and", "000000000", "—", "\u{a0}and"] {
       var feed = Feed(Settings { line_width })
@@ -36,9 +39,10 @@ test "no line begins with a clause mark, whatever is typed around it" {
   }
 }
 
-test "a late clause mark is left out, and its word is kept" {
+test "late punctuation is left out, and its word is kept" {
   var feed = Feed()
-  expect feed.say(0, "{each(",", ";", ":", "),")}and", each(Language.all)).is_punctuation_left_out
+  typed = "{each("", ")", ".")}{each(punctuation)}and"
+  expect feed.say(0, typed, each(Language.all)).is_punctuation_left_out
   expect feed.shown() == ["and"]
 }
 
