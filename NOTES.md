@@ -34,8 +34,8 @@
 - An apostrophe that's typed against the next word begins that word, as in ’90s, and doesn't elide. So l and then ’eau show as l ’eau.
 - A mark that both opens and closes, such as " or ', closes when it stands alone. To open with it, type it against its word.
 - A straight quote only opens if the rules list it as opening. For that, a no-break space counts as a space, and any currency sign as a sign. The mark straight after it isn't set off, so French ':' shows as typed.
-- Closing marks that lead straight into a letter or a digit, as in .5, begin a word. Before anything else, as in »—dit or $/h, they close the word before them.
-- A mark that ends a clause never begins a word. It closes the word before, along with any closing marks in front of it, and a space parts it from a letter or a digit. So ),and shows as ), and.
+- Periods, an ellipsis, an apostrophe (' or ’), a sign, a currency sign and a mark that also opens begin a word if they lead straight into a letter or a digit, as in .5. Before anything else, as in .—dit or $/h, they close the word before them.
+- Any other closing mark never begins a word, and nor does one that ends a clause. It closes the word before, along with any closing marks in front of it, and a space parts it from a letter or a digit. So ),and shows as ), and, while »—dit gets no space.
 - Marks that close the word before are parted from an opening mark by a space, unless they end an elision. So home and then .“Go” show as home. “Go”.
 - A closing mark joins the word before it, even if it's tagged with another speaker, or its own word was removed. So a new speaker's lone … ends the last speaker's line.
 - Late punctuation is left out up to the first thing that isn't closing punctuation, so a late »—dit shows as —dit.

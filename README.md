@@ -99,6 +99,7 @@ You can name a speaker at any time. Labels follow names, corrections and removal
 
 - A lone " always closes, so `He said " hello "` shows as `He said" hello"`. To open a quotation, type it against its word. The same goes for a lone '.
 - After a space or at the front of a push, a straight quote also opens if it's typed against a sign or an ellipsis, or comes again before the next space, as in `"%`, `"...` and `'?'`. So a closing one has to be pushed with its word if an ellipsis follows it: `"no` and then `"...` show as `"no "...`. Before other closing marks it closes, so `the "? key"` shows as `the"? key"`.
+- Closing punctuation that's typed against the next word closes the word before, so `(at noon )or` shows as `(at noon) or`. But periods, an ellipsis, an apostrophe, a sign and a mark that also opens may begin a word. So `.ca` is a word, and so is a mistyped `.Do`, which can begin a line.
 - In French, an apostrophe joins the next word if it follows one of the rules' `eliding_words`. A quotation that ends in one of those looks the same, so `‘vitamine C’ et` shows as `‘vitamine C’et`. Quote it with « » or “ ”.
 - A currency sign never joins a next word that was typed or pushed apart from it, since the text can't say whose sign it is. So English `$ 5` shows as typed, and a line may end on either side of that $. Push `$5` whole.
 - A typed `>>` is an ordinary word. It begins no turn, and doesn't count in `label_bytes`.
@@ -117,8 +118,8 @@ Lines:
 - Putting a caption on one line keeps the same words, and turns a break between two of them into one space. It's never done to a caption that ends partway through a word.
 - The words of a line have one speaker. A closing mark goes with the waiting word before it, even if that's another speaker's.
 - Labels apart, a mark that your rules list as closing can only begin a line in these three cases. A mark that its own language doesn't list follows the other's rules.
-  - It's typed against the front of a word, as in `.5`, but also `.Do` or `»puis`. This excludes a mark that ends a clause, such as the comma of `,and`.
-  - It's also listed as opening, and begins a word, as in `"yes"`.
+  - It's a period, an ellipsis, an apostrophe or a sign, and is typed against the front of a word, as in `.5`, but also `.Do`. This excludes a mark that your rules say ends a clause.
+  - It's also listed as opening, and begins a word or a quotation, as in `"yes"` or `"%"`.
   - It's a sign that was typed with no waiting word to join.
 
 Times:

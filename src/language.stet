@@ -21,8 +21,8 @@ pub data Rules {
   joining_marks: Text = "",
   // The closing marks that end a sentence, which is the best place for a break.
   sentence_marks: Text = "",
-  // The closing marks that end a clause, which is the next best. They never begin a word, as the
-  // period of .5 does.
+  // The closing marks that end a clause, which is the next best. They never begin a word, even
+  // if they're of a kind that may, as the period of .5 does.
   clause_marks: Text = "",
   // Words that are good to break before, such as conjunctions.
   break_before: Text = "",

@@ -34,7 +34,7 @@ pub spec fn second_word_start(word: [Str], language: Language, styles: Styles) -
 
   is_opening = opens(word[next], language, styles)
   last = word[..next].find_last_where(
-    mark => is_clause_mark(mark, language, styles)
+    mark => never_leads(mark, language, styles)
       or is_opening
         and not opens(word[0], language, styles)
         and not opens(mark, language, styles)
@@ -96,7 +96,6 @@ pub spec fn can_begin_at(word: [Str], at: Int, language: Language, styles: Style
 pub spec fn begins_quotation(word: [Str], at: Int, language: Language, styles: Styles) -> Bool {
   if not 0 <= at < word.size - 1 { return false }
 
-  has_sign = counts_as_sign(word[at + 1], language, styles) or is_currency_sign(word[at + 1])
   has_ellipsis = word[at + 1] == "…"
     or at + 3 < word.size and every dot in at + 1..=at + 3 { word[dot] == "." }
   comes_again = any again in at + 1..word.size {
@@ -106,7 +105,7 @@ pub spec fn begins_quotation(word: [Str], at: Int, language: Language, styles: S
   word[at] is `"` | "'"
     and opens(word[at], language, styles)
     and (at == 0 or is_no_break(word[at - 1]))
-    and (has_sign or has_ellipsis or comes_again)
+    and (is_any_sign(word[at + 1], language, styles) or has_ellipsis or comes_again)
 }
 
 // A mark that's between a no-break space and a word, such as the point of .5, is part of that word.
@@ -120,15 +119,29 @@ pub spec fn is_punctuation_at(word: [Str], at: Int, language: Language, styles: 
       and not begins_word
 }
 
-// There are only closing marks from `at` up to a letter or a digit, and none of them ends a clause.
+// There are only closing marks from `at` up to a letter or a digit, and each of them may begin a
+// word.
 pub spec fn leads_into_word(word: [Str], at: Int, language: Language, styles: Styles) -> Bool {
   at >= 0 and any letter in at..word.size {
     is_alphanumeric(word[letter])
       and not closes(word[letter], language, styles)
       and every mark in at..letter {
-        closes(word[mark], language, styles) and not is_clause_mark(word[mark], language, styles)
+        closes(word[mark], language, styles) and not never_leads(word[mark], language, styles)
       }
   }
+}
+
+// The mark closes the word before it, even if it's typed against the next.
+pub spec fn never_leads(mark: Str, language: Language, styles: Styles) -> Bool {
+  is_clause_mark(mark, language, styles)
+    or mark is not "." | "…" | "'" | "’"
+      and not is_no_break(mark)
+      and not opens(mark, language, styles)
+      and not is_any_sign(mark, language, styles)
+}
+
+pub spec fn is_any_sign(mark: Str, language: Language, styles: Styles) -> Bool {
+  counts_as_sign(mark, language, styles) or is_currency_sign(mark)
 }
 
 // Whatever else the rules say, a mark that its language lists as closing begins no line if it ends
@@ -157,11 +170,12 @@ pub proof fn clause_marks_stay(word: [Str], at: Int, language: Language, styles:
   claim not can_begin_at(word, at, language, styles)
 }
 
-// Nor does any other punctuation that only closes, except what words such as .ca and ’90s begin with.
+// Nor does any other punctuation that only closes, except what words such as .ca and ’90s begin
+// with.
 pub proof fn closing_punctuation_stays(word: [Str], at: Int, language: Language, styles: Styles) {
   require 0 <= at < word.size, word[at] is not "." | "…" | "'" | "’"
   require closes(word[at], language, styles), not opens(word[at], language, styles)
-  require not counts_as_sign(word[at], language, styles), not is_currency_sign(word[at])
+  require not is_any_sign(word[at], language, styles), not is_no_break(word[at])
   claim not can_begin_at(word, at, language, styles)
 }
 

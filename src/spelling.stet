@@ -6,9 +6,9 @@ import ./elision { ends_in_elision }
 import ./glyph { Glyph, Role, Source, text_of }
 import ./language { Language, Styles, closes, opens }
 import ./marks {
-  begins_quotation, can_be_seen, second_word_start, is_alphanumeric, is_currency_sign, is_no_break,
-  is_punctuation_at, leads_into_word, places_in_grapheme, places_in_typed, places_in_word,
-  places_in_words, places_of,
+  begins_quotation, can_be_seen, second_word_start, is_alphanumeric, is_any_sign, is_currency_sign,
+  is_no_break, is_punctuation_at, leads_into_word, never_leads, places_in_grapheme, places_in_typed,
+  places_in_word, places_in_words, places_of,
 }
 import ./pushes { all_from }
 import ./words { characters_of, graphemes_of, is_no_break_space, printed, words_of }
@@ -55,10 +55,11 @@ fn missing_space(word: [Str], language: Language, styles: Styles) -> Size {
     if opens_quotation(word, at, language, styles) { return 0 }
   }
 
-  // Before an opening mark, any mark that only closes will do, unless the word opened as "…$5 does.
+  // Before an opening mark, any mark that doesn't open will do, unless the word opened as "…$5
+  // does.
   is_opening = styles.is_opening(word[next], language)
   last = word[..next].find_last_where(
-    mark => styles.ends_clause(mark, language)
+    mark => only_closes(mark, language, styles)
       or is_opening
         and not styles.is_opening(word[0], language)
         and not styles.is_opening(mark, language)
@@ -150,8 +151,7 @@ fn opens_quotation(word: [Str], at: Size, language: Language, styles: Styles) ->
 
   rest = word[at + 1..]
   next = rest.first() else return false
-  styles.is_sign(next, language)
-    or is_currency(next)
+  is_sign(next, language, styles)
     or next == "…"
     or rest.size >= 3 and rest[..3].all(mark => mark == ".")
     or rest.find_where(mark => mark == quote or is_gap(mark)) is some(stop) and rest[stop] == quote
@@ -190,8 +190,8 @@ fn is_set_off(word: [Str], at: Size, language: Language, styles: Styles) -> Bool
 }
 
 // Closing marks at `start` belong to this word if they lead straight into a letter or a digit, as
-// in .5, and end no clause. Otherwise, as in »—dit, they close the word before, and this one's body
-// comes after them.
+// in .5, and may all begin a word. Otherwise, as in »—dit, they close the word before, and this
+// one's body comes after them.
 fn body_start(word: [Str], start: Size, language: Language, styles: Styles) -> Size {
   require start < word.size
   claim start <= result <= word.size
@@ -203,8 +203,19 @@ fn body_start(word: [Str], start: Size, language: Language, styles: Styles) -> S
   var after = start
   while after < word.size and styles.is_closing(word[after], language) { after += 1 }
 
-  ends_clause = word[start..after].any(mark => styles.ends_clause(mark, language))
-  if after < word.size and has_letter(word[after]) and not ends_clause { start } else { after }
+  must_close = word[start..after].any(mark => only_closes(mark, language, styles))
+  if after < word.size and has_letter(word[after]) and not must_close { start } else { after }
+}
+
+// Says if a closing mark never begins a word. Some may, as in .ca, …and, ’90s, $5 and "yes".
+fn only_closes(mark: Str, language: Language, styles: Styles) -> Bool {
+  claim result == never_leads(mark, language, styles)
+
+  may_lead = mark is "." | "…" | "'" | "’"
+    or is_gap(mark)
+    or is_sign(mark, language, styles)
+    or styles.is_opening(mark, language)
+  styles.ends_clause(mark, language) or not may_lead
 }
 
 fn punctuates(word: [Str], at: Size, language: Language, styles: Styles) -> Bool {
@@ -228,6 +239,12 @@ fn has_letter(grapheme: Str) -> Bool {
   claim result == is_alphanumeric(grapheme)
 
   grapheme.chars.any(character => unicode.is_letter(character) or unicode.is_digit(character))
+}
+
+fn is_sign(mark: Str, language: Language, styles: Styles) -> Bool {
+  claim result == is_any_sign(mark, language, styles)
+
+  styles.is_sign(mark, language) or is_currency(mark)
 }
 
 fn is_currency(grapheme: Str) -> Bool {
