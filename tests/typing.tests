@@ -87,6 +87,11 @@ test "a joiner or a selector is only kept as part of a character that can be see
   expect lines(["👩\u{200d}⚕\u{fe0f}"], :french) == ["👩\u{200d}⚕\u{fe0f}"]
 }
 
+test "a lone ! with a selector or a joiner closes its word" {
+  mark = each("!\u{fe0f}", "!\u{200d}")
+  expect lines(["Go", mark], :english) == ["Go{mark}"]
+}
+
 test "a sign that's shown as an emoji takes two columns" {
   expect lines(["⚠\u{fe0f} Flood"], :english, 7) == ["⚠\u{fe0f}", "Flood"]
   expect lines(["⚠\u{fe0f} Flood"], :english, 8) == ["⚠\u{fe0f} Flood"]
