@@ -92,6 +92,18 @@ test "a lone ! with a selector or a joiner closes its word" {
   expect lines(["Go", mark], :english) == ["Go{mark}"]
 }
 
+test "a closing mark is read as a plain one, whatever invisible characters are part of it" {
+  hidden = each("\u{200c}", "\u{200d}", "\u{fe0e}", "\u{fe0f}", "\u{34f}", "\u{fe0f}\u{200d}")
+  language = each(Language.all)
+  for mark in `.,;:?!…)]»”’'"%$`.chars {
+    for pattern in ["Go _ on", "Go_ on", "Go _on", "_ on", "_on", "Go _?_ on", `Go "___ on`] {
+      shown = lines([pattern.replace("_", "{mark}{hidden}")], language)
+      expect shown.map(line => line.replace(hidden, ""))
+        == lines([pattern.replace("_", "{mark}")], language)
+    }
+  }
+}
+
 test "a sign that's shown as an emoji takes two columns" {
   expect lines(["⚠\u{fe0f} Flood"], :english, 7) == ["⚠\u{fe0f}", "Flood"]
   expect lines(["⚠\u{fe0f} Flood"], :english, 8) == ["⚠\u{fe0f} Flood"]
