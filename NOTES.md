@@ -23,7 +23,7 @@
 
 ## Other rules
 - Text is shown in Unicode's composed form (NFC). Most characters take one column, a combining accent none, and a wide character two. The selector that turns a sign such as ⚠ into an emoji takes one.
-- A character that can't be seen, such as a zero-width space, a soft hyphen or a change of direction, is left out, and text with nothing else is blank. A joiner or a selector is kept if it's part of a visible character, as in an emoji.
+- A character that can't be seen, such as a zero-width space, a soft hyphen or a change of direction, is left out, and text with nothing else is blank. A joiner or a selector is kept if it's part of a visible character, as in an emoji. A closing mark with one is read as the plain mark, unless the rules list it with it. But an apostrophe with one doesn't elide if it's pushed apart from its word.
 - The rules decide the spaces around a mark at either end of a word, whatever was typed, and those come out as plain spaces. So they do for an opening mark that follows another mark, as in l’«eau», unless it's a currency sign, as in U.S.$. Other marks inside a word, as in 10:30, are left alone, and so is a no-break space there, which keeps both sides on one line.
 - A space between a mark and its own word is the mark's, so it doesn't count as typing two words apart. So 20 %/h shows as 20%/h, noon )—or as noon)—or, and dit,( eau as dit,(eau.
 - A sign that's typed against a letter stays against it, as in 5 M$. One that's pushed alone isn't against anything, so in French M and then $ show as M $.

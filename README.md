@@ -100,6 +100,7 @@ You can name a speaker at any time. Labels follow names, corrections and removal
 - A lone " always closes, so `He said " hello "` shows as `He said" hello"`. To open a quotation, type it against its word. The same goes for a lone '.
 - After a space or at the front of a push, a straight quote also opens if it's typed against a sign or an ellipsis, or comes again before the next space, as in `"%`, `"...` and `'?'`. So a closing one has to be pushed with its word if an ellipsis follows it: `"no` and then `"...` show as `"no "...`. Before other closing marks it closes, so `the "? key"` shows as `the"? key"`.
 - Closing punctuation that's typed against the next word closes the word before, so `(at noon )or` shows as `(at noon) or`. But periods, an ellipsis, an apostrophe, a sign and a mark that also opens may begin a word. So `.ca` is a word, and so is a mistyped `.Do`, which can begin a line.
+- A closing mark still closes with an invisible selector or joiner after it, such as U+FE0F. But one with an accent is an ordinary character, and so is an opening mark with either.
 - In French, an apostrophe joins the next word if it follows one of the rules' `eliding_words`. A quotation that ends in one of those looks the same, so `‘vitamine C’ et` shows as `‘vitamine C’et`. Quote it with « » or “ ”.
 - A currency sign never joins a next word that was typed or pushed apart from it, since the text can't say whose sign it is. So English `$ 5` shows as typed, and a line may end on either side of that $. Push `$5` whole.
 - A typed `>>` is an ordinary word. It begins no turn, and doesn't count in `label_bytes`.
@@ -155,7 +156,7 @@ Refusals and errors:
   - a name whose label would be wider than a line in either language
 - No index or sum in this library's code goes out of range, short of 2^56 pushes.
 
-Where spaces go is only tested, and it decides where a word ends. So in these rules a word is what the library takes for one, which isn't always what you typed as one: `the ( key` shows as `the (key`. Likewise, a mark only counts as listed if nothing is combined with it, such as an accent or an invisible joiner.
+Where spaces go is only tested, and it decides where a word ends. So in these rules a word is what the library takes for one, which isn't always what you typed as one: `the ( key` shows as `the (key`. Likewise, a mark is what the library takes for one, and it's only tested that it sees past an invisible selector or joiner.
 
 The proofs are about the Stet source, and calls that return. They take Unicode's composed form, column widths, kinds of character and grapheme boundaries from Stet's unicode package.
 

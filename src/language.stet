@@ -2,7 +2,7 @@
 
 import unicode
 
-import ./words { graphemes_of }
+import ./words { characters_of, graphemes_of, printed }
 
 pub type Language = english | french
 
@@ -172,6 +172,26 @@ spec fn is_listed(mark: Str, style: Style) -> Bool {
   style.opening.has(mark) or style.closing.has(mark) or style.joining.has(mark)
 }
 
+// Returns what the rules know a grapheme as. A closing mark is still that mark with an invisible
+// selector or joiner after it, unless it's listed that way too.
+pub fn Styles.as_listed(self, grapheme: Str) -> Str {
+  claim result == grapheme or printed(characters_of(result)).size > 0
+
+  first = grapheme.chars.first() else return grapheme
+  plain = grapheme.first_bytes(first.utf8_size())
+  is_disguised = plain.size < grapheme.size
+    and plain.chars.any(character => not character.is_space())
+    and grapheme.trim_prefix(plain).chars.all(unicode.is_default_ignorable)
+    and (@english.closing.has(plain) or @french.closing.has(plain))
+    and not @english.lists(grapheme)
+    and not @french.lists(grapheme)
+  if is_disguised { plain } else { grapheme }
+}
+
+fn Style.lists(self, mark: Str) -> Bool {
+  @opening.has(mark) or @closing.has(mark) or @joining.has(mark)
+}
+
 pub fn Styles.is_opening(self, mark: Str, language: Language) -> Bool {
   claim result == opens(mark, language, self)
 
@@ -208,7 +228,7 @@ pub fn Styles.ends_clause(self, mark: Str, language: Language) -> Bool {
 // that language, so a » still stays with its word when a French quotation ends in English.
 fn Styles.for_mark(self, mark: Str, language: Language) -> read Style {
   own = @of(language)
-  if own.opening.has(mark) or own.closing.has(mark) or own.joining.has(mark) { return own }
+  if own.lists(mark) { return own }
   match language {
     :english => @french
     :french => @english

@@ -20,9 +20,13 @@ pub spec fn places_in_words(words: [Text], language: Language, styles: Styles) -
 
 // Text such as ,and or .“Go” counts as two words.
 pub spec fn places_in_typed(word: [Str], language: Language, styles: Styles) -> [Place] {
-  split = second_word_start(word, language, styles)
+  split = second_word_start(listed_forms(word, styles), language, styles)
   places_in_word(word[..split], split, language, styles)
     + places_in_word(word[split..], word.size - split, language, styles)
+}
+
+pub spec fn listed_forms(word: [Str], styles: Styles) -> [Str] {
+  word.map(grapheme => styles.as_listed(grapheme))
 }
 
 pub spec fn second_word_start(word: [Str], language: Language, styles: Styles) -> Int {
@@ -52,8 +56,8 @@ pub spec fn places_in_word(word: [Str], count: Int, language: Language, styles: 
   if not 1 <= count <= word.size { return [] }
   places_in_word(word, count - 1, language, styles) + places_in_grapheme(
     characters_of(word[count - 1]),
-    can_begin_at(word, count - 1, language, styles),
-    is_punctuation_at(word, count - 1, language, styles),
+    can_begin_at(listed_forms(word, styles), count - 1, language, styles),
+    is_punctuation_at(listed_forms(word, styles), count - 1, language, styles),
   )
 }
 

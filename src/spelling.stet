@@ -7,8 +7,8 @@ import ./glyph { Glyph, Role, Source, text_of }
 import ./language { Language, Styles, closes, opens }
 import ./marks {
   begins_quotation, can_be_seen, second_word_start, is_alphanumeric, is_any_sign, is_currency_sign,
-  is_no_break, is_punctuation_at, leads_into_word, never_leads, places_in_grapheme, places_in_typed,
-  places_in_word, places_in_words, places_of,
+  is_no_break, is_punctuation_at, leads_into_word, listed_forms, never_leads, places_in_grapheme,
+  places_in_typed, places_in_word, places_in_words, places_of,
 }
 import ./pushes { all_from }
 import ./words { characters_of, graphemes_of, is_no_break_space, printed, words_of }
@@ -29,16 +29,17 @@ pub fn spell(text: Str, source: Source, styles: Styles) -> List<Glyph> {
   glyphs
 }
 
-fn spell_typed(edit glyphs: List<Glyph>, word: [Str], source: Source, styles: Styles) {
+fn spell_typed(edit glyphs: List<Glyph>, typed: [Str], source: Source, styles: Styles) {
   claim if all_from(old glyphs, source) { all_from(glyphs, source) }
   claim text_of(glyphs)
-    == text_of(old glyphs) + printed(word.flat_map(grapheme => characters_of(grapheme)))
-  claim places_of(glyphs) == places_of(old glyphs) + places_in_typed(word, source.language, styles)
+    == text_of(old glyphs) + printed(typed.flat_map(grapheme => characters_of(grapheme)))
+  claim places_of(glyphs) == places_of(old glyphs) + places_in_typed(typed, source.language, styles)
 
+  word = typed.map(grapheme => styles.as_listed(grapheme))
   split = missing_space(word, source.language, styles)
-  prove word[..split] + word[split..] == word
-  spell_word(edit glyphs, word[..split], source, styles)
-  spell_word(edit glyphs, word[split..], source, styles)
+  prove typed[..split] + typed[split..] == typed
+  spell_word(edit glyphs, typed[..split], word[..split], source, styles)
+  spell_word(edit glyphs, typed[split..], word[split..], source, styles)
 }
 
 // Text such as ,and or .“Go” closes one word and then begins another. Returns where the space
@@ -70,12 +71,14 @@ fn missing_space(word: [Str], language: Language, styles: Styles) -> Size {
 
 // A word is its opening marks, its letters and then its closing marks, any of which may be missing.
 // No-break spaces among the marks are left out, since the rules say how those are spaced.
-fn spell_word(edit glyphs: List<Glyph>, word: [Str], source: Source, styles: Styles) {
+// The rules are applied to `word`, but what's `typed` is shown.
+fn spell_word(edit glyphs: List<Glyph>, typed: [Str], word: [Str], source: Source, styles: Styles) {
+  proved require word == listed_forms(typed, styles)
   claim if all_from(old glyphs, source) { all_from(glyphs, source) }
   claim text_of(glyphs)
-    == text_of(old glyphs) + printed(word.flat_map(grapheme => characters_of(grapheme)))
+    == text_of(old glyphs) + printed(typed.flat_map(grapheme => characters_of(grapheme)))
   claim places_of(glyphs)
-    == places_of(old glyphs) + places_in_word(word, word.size, source.language, styles)
+    == places_of(old glyphs) + places_in_word(typed, typed.size, source.language, styles)
 
   language = source.language
 
@@ -101,9 +104,9 @@ fn spell_word(edit glyphs: List<Glyph>, word: [Str], source: Source, styles: Sty
   body = if start < end { body_start(word, start, language, styles) } else { start }
   for at, grapheme in word {
     invariant text_of(glyphs)
-      == text_of(old glyphs) + printed(word[..at].flat_map(done => characters_of(done)))
+      == text_of(old glyphs) + printed(typed[..at].flat_map(done => characters_of(done)))
     invariant places_of(glyphs)
-      == places_of(old glyphs) + places_in_word(word, at, language, styles)
+      == places_of(old glyphs) + places_in_word(typed, at, language, styles)
 
     is_in_body = body <= at < end
     if is_gap(grapheme) and (not is_in_body or glyphs.last()?.role == :opening) { continue }
@@ -135,7 +138,7 @@ fn spell_word(edit glyphs: List<Glyph>, word: [Str], source: Source, styles: Sty
       follows_letter: at > 0 and has_letter(word[at - 1]),
     }
 
-    add_grapheme(edit glyphs, grapheme, form, source)
+    add_grapheme(edit glyphs, typed[at], form, source)
   }
 }
 

@@ -65,3 +65,10 @@ test "width counts columns and not bytes" {
   expect width(said("Sḵwx̱wú7mesh")) == 11
   expect width(said("日本")) == 4
 }
+
+test "a mark that's listed with a selector follows that listing" {
+  style = Style(Rules { closing_marks: "!!\u{fe0f}", spaced_marks: "!\u{fe0f}" })
+  source = Source { id: 0, speaker: 1, language: :french, spoken_ms: 0, arrived_ms: 0 }
+  expect render(spell("a!\u{fe0f} b !\u{200d}", source, Styles { english: style, french: style }))
+    == "a !\u{fe0f} b!\u{200d}"
+}
