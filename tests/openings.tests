@@ -41,3 +41,71 @@ test "a mark doesn't go to another speaker's word" {
   stage.say(0, 2, "Non", :french)
   expect stage.shown() == ["Il dit« / Non"]
 }
+
+table Front | typed: Str {
+  nothing   | ""
+  space     | "dit "
+  letter    | "dit"
+  digit     | "250"
+  no_break  | "dit\u{a0}"
+  colon     | "dit\u{a0}:\u{202f}"
+  elision   | "de l’"
+  dash      | "interministériel—"
+}
+
+table Mark  | typed: Str {
+  guillemet | "«"
+  bracket   | "("
+  quote     | "“"
+}
+
+table Space | typed: Str {
+  nothing   | ""
+  plain     | " "
+  no_break  | "\u{a0}"
+}
+
+// Its `start` is what no line can split.
+table Quoted | typed: Str                    | start: Str {
+  letter     | "Z"                           | "Z"
+  closed     | "Z »"                         | "Z »"
+  short      | "Zone sûre »"                 | "Z"
+  long       | "Zoogéographiquement-parlant" | "Z"
+}
+
+type Width = Int where 3 <= it <= 34
+
+test "an opening mark is on its word's line if there's room, whatever is typed around it" (
+  front: Front,
+  marks: [(Mark, Space); 3],
+  line_width: Width,
+  has_labels: Bool,
+  language: Language,
+) {
+  for count in 1..=marks.size {
+    opening = marks[..count].map(((mark, space)) => mark.typed + space.typed).join("")
+    for quoted in Quoted.all {
+      typed = "Il {front.typed}{opening}{quoted.typed}"
+      whole = lines(typed, Settings { line_width: 255 }, language)[0]
+      shown = lines(typed, Settings { line_width, has_labels }, language)
+      (before, _) = whole.cut_text(quoted.start)
+
+      var together = Text(quoted.start)
+      for character in reverse before.char_list() {
+        together = "{character}{together}"
+        if character is '«' | '(' | '“' and together.char_count() <= line_width {
+          expect shown.any(line => line.contains(together))
+        }
+      }
+    }
+  }
+}
+
+test "an English $ stays with its amount in a word that's wider than a line" {
+  shown = lines(
+    "infrastructure{each("", "—")}$500—unfortunately",
+    Settings { line_width: each(2..32) },
+    :english,
+  )
+  expect shown.any(line => line.contains("$5"))
+}
