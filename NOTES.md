@@ -40,7 +40,8 @@
 - A closing mark joins the word before it, even if it's tagged with another speaker, or its own word was removed. So a new speaker's lone … ends the last speaker's line.
 - Late punctuation is left out up to the first thing that isn't closing punctuation, so a late »—dit shows as —dit.
 - A call that would leave a letter and its closing marks wider than a line is refused whole.
-- A word that's wider than a line is split, after a hyphen or another mark where that suits, and otherwise between letters. Its closing punctuation stays with its last letter. No hyphen is added, since it could spoil an address.
+- An opening mark that's typed against the word before, or after a no-break space, keeps the spaces that were typed. So déclaré« Faites shows as typed, and counts as one word. If that's wider than a line, along with the rest of any number that it ends in, it's split before the «.
+- A word that's wider than a line is split, before an opening mark or after a hyphen or another mark where that suits, and otherwise between letters. Its closing punctuation stays with its last letter. No hyphen is added, since it could spoil an address.
 - Breaks prefer, in order: a change of speaker or the end of a sentence, the end of a clause, and a change of language or a `break_before` word. They avoid stranding a sentence's last word, and following a `keep_with_next` word. Captions are packed fuller when they're behind.
 - A caption's words and its break are chosen first. Its two lines then become one if they fit with a space between them, counting any label, whatever kind of break it was. The freed line takes no more words, and the reading time counts the new space.
 - An opening mark or an elision is part of the word after it, so a caption that ends between them keeps its break. If no word of that speaker's is waiting after it, the caption may go on one line.

@@ -102,6 +102,7 @@ You can name a speaker at any time. Labels follow names, corrections and removal
 - Closing punctuation that's typed against the next word closes the word before, so `(at noon )or` shows as `(at noon) or`. But periods, an ellipsis, an apostrophe, a sign and a mark that also opens may begin a word. So `.ca` is a word, and so is a mistyped `.Do`, which can begin a line.
 - A closing mark still closes with an invisible selector or joiner after it, such as U+FE0F. But one with an accent is an ordinary character, and so is an opening mark with either.
 - In French, an apostrophe joins the next word if it follows one of the rules' `eliding_words`. A quotation that ends in one of those looks the same, so `‘vitamine C’ et` shows as `‘vitamine C’et`. Quote it with « » or “ ”.
+- An opening mark is on the line where its word starts, even in `déclaré« Faites`, which is spaced as typed. It can still end a line if no word of its speaker's is waiting, or if no line can hold it along with the word's first letter and that letter's closing marks. A straight quote inside a word, as in `said—"go`, may end a line if the word is split.
 - A currency sign never joins a next word that was typed or pushed apart from it, since the text can't say whose sign it is. So English `$ 5` shows as typed, and a line may end on either side of that $. Push `$5` whole.
 - A typed `>>` is an ordinary word. It begins no turn, and doesn't count in `label_bytes`.
 - A number such as 3,5 must be pushed whole. Pushed as `3` and then `,5`, it shows as `3, 5`.

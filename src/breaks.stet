@@ -199,7 +199,8 @@ fn classify(glyphs: [Glyph], at: Size, styles: Styles) -> Break {
   (last, next) = (glyphs[at - 1], glyphs[at])
   if word[0].source.speaker != next.source.speaker { return :sentence }
   if not last.ends_word() {
-    return if unicode.is_punctuation_or_symbol(last.character) { :at_seam } else { :mid_word }
+    is_seam = unicode.is_punctuation_or_symbol(last.character) or next.is_opening_mark
+    return if is_seam { :at_seam } else { :mid_word }
   }
 
   if is_lead_in(word, styles) { return :after_lead_in }

@@ -22,6 +22,8 @@ pub data Glyph {
   wants_space_after: Bool,
   // A closing mark that isn't a sign can be spared if its word is gone, as can a no-break space.
   is_punctuation: Bool,
+  // An opening mark inside a word, as in élu(e), has this too, though its role is a letter's.
+  is_opening_mark: Bool,
   // A joining mark at the end of a word wants a space after it unless that word elides.
   is_joining: Bool,
   // It was typed straight after a letter or a digit, or it's an accent.

@@ -6,6 +6,7 @@ import ./glyph {
 import ./labels { Indent, Labels, indent_for }
 import ./numbers { is_inside_number, splits_number }
 import ./runs { can_be_laid_out, run_fits }
+import ./splits { best_splits }
 
 // Broadcast lines have 32 to 42 columns. There's a limit because the time to choose a caption's
 // breaks grows with the cube of the width.
@@ -141,7 +142,8 @@ pub fn line_sizes(
       }
 
       if not between_words.is_empty() { return between_words }
-      return if inside_number.is_empty() and indent == 0 { inside_word } else { inside_number }
+      if indent > 0 { return inside_number }
+      return best_splits(glyphs, inside_number, inside_word, line_width)
     }
   }
 

@@ -112,6 +112,8 @@ fn spell_word(edit glyphs: List<Glyph>, typed: [Str], word: [Str], source: Sourc
     if is_gap(grapheme) and (not is_in_body or glyphs.last()?.role == :opening) { continue }
 
     is_opening = at < start or is_in_body and opens_after(glyphs, grapheme, language, styles)
+    is_opening_mark = (is_opening or is_in_body and opens_inside(word, at, language, styles))
+      and not is_loose_currency(word, at)
     (role, space_before, wants_space) = if is_opening and is_loose_currency(word, at) {
       // It's a word of its own, unless a no-break space holds it to the next.
       (if at == end - 1 { Role.letter } else { :opening }, false, true)
@@ -119,6 +121,9 @@ fn spell_word(edit glyphs: List<Glyph>, typed: [Str], word: [Str], source: Sourc
       (Role.opening, false, styles.is_spaced(grapheme, language))
     } else if opens_quotation(word, at, language, styles) {
       (Role.letter, false, false)
+    } else if is_opening_mark and at == end - 1 {
+      // As in dit« oui, it belongs to the next word, but is spaced as it was typed.
+      (Role.opening, false, true)
     } else if is_in_body {
       is_bound = at > start and (is_unseen(grapheme) or styles.is_closing(grapheme, language))
       (if is_bound { Role.bound } else { :letter }, false, at == end - 1)
@@ -134,6 +139,7 @@ fn spell_word(edit glyphs: List<Glyph>, typed: [Str], word: [Str], source: Sourc
       space_before,
       space_after: wants_space and not (is_joining and ends_in_elision(glyphs, language, styles)),
       is_punctuation: punctuates(word, at, language, styles),
+      is_opening_mark,
       is_joining,
       follows_letter: at > 0 and has_letter(word[at - 1]),
     }
@@ -160,17 +166,31 @@ fn opens_quotation(word: [Str], at: Size, language: Language, styles: Styles) ->
     or rest.find_where(mark => mark == quote or is_gap(mark)) is some(stop) and rest[stop] == quote
 }
 
-// Inside a word, a mark opens after another mark, as in l’«eau», but not as in élu(e). A currency
-// sign doesn't, since it may end the word, as in U.S.$
+// Inside a word, the rules space an opening mark after another mark, as in l’«eau», but not as in
+// élu(e). They don't space a currency sign, since it may end the word, as in U.S.$
 fn opens_after(before: [Glyph], mark: Str, language: Language, styles: Styles) -> Bool {
   claim if result { can_be_seen(mark) and not closes(mark, language, styles) }
 
   before.last() is some(last)
     and unicode.is_punctuation_or_symbol(last.character)
-    and styles.is_opening(mark, language)
+    and only_opens(mark, language, styles)
+    and not is_currency(mark)
+}
+
+// Says if a mark inside a word belongs to what follows it, however it's spaced.
+fn opens_inside(word: [Str], at: Size, language: Language, styles: Styles) -> Bool {
+  require at < word.size
+
+  not has_letter(word[at])
+    and (only_opens(word[at], language, styles) or opens_quotation(word, at, language, styles))
+}
+
+fn only_opens(mark: Str, language: Language, styles: Styles) -> Bool {
+  claim if result { can_be_seen(mark) and not closes(mark, language, styles) }
+
+  styles.is_opening(mark, language)
     and not styles.is_closing(mark, language)
     and not is_unseen(mark)
-    and not is_currency(mark)
 }
 
 // A currency sign with a space after it may belong to either neighbor, as in 500 $ 30 days.
@@ -268,6 +288,7 @@ data Form {
   space_before: Bool,
   space_after: Bool,
   is_punctuation: Bool,
+  is_opening_mark: Bool,
   is_joining: Bool,
   follows_letter: Bool,
 }
@@ -294,6 +315,7 @@ fn add_grapheme(edit glyphs: List<Glyph>, grapheme: Str, form: Form, source: Sou
       wants_space_before: at == 0 and form.space_before,
       wants_space_after: at == characters.size - 1 and form.space_after,
       is_punctuation: form.is_punctuation,
+      is_opening_mark: form.is_opening_mark,
       is_joining: at == characters.size - 1 and form.is_joining,
       follows_letter: at > 0 or form.follows_letter,
       source,

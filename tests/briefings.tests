@@ -18,6 +18,7 @@ table Sample | typed: Str                 | language: Language | shown: Str {
   accented   | "e\u{301}te\u{301}"        | :french            | "été"
   town       | "Saint-Jean-sur-Richelieu" | :french            | "Saint-Jean-sur-Richelieu"
   quotation  | "«oui»"                    | :french            | "«_oui_»"
+  unspaced   | "dit«"                     | :french            | "dit«_"
   elision    | "l’"                       | :french            | "l’~"
   bracket    | "("                        | :english           | "(~"
   period     | "."                        | :english           | "~."
@@ -107,6 +108,12 @@ data Cell { character: Char, is_mark: Bool, elides: Bool, sample: Sample, speake
 fn Cell.is_spacing(self) -> Bool { " _~^=".chars.has(@character) }
 fn Cell.is_sign(self) -> Bool { @character is '%' | '$' }
 
+fn Cell.is_opening(self) -> Bool {
+  not @is_mark and (`(«‘"`.chars.has(@character) or @character == '$' and @sample is :dollars)
+}
+
+fn Cell.begins_second_word(self) -> Bool { @sample is :unspaced and @character == '«' }
+
 data GivenName { speaker: Int, language: Language, name: Name }
 
 data Model {
@@ -157,6 +164,9 @@ fn letters_of(cells: [Cell]) -> List<Letter> {
       spacing.push_char(cell.character)
       continue
     }
+
+    // A closing mark alone decides the space before it.
+    if cell.is_mark and spacing.starts_with("_ ") { spacing = Text(spacing[1..]) }
 
     is_joined = spacing.has('~') or spacing.has('=') or spacing == ""
     gap = if spacing.has('_') { "_" } else if is_joined { "" } else { " " }
@@ -260,9 +270,7 @@ fn Model.label(self, letters: [Letter], previous_speaker: Int?) -> Text {
     ..letters.find_where(letter => letter.cell.is_mark or letter.cell.speaker != first.speaker)
       else letters.size
   ]
-  first_word = own.first_where(
-    letter => letter.cell.sample is not :bracket | :quote | :quoted
-  )?.cell else first
+  first_word = own.first_where(letter => not letter.cell.is_opening())?.cell else first
   language = first_word.sample.language
   names = @names.filter(given => given.speaker == first.speaker)
   chosen =
@@ -270,10 +278,21 @@ fn Model.label(self, letters: [Letter], previous_speaker: Int?) -> Text {
   ">> {chosen.name.shown}{if language is :french { " :" } else { ":" }}"
 }
 
+// The line would end with an opening mark that has room on a line with the start of its word.
+fn Model.strands_mark(self, letters: [Letter], count: Int) -> Bool {
+  if not letters[count - 1].cell.is_opening() { return false }
+
+  var end = count
+  while letters.get(end)?.cell.is_opening() == true { end += 1 }
+  if end < letters.size { end += 1 }
+  while letters.get(end)?.cell.is_mark == true { end += 1 }
+  text_of(letters[count - 1..end]).char_count() <= @settings.line_width
+}
+
 // Returns the most letters that the first line could take.
 fn Model.fullest_line(self, letters: [Letter], label: Str = "") -> Int {
   room = @settings.line_width - if label == "" { 0 } else { label.char_count() + 1 }
-  var whole_words = 0, split_number = 0, split_word = 0
+  var whole_words = 0, before_mark = 0, split_number = 0, split_word = 0
   for count in 1..=letters.size {
     if changes_speaker(letters, count - 1) { break }
     if text_of(letters[..count]).char_count() > room { break }
@@ -281,12 +300,14 @@ fn Model.fullest_line(self, letters: [Letter], label: Str = "") -> Int {
       split_number = count
     } else if ends_word(letters, count) {
       whole_words = count
-    } else if not letters[count].cell.is_mark {
+    } else if not letters[count].cell.is_mark and not @strands_mark(letters, count) {
       split_word = count
+      if letters[count].cell.begins_second_word() { before_mark = count }
     }
   }
 
   if whole_words > 0 { return whole_words }
+  if before_mark > 0 and label == "" { return before_mark }
   if split_number > 0 or label != "" { split_number } else { split_word }
 }
 
@@ -347,9 +368,15 @@ fn Model.check_words(edit self, text: Str, line_speaker: Int) {
 
     if next.gap != " " and next.cell.speaker == line_speaker {
       // A word is only split if it began the line, and still didn't fit.
-      word_end = letters[1..].find_where(each => each.gap == " ") else letters.size - 1
-      expect count <= word_end
-        and text_of(letters[..word_end + 1]).char_count() > @settings.line_width
+      // The two words of dit« 1 are also parted if the rest of the number didn't.
+      var word_end = 1
+      while letters.get(word_end) is some(each)
+          and (each.gap != " "
+            or next.cell.begins_second_word() and splits_number(letters, word_end)) {
+        word_end += 1
+      }
+
+      expect count < word_end and text_of(letters[..word_end]).char_count() > @settings.line_width
     }
   }
 

@@ -86,6 +86,12 @@ test "an opening mark is on its word's line if there's room, whatever is typed a
     opening = marks[..count].map(((mark, space)) => mark.typed + space.typed).join("")
     for quoted in Quoted.all {
       typed = "Il {front.typed}{opening}{quoted.typed}"
+      if front is :colon and line_width == 3 {
+        // The colon and its two spaces have to be on the line of the letter before them.
+        expect lines(typed, Settings { line_width, has_labels }, language) fails :too_wide
+        continue
+      }
+
       whole = lines(typed, Settings { line_width: 255 }, language)[0]
       shown = lines(typed, Settings { line_width, has_labels }, language)
       (before, _) = whole.cut_text(quoted.start)
