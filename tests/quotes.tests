@@ -56,3 +56,12 @@ test "any quotation that begins with a mark is shown as typed, and under its own
     expect stage.shown() == ["Ready? / {quotation}"]
   }
 }
+
+test "the limits that README.md gives" {
+  expect captions([`"no`, `"...`], :english) == [`"no "...`]
+  expect captions([`the "? key"`], :english) == [`the"? key"`]
+}
+
+test "a quote closes along with punctuation that's typed against the next word" {
+  expect captions([`Is it "safe`, `"?Do not go.`], :english) == [`Is it "safe"? Do not go.`]
+}

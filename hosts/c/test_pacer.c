@@ -187,6 +187,8 @@ static void expect_backlog_drains(int64_t line_width, const char *text, size_t t
 static void test_the_largest_inputs(void) {
   expect_backlog_drains(32, "briefing", 250000);  // About a day of speech.
   expect_backlog_drains(255, "a", 5000);          // The most ways to break a caption.
+  expect_backlog_drains(32, "000", 50000);        // One number, with no clean break.
+  expect_backlog_drains(255, "(", 2000);          // Opening marks that never reach a word.
 
   enum { HUGE_SIZE = 200000 };
   static char huge_word[HUGE_SIZE + 1];
