@@ -1,7 +1,8 @@
 # Notes
 
 ## Open questions
-- **Should two speakers' short lines be put on one?** They aren't, so Ready? and another speaker's Yes. still take a line each. The request for one line makes no exception for them, but SPEC.md and rule 4 say that a change of speaker starts a new line.
+- **Does the quote of "?Do open or close?** It closes along with the ?, as it does in ",and. That's right for Is it "safe and then "?Do not go. But a quotation that begins with such a mark, as in said "!go now", shows as said"! go now".
+- **Should a mark be spaced by its own rule straight after a bracket or a «?** It is, so French (%) shows as ( %), and « … et as «… et. Only a straight quote is excepted.
 
 ## Rules that must always hold
 1. Two captions are never on screen at once.
@@ -47,7 +48,7 @@
 - An opening mark or an elision is part of the word after it, so a caption that ends between them keeps its break. If no word of that speaker's is waiting after it, the caption may go on one line.
 - A number's digits may be of any script, and its parts may have different language tags. One that has to be broken begins a caption, and is kept in that one if it can be. A caption is full once the next number won't fit in it whole.
 - The rules' words match in either case, but a title that's listed with a capital, such as MM., only matches as listed or all in capitals. So 50 mm. ends a sentence.
-- Two speakers may share a caption, a line each.
+- Two speakers may share a caption, a line each. Their lines are never put on one, however short they are.
 - A label counts as part of its line when breaks are chosen. One that's alone on a line has its turn's speaker.
 - A name has to fit in both languages, even if the speaker has a name of their own in the other. So taking a name away is never refused.
 - If an opening mark is tagged differently from its word, the word's language chooses the name, so a French « and then an English Yes get the English label. A mark with no word of its speaker's after it goes by its own tag.

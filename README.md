@@ -119,8 +119,9 @@ Lines:
 - One speaker's caption is on one line if it fits there, unless it ends partway through a word.
 - Putting a caption on one line keeps the same words, and turns a break between two of them into one space. It's never done to a caption that ends partway through a word.
 - The words of a line have one speaker. A closing mark goes with the waiting word before it, even if that's another speaker's.
+- No line or caption ends between a waiting number's thousands if the caption's top line could end at another break between words. That break has to fit beside any label, and to keep the newest word back until a pause. Nor does a bottom line end there if it has such a break of its own.
 - Labels apart, a mark that your rules list as closing can only begin a line in these three cases. A mark that its own language doesn't list follows the other's rules.
-  - It's a period, an ellipsis, an apostrophe or a sign, and is typed against the front of a word, as in `.5`, but also `.Do`. This excludes a mark that your rules say ends a clause.
+  - It's a period, an ellipsis, an apostrophe, a listed sign or a currency sign, and is typed against the front of a word, as in `.5`, but also `.Do`. This excludes a mark that your rules say ends a clause.
   - It's also listed as opening, and begins a word or a quotation, as in `"yes"` or `"%"`.
   - It's a sign that was typed with no waiting word to join.
 
@@ -165,7 +166,9 @@ out/pacer.h lists the claims behind these. It puts the two `every method` claims
 
 ## What's only tested
 
-- Where spaces go, which includes keeping two words apart and joining just a listed elision such as l’ to the next. So is the spacing of money, and that an opening mark stays with its word.
+- Where spaces go, which includes keeping two words apart and joining just a listed elision such as l’ to the next. So is the spacing of money, and that no currency sign joins a word that was typed apart from it.
+- That an opening mark, or a straight quote that opens, stays with its word.
+- That a number that has to be broken is kept in one caption if it can be.
 - The space before a label's colon, and how a name is composed and tidied, which includes what counts as blank.
 - Which invisible characters are left out, and that a line with emoji is no wider than the sum of its characters, which is what the proof limits.
 - That a word is only split if it's wider than a line, and the choice among allowed breaks.
