@@ -103,6 +103,17 @@ pub fn line_sizes(
   var used = 0
   for at, glyph in glyphs {
     invariant used == columns(spaced(glyphs[..at])) and (at == 0 or used <= room)
+    invariant every size in inside_word { size < at and is_line(glyphs, size, room) }
+    invariant every size in inside_number {
+      size < at and is_line(glyphs, size, room) and is_word_end(glyphs, size)
+    }
+
+    invariant every size in between_words {
+      size < at
+        and is_line(glyphs, size, room)
+        and is_word_end(glyphs, size)
+        and not is_inside_number(glyphs, size)
+    }
 
     invariant if between_words.is_empty() and inside_number.is_empty() and inside_word.is_empty() {
       every done in 1..at { not can_begin_line(glyphs[done]) }
@@ -112,7 +123,6 @@ pub fn line_sizes(
       not has_finished_word(glyphs[..at])
     }
 
-    invariant every size in between_words { not is_inside_number(glyphs, size) }
     invariant if between_words.is_empty() {
       every done in 1..at {
         not can_begin_line(glyphs[done])
