@@ -24,7 +24,7 @@
 
 ## Other rules
 - Text is shown in Unicode's composed form (NFC). Most characters take one column, a combining accent none, and a wide character two. The selector that turns a sign such as ⚠ into an emoji takes one.
-- A character that can't be seen, such as a zero-width space, a soft hyphen or a change of direction, is left out, and text with nothing else is blank. A joiner or a selector is kept if it's part of a visible character, as in an emoji. A closing mark with one is read as the plain mark, unless the rules list it with it. But an apostrophe with one doesn't elide if it's pushed apart from its word.
+- A character that can't be seen, such as a zero-width space, a soft hyphen or a change of direction, is left out, and text with nothing else is blank. A joiner or a selector is kept if it's part of a visible character, as in an emoji. A closing mark with one is read as the plain mark, unless the rules list that very form. But an apostrophe with one doesn't elide if it's pushed apart from its word.
 - The rules decide the spaces around a mark at either end of a word, whatever was typed, and those come out as plain spaces. So they do for an opening mark that follows another mark, as in l’«eau», unless it's a currency sign, as in U.S.$. Other marks inside a word, as in 10:30, are left alone, and so is a no-break space there, which keeps both sides on one line.
 - A space between a mark and its own word is the mark's, so it doesn't count as typing two words apart. So 20 %/h shows as 20%/h, noon )—or as noon)—or, and dit,( eau as dit,(eau.
 - A sign that's typed against a letter stays against it, as in 5 M$. One that's pushed alone isn't against anything, so in French M and then $ show as M $.
@@ -41,7 +41,7 @@
 - A closing mark joins the word before it, even if it's tagged with another speaker, or its own word was removed. So a new speaker's lone … ends the last speaker's line.
 - Late punctuation is left out up to the first thing that isn't closing punctuation, so a late »—dit shows as —dit.
 - A call that would leave a letter and its closing marks wider than a line is refused whole.
-- An opening mark that's typed against the word before, or after a no-break space, keeps the spaces that were typed. So déclaré« Faites shows as typed, and counts as one word. If that's wider than a line, along with the rest of any number that it ends in, it's split before the «.
+- An opening mark that's typed straight after a word's last letter or digit, or after a no-break space, keeps the spaces that were typed. So déclaré« Faites shows as typed, and counts as one word. If that's wider than a line, along with the rest of any number that it ends in, it's split before the «.
 - A word that's wider than a line is split, before an opening mark or after a hyphen or another mark where that suits, and otherwise between letters. Its closing punctuation stays with its last letter. No hyphen is added, since it could spoil an address.
 - Breaks prefer, in order: a change of speaker or the end of a sentence, the end of a clause, and a change of language or a `break_before` word. They avoid stranding a sentence's last word, and following a `keep_with_next` word. Captions are packed fuller when they're behind.
 - A caption's words and its break are chosen first. Its two lines then become one if they fit with a space between them, counting any label, whatever kind of break it was. The freed line takes no more words, and the reading time counts the new space.

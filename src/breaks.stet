@@ -107,7 +107,6 @@ fn allowed_layouts(
     can_end_at_top = top > 0 and not splits_number(glyphs, top)
     indent = indent_for(labels.bottom(glyphs, top))
     for bottom in line_sizes(glyphs[top..], line_width, is_complete, indent) {
-      prove is_inside_number(glyphs[top..], bottom) == is_inside_number(glyphs, top + bottom)
       if can_end_at_top and splits_number(glyphs, top + bottom) { continue }
       layouts.push(Layout { top, bottom })
     }

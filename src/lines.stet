@@ -103,6 +103,8 @@ pub fn line_sizes(
   var used = 0
   for at, glyph in glyphs {
     invariant used == columns(spaced(glyphs[..at])) and (at == 0 or used <= room)
+
+    // Every size that's listed makes a line. The lists differ in where it ends.
     invariant every size in inside_word { size < at and is_line(glyphs, size, room) }
     invariant every size in inside_number {
       size < at and is_line(glyphs, size, room) and is_word_end(glyphs, size)
