@@ -1,63 +1,65 @@
 # Notes
 
-## Open questions
-- **Does the quote of "?Do open or close?** It closes along with the ?, as it does in ",and. That's right for Is it "safe and then "?Do not go. But a quotation that begins with such a mark, as in said "!go now", shows as said"! go now".
-- **Should a mark be spaced by its own rule straight after a bracket or a «?** It is, so French (%) shows as ( %), and « … et as «… et. Only a straight quote is excepted.
-
 ## Rules that must always hold
 1. Two captions are never on screen at once.
 2. A caption has one or two lines, and no line is wider than the line width, counting its label.
-3. Every word that was accepted is shown, once and in order, however far behind the captions are.
+3. Every word and sign that was accepted is shown, once and in order, whatever the delay, the labels or the number of lines. Only closing punctuation with no waiting word is left out, and the caller is always told.
 4. A change of speaker starts a new line.
 5. Closing punctuation is on the same line as the end of its word.
 6. A correction never changes a caption that has been released.
 7. A caption stays up long enough to read. Catching up may shorten that, but never below the minimum.
-8. However late a closing mark comes, every word and sign pushed with it is shown, once and in order. Only punctuation with no waiting word is left out, and the caller is always told.
-9. Two words typed apart are never run together, unless the first is a listed elision.
-10. No text or language tag in a push, a correction or a name stops the calling program.
-11. With labels on, every turn begins with its own speaker's label, in the same caption as the start of its first word, and no label is shown anywhere else.
-12. Labels never cause a word to be lost, repeated, reordered or left waiting forever.
-13. One speaker's caption that fits on one line is shown on one line, unless it ends partway through a word.
-14. Putting a caption on one line never loses a word, or runs two words together.
-15. A currency sign is never run into a next word that was typed apart from it.
-16. A waiting number is never broken between its thousands where another break between words would do.
+8. A word is never run into a next one that was typed apart from it, unless it's a listed elision. A currency sign never is, whatever the rules list.
+9. No text or language tag in a push, a correction or a name stops the calling program.
+10. With labels on, every turn begins with its own speaker's label, in the same caption as the start of its first word, and no label is shown anywhere else.
+11. One speaker's caption that fits on one line is shown on one line, unless it ends partway through a word.
+12. A waiting number is never broken between its thousands where another break between words would do.
 
 ## Other rules
-- Text is shown in Unicode's composed form (NFC). Most characters take one column, a combining accent none, and a wide character two. The selector that turns a sign such as ⚠ into an emoji takes one.
-- A character that can't be seen, such as a zero-width space, a soft hyphen or a change of direction, is left out, and text with nothing else is blank. A joiner or a selector is kept if it's part of a visible character, as in an emoji. A closing mark with one is read as the plain mark, unless the rules list that very form. But an apostrophe with one doesn't elide if it's pushed apart from its word.
+
+### Characters
+- Most characters take one column, a combining accent none, and a wide character two. The selector that turns a sign such as ⚠ into an emoji takes one.
+- A character that can't be seen, such as a zero-width space, a soft hyphen or a change of direction, is left out, and text with nothing else is blank. A joiner or a selector is kept if it's part of a visible character, as in an emoji.
+- A closing mark with a joiner or a selector is read as the plain mark, unless the rules list that very form. But an apostrophe with one doesn't elide if it's pushed apart from its word.
+
+### Spacing
+- A mark follows the rules of its own language tag. If only the other language lists it, it follows that one's, except that it never joins the next word.
 - The rules decide the spaces around a mark at either end of a word, whatever was typed, and those come out as plain spaces. So they do for an opening mark that follows another mark, as in l’«eau», unless it's a currency sign, as in U.S.$. Other marks inside a word, as in 10:30, are left alone, and so is a no-break space there, which keeps both sides on one line.
 - A space between a mark and its own word is the mark's, so it doesn't count as typing two words apart. So 20 %/h shows as 20%/h, noon )—or as noon)—or, and dit,( eau as dit,(eau.
+- An opening mark that's typed straight after a word's last letter or digit, or after a no-break space, keeps the spaces that were typed. So déclaré« Faites shows as typed, and counts as one word. If that's wider than a line, along with the rest of any number that it ends in, it's split before the «.
 - A sign that's typed against a letter stays against it, as in 5 M$. One that's pushed alone isn't against anything, so in French M and then $ show as M $.
-- A currency sign is any character that Unicode calls one. It never joins as an elision does, even if the rules list it as joining. If it's listed as opening and begins a word, a no-break space after it shows as a plain one, and still keeps both sides on one line.
-- A mark follows the rules of its own language tag. If only the other language lists it, it follows that one's, except that it never joins the next word.
-- A joining mark joins the next word if the whole run of letters before it is waiting, and is listed by the mark's own language. That's settled when the mark is typed, and again if the push before it is corrected or removed.
-- A digit is part of that run of letters, so ‘3D’ et shows as typed.
+- A currency sign is any character that Unicode calls one. If it's listed as opening and begins a word, a no-break space after it shows as a plain one, and still keeps both sides on one line.
+
+### Elisions
+- A joining mark joins the next word if the whole run of letters and digits before it is waiting, and is listed by the mark's own language. So ‘3D’ et shows as typed. That's settled when the mark is typed, and again if the push before it is corrected or removed.
 - An apostrophe that's typed against the next word begins that word, as in ’90s, and doesn't elide. So l and then ’eau show as l ’eau.
-- A mark that both opens and closes, such as " or ', closes when it stands alone. To open with it, type it against its word.
+
+### Which word a mark belongs to
+- A mark that both opens and closes, such as " or ', closes when it stands alone.
 - A straight quote only opens if the rules list it as opening. For that, a no-break space counts as a space, and any currency sign as a sign. The mark straight after it isn't set off, so French ':' shows as typed.
 - Periods, an ellipsis, an apostrophe (' or ’), a sign, a currency sign and a mark that also opens begin a word if they lead straight into a letter or a digit, as in .5. Before anything else, as in .—dit or $/h, they close the word before them.
 - Any other closing mark never begins a word, and nor does one that ends a clause. It closes the word before, along with any closing marks in front of it, and a space parts it from a letter or a digit. So ),and shows as ), and, while »—dit gets no space.
 - Marks that close the word before are parted from an opening mark by a space, unless they end an elision. So home and then .“Go” show as home. “Go”.
 - A closing mark joins the word before it, even if it's tagged with another speaker, or its own word was removed. So a new speaker's lone … ends the last speaker's line.
 - Late punctuation is left out up to the first thing that isn't closing punctuation, so a late »—dit shows as —dit.
-- A call that would leave a letter and its closing marks wider than a line is refused whole.
-- An opening mark that's typed straight after a word's last letter or digit, or after a no-break space, keeps the spaces that were typed. So déclaré« Faites shows as typed, and counts as one word. If that's wider than a line, along with the rest of any number that it ends in, it's split before the «.
-- A word that's wider than a line is split, before an opening mark or after a hyphen or another mark where that suits, and otherwise between letters. Its closing punctuation stays with its last letter. No hyphen is added, since it could spoil an address.
+
+### Breaks
 - Breaks prefer, in order: a change of speaker or the end of a sentence, the end of a clause, and a change of language or a `break_before` word. They avoid stranding a sentence's last word, and following a `keep_with_next` word. Captions are packed fuller when they're behind.
-- A caption's words and its break are chosen first. Its two lines then become one if they fit with a space between them, counting any label, whatever kind of break it was. The freed line takes no more words, and the reading time counts the new space.
+- The rules' words match in either case, so mme matches Mme. Only a title that's listed with a period needs its capital: MM. matches as listed or all in capitals, so 50 mm. ends a sentence.
+- A word that's wider than a line is split, before an opening mark or after a hyphen or another mark where that suits, and otherwise between letters. No hyphen is added, since it could spoil an address.
 - An opening mark or an elision is part of the word after it, so a caption that ends between them keeps its break. If no word of that speaker's is waiting after it, the caption may go on one line.
 - A number's digits may be of any script, and its parts may have different language tags. One that has to be broken begins a caption, and is kept in that one if it can be. A caption is full once the next number won't fit in it whole.
-- The rules' words match in either case, but a title that's listed with a capital, such as MM., only matches as listed or all in capitals. So 50 mm. ends a sentence.
-- Two speakers may share a caption, a line each. Their lines are never put on one, however short they are.
+
+### Labels
 - A label counts as part of its line when breaks are chosen. One that's alone on a line has its turn's speaker.
-- A name has to fit in both languages, even if the speaker has a name of their own in the other. So taking a name away is never refused.
+- A name has to fit in both languages, even if the speaker has a name of their own in the other. A blank name is never refused as too wide, or because there's no name to take away.
+- A no-break space in a name is white space like any other.
 - If an opening mark is tagged differently from its word, the word's language chooses the name, so a French « and then an English Yes get the English label. A mark with no word of its speaker's after it goes by its own tag.
 - A turn begins in the middle of a word that's wider than a line if the caption is late enough, as every caption is when `turn_gap_ms` is 0. The rest of the word then counts as the turn's first word.
 - A label's colon is spaced as a pushed one would be, so the rules have to list it as closing and as spaced.
-- A no-break space in a name is white space like any other. A blank name is never refused as too wide, or because there's no name to take away.
 - `turn_gap_ms` has to be in range even with labels off.
+
+### Timing
 - The newest word waits for the next word or a pause, even past `max_wait_ms`, though the front of one that's wider than a line may go sooner. After a pause it's shown even if it's an opening mark or an elision such as l’.
 - Words are shown in the order pushed, whatever their times. A word timed later than now is refused.
-- A correction keeps its word's time and how long it has waited. It or a removal restarts the pause from the last push or poll. A removed id can't be corrected.
-- A caption is only shortened when another is ready to follow it. That one is judged with the label that it would have if it followed at once.
-- Nothing limits the backlog. If speech outruns even the minimum display time, the delay keeps growing.
+- A correction or a removal restarts the pause from the last push or poll.
+- In judging whether another caption is ready to follow a late one, that next caption has the label that it would have if it followed at once.
