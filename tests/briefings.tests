@@ -4,9 +4,10 @@
 
 import random
 
-import /pacer { Caption, Line, Pacer, Problem, Receipt, Settings, Word, language_tag }
+import /pacer { Caption, Line, Pacer, Problem, Receipt, Settings }
 import /src/language { Language }
 import ./shipped { shipped_rules }
+import ./stage { word }
 
 // What's typed, and how it should look. A _ is a space that a line shouldn't end at, and a ~ joins
 // it to its neighbor. A ^ is a space that becomes a = and joins, if a listed word is waiting before
@@ -144,14 +145,6 @@ fn cells_of(sample: Sample, is_guest: Bool, push: Push) -> List<Cell> {
 
 fn speaker(is_guest: Bool) -> Int {
   if is_guest { 2 } else { 1 }
-}
-
-fn word(sample: Sample, is_guest: Bool) -> Word {
-  Word {
-    text: sample.typed.bytes,
-    language: language_tag(sample.language),
-    speaker: speaker(is_guest),
-  }
 }
 
 // A visible character, and the space before it: "", " " or "_".
@@ -434,7 +427,8 @@ fn take_step(edit live: Pacer, edit model: Model, step: Step) {
       typed = cells_of(sample, is_guest, push)
       kept = model.kept(push.id, typed)
       problem = problem_in(() => {
-        receipt = live.push(word(sample, is_guest), push.spoken_ms, model.now)
+        said = word(speaker(is_guest), sample.typed, sample.language)
+        receipt = live.push(said, push.spoken_ms, model.now)
         expect receipt == Receipt { id: push.id, is_punctuation_left_out: is_shorter(kept, typed) }
       })
 
@@ -446,7 +440,7 @@ fn take_step(edit live: Pacer, edit model: Model, step: Step) {
       typed = cells_of(sample, is_guest, Push { id, spoken_ms: 0, arrived_ms: 0 })
       kept = model.kept(id, typed)
       problem = problem_in(() => {
-        receipt = live.correct(id, word(sample, is_guest))
+        receipt = live.correct(id, word(speaker(is_guest), sample.typed, sample.language))
         expect receipt == Receipt { id, is_punctuation_left_out: is_shorter(kept, typed) }
       })
 
@@ -457,12 +451,7 @@ fn take_step(edit live: Pacer, edit model: Model, step: Step) {
       expect problem_in(() => live.remove(id)) == model.rewrite(id, _ => [])
     }
     :rename(name, language, is_guest) => {
-      typed = Word {
-        text: name.typed.bytes,
-        language: language_tag(language),
-        speaker: speaker(is_guest),
-      }
-
+      typed = word(speaker(is_guest), name.typed, language)
       expect problem_in(() => live.name_speaker(typed))
         == model.rename(GivenName { speaker: typed.speaker, language, name })
     }

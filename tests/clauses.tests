@@ -1,9 +1,7 @@
 // Checks closing marks that are typed against the front of the next word.
 
-import /pacer { Settings }
 import /src/language { Language }
-import ./feeds { Feed, captions, unbroken }
-import ./stage { Stage }
+import ./stage { Stage, captions, unbroken }
 
 // These never begin a word.
 const punctuation: List<Text> = [",", ";", ":", "?", "!", ")", "]", "»", "”"]
@@ -32,18 +30,17 @@ test "no line begins with punctuation, whatever is typed around it" {
   (language, mark, line_width) = (each(Language.all), each(punctuation), each(5, 8))
   for before in ["", "(", "«", `"`, ".", "—", "a\u{a0}"] {
     for after in ["", "and", "000000000", "—", "\u{a0}and"] {
-      var feed = Feed(Settings { line_width })
-      _ = feed.say(0, "wait {before}{mark}{after}", language)
-      expect not feed.shown().join(" / ").contains("/ {mark}")
+      shown = captions(["wait {before}{mark}{after}"], language, line_width)
+      expect not shown.join(" / ").contains("/ {mark}")
     }
   }
 }
 
 test "late punctuation is left out, and its word is kept" {
-  var feed = Feed()
+  var stage = Stage()
   typed = "{each("", ")", ".")}{each(punctuation)}and"
-  expect feed.say(0, typed, each(Language.all)).is_punctuation_left_out
-  expect feed.shown() == ["and"]
+  expect stage.say(0, 1, typed, each(Language.all)).is_punctuation_left_out
+  expect stage.shown() == ["and"]
 }
 
 test "other closing marks may begin a word, even with none waiting" {
@@ -69,7 +66,7 @@ test "a straight quote still opens, whatever marks follow it" {
 }
 
 test "a » that's typed against the next word stays on its own word's line" {
-  var stage = Stage(Settings {})
+  var stage = Stage()
   stage.say(0, 1, "Il a dit « faites bouillir", :french)
   stage.say(0, 1, "»puis il est parti sans un mot.", :french)
   expect stage.shown() == ["Il a dit « faites bouillir » / puis il est parti sans un mot."]
@@ -81,18 +78,14 @@ test "a bracket that's typed against the next word closes the one before" {
 }
 
 test "a ? that's typed against the next word is only left out if it's late" {
-  var feed = Feed()
-  _ = feed.say(0, "Safe")
-  expect not feed.say(500, "?Do not go.").is_punctuation_left_out
-  expect feed.shown() == ["Safe? Do not go."]
-
-  feed = Feed()
-  _ = feed.say(0, "Safe")
-  expect feed.say(1500, "?Do not go.").is_punctuation_left_out
-
-  var stage = Stage(Settings {})
+  var stage = Stage()
   stage.say(0, 1, "Safe")
-  stage.say(1500, 1, "?Do not go.")
+  expect not stage.say(500, 1, "?Do not go.").is_punctuation_left_out
+  expect stage.shown() == ["Safe? Do not go."]
+
+  stage = Stage()
+  stage.say(0, 1, "Safe")
+  expect stage.say(1500, 1, "?Do not go.").is_punctuation_left_out
   expect stage.shown() == ["Safe", "Do not go."] and stage.times()[1] == (2500, 4000)
 }
 

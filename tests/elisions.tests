@@ -4,7 +4,7 @@ import unicode
 
 import /pacer { Settings }
 import /src/language { Language }
-import ./feeds { Feed, captions, word }
+import ./stage { Stage, captions }
 
 test "a French word that doesn't elide keeps its space after an apostrophe" {
   expect captions(["‘oui’ et", "Workers' Board"], :french) == ["‘oui’ et Workers' Board"]
@@ -26,10 +26,10 @@ test "the limits that README.md gives" {
 }
 
 test "a correction can end an elision" {
-  var feed = Feed()
-  for at, text in ["l", "’", "eau"] { _ = feed.say(100 * at, text, :french) }
-  _ = feed.fix(300, 1, "‘oui", :french)
-  expect feed.shown() == ["‘oui’ eau"]
+  var stage = Stage()
+  for at, text in ["l", "’", "eau"] { stage.say(100 * at, 1, text, :french) }
+  stage.fix(300, 1, 1, "‘oui", :french)
+  expect stage.shown() == ["‘oui’ eau"]
 }
 
 const eliding = "c d j l m n s t qu jusqu lorsqu puisqu quoiqu quelqu presqu aujourd"
@@ -67,9 +67,9 @@ fn is_joined(first: Str, mark: Str, is_alone: Bool, language: Language) -> Bool 
 
 test "a word that's partly released doesn't elide" {
   typed = each("aujourd", "placard")
-  var feed = Feed(Settings { line_width: 3 })
-  for at, text in [typed, "’", "a"] { _ = feed.say(100 * at, text, :french) }
-  expect feed.shown() == ["{typed[..3]} / {typed[3..6]}", "d’ / a"]
+  var stage = Stage(Settings { line_width: 3 })
+  for at, text in [typed, "’", "a"] { stage.say(100 * at, 1, text, :french) }
+  expect stage.shown() == ["{typed[..3]} / {typed[3..6]}", "d’ / a"]
 }
 
 table Piece | letters: Str | mark: Str | language: Language {
@@ -123,22 +123,22 @@ test "after any pushes, corrections and removals, just the listed elisions are j
   edits: List<Edit>,
 ) {
   // The first word is left alone, so that every mark has one to join.
-  var feed = Feed(), waiting = List<(Int, Piece)>(), text = Piece.article.typed()
-  var last_id = feed.say(0, text, :french).id
+  var stage = Stage(), waiting = List<(Int, Piece)>(), text = Piece.article.typed()
+  var last_id = stage.say(0, 1, text, :french).id
   for change in edits {
     var changed = copy waiting, is_refused = false
     {
       match change {
         :say(piece) => {
           changed.push((last_id + 1, piece))
-          last_id = feed.say(0, piece.typed(), piece.language).id
+          last_id = stage.say(0, 1, piece.typed(), piece.language).id
         }
         _ if waiting.is_empty() => {}
         :correct(drawn, piece) => {
           changed[drawn % waiting.size].1 = piece
-          _ = feed.fix(0, waiting[drawn % waiting.size].0, piece.typed(), piece.language)
+          stage.fix(0, waiting[drawn % waiting.size].0, 1, piece.typed(), piece.language)
         }
-        :remove(drawn) => feed.live.remove(changed.remove(drawn % waiting.size).0)
+        :remove(drawn) => stage.cut(0, changed.remove(drawn % waiting.size).0)
       }
     } catch :too_wide {
       is_refused = true
@@ -149,5 +149,5 @@ test "after any pushes, corrections and removals, just the listed elisions are j
     if not is_refused { (waiting, text) = (changed, changed_text) }
   }
 
-  expect_lines_read(feed.shown(), text)
+  expect_lines_read(stage.shown(), text)
 }

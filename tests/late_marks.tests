@@ -4,71 +4,71 @@ import sim
 
 import /pacer { Receipt }
 import /src/language { Language }
-import ./feeds { Feed }
+import ./stage { Stage }
 
 fn whole(id: Int) -> Receipt { Receipt { id, is_punctuation_left_out: false } }
 fn trimmed(id: Int) -> Receipt { Receipt { id, is_punctuation_left_out: true } }
 
 test "the words after a late period are shown" {
-  var feed = Feed()
-  expect feed.say(0, "Stay home") == whole(1)
-  expect feed.say(1500, ". Do not drink") == trimmed(2)
-  expect feed.say(1700, "the water.") == whole(3)
-  expect feed.shown() == ["Stay home", "Do not drink the water."]
+  var stage = Stage()
+  expect stage.say(0, 1, "Stay home") == whole(1)
+  expect stage.say(1500, 1, ". Do not drink") == trimmed(2)
+  expect stage.say(1700, 1, "the water.") == whole(3)
+  expect stage.shown() == ["Stay home", "Do not drink the water."]
 }
 
 test "a correction may begin with a late period" {
-  var feed = Feed()
-  _ = feed.say(0, "Stay home")
-  _ = feed.say(1500, each("Do not drink", ". Do not drink"))
-  _ = feed.say(1700, "the water.")
-  expect feed.fix(1800, 2, ". Do not boil") == trimmed(2)
-  expect feed.shown() == ["Stay home", "Do not boil the water."]
+  var stage = Stage()
+  stage.say(0, 1, "Stay home")
+  stage.say(1500, 1, each("Do not drink", ". Do not drink"))
+  stage.say(1700, 1, "the water.")
+  expect stage.fix(1800, 2, 1, ". Do not boil") == trimmed(2)
+  expect stage.shown() == ["Stay home", "Do not boil the water."]
 }
 
 test "a late period is refused if it comes alone" {
-  var feed = Feed()
-  _ = feed.say(0, "Stay home")
-  expect feed.say(1500, each(".", ". »", "\u{a0}?\u{a0}")) fails :stray_mark
-  expect feed.say(1600, "Thanks") == whole(2)
-  expect feed.fix(1700, 2, ".") fails :stray_mark
-  expect feed.shown() == ["Stay home", "Thanks"]
+  var stage = Stage()
+  stage.say(0, 1, "Stay home")
+  expect stage.say(1500, 1, each(".", ". »", "\u{a0}?\u{a0}")) fails :stray_mark
+  expect stage.say(1600, 1, "Thanks") == whole(2)
+  expect stage.fix(1700, 2, 1, ".") fails :stray_mark
+  expect stage.shown() == ["Stay home", "Thanks"]
 }
 
 test "a period that comes in time is kept" {
-  var feed = Feed()
-  _ = feed.say(0, "Stay home")
-  expect feed.say(500, ".") == whole(2)
-  expect feed.say(1600, "Thanks") == whole(3)
-  expect feed.shown() == ["Stay home.", "Thanks"]
+  var stage = Stage()
+  stage.say(0, 1, "Stay home")
+  expect stage.say(500, 1, ".") == whole(2)
+  expect stage.say(1600, 1, "Thanks") == whole(3)
+  expect stage.shown() == ["Stay home.", "Thanks"]
 }
 
 test "a removal is refused if it would strand a mark, even one with words after it" {
-  var feed = Feed()
-  _ = feed.say(0, "Stay")
-  _ = feed.say(100, ". Do not")
-  expect feed.live.remove(1) fails :stray_mark
-  expect feed.shown() == ["Stay. Do not"]
+  var stage = Stage()
+  stage.say(0, 1, "Stay")
+  stage.say(100, 1, ". Do not")
+  expect stage.cut(100, 1) fails :stray_mark
+  expect stage.shown() == ["Stay. Do not"]
 }
 
 test "a late sign begins a word" {
-  var feed = Feed()
-  _ = feed.say(0, "80")
-  expect feed.say(1500, "% are out") == whole(2)
-  expect feed.shown() == ["80", "% are out"]
+  var stage = Stage()
+  stage.say(0, 1, "80")
+  expect stage.say(1500, 1, "% are out") == whole(2)
+  expect stage.shown() == ["80", "% are out"]
 
-  feed = Feed()
-  _ = feed.say(0, "20", :french)
-  expect feed.say(1500, "$/h", :french) == whole(2)
-  expect feed.shown() == ["20", "$/h"]
+  stage = Stage()
+  stage.say(0, 1, "20", :french)
+  expect stage.say(1500, 1, "$/h", :french) == whole(2)
+  expect stage.shown() == ["20", "$/h"]
 }
 
 test "a sign that comes in time stays with its word, and can't be stranded" {
-  var feed = Feed()
-  _ = feed.say(0, "80")
-  expect feed.say(500, "% are out") == whole(2)
-  expect feed.live.remove(1) fails :stray_mark
-  expect feed.shown() == ["80% are out"]
+  var stage = Stage()
+  stage.say(0, 1, "80")
+  expect stage.say(500, 1, "% are out") == whole(2)
+  expect stage.cut(500, 1) fails :stray_mark
+  expect stage.shown() == ["80% are out"]
 }
 
 const punctuation: List<Text> = [".", ",", ";", ":", "?", "!", "…", ")", "]", "»", "”", "’", `" `]
@@ -95,17 +95,17 @@ test "however late punctuation comes, all that follows it is shown" (
   rest = pick(beginnings)
   typed = marks + pick(spaces) + rest
 
-  var feed = Feed()
-  _ = feed.say(0, "Stay")
-  var receipt = feed.say(now, if is_correction { "um" } else { typed }, language)
-  if is_correction { receipt = feed.fix(now, 2, typed, language) }
+  var stage = Stage()
+  stage.say(0, 1, "Stay")
+  var receipt = stage.say(now, 1, if is_correction { "um" } else { typed }, language)
+  if is_correction { receipt = stage.fix(now, 2, 1, typed, language) }
 
   if now > 1000 {
     expect receipt == trimmed(2)
-    expect feed.shown() == ["Stay", rest]
+    expect stage.shown() == ["Stay", rest]
   } else {
     expect receipt == whole(2)
-    expect feed.shown().map(caption => unspaced(caption.replace(" / ", " ")))
+    expect stage.shown().map(caption => unspaced(caption.replace(" / ", " ")))
       == [unspaced("Stay{typed}")]
   }
 }
@@ -116,13 +116,13 @@ test "a late sign is shown, whatever is typed before it and after it" {
   (after, is_correction) = (each("", ".", " more", "/h", "), then"), each(false, true))
   typed = "{before}{sign}{after}"
 
-  var feed = Feed()
-  _ = feed.say(0, "80")
-  var receipt = feed.say(1500, if is_correction { "um" } else { typed }, language)
-  if is_correction { receipt = feed.fix(1600, 2, typed, language) }
+  var stage = Stage()
+  stage.say(0, 1, "80")
+  var receipt = stage.say(1500, 1, if is_correction { "um" } else { typed }, language)
+  if is_correction { receipt = stage.fix(1600, 2, 1, typed, language) }
   expect receipt == if unspaced(before).is_empty() { whole(2) } else { trimmed(2) }
 
   // It's now a word, which another mark can join.
-  expect feed.say(1700, "!", language) == whole(3)
-  expect feed.shown() == ["80", "{sign}{after}!"]
+  expect stage.say(1700, 1, "!", language) == whole(3)
+  expect stage.shown() == ["80", "{sign}{after}!"]
 }

@@ -2,8 +2,7 @@
 
 import /pacer { Pacer, Settings }
 import /src/language { Language, Rules }
-import ./feeds { captions, unbroken }
-import ./stage { Stage }
+import ./stage { Stage, captions, unbroken }
 
 test "a sign that ends a word is shown as typed" {
   expect captions(["in U.S.$ today"], :english) == ["in U.S.$ today"]
@@ -37,7 +36,7 @@ test "French sets off a sign that isn't typed against a letter" {
 
 test "a lone $ makes up no amount" {
   (typed, is_whole) = ("a fine of 500 $ 30 days later", each(true, false))
-  var stage = Stage(Settings {})
+  var stage = Stage()
   for text in if is_whole { typed.lines() } else { typed.words().list() } { stage.say(0, 1, text) }
   expect stage.shown() == [typed] and stage.times() == [(1000, 2934)]
 }

@@ -2,47 +2,41 @@
 
 import /pacer { Settings }
 import /src/language { Language }
-import ./stage { Stage, word }
-
-fn laid_out(text: Str, line_width: Int, language: Language = :french) -> List<Text> {
-  var stage = Stage(Settings { line_width })
-  stage.say(0, 1, text, language)
-  stage.shown()
-}
+import ./stage { Stage, captions }
 
 test "an amount that's pushed in pieces is on one line" {
-  var stage = Stage(Settings {})
+  var stage = Stage()
   stage.dictate("Dès demain le gouvernement versera 250 000 $ aux villes.", :french)
   expect stage.shown().any(caption => caption.contains("250 000 $"))
 }
 
 test "an amount that's pushed whole is on one line" {
-  expect laid_out("Le gouvernement versera 250 000 $ aux municipalités.", 32)
+  expect captions(["Le gouvernement versera 250 000 $ aux municipalités."], :french)
     == ["Le gouvernement versera / 250 000 $ aux municipalités."]
 }
 
 test "a word continues a number if it begins with exactly three digits" {
   language = each(Language.all)
   for next in ["000", "123.", "000,5", "000e", "١٢٣"] {
-    expect laid_out("b B25 {next}", 4 + next.char_count(), language) == ["b / B25 {next}"]
+    expect captions(["b B25 {next}"], language, 4 + next.char_count()) == ["b / B25 {next}"]
   }
 
   for next in ["00", "0000", "00e", "(000)"] {
-    expect laid_out("b 25 {next}", 3 + next.size, language) == ["b 25 / {next}"]
+    expect captions(["b 25 {next}"], language, 3 + next.size) == ["b 25 / {next}"]
   }
 
   for last in ["2e", "2,", "2)"] {
-    expect laid_out("b {last} 000", 6, language) == ["b {last} / 000"]
+    expect captions(["b {last} 000"], language, 6) == ["b {last} / 000"]
   }
 }
 
 test "a number that's wider than a line is broken at a space, and kept in one caption" {
-  expect laid_out("1 250 000 000", 10) == ["1 250 / 000 000"]
-  expect laid_out("Voici 1 250 000 000", 10) == ["Voici", "1 250 / 000 000"]
+  expect captions(["1 250 000 000"], :french, 10) == ["1 250 / 000 000"]
+  expect captions(["Voici 1 250 000 000"], :french, 10) == ["Voici", "1 250 / 000 000"]
 }
 
 test "a number doesn't wait for thousands that haven't been pushed" {
-  var stage = Stage(Settings {})
+  var stage = Stage()
   stage.say(0, 1, "250", :french)
   stage.say(1500, 1, "000 $", :french)
   expect stage.shown() == ["250", "000 $"] and stage.times()[0] == (1000, 2500)
@@ -62,7 +56,7 @@ test "a label keeps its first word beside it, even if the rest of the number doe
 }
 
 test "another speaker's digits continue no number" {
-  var stage = Stage(Settings {})
+  var stage = Stage()
   stage.say(0, 1, "About 250")
   stage.say(0, 2, "300 now")
   expect stage.shown() == ["About 250 / 300 now"]
@@ -72,10 +66,10 @@ test "a correction or a removal can make a number" {
   var stage = Stage(Settings { line_width: 7 })
   for text in ["b 250", "um", "000"] { stage.say(0, 1, text) }
   if each(false, true) {
-    stage.live.remove(2)
+    stage.cut(0, 2)
   } else {
-    _ = stage.live.correct(1, word(1, "b"))
-    _ = stage.live.correct(2, word(1, "250", :french))
+    stage.fix(0, 1, 1, "b")
+    stage.fix(0, 2, 1, "250", :french)
   }
 
   expect stage.shown() == ["b / 250 000"]

@@ -1,10 +1,10 @@
-// Checks when a caption's two lines become one, with the shipped rules and a poll every 20 ms.
+// Checks when a caption's two lines become one.
 
 import /pacer { Caption, Line, Settings }
-import ./stage { Stage }
+import ./stage { Stage, labeled }
 
 test "two short lines become one, which takes no more words, and whose new space takes time" {
-  var stage = Stage(Settings {})
+  var stage = Stage()
   stage.dictate("Crews in Hull worked hard all night long.")
   expect stage.shown() == ["Crews in Hull worked hard all", "night long."]
   expect stage.times() == [(3000, 4934), (4940, 6440)]
@@ -27,7 +27,7 @@ test "an exact fit counts, and a caption that's a column wider keeps its break" 
 }
 
 test "a change of language keeps no break" {
-  var stage = Stage(Settings {})
+  var stage = Stage()
   stage.dictate("Yes,")
   stage.dictate("nous allons tous vous aider dès demain.", :french, from: 500)
   expect stage.shown() == ["Yes, nous allons tous vous aider", "dès demain."]
@@ -35,27 +35,27 @@ test "a change of language keeps no break" {
 }
 
 test "nor does the end of a sentence" {
-  var stage = Stage(Settings {})
+  var stage = Stage()
   stage.dictate("Yes. Now.")
   expect stage.shown() == ["Yes. Now."]
 }
 
 test "the space before a French colon counts toward the width" {
-  var stage = Stage(Settings {})
+  var stage = Stage()
   stage.dictate("Attention: l’eau monte très vite ce matin à Gatineau.", :french)
   expect stage.shown()[0] == "Attention : / l’eau monte très vite"
   expect stage.times()[0] == (3000, 5134)
 }
 
 test "a labeled caption goes on one line, and its label keeps its size" {
-  var stage = Stage()
+  var stage = Stage(labeled)
   stage.dictate("Yes, we will send more crews west today.")
   expect stage.shown() == [">> Yes, we will send more crews", "west today."]
   expect stage.times() == [(3000, 5067), (5080, 6580)] and stage.label_bytes() == [2, 0]
 }
 
 test "a label counts toward the width" {
-  var stage = Stage()
+  var stage = Stage(labeled)
   stage.name(0, 1, "Roy")
   stage.dictate("Yes, we will send more crews west today.")
   expect stage.shown()[0] == ">> Roy: Yes, / we will send more crews"
@@ -63,7 +63,7 @@ test "a label counts toward the width" {
 }
 
 test "a caption that ends partway through a word keeps its break, though its pieces would fit" {
-  var stage = Stage()
+  var stage = Stage(labeled)
   stage.dictate("canada.ca/publicsafetyandemergencypreparedness")
   expect stage.shown()[0] == ">> / canada.ca/" and stage.times()[0] == (0, 1500)
 }

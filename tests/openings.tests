@@ -1,42 +1,34 @@
 // Checks that an opening mark is on the line where its word starts.
 
-import /pacer { Settings }
 import /src/language { Language }
-import ./stage { Stage }
-
-fn lines(text: Str, settings: Settings = Settings {}, language: Language = :french) -> List<Text> {
-  var stage = Stage(settings)
-  stage.say(0, 1, text, language)
-  _ = stage.shown()
-  stage.captions.flat_map(caption => caption.lines.map(line => line.text))
-}
+import ./stage { Stage, lines }
 
 test "a « that's typed against the word before stays with the next" {
-  expect lines("Le premier ministre a déclaré« Faites bouillir toute l’eau. »")
+  expect lines(["Le premier ministre a déclaré« Faites bouillir toute l’eau. »"], :french)
     .any(line => line.contains("déclaré« Faites"))
 }
 
 test "so does one that follows a no-break space" {
-  expect lines("Le ministre a déclaré\u{a0}:\u{a0}« Faites bouillir toute l’eau. »")
+  expect lines(["Le ministre a déclaré\u{a0}:\u{a0}« Faites bouillir toute l’eau. »"], :french)
     .any(line => line.contains("déclaré\u{a0}:\u{a0}« Faites"))
 }
 
 test "a quotation that's wider than a line is split between its letters" {
   half = "a".repeat(15)
-  expect lines("« {half}{half} »") == ["« {half}", "{half} »"]
+  expect lines(["« {half}{half} »"], :french) == ["« {half}", "{half} »"]
 }
 
 test "words that a mark holds together are parted before the mark, and not between letters" {
-  expect lines("dit« Attendez ici.", Settings { line_width: 10 }) == ["dit", "« Attendez", "ici."]
-  expect lines("dit« 250 000", Settings { line_width: 10 }) == ["dit", "« 250 000"]
+  expect lines(["dit« Attendez ici."], :french, 10) == ["dit", "« Attendez", "ici."]
+  expect lines(["dit« 250 000"], :french, 10) == ["dit", "« 250 000"]
 }
 
 test "a mark leaves its word if the first letter's closing marks need the room" {
-  expect lines("« a »", Settings { line_width: 4 }) == ["«", "a »"]
+  expect lines(["« a »"], :french, 4) == ["«", "a »"]
 }
 
 test "a mark doesn't go to another speaker's word" {
-  var stage = Stage(Settings {})
+  var stage = Stage()
   stage.say(0, 1, "Il dit«", :french)
   stage.say(0, 2, "Non", :french)
   expect stage.shown() == ["Il dit« / Non"]
@@ -88,12 +80,12 @@ test "an opening mark is on its word's line if there's room, whatever is typed a
       typed = "Il {front.typed}{opening}{quoted.typed}"
       if front is :colon and line_width == 3 {
         // The colon and its two spaces have to be on the line of the letter before them.
-        expect lines(typed, Settings { line_width, has_labels }, language) fails :too_wide
+        expect lines([typed], language, line_width, has_labels) fails :too_wide
         continue
       }
 
-      whole = lines(typed, Settings { line_width: 255 }, language)[0]
-      shown = lines(typed, Settings { line_width, has_labels }, language)
+      whole = lines([typed], language, 255)[0]
+      shown = lines([typed], language, line_width, has_labels)
       (before, _) = whole.cut_text(quoted.start)
 
       var together = Text(quoted.start)
@@ -108,10 +100,6 @@ test "an opening mark is on its word's line if there's room, whatever is typed a
 }
 
 test "an English $ stays with its amount in a word that's wider than a line" {
-  shown = lines(
-    "infrastructure{each("", "—")}$500—unfortunately",
-    Settings { line_width: each(2..32) },
-    :english,
-  )
+  shown = lines(["infrastructure{each("", "—")}$500—unfortunately"], :english, each(2..32))
   expect shown.any(line => line.contains("$5"))
 }

@@ -1,12 +1,10 @@
 // Checks whether a straight quote opens or closes.
 
-import /pacer { Settings }
 import /src/language { Language }
-import ./feeds { captions }
-import ./stage { Stage }
+import ./stage { Stage, captions, labeled }
 
 test "a quotation that begins with an ellipsis stays with its speaker" {
-  var stage = Stage()
+  var stage = Stage(labeled)
   stage.say(0, 1, "Ready?")
   stage.say(100, 2, `"... and then we left."`)
   expect stage.shown() == [`>> Ready? / >> "... and then we left."`]
@@ -50,7 +48,7 @@ test "any quotation that begins with a mark is shown as typed, and under its own
     expect captions([space + quotation], language) == [quotation]
     expect captions(["?{space}{quotation}"], language) == [quotation]
 
-    var stage = Stage(Settings {})
+    var stage = Stage()
     stage.say(0, 1, "Ready?")
     stage.say(0, 2, space + quotation, language)
     expect stage.shown() == ["Ready? / {quotation}"]

@@ -1,7 +1,7 @@
-// Checks speakers' labels, with the shipped rules and a poll every 20 ms.
+// Checks speakers' labels.
 
 import /pacer { Line, Settings, Word }
-import ./stage { Stage, word }
+import ./stage { Stage, labeled, word }
 
 fn greeting(has_labels: Bool) -> Stage {
   var stage = Stage(Settings { has_labels })
@@ -26,7 +26,7 @@ test "with labels off, names change no caption" {
 }
 
 test "the turn's language chooses the name" {
-  var stage = Stage()
+  var stage = Stage(labeled)
   stage.name(0, 1, "Minister")
   stage.name(0, 1, "Ministre", :french)
   stage.say(0, 2, "Quand?", :french)
@@ -36,7 +36,7 @@ test "the turn's language chooses the name" {
 }
 
 test "a speaker's only name gets the colon of the turn's language" {
-  var stage = Stage()
+  var stage = Stage(labeled)
   stage.name(0, 1, "Côté")
   stage.say(0, 2, "Quand?", :french)
   stage.say(100, 1, "Demain.", :french)
@@ -45,7 +45,7 @@ test "a speaker's only name gets the colon of the turn's language" {
 }
 
 fn with_long_name() -> Stage {
-  var stage = Stage()
+  var stage = Stage(labeled)
   stage.name(0, 1, "Minister of Public Safety")
   stage
 }
@@ -74,7 +74,7 @@ test "a caption is full if the next label needs a line of its own" {
 }
 
 fn interrupted() -> Stage {
-  var stage = Stage()
+  var stage = Stage(labeled)
   stage.say(0, 1, "We")
   stage.say(0, 2, "um")
   stage.say(0, 1, "agree.")
@@ -88,20 +88,20 @@ test "a change of speaker between captions begins a turn" {
 
 test "labels follow a removal" {
   var stage = interrupted()
-  stage.live.remove(2)
+  stage.cut(0, 2)
   expect stage.shown() == [">> We agree."]
 }
 
 test "labels follow a correction" {
   (speaker, text, shown) = each((1, "all", ">> We all agree."), (2, ",", ">> We, agree."))
   var stage = interrupted()
-  _ = stage.live.correct(2, word(speaker, text))
+  stage.fix(0, 2, speaker, text)
   expect stage.shown() == [shown]
 }
 
 test "another speaker's closing mark at the end of a caption doesn't give them the turn" {
   (speaker, shown) = each((1, "Yes."), (2, ">> Yes."))
-  var stage = Stage()
+  var stage = Stage(labeled)
   stage.say(0, 1, "Ready")
   stage.say(0, 2, "?")
   stage.say(3000, speaker, "Yes.")
@@ -110,7 +110,7 @@ test "another speaker's closing mark at the end of a caption doesn't give them t
 
 test "a caption begins a turn once the screen has been empty for the gap" {
   (now, shown) = each((11_500, ">> Ready."), (11_480, "Ready."))
-  var stage = Stage()
+  var stage = Stage(labeled)
   stage.say(0, 1, "Wait.")
   stage.say(now, 1, "Ready.")
   expect stage.shown() == [">> Wait.", shown]
@@ -125,7 +125,7 @@ test "with no gap, every caption begins a turn, even inside a word" {
 
 test "a label has the name at its release, and naming begins no turn" {
   is_taken_away = each(false, true)
-  var stage = Stage()
+  var stage = Stage(labeled)
   stage.say(0, 1, "Hello.")
   stage.name(900, 1, " Dr.  Roy ")
   stage.name(1200, 1, "Chair")
@@ -139,7 +139,7 @@ test "a label has the name at its release, and naming begins no turn" {
 }
 
 test "a refused name leaves the last one in place" {
-  var stage = Stage()
+  var stage = Stage(labeled)
   stage.name(0, 1, "a".repeat(27))
   expect stage.name(0, 1, "b".repeat(28)) fails :name_too_wide
   expect stage.live.name_speaker(Word { ..word(1, "Roy"), language: 7 }) fails :bad_language
@@ -155,7 +155,7 @@ test "a label fits on the narrowest line" {
 }
 
 test "no label is dropped to catch up" {
-  var stage = Stage()
+  var stage = Stage(labeled)
   stage.name(0, 1, "Minister")
   for turn in 0..100 { stage.say(0, 1 + turn % 2, "Yes.") }
   expect stage.shown() == List.filled(50, Text(">> Minister: Yes. / >> Yes."))

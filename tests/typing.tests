@@ -2,25 +2,9 @@
 
 import unicode
 
-import /pacer { Pacer, Settings, Word, language_tag }
 import /src/language { Language }
 import ./shipped { shipped_rules }
-
-// Pushes each text, and returns the lines of all the captions.
-fn lines(pushes: [Str], language: Language, line_width: Int = 32) -> List<Text> {
-  var live = Pacer(Settings { line_width }, shipped_rules(:english), shipped_rules(:french))
-  for text in pushes {
-    _ = live.push(Word { text: text.bytes, language: language_tag(language), speaker: 1 }, 0, 0)
-  }
-
-  var shown = List<Text>(), now = 1000
-  while live.poll(now) is some(caption) {
-    for line in caption.lines { shown.push(line.text) }
-    now = caption.end_ms
-  }
-
-  shown
-}
+import ./stage { lines }
 
 test "a closing mark stays with its word when a dash and another word follow it" {
   expect lines(["« Partez »—dit-on ici"], :french, 17) == ["« Partez »—dit-on", "ici"]
