@@ -19,15 +19,8 @@ static pacer_ReceiptOrProblem say(pacer_Pacer *pacer, const char *text, int64_t 
   return pacer_Pacer_push(pacer, &word, now, now);
 }
 
-static pacer_Pacer new_pacer(const pacer_Rules *french_rules) {
-  pacer_Settings settings = pacer_default_settings();
+static pacer_Pacer new_pacer(pacer_Settings settings, const pacer_Rules *french_rules) {
   pacer_PacerOrProblem made = pacer_Pacer_new(&settings, &canadian_english, french_rules);
-  EXPECT(made.kind == pacer_PacerOrProblem_ok);
-  return made.ok;
-}
-
-static pacer_Pacer pacer_with(pacer_Settings settings) {
-  pacer_PacerOrProblem made = pacer_Pacer_new(&settings, &canadian_english, &canadian_french);
   EXPECT(made.kind == pacer_PacerOrProblem_ok);
   return made.ok;
 }
@@ -51,7 +44,7 @@ static bool reads(const pacer_Line *line, const char *text) {
 }
 
 static void test_a_caption_outlives_corrections_and_its_pacer(void) {
-  pacer_Pacer pacer = new_pacer(&canadian_french);
+  pacer_Pacer pacer = new_pacer(pacer_default_settings(), &canadian_french);
   pacer_ReceiptOrProblem pushed = say(&pacer, "Pret", 4, 100);
   EXPECT(pushed.kind == pacer_ReceiptOrProblem_ok && pushed.ok.id == 1 && !pushed.ok.is_punctuation_left_out);
   EXPECT(say(&pacer, "«Oui»", 5, 200).kind == pacer_ReceiptOrProblem_ok);
@@ -75,7 +68,7 @@ static void test_a_caption_outlives_corrections_and_its_pacer(void) {
 static void test_buffers_can_be_reused_and_rules_left_zero(void) {
   char marks[] = "!", text[] = "Oui !";
   pacer_Rules rules = {.closing_marks = {marks, 1, 0}};
-  pacer_Pacer pacer = new_pacer(&rules);
+  pacer_Pacer pacer = new_pacer(pacer_default_settings(), &rules);
   rules.closing_marks.size = 0;
   marks[0] = 'i';
   EXPECT(say(&pacer, text, 1, 0).kind == pacer_ReceiptOrProblem_ok);
@@ -92,7 +85,7 @@ static void test_bad_input_is_refused_and_stops_nothing(void) {
   pacer_PacerOrProblem made = pacer_Pacer_new(&zeros, &canadian_english, &canadian_french);
   EXPECT(made.kind == pacer_PacerOrProblem_failed && made.failed == pacer_Problem_bad_line_width);
 
-  pacer_Pacer pacer = new_pacer(&canadian_french);
+  pacer_Pacer pacer = new_pacer(pacer_default_settings(), &canadian_french);
   pacer_ReceiptOrProblem latin1 = say(&pacer, "\xe9t\xe9", 1, 0);
   EXPECT(latin1.kind == pacer_ReceiptOrProblem_failed && latin1.failed == pacer_Problem_bad_text);
   pacer_Word nothing = {0};
@@ -105,7 +98,7 @@ static void test_bad_input_is_refused_and_stops_nothing(void) {
 }
 
 static void test_a_bad_language_tag_is_refused(void) {
-  pacer_Pacer pacer = new_pacer(&canadian_french);
+  pacer_Pacer pacer = new_pacer(pacer_default_settings(), &canadian_french);
   pacer_Word good = {.text = {(const uint8_t *)"hi", 2}, .language = pacer_Language_english}, bad = good;
   bad.language = 7;
   pacer_ReceiptOrProblem refused = pacer_Pacer_push(&pacer, &bad, 0, 0);
@@ -128,7 +121,7 @@ static void test_no_text_or_tag_stops_the_program(pacer_Settings settings) {
   const int64_t languages[] = {pacer_Language_english, pacer_Language_french};
   const char *pieces[] = {"l", "é", "5", " ", ".", ",", "'", "’", "\"", "«", "»", "%", "$", "—", "👩",
                           "\u00a0", "\u0301", "\u0600", "\u200d", "\ufe0f", "\ufff9"};
-  pacer_Pacer pacer = pacer_with(settings);
+  pacer_Pacer pacer = new_pacer(settings, &canadian_french);
   for (int64_t now = 0, last_id = 0; now < 50000000; now += rand() % 2000) {
     char text[64] = "";
     for (int left = rand() % 8; left > 0; left--) strcat(text, DRAW(pieces));
@@ -161,13 +154,12 @@ static void test_no_text_or_tag_stops_the_program(pacer_Settings settings) {
 static void expect_backlog_drains(int64_t line_width, const char *text, size_t times) {
   pacer_Settings settings = pacer_default_settings();
   settings.line_width = line_width;
-  pacer_PacerOrProblem made = pacer_Pacer_new(&settings, &canadian_english, &canadian_french);
-  EXPECT(made.kind == pacer_PacerOrProblem_ok);
-  for (size_t done = 0; done < times; done++) EXPECT(say(&made.ok, text, 1, 0).kind == pacer_ReceiptOrProblem_ok);
+  pacer_Pacer pacer = new_pacer(settings, &canadian_french);
+  for (size_t done = 0; done < times; done++) EXPECT(say(&pacer, text, 1, 0).kind == pacer_ReceiptOrProblem_ok);
 
   size_t size = strlen(text), shown = 0;
-  for (int64_t now = settings.pause_ms; pacer_Pacer_has_waiting_words(&made.ok);) {
-    pacer_Caption caption = next_caption(&made.ok, now);
+  for (int64_t now = settings.pause_ms; pacer_Pacer_has_waiting_words(&pacer);) {
+    pacer_Caption caption = next_caption(&pacer, now);
     EXPECT(caption.end_ms - caption.start_ms >= settings.min_display_ms);
     for (size_t row = 0; row < caption.lines.size; row++) {
       pacer_Text line = caption.lines.data[row].text;
@@ -181,7 +173,7 @@ static void expect_backlog_drains(int64_t line_width, const char *text, size_t t
   }
 
   EXPECT(shown == size * times);
-  pacer_drop_Pacer(&made.ok);
+  pacer_drop_Pacer(&pacer);
 }
 
 static void test_the_largest_inputs(void) {
@@ -199,7 +191,7 @@ static void test_the_largest_inputs(void) {
 
 static void test_each_of_a_day_of_speakers_has_their_label(void) {
   enum { SPEAKERS = 250000 };
-  pacer_Pacer pacer = pacer_with(labeled_settings());
+  pacer_Pacer pacer = new_pacer(labeled_settings(), &canadian_french);
   char text[64];
   for (int speaker = 0; speaker < SPEAKERS; speaker++) {
     snprintf(text, sizeof text, "Côté %d", speaker);
