@@ -20,8 +20,7 @@ test "a ' that's typed at the front of a word stays there" {
   expect captions(["plan C", typed], each(:english, :french)) == ["plan C {typed}"]
 }
 
-test "the limits that README.md gives" {
-  expect captions([`He said " hello "`], :english) == [`He said" hello"`]
+test "a quotation that ends in a listed word is taken for an elision" {
   expect captions(["‘vitamine C’ et"], :french) == ["‘vitamine C’et"]
 }
 

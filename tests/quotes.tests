@@ -55,8 +55,15 @@ test "any quotation that begins with a mark is shown as typed, and under its own
   }
 }
 
-test "the limits that README.md gives" {
+test "a lone quote always closes" {
+  expect captions([`He said " hello "`], :english) == [`He said" hello"`]
+}
+
+test "a quote that's pushed with an ellipsis opens, even if it was meant to close" {
   expect captions([`"no`, `"...`], :english) == [`"no "...`]
+}
+
+test "a quote before other punctuation closes, even if it was meant to open" {
   expect captions([`the "? key"`], :english) == [`the"? key"`]
 }
 
