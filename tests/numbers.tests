@@ -74,3 +74,28 @@ test "a correction or a removal can make a number" {
 
   expect stage.shown() == ["b / 250 000"]
 }
+
+test "a phone number is kept on one line" {
+  var stage = Stage()
+  stage.say(0, 1, "Call 1 800 622 6232 for help with your claim.")
+  expect stage.shown() == ["Call 1 800 622 6232 / for help with your claim."]
+  expect stage.times() == [(1000, 3934)]
+}
+
+test "a decimal that's pushed whole is shown as typed" {
+  var stage = Stage()
+  stage.say(0, 1, "une hausse de 3,5 mètres", :french)
+  expect stage.shown() == ["une hausse de 3,5 mètres"] and stage.times() == [(1000, 2600)]
+}
+
+test "a decimal comma that's pushed apart closes its number, or is left out if it's late" {
+  var stage = Stage()
+  stage.say(0, 1, "une hausse de 3", :french)
+  expect not stage.say(500, 1, ",5 mètres", :french).is_punctuation_left_out
+  expect stage.shown() == ["une hausse de 3, 5 mètres"] and stage.times() == [(1500, 3167)]
+
+  stage = Stage()
+  stage.say(0, 1, "une hausse de 3", :french)
+  expect stage.say(1500, 1, ",5 mètres", :french).is_punctuation_left_out
+  expect stage.shown() == ["une hausse de 3", "5 mètres"] and stage.times()[1] == (2500, 4000)
+}

@@ -160,3 +160,22 @@ test "no label is dropped to catch up" {
   for turn in 0..100 { stage.say(0, 1 + turn % 2, "Yes.") }
   expect stage.shown() == List.filled(50, Text(">> Minister: Yes. / >> Yes."))
 }
+
+test "a typed >> is an ordinary word" {
+  (has_labels, shown, label_bytes) = each((false, ">> Go now.", 0), (true, ">> >> Go now.", 2))
+  var stage = Stage(Settings { has_labels })
+  stage.say(0, 1, ">> Go now.")
+  expect stage.shown() == [shown]
+  expect stage.times() == [(1000, 2500)] and stage.label_bytes() == [label_bytes]
+}
+
+test "a second person only gets a label if they have their own speaker number" {
+  (speaker, shown, end_ms) =
+    each((2, "Will you resign?", 5500), (3, ">> CTV: Will you resign?", 5600))
+  var stage = Stage(labeled)
+  stage.name(0, 2, "CBC")
+  stage.say(0, 2, "Is it safe?")
+  stage.name(3000, speaker, "CTV")
+  stage.say(3000, speaker, "Will you resign?")
+  expect stage.shown() == [">> CBC: Is it safe?", shown] and stage.times()[1] == (4000, end_ms)
+}
