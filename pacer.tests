@@ -127,6 +127,14 @@ test "bad text, tags and times are refused, and change nothing" {
   expect live.shown(1 << 60) == "kept too"
 }
 
+test "a time that's too far ahead blocks pushes until then" {
+  var live = pacer()
+  live.say(english("Stay"), 50_000)
+  expect live.say(english("home."), each(1000, 49_999)) fails :clock_went_back
+  live.say(english("home."), 50_000)
+  expect live.shown(51_000) == "Stay home."
+}
+
 test "the default settings are those in README.md" {
   expect default_settings() == Settings {
     line_width: 32,
@@ -178,6 +186,15 @@ test "a late caption keeps its reading time if nothing is ready to follow it" {
   var live = pacer()
   _ = live.push(english(full_line.repeat(2) + "next"), 0, 60_000)
   expect live.poll(60_000)?.end_ms == 64_000
+}
+
+test "a shortened caption is followed by a blank screen if a push restarts the pause" {
+  var live = pacer()
+  _ = live.push(english(full_line.repeat(2) + "Boil"), 0, 60_000)
+  expect live.poll(61_000)?.end_ms == 62_500
+  live.say(english("it."), 62_000)
+  expect live.shown(62_999) == ""
+  expect live.shown(63_000) == "Boil it."
 }
 
 // Speaks at 25 characters a second for two minutes, then at 10. Returns the delay of each caption.

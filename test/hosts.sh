@@ -21,6 +21,13 @@ printf '%s\n' "1.00 to 2.50 s, 1.00 s behind" "  1| Stay home" \
   "2.76 to 4.26 s, 1.26 s behind" "  1| Do not boil the water." | diff - dist/late.captions
 printf 'line %s: punctuation with no waiting word was left out\n' 2 4 | diff - dist/late.log
 
+# A refused `say` takes no id, so id 2 is the "um".
+printf '%s\n' "0 say 0 1 en Stay" "1500 say 1500 1 en ." "1600 say 1600 1 en um" \
+  "1600 say 1600 1 en home" "1600 cut 2" | dist/replay > dist/ids.captions 2> dist/ids.log
+printf '%s\n' "1.00 to 2.50 s, 1.00 s behind" "  1| Stay" \
+  "2.60 to 4.10 s, 1.00 s behind" "  1| home" | diff - dist/ids.captions
+echo "line 2: a closing mark has no waiting word to join" | diff - dist/ids.log
+
 printf '%s\n' "0 name 1 en Minister" "0 name 1 fr Ministre" "0 say 0 1 en Good morning." \
   "3000 say 3000 1 fr Bonjour." > dist/named.feed
 dist/replay --labels < dist/named.feed > dist/named.captions

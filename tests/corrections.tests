@@ -31,3 +31,12 @@ test "a long push can't be corrected once its front is released" {
   expect stage.fix(500, 1, 1, "{report} For help, call 911.") fails :already_released
   expect stage.shown() == [report_caption, "For help, call 811."]
 }
+
+test "a removed id is called released once a later push is shown" {
+  var stage = Stage()
+  for text in ["Stay", "um", "home."] { stage.say(0, 1, text) }
+  stage.cut(200, 2)
+  expect stage.cut(400, 2) fails :unknown_id
+  expect stage.cut(2000, 2) fails :already_released
+  expect stage.shown() == ["Stay home."]
+}

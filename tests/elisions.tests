@@ -22,6 +22,7 @@ test "a ' that's typed at the front of a word stays there" {
 
 test "a quotation that ends in a listed word is taken for an elision" {
   expect captions(["‘vitamine C’ et"], :french) == ["‘vitamine C’et"]
+  expect captions(["‘élu(e)s’ et"], :french) == ["‘élu(e)s’et"]
 }
 
 test "a correction can end an elision" {

@@ -71,6 +71,14 @@ test "a sign that comes in time stays with its word, and can't be stranded" {
   expect stage.shown() == ["80% are out"]
 }
 
+test "a sign joins the last waiting number, even if that's another speaker's" {
+  var stage = Stage()
+  stage.say(0, 1, "80")
+  stage.say(100, 2, "In 2019")
+  stage.say(200, 1, "%")
+  expect stage.shown() == ["80 / In 2019%"]
+}
+
 const punctuation: List<Text> = [".", ",", ";", ":", "?", "!", "…", ")", "]", "»", "”", "’", `" `]
 const spaces: List<Text> = [" ", "\u{a0}", "\u{202f}"]
 

@@ -65,6 +65,7 @@ test "a quote that's pushed with an ellipsis opens, even if it was meant to clos
 
 test "a quote before other punctuation closes, even if it was meant to open" {
   expect captions([`the "? key"`], :english) == [`the"? key"`]
+  expect captions([`said "!go now"`], :english) == [`said"! go now"`]
 }
 
 test "a quote closes along with punctuation that's typed against the next word" {

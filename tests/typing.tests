@@ -4,7 +4,7 @@ import unicode
 
 import /src/language { Language }
 import ./shipped { shipped_rules }
-import ./stage { lines }
+import ./stage { captions, lines }
 
 test "a closing mark stays with its word when a dash and another word follow it" {
   expect lines(["« Partez »—dit-on ici"], :french, 17) == ["« Partez »—dit-on", "ici"]
@@ -123,4 +123,30 @@ test "each title keeps its name, and in lower case ends a sentence like any word
     word = unicode.lower(title)
     expect lines(["aaaa bbbb {word} cccc"], language, 14) == ["aaaa bbbb {word}", "cccc"]
   }
+}
+
+test "an unlisted abbreviation or a title after a dash ends a sentence, and a listed one never does" {
+  ferry = "The ferry will be closed to all traffic until Jan. 15 at the very earliest."
+  expect captions([ferry], :english)[0].ends_with("until Jan.")
+
+  officer = "We have asked our chief public health officer—Dr. Tam—to lead the federal response."
+  expect captions([officer], :english)[0] == "We have asked our chief / public health officer—Dr."
+  expect lines(["Go to 40 Main St. It opens at noon today."], :english)
+    == ["Go to 40 Main St. It opens", "at noon today."]
+}
+
+test "a sentence's last word can be stranded if it begins with an opening mark" {
+  (amount, last_caption) = each(("$500.", "$500."), ("5000.", "receive 5000."))
+  typed = "Every household that was told to leave last week will receive {amount}"
+  expect captions([typed], :english)[1] == last_caption
+}
+
+test "a word that's wider than a line can be split after its first sign" {
+  shown = lines(["#SemaineDeLaSecuriteCivileAuCanada"], :french, has_labels: true)
+  expect shown[..2] == [">>", "#"]
+}
+
+test "a closing mark is spaced by its own rule, even straight after an opening one" {
+  expect lines(["(%)"], :french) == ["( %)"]
+  expect lines(["« … et"], :french) == ["«… et"]
 }
