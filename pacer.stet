@@ -7,14 +7,16 @@ must only panic explicitly
 
 import unicode
 
-import ./src/breaks { Layout, choose_layout, is_caption, joined, keeps_numbers, needs_two_lines }
+import ./src/breaks {
+  Layout, choose_layout, is_caption, keeps_numbers, merge_lines, needs_two_lines,
+}
 import ./src/elision { linked, spaced_after, unjoined }
 import ./src/glyph { Glyph, Source, can_begin_line, columns, render, spaced, text_of, text_width }
 import ./src/labels { Labels, bottom_label, top_label }
 import ./src/language { Language, Rules, Style, Styles, has_marks_of }
 import ./src/late { kept_after, leave_out_strays }
 import ./src/lines { LineWidth, caption_capacity, has_finished_word, is_line, is_word_end }
-import ./src/marks { places_in_words, places_of }
+import ./src/spelling_spec { places_in_words, places_of }
 import ./src/names { Names, tidied }
 import ./src/pushes {
   all_from, before_push, is_in_order, of_push, others, replaced, splice_replaces, spliced,
@@ -515,7 +517,7 @@ export fn Pacer.poll(edit self, now_ms: Int) -> Caption? fails Problem {
   if @now < @screen_free_at { return none }
 
   labels = @labels_after(@now - @screen_free_at)
-  layout = joined(try @due_layout(labels), @queue.waiting(), @queue.line_width, labels)
+  layout = merge_lines(try @due_layout(labels), @queue.waiting(), @queue.line_width, labels)
   lines = lines_of(@queue.waiting(), layout, labels)
   proof shown_lines_keep_the_rules(lines, @queue.waiting(), layout, @queue.line_width, labels)
   proof shown_lines_are_needed(lines, @queue.waiting(), layout, @queue.line_width, labels)

@@ -159,7 +159,12 @@ pub fn choose_layout(
 
 // Puts a caption on one line if it fits there, has one speaker and doesn't end inside a word. This
 // comes after the choice of a layout, so that it has no say in which words a caption takes.
-pub fn joined(layout: Layout, glyphs: [Glyph], line_width: LineWidth, labels: Labels) -> Layout {
+pub fn merge_lines(
+  layout: Layout,
+  glyphs: [Glyph],
+  line_width: LineWidth,
+  labels: Labels,
+) -> Layout {
   proved require is_caption(glyphs, layout, line_width, labels)
   claim is_caption(glyphs, result, line_width, labels)
   claim result.bottom == 0 or needs_two_lines(glyphs, result, line_width, labels)

@@ -79,31 +79,31 @@ test "captions are packed fuller when they're behind" {
     == "Water levels are now / falling. We expect more | good news by noon."
 }
 
-// Returns the lines of a caption that took `top` glyphs and then `bottom`, once it's been joined.
-fn after_joining(glyphs: [Glyph], top: Size, bottom: Size, line_width: LineWidth) -> List<Text> {
-  layout = joined(Layout { top, bottom }, glyphs, line_width, Labels {})
+// Returns the lines of a caption that took `top` glyphs and then `bottom`, after `merge_lines`.
+fn after_merging(glyphs: [Glyph], top: Size, bottom: Size, line_width: LineWidth) -> List<Text> {
+  layout = merge_lines(Layout { top, bottom }, glyphs, line_width, Labels {})
   lines = [glyphs[..layout.top], glyphs[layout.top..layout.top + layout.bottom]]
   lines.filter(line => not line.is_empty()).map(line => render(line))
 }
 
 test "two lines are joined by their columns, and not their bytes or characters" {
-  expect after_joining(said("x̱é 水"), 3, 1, 5) == ["x̱é 水"]
-  expect after_joining(said("x̱é 水"), 3, 1, 4) == ["x̱é", "水"]
+  expect after_merging(said("x̱é 水"), 3, 1, 5) == ["x̱é 水"]
+  expect after_merging(said("x̱é 水"), 3, 1, 4) == ["x̱é", "水"]
 }
 
 test "a caption that ends inside a word keeps its break" {
-  expect after_joining(said("a b-cdefghij"), 1, 2, 8) == ["a", "b-"]
-  expect after_joining(said("a-b-cdefghijk"), 2, 2, 8) == ["a-", "b-"]
-  expect after_joining(said(each("a « bcdefghi", "a (bcdefghi"), :french), 1, 1, 8).size == 2
-  expect after_joining(said("a l’bcdefghi", :french), 1, 2, 8) == ["a", "l’"]
+  expect after_merging(said("a b-cdefghij"), 1, 2, 8) == ["a", "b-"]
+  expect after_merging(said("a-b-cdefghijk"), 2, 2, 8) == ["a-", "b-"]
+  expect after_merging(said(each("a « bcdefghi", "a (bcdefghi"), :french), 1, 1, 8).size == 2
+  expect after_merging(said("a l’bcdefghi", :french), 1, 2, 8) == ["a", "l’"]
 }
 
 test "an opening mark or an elision ends a word if no more of its speaker's is waiting" {
   after = each(said(""), said("b", :french, 2))
-  expect after_joining(said("a «", :french) + after, 1, 1, 8) == ["a «"]
-  expect after_joining(said("a l’", :french) + after, 1, 2, 8) == ["a l’"]
+  expect after_merging(said("a «", :french) + after, 1, 1, 8) == ["a «"]
+  expect after_merging(said("a l’", :french) + after, 1, 2, 8) == ["a l’"]
 }
 
 test "another speaker's closing mark doesn't keep two lines apart" {
-  expect after_joining(said("a b") + said("?", :english, 2), 1, 2, 8) == ["a b?"]
+  expect after_merging(said("a b") + said("?", :english, 2), 1, 2, 8) == ["a b?"]
 }

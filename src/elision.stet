@@ -6,7 +6,7 @@ import ./language { Language, Styles, is_among }
 // Returns true if the glyphs end in a whole run of letters that the language lists as eliding.
 pub fn ends_in_elision(glyphs: [Glyph], language: Language, styles: Styles) -> Bool {
   // If the run has no start, that has been released.
-  start = glyphs.find_last_where(glyph => not glyph.follows_letter) else return false
+  start = glyphs.find_last_where(glyph => not glyph.follows_alphanumeric) else return false
   is_among(render(glyphs[start..]), styles.of(language).eliding)
 }
 

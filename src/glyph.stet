@@ -27,7 +27,7 @@ pub data Glyph {
   // A joining mark at the end of a word wants a space after it unless that word elides.
   is_joining: Bool,
   // It was typed straight after a letter or a digit, or it's an accent.
-  follows_letter: Bool,
+  follows_alphanumeric: Bool,
   source: Source,
 }
 

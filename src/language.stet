@@ -127,7 +127,8 @@ pub fn Styles.of(self, language: Language) -> read Style {
   }
 }
 
-// A mark follows its own language's rules, or the other language's if its own don't list it.
+// A mark follows its own language's rules, or the other language's if its own don't list it. Each
+// of these four says what the method of Styles with the same name has to return.
 pub spec fn opens(mark: Str, language: Language, styles: Styles) -> Bool {
   if is_english_mark(mark, language, styles) {
     styles.english.opening.has(mark)
@@ -144,7 +145,7 @@ pub spec fn closes(mark: Str, language: Language, styles: Styles) -> Bool {
   }
 }
 
-pub spec fn counts_as_sign(mark: Str, language: Language, styles: Styles) -> Bool {
+pub spec fn is_listed_sign(mark: Str, language: Language, styles: Styles) -> Bool {
   if is_english_mark(mark, language, styles) {
     styles.english.signs.has(mark)
   } else {
@@ -152,7 +153,7 @@ pub spec fn counts_as_sign(mark: Str, language: Language, styles: Styles) -> Boo
   }
 }
 
-pub spec fn is_clause_mark(mark: Str, language: Language, styles: Styles) -> Bool {
+pub spec fn ends_clause(mark: Str, language: Language, styles: Styles) -> Bool {
   if is_english_mark(mark, language, styles) {
     styles.english.clause.has(mark)
   } else {
@@ -192,20 +193,20 @@ fn Style.lists(self, mark: Str) -> Bool {
   @opening.has(mark) or @closing.has(mark) or @joining.has(mark)
 }
 
-pub fn Styles.is_opening(self, mark: Str, language: Language) -> Bool {
+pub fn Styles.opens(self, mark: Str, language: Language) -> Bool {
   claim result == opens(mark, language, self)
 
   @for_mark(mark, language).opening.has(mark)
 }
 
-pub fn Styles.is_closing(self, mark: Str, language: Language) -> Bool {
+pub fn Styles.closes(self, mark: Str, language: Language) -> Bool {
   claim result == closes(mark, language, self)
 
   @for_mark(mark, language).closing.has(mark)
 }
 
-pub fn Styles.is_sign(self, mark: Str, language: Language) -> Bool {
-  claim result == counts_as_sign(mark, language, self)
+pub fn Styles.is_listed_sign(self, mark: Str, language: Language) -> Bool {
+  claim result == is_listed_sign(mark, language, self)
 
   @for_mark(mark, language).signs.has(mark)
 }
@@ -219,7 +220,7 @@ pub fn Styles.ends_sentence(self, mark: Str, language: Language) -> Bool {
 }
 
 pub fn Styles.ends_clause(self, mark: Str, language: Language) -> Bool {
-  claim result == is_clause_mark(mark, language, self)
+  claim result == ends_clause(mark, language, self)
 
   @for_mark(mark, language).clause.has(mark)
 }

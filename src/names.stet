@@ -27,7 +27,7 @@ pub fn Names.new(line_width: u8, styles: Styles) -> Names {
 }
 
 fn is_colon_spaced(language: Language, styles: Styles) -> Bool {
-  styles.is_closing(":", language) and styles.is_spaced(":", language)
+  styles.closes(":", language) and styles.is_spaced(":", language)
 }
 
 // Returns a name as it's shown, which is empty if it's blank.

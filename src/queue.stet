@@ -4,7 +4,7 @@ import ./glyph { Glyph, advance, can_begin_line, columns, spaced }
 import ./lines { LineWidth }
 import ./pushes { is_in_order }
 import ./runs {
-  can_be_laid_out, is_run, joined_can_be_laid_out, middle_can_be_laid_out, parts_can_be_laid_out,
+  both_can_be_laid_out, can_be_laid_out, is_run, middle_can_be_laid_out, parts_can_be_laid_out,
   run_fits,
 }
 
@@ -69,7 +69,7 @@ pub fn Queue.replace(edit self, start: Size, end: Size, glyphs: [Glyph]) fails M
   // What's outside the checked stretch fitted already, and no run crosses into it.
   proof parts_can_be_laid_out(@waiting(), from, @line_width)
   proof parts_can_be_laid_out(@waiting(), end + to, @line_width)
-  proof joined_can_be_laid_out(before + glyphs + after[..to], after[to..], @line_width)
+  proof both_can_be_laid_out(before + glyphs + after[..to], after[to..], @line_width)
   @glyphs.replace_range(@released + start, @released + end, glyphs)
 }
 

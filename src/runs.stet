@@ -31,7 +31,7 @@ pub proof fn parts_can_be_laid_out(glyphs: [Glyph], at: Int, line_width: Int) {
   }
 }
 
-pub proof fn joined_can_be_laid_out(front: [Glyph], back: [Glyph], line_width: Int) {
+pub proof fn both_can_be_laid_out(front: [Glyph], back: [Glyph], line_width: Int) {
   require can_be_laid_out(front, line_width), can_be_laid_out(back, line_width)
   claim can_be_laid_out(front + back, line_width)
 

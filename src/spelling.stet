@@ -5,10 +5,8 @@ import unicode
 import ./elision { ends_in_elision }
 import ./glyph { Glyph, Role, Source, text_of }
 import ./language { Language, Styles, closes, opens }
-import ./marks {
-  begins_quotation, can_be_seen, second_word_start, is_alphanumeric, is_any_sign, is_currency_sign,
-  is_no_break, is_punctuation_at, leads_into_word, listed_forms, never_leads, places_in_grapheme,
-  places_in_typed, places_in_word, places_in_words, places_of,
+import ./spelling_spec {
+  listed_forms, places_in_grapheme, places_in_typed, places_in_word, places_in_words, places_of,
 }
 import ./pushes { all_from }
 import ./words { characters_of, graphemes_of, is_no_break_space, printed, words_of }
@@ -36,7 +34,7 @@ fn spell_typed(edit glyphs: List<Glyph>, typed: [Str], source: Source, styles: S
   claim places_of(glyphs) == places_of(old glyphs) + places_in_typed(typed, source.language, styles)
 
   word = typed.map(grapheme => styles.as_listed(grapheme))
-  split = missing_space(word, source.language, styles)
+  split = second_word_start(word, source.language, styles)
   prove typed[..split] + typed[split..] == typed
   spell_word(edit glyphs, typed[..split], word[..split], source, styles)
   spell_word(edit glyphs, typed[split..], word[split..], source, styles)
@@ -44,29 +42,35 @@ fn spell_typed(edit glyphs: List<Glyph>, typed: [Str], source: Source, styles: S
 
 // Text such as ,and or .“Go” closes one word and then begins another. Returns where the space
 // between them belongs, or 0 for other text.
-fn missing_space(word: [Str], language: Language, styles: Styles) -> Size {
-  claim result == second_word_start(word, language, styles)
+fn second_word_start(word: [Str], language: Language, styles: Styles) -> Size {
+  claim result == spelling_spec.second_word_start(word, language, styles)
 
-  next = word.find_where(mark => not is_gap(mark) and not styles.is_closing(mark, language))
+  next = word.find_where(mark => not is_no_break(mark) and not styles.closes(mark, language))
     else return 0
   if next == 0 { return 0 }
   for at in 0..next {
-    invariant every done in 0..at { not begins_quotation(word, done, language, styles) }
+    invariant every done in 0..at {
+      not spelling_spec.begins_quotation(word, done, language, styles)
+    }
 
-    if opens_quotation(word, at, language, styles) { return 0 }
+    if begins_quotation(word, at, language, styles) { return 0 }
   }
 
   // Before an opening mark, any mark that doesn't open will do, unless the word opened as "…$5
   // does.
-  is_opening = styles.is_opening(word[next], language)
+  is_opening = styles.opens(word[next], language)
   last = word[..next].find_last_where(
-    mark => only_closes(mark, language, styles)
+    mark => never_leads(mark, language, styles)
       or is_opening
-        and not styles.is_opening(word[0], language)
-        and not styles.is_opening(mark, language)
-        and not is_gap(mark)
+        and not styles.opens(word[0], language)
+        and not styles.opens(mark, language)
+        and not is_no_break(mark)
   ) else return 0
-  if (is_opening or has_letter(word[next])) and not is_gap(word[last + 1]) { last + 1 } else { 0 }
+  if (is_opening or is_alphanumeric(word[next])) and not is_no_break(word[last + 1]) {
+    last + 1
+  } else {
+    0
+  }
 }
 
 // A word is its opening marks, its letters and then its closing marks, any of which may be missing.
@@ -84,19 +88,21 @@ fn spell_word(edit glyphs: List<Glyph>, typed: [Str], word: [Str], source: Sourc
 
   var end = word.size
   while end > 0
-      and (is_gap(word[end - 1]) or styles.is_closing(word[end - 1], language))
-      and not opens_quotation(word, end - 1, language, styles) {
+      and (is_no_break(word[end - 1]) or styles.closes(word[end - 1], language))
+      and not begins_quotation(word, end - 1, language, styles) {
     invariant every at in end..word.size {
-      (is_no_break(word[at]) or closes(word[at], language, styles))
-        and not begins_quotation(word, at, language, styles)
+      (spelling_spec.is_no_break(word[at]) or closes(word[at], language, styles))
+        and not spelling_spec.begins_quotation(word, at, language, styles)
     }
 
     end -= 1
   }
 
   var start = 0
-  while start < end and (is_gap(word[start]) or styles.is_opening(word[start], language)) {
-    invariant every at in 0..start { is_no_break(word[at]) or opens(word[at], language, styles) }
+  while start < end and (is_no_break(word[start]) or styles.opens(word[start], language)) {
+    invariant every at in 0..start {
+      spelling_spec.is_no_break(word[at]) or opens(word[at], language, styles)
+    }
 
     start += 1
   }
@@ -109,7 +115,7 @@ fn spell_word(edit glyphs: List<Glyph>, typed: [Str], word: [Str], source: Sourc
       == places_of(old glyphs) + places_in_word(typed, at, language, styles)
 
     is_in_body = body <= at < end
-    if is_gap(grapheme) and (not is_in_body or glyphs.last()?.role == :opening) { continue }
+    if is_no_break(grapheme) and (not is_in_body or glyphs.last()?.role == :opening) { continue }
 
     is_opening = at < start or is_in_body and opens_after(glyphs, grapheme, language, styles)
     is_opening_mark = (is_opening or is_in_body and opens_inside(word, at, language, styles))
@@ -119,13 +125,13 @@ fn spell_word(edit glyphs: List<Glyph>, typed: [Str], word: [Str], source: Sourc
       (if at == end - 1 { Role.letter } else { :opening }, false, true)
     } else if is_opening {
       (Role.opening, false, styles.is_spaced(grapheme, language))
-    } else if opens_quotation(word, at, language, styles) {
+    } else if begins_quotation(word, at, language, styles) {
       (Role.letter, false, false)
     } else if is_opening_mark and at == end - 1 {
       // As in dit« oui, it belongs to the next word, but is spaced as it was typed.
       (Role.opening, false, true)
     } else if is_in_body {
-      is_bound = at > start and (is_unseen(grapheme) or styles.is_closing(grapheme, language))
+      is_bound = at > start and (not can_be_seen(grapheme) or styles.closes(grapheme, language))
       (if is_bound { Role.bound } else { :letter }, false, at == end - 1)
     } else {
       (Role.closing, is_set_off(word, at, language, styles), at >= end)
@@ -133,15 +139,15 @@ fn spell_word(edit glyphs: List<Glyph>, typed: [Str], word: [Str], source: Sourc
 
     ends_word = wants_space and not is_opening and (at > start or role is :closing)
     is_joining =
-      ends_word and styles.of(language).joining.has(grapheme) and not is_currency(grapheme)
+      ends_word and styles.of(language).joining.has(grapheme) and not is_currency_sign(grapheme)
     form = Form {
       role,
       space_before,
       space_after: wants_space and not (is_joining and ends_in_elision(glyphs, language, styles)),
-      is_punctuation: punctuates(word, at, language, styles),
+      is_punctuation: is_punctuation_at(word, at, language, styles),
       is_opening_mark,
       is_joining,
-      follows_letter: at > 0 and has_letter(word[at - 1]),
+      follows_alphanumeric: at > 0 and is_alphanumeric(word[at - 1]),
     }
 
     add_grapheme(edit glyphs, typed[at], form, source)
@@ -150,54 +156,57 @@ fn spell_word(edit glyphs: List<Glyph>, typed: [Str], word: [Str], source: Sourc
 
 // A straight quote that follows a space opens if it's typed against a sign or an ellipsis, or comes
 // again before the next space.
-fn opens_quotation(word: [Str], at: Size, language: Language, styles: Styles) -> Bool {
+fn begins_quotation(word: [Str], at: Size, language: Language, styles: Styles) -> Bool {
   require at < word.size
-  claim result == begins_quotation(word, at, language, styles)
+  claim result == spelling_spec.begins_quotation(word, at, language, styles)
 
   quote = word[at]
-  if quote is not `"` | "'" or not styles.is_opening(quote, language) { return false }
-  if at > 0 and not is_gap(word[at - 1]) { return false }
+  if quote is not `"` | "'" or not styles.opens(quote, language) { return false }
+  if at > 0 and not is_no_break(word[at - 1]) { return false }
 
   rest = word[at + 1..]
   next = rest.first() else return false
-  is_sign(next, language, styles)
+  is_any_sign(next, language, styles)
     or next == "…"
     or rest.size >= 3 and rest[..3].all(mark => mark == ".")
-    or rest.find_where(mark => mark == quote or is_gap(mark)) is some(stop) and rest[stop] == quote
+    or rest.find_where(mark => mark == quote or is_no_break(mark)) is some(stop)
+      and rest[stop] == quote
 }
 
 // Inside a word, the rules space an opening mark after another mark, as in l’«eau», but not as in
 // élu(e). They don't space a currency sign, since it may end the word, as in U.S.$
 fn opens_after(before: [Glyph], mark: Str, language: Language, styles: Styles) -> Bool {
-  claim if result { can_be_seen(mark) and not closes(mark, language, styles) }
+  claim if result {
+    spelling_spec.can_be_seen(mark) and not closes(mark, language, styles)
+  }
 
   before.last() is some(last)
     and unicode.is_punctuation_or_symbol(last.character)
     and only_opens(mark, language, styles)
-    and not is_currency(mark)
+    and not is_currency_sign(mark)
 }
 
 // Says if a mark inside a word belongs to what follows it, however it's spaced.
 fn opens_inside(word: [Str], at: Size, language: Language, styles: Styles) -> Bool {
   require at < word.size
 
-  not has_letter(word[at])
-    and (only_opens(word[at], language, styles) or opens_quotation(word, at, language, styles))
+  not is_alphanumeric(word[at])
+    and (only_opens(word[at], language, styles) or begins_quotation(word, at, language, styles))
 }
 
 fn only_opens(mark: Str, language: Language, styles: Styles) -> Bool {
-  claim if result { can_be_seen(mark) and not closes(mark, language, styles) }
+  claim if result {
+    spelling_spec.can_be_seen(mark) and not closes(mark, language, styles)
+  }
 
-  styles.is_opening(mark, language)
-    and not styles.is_closing(mark, language)
-    and not is_unseen(mark)
+  styles.opens(mark, language) and not styles.closes(mark, language) and can_be_seen(mark)
 }
 
 // A currency sign with a space after it may belong to either neighbor, as in 500 $ 30 days.
 fn is_loose_currency(word: [Str], at: Size) -> Bool {
   require at < word.size
 
-  is_currency(word[at]) and (at == word.size - 1 or is_gap(word[at + 1]))
+  is_currency_sign(word[at]) and (at == word.size - 1 or is_no_break(word[at + 1]))
 }
 
 // Says if a closing mark has a space before it. A sign that's typed against a letter doesn't, as in
@@ -208,8 +217,8 @@ fn is_set_off(word: [Str], at: Size, language: Language, styles: Styles) -> Bool
   styles.is_spaced(word[at], language)
     and not (at > 0
       and word[at - 1].chars.any(unicode.is_letter)
-      and styles.is_sign(word[at], language))
-    and not (at > 0 and opens_quotation(word, at - 1, language, styles))
+      and styles.is_listed_sign(word[at], language))
+    and not (at > 0 and begins_quotation(word, at - 1, language, styles))
 }
 
 // Closing marks at `start` belong to this word if they lead straight into a letter or a digit, as
@@ -220,66 +229,66 @@ fn body_start(word: [Str], start: Size, language: Language, styles: Styles) -> S
   claim start <= result <= word.size
   claim every at in start..result { closes(word[at], language, styles) }
   claim if closes(word[start], language, styles) {
-    (result == start) == leads_into_word(word, start, language, styles)
+    (result == start) == spelling_spec.leads_into_word(word, start, language, styles)
   }
 
   var after = start
-  while after < word.size and styles.is_closing(word[after], language) { after += 1 }
+  while after < word.size and styles.closes(word[after], language) { after += 1 }
 
-  must_close = word[start..after].any(mark => only_closes(mark, language, styles))
-  if after < word.size and has_letter(word[after]) and not must_close { start } else { after }
+  must_close = word[start..after].any(mark => never_leads(mark, language, styles))
+  if after < word.size and is_alphanumeric(word[after]) and not must_close { start } else { after }
 }
 
 // Says if a closing mark never begins a word. Some may, as in .ca, …and, ’90s, $5 and "yes".
-fn only_closes(mark: Str, language: Language, styles: Styles) -> Bool {
-  claim result == never_leads(mark, language, styles)
+fn never_leads(mark: Str, language: Language, styles: Styles) -> Bool {
+  claim result == spelling_spec.never_leads(mark, language, styles)
 
   may_lead = mark is "." | "…" | "'" | "’"
-    or is_gap(mark)
-    or is_sign(mark, language, styles)
-    or styles.is_opening(mark, language)
+    or is_no_break(mark)
+    or is_any_sign(mark, language, styles)
+    or styles.opens(mark, language)
   styles.ends_clause(mark, language) or not may_lead
 }
 
-fn punctuates(word: [Str], at: Size, language: Language, styles: Styles) -> Bool {
+fn is_punctuation_at(word: [Str], at: Size, language: Language, styles: Styles) -> Bool {
   require at < word.size
-  claim result == is_punctuation_at(word, at, language, styles)
+  claim result == spelling_spec.is_punctuation_at(word, at, language, styles)
 
-  if is_gap(word[at]) { return true }
-  styles.is_closing(word[at], language)
-    and not styles.is_sign(word[at], language)
-    and not (at > 0 and is_gap(word[at - 1]) and body_start(word, at, language, styles) == at)
+  if is_no_break(word[at]) { return true }
+  styles.closes(word[at], language)
+    and not styles.is_listed_sign(word[at], language)
+    and not (at > 0 and is_no_break(word[at - 1]) and body_start(word, at, language, styles) == at)
 }
 
-fn is_gap(grapheme: Str) -> Bool {
+fn is_no_break(grapheme: Str) -> Bool {
   claim if result { printed(characters_of(grapheme)).size == 0 }
-  claim result == is_no_break(grapheme)
+  claim result == spelling_spec.is_no_break(grapheme)
 
   grapheme.chars.all(is_no_break_space)
 }
 
-fn has_letter(grapheme: Str) -> Bool {
-  claim result == is_alphanumeric(grapheme)
+fn is_alphanumeric(grapheme: Str) -> Bool {
+  claim result == spelling_spec.is_alphanumeric(grapheme)
 
   grapheme.chars.any(character => unicode.is_letter(character) or unicode.is_digit(character))
 }
 
-fn is_sign(mark: Str, language: Language, styles: Styles) -> Bool {
-  claim result == is_any_sign(mark, language, styles)
+fn is_any_sign(mark: Str, language: Language, styles: Styles) -> Bool {
+  claim result == spelling_spec.is_any_sign(mark, language, styles)
 
-  styles.is_sign(mark, language) or is_currency(mark)
+  styles.is_listed_sign(mark, language) or is_currency_sign(mark)
 }
 
-fn is_currency(grapheme: Str) -> Bool {
-  claim result == is_currency_sign(grapheme)
+fn is_currency_sign(grapheme: Str) -> Bool {
+  claim result == spelling_spec.is_currency_sign(grapheme)
 
   grapheme.chars.any(character => unicode.category(character) is :currency_symbol)
 }
 
-fn is_unseen(grapheme: Str) -> Bool {
-  claim result == not can_be_seen(grapheme)
+fn can_be_seen(grapheme: Str) -> Bool {
+  claim result == spelling_spec.can_be_seen(grapheme)
 
-  is_gap(grapheme) or grapheme.chars.all(character => unicode.char_width(character) == 0)
+  not is_no_break(grapheme) and grapheme.chars.any(character => unicode.char_width(character) > 0)
 }
 
 // How a grapheme is set.
@@ -290,7 +299,7 @@ data Form {
   is_punctuation: Bool,
   is_opening_mark: Bool,
   is_joining: Bool,
-  follows_letter: Bool,
+  follows_alphanumeric: Bool,
 }
 
 // A grapheme is what a reader sees as one character, so all but its first glyph are bound.
@@ -317,7 +326,7 @@ fn add_grapheme(edit glyphs: List<Glyph>, grapheme: Str, form: Form, source: Sou
       is_punctuation: form.is_punctuation,
       is_opening_mark: form.is_opening_mark,
       is_joining: at == characters.size - 1 and form.is_joining,
-      follows_letter: at > 0 or form.follows_letter,
+      follows_alphanumeric: at > 0 or form.follows_alphanumeric,
       source,
     })
   }

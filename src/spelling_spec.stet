@@ -1,10 +1,11 @@
 // Says for claims where the caller's rules let a line begin in typed text. It calls nothing in
-// spelling.stet, which is proved to agree with it.
+// spelling.stet, which is proved to agree with it. A function of the code has the same name as the
+// one here that it has to equal.
 
 import unicode
 
 import ./glyph { Glyph, can_begin_line }
-import ./language { Language, Styles, closes, counts_as_sign, is_clause_mark, opens }
+import ./language { Language, Styles, closes, ends_clause, is_listed_sign, opens }
 import ./words { characters_of, graphemes_of, printed }
 
 // A character that isn't white space, and what the rules say of it.
@@ -119,7 +120,7 @@ pub spec fn is_punctuation_at(word: [Str], at: Int, language: Language, styles: 
   begins_word = at > 0 and is_no_break(word[at - 1]) and leads_into_word(word, at, language, styles)
   is_no_break(word[at])
     or closes(word[at], language, styles)
-      and not counts_as_sign(word[at], language, styles)
+      and not is_listed_sign(word[at], language, styles)
       and not begins_word
 }
 
@@ -137,7 +138,7 @@ pub spec fn leads_into_word(word: [Str], at: Int, language: Language, styles: St
 
 // The mark closes the word before it, even if it's typed against the next.
 pub spec fn never_leads(mark: Str, language: Language, styles: Styles) -> Bool {
-  is_clause_mark(mark, language, styles)
+  ends_clause(mark, language, styles)
     or mark is not "." | "…" | "'" | "’"
       and not is_no_break(mark)
       and not opens(mark, language, styles)
@@ -145,7 +146,7 @@ pub spec fn never_leads(mark: Str, language: Language, styles: Styles) -> Bool {
 }
 
 pub spec fn is_any_sign(mark: Str, language: Language, styles: Styles) -> Bool {
-  counts_as_sign(mark, language, styles) or is_currency_sign(mark)
+  is_listed_sign(mark, language, styles) or is_currency_sign(mark)
 }
 
 // Whatever else the rules say, a mark that its language lists as closing begins no line if it ends
