@@ -16,7 +16,6 @@ import ./src/labels { Labels, bottom_label, top_label }
 import ./src/language { Language, Rules, Style, Styles, has_marks_of }
 import ./src/late { kept_after, leave_out_strays }
 import ./src/lines { LineWidth, caption_capacity, has_finished_word, is_line, is_word_end }
-import ./src/spelling_spec { places_in_words, places_of }
 import ./src/names { Names, tidied }
 import ./src/pushes {
   all_from, before_push, is_in_order, of_push, others, replaced, splice_replaces, spliced,
@@ -24,6 +23,7 @@ import ./src/pushes {
 import ./src/queue { Misfit, Queue }
 import ./src/runs { can_be_laid_out }
 import ./src/spelling { spell }
+import ./src/spelling_spec { places_in_words, places_of }
 import ./src/timing { Positive, Span, Time, Timing, max_time_ms }
 import ./src/words { characters_of, printed, without_invisibles, words_of }
 
