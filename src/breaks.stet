@@ -203,7 +203,7 @@ fn classify(glyphs: [Glyph], at: Size, styles: Styles) -> Break {
   (last, next) = (glyphs[at - 1], glyphs[at])
   if word[0].source.speaker != next.source.speaker { return :sentence }
   if not last.ends_word() {
-    is_seam = unicode.is_punctuation_or_symbol(last.character) or next.is_opening_mark
+    is_seam = unicode.is_punctuation_or_symbol(last.character) or next.belongs_to_next
     return if is_seam { :at_seam } else { :mid_word }
   }
 

@@ -7,9 +7,12 @@ import ./language { Language }
 import ./timing { Time }
 import ./words { characters_of, printed }
 
-// A `bound` glyph is inside a word but can't begin a line, such as a combining accent or the comma
-// in 1,000.
-pub type Role = letter | bound | opening | closing
+// What a glyph does where it stands, which isn't always what the rules list it as.
+pub type Role =
+  | letter   // It's part of a word's body, and can begin a line.
+  | bound    // It's inside a word but can't begin a line, like an accent or the comma in 1,000.
+  | opening  // It's in front of a word, and stays with it even across a space.
+  | closing  // It's after a word, and stays with it even across a space.
 
 // The push that a glyph came from.
 pub data Source { id: Int, speaker: Int, language: Language, spoken_ms: Time, arrived_ms: Time }
@@ -22,8 +25,8 @@ pub data Glyph {
   wants_space_after: Bool,
   // A closing mark that isn't a sign can be spared if its word is gone, as can a no-break space.
   is_punctuation: Bool,
-  // An opening mark inside a word, as in élu(e), has this too, though its role is a letter's.
-  is_opening_mark: Bool,
+  // A line shouldn't end just after it. The ( of élu(e) has this, though its role is a letter's.
+  belongs_to_next: Bool,
   // A joining mark at the end of a word wants a space after it unless that word elides.
   is_joining: Bool,
   // It was typed straight after a letter or a digit, or it's an accent.

@@ -94,6 +94,7 @@ pub fn opens_inside(word: [Str], at: Size, language: Language, styles: Styles) -
 
   not is_alphanumeric(word[at])
     and (only_opens(word[at], language, styles) or begins_quotation(word, at, language, styles))
+    and not is_loose_currency(word, at)
 }
 
 pub fn only_opens(mark: Str, language: Language, styles: Styles) -> Bool {

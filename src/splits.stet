@@ -35,7 +35,7 @@ fn strands_mark(glyphs: [Glyph], at: Size, line_width: Int) -> Bool {
   require at <= glyphs.size
 
   mark = glyphs[..at].find_last_where(glyph => not glyph.character.is_space()) else return false
-  if not glyphs[mark].is_opening_mark { return false }
+  if not glyphs[mark].belongs_to_next { return false }
 
   var used = 0, has_begun = false
   for offset, glyph in glyphs[mark..] {
@@ -43,7 +43,7 @@ fn strands_mark(glyphs: [Glyph], at: Size, line_width: Int) -> Bool {
 
     used += advance(glyphs[mark..], offset)
     if used > line_width { return false }
-    if not glyph.is_opening_mark and not glyph.character.is_space() { has_begun = true }
+    if not glyph.belongs_to_next and not glyph.character.is_space() { has_begun = true }
   }
 
   true
