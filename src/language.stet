@@ -202,7 +202,9 @@ pub fn Styles.opens(self, mark: Str, language: Language) -> Bool {
 pub fn Styles.closes(self, mark: Str, language: Language) -> Bool {
   claim result == closes(mark, language, self)
 
-  @for_mark(mark, language).closing.has(mark)
+  // Spelling asks this of every letter, for which `for_mark` would take twice as many lookups.
+  own = @of(language)
+  own.closing.has(mark) or @other_than(language).closing.has(mark) and not own.lists(mark)
 }
 
 pub fn Styles.is_listed_sign(self, mark: Str, language: Language) -> Bool {
@@ -229,7 +231,10 @@ pub fn Styles.ends_clause(self, mark: Str, language: Language) -> Bool {
 // that language, so a » still stays with its word when a French quotation ends in English.
 fn Styles.for_mark(self, mark: Str, language: Language) -> read Style {
   own = @of(language)
-  if own.lists(mark) { return own }
+  if own.lists(mark) { own } else { @other_than(language) }
+}
+
+fn Styles.other_than(self, language: Language) -> read Style {
   match language {
     :english => @french
     :french => @english
