@@ -7,15 +7,16 @@ must only panic explicitly
 
 import unicode
 
-import ./src/breaks {
-  Layout, choose_layout, is_caption, keeps_numbers, merge_lines, needs_two_lines,
-}
+import ./src/breaks { choose_layout, merge_lines }
 import ./src/elision { linked, spaced_after, unjoined }
 import ./src/glyph { Glyph, Source, can_begin_line, columns, render, spaced, text_of, text_width }
 import ./src/labels { Labels, bottom_label, top_label }
 import ./src/language { Language, Rules, Style, Styles, has_marks_of }
 import ./src/late { kept_after, leave_out_strays }
-import ./src/lines { LineWidth, caption_capacity, has_finished_word, is_line, is_word_end }
+import ./src/lines { Layout, LineWidth, caption_capacity }
+import ./src/lines_spec {
+  has_finished_word, is_caption, is_line, is_word_end, keeps_numbers, needs_two_lines,
+}
 import ./src/names { Names, tidied }
 import ./src/pushes {
   all_from, before_push, is_in_order, of_push, others, replaced, splice_replaces, spliced,

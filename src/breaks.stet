@@ -4,13 +4,11 @@
 import unicode
 
 import ./glyph { Glyph, columns, has_space_before, parts_make_the_line, render, spaced, width }
-import ./labels { Labels, bottom_label, indent_for, indent_of, top_label }
+import ./labels { Labels, indent_for }
 import ./language { Styles, is_among }
-import ./lines {
-  LineWidth, caption_capacity, has_clean_break, is_crowded_out, is_indented_line, is_ready,
-  is_word_end, line_sizes, top_sizes,
-}
-import ./numbers { is_inside_number, splits_number }
+import ./lines { Layout, LineWidth, allowed_layouts, caption_capacity }
+import ./lines_spec { is_caption, is_ready, is_word_end, keeps_numbers, needs_two_lines }
+import ./numbers { splits_number }
 
 // A break's cost is the share of a line, in percent, that's worth leaving empty to avoid it.
 table Break     | cost: Int {
@@ -26,94 +24,6 @@ table Break     | cost: Int {
 
 // Lines of about the same width only matter a little.
 const uneven_cost = 25
-
-// How many glyphs go on each line of a caption. A caption of one line has none on the bottom, and
-// one whose label stands alone has none on the top.
-pub data Layout { top: Size, bottom: Size }
-
-pub spec fn is_caption(glyphs: [Glyph], layout: Layout, line_width: Int, labels: Labels) -> Bool {
-  top_indent = indent_of(top_label(glyphs, labels))
-  bottom_indent = indent_of(bottom_label(glyphs, layout.top, labels))
-  has_top = if layout.top == 0 {
-    is_crowded_out(glyphs, line_width, top_indent) and layout.bottom > 0
-  } else {
-    is_indented_line(glyphs, layout.top, line_width, top_indent)
-  }
-
-  has_top
-    and (layout.bottom == 0
-      or is_indented_line(glyphs[layout.top..], layout.bottom, line_width, bottom_indent))
-}
-
-// Its two lines have different speakers, end partway through a word, or are too wide for one.
-pub spec fn needs_two_lines(
-  glyphs: [Glyph],
-  layout: Layout,
-  line_width: Int,
-  labels: Labels,
-) -> Bool {
-  (top, end) = (layout.top, layout.top + layout.bottom)
-  if not top < end <= glyphs.size { return false }
-
-  // A label that's alone on top already has its space, in the indent.
-  front = indent_of(top_label(glyphs, labels))
-    + if top == 0 { 0 } else { columns(spaced(glyphs[..top])) + 1 }
-  is_too_wide = front + columns(spaced(glyphs[top..end])) > line_width
-  has_two_speakers = glyphs[top].source.speaker != glyphs[0].source.speaker
-  has_two_speakers or not is_word_end(glyphs, end) or is_too_wide
-}
-
-// Neither line ends inside a number if the top one has a clean break, since the caption could end
-// there. Nor does the bottom one if it has its own.
-pub spec fn keeps_numbers(
-  glyphs: [Glyph],
-  layout: Layout,
-  line_width: Int,
-  is_complete: Bool,
-  labels: Labels,
-) -> Bool {
-  (top, end) = (layout.top, layout.top + layout.bottom)
-  if end > glyphs.size { return false }
-
-  if has_clean_break(glyphs, line_width, is_complete, indent_of(top_label(glyphs, labels))) {
-    return not is_inside_number(glyphs, top) and not is_inside_number(glyphs, end)
-  }
-
-  bottom_indent = indent_of(bottom_label(glyphs, top, labels))
-  top == end
-    or not is_inside_number(glyphs, end)
-    or not has_clean_break(glyphs[top..], line_width, is_complete, bottom_indent)
-}
-
-fn allowed_layouts(
-  glyphs: [Glyph],
-  line_width: LineWidth,
-  is_complete: Bool,
-  labels: Labels,
-) -> List<Layout> {
-  claim every layout in result {
-    is_caption(glyphs, layout, line_width, labels)
-      and (is_complete or layout.top + layout.bottom < glyphs.size)
-      and keeps_numbers(glyphs, layout, line_width, is_complete, labels)
-  }
-
-  claim if is_ready(glyphs, line_width, is_complete) { result.size > 0 }
-
-  var layouts = List<Layout>()
-  for top in top_sizes(glyphs, line_width, is_complete, indent_for(labels.top(glyphs))) {
-    if top > 0 { layouts.push(Layout { top, bottom: 0 }) }
-
-    // A number that the bottom line would split can wait for the next caption.
-    can_end_at_top = top > 0 and not splits_number(glyphs, top)
-    indent = indent_for(labels.bottom(glyphs, top))
-    for bottom in line_sizes(glyphs[top..], line_width, is_complete, indent) {
-      if can_end_at_top and splits_number(glyphs, top + bottom) { continue }
-      layouts.push(Layout { top, bottom })
-    }
-  }
-
-  layouts
-}
 
 // Returns the best caption from the front of `glyphs`, or none if no line can end yet.
 pub fn choose_layout(

@@ -4,6 +4,10 @@ import ./glyph {
   Glyph, advance, back_is_no_wider, can_begin_line, columns, front_is_no_wider, spaced,
 }
 import ./labels { Indent, Labels, indent_for }
+import ./lines_spec {
+  has_clean_break, has_finished_word, is_caption, is_crowded_out, is_indented_line, is_line,
+  is_ready, is_word_end, keeps_numbers,
+}
 import ./numbers { is_inside_number, splits_number }
 import ./runs { can_be_laid_out, run_fits }
 import ./splits { best_splits }
@@ -12,65 +16,9 @@ import ./splits { best_splits }
 // breaks grows with the cube of the width.
 pub type LineWidth = Int where 1 <= it <= 255
 
-// The first `size` glyphs make a line that fits and has one speaker, and they leave behind no
-// closing mark or accent of theirs.
-pub spec fn is_line(glyphs: [Glyph], size: Int, line_width: Int) -> Bool {
-  1 <= size <= glyphs.size
-    and columns(spaced(glyphs[..size])) <= line_width
-    and (every at in 0..size {
-      not can_begin_line(glyphs[at]) or glyphs[at].source.speaker == glyphs[0].source.speaker
-    })
-    and (size == glyphs.size or can_begin_line(glyphs[size]))
-}
-
-// The same, after a label that takes `indent` columns. No word is split to fit beside a label.
-pub spec fn is_indented_line(glyphs: [Glyph], size: Int, line_width: Int, indent: Int) -> Bool {
-  is_line(glyphs, size, line_width - indent) and (indent == 0 or is_word_end(glyphs, size))
-}
-
-// The first `size` glyphs don't stop partway through a word of the first one's speaker.
-pub spec fn is_word_end(glyphs: [Glyph], size: Int) -> Bool {
-  1 <= size <= glyphs.size
-    and (size == glyphs.size
-      or glyphs[size].source.speaker != glyphs[0].source.speaker
-      or glyphs[size - 1].wants_space_after and glyphs[size - 1].role is not :opening)
-}
-
-// There's a label, and the first word doesn't fit beside it.
-pub spec fn is_crowded_out(glyphs: [Glyph], line_width: Int, indent: Int) -> Bool {
-  indent > 0
-    and every size in 1..=glyphs.size { not is_indented_line(glyphs, size, line_width, indent) }
-}
-
-// A line can end between words, outside any number, and without a word that has to be kept back.
-pub spec fn has_clean_break(
-  glyphs: [Glyph],
-  line_width: Int,
-  is_complete: Bool,
-  indent: Int,
-) -> Bool {
-  any size in 1..=glyphs.size {
-    is_indented_line(glyphs, size, line_width, indent)
-      and is_word_end(glyphs, size)
-      and not is_inside_number(glyphs, size)
-      and (is_complete or size < glyphs.size)
-  }
-}
-
-// Some word is followed by another, so no more punctuation can join it.
-pub spec fn has_finished_word(glyphs: [Glyph]) -> Bool {
-  any at in 1..glyphs.size {
-    glyphs[at - 1].wants_space_after
-      and glyphs[at - 1].role is not :opening
-      and can_begin_line(glyphs[at])
-  }
-}
-
-// There's something to show, without waiting for more.
-pub spec fn is_ready(glyphs: [Glyph], line_width: Int, is_complete: Bool) -> Bool {
-  can_be_laid_out(glyphs, line_width)
-    and (is_complete and glyphs.size > 0 or has_finished_word(glyphs))
-}
+// How many glyphs go on each line of a caption. A caption of one line has none on the bottom, and
+// one whose label stands alone has none on the top.
+pub data Layout { top: Size, bottom: Size }
 
 // Returns the sizes that a line at the front of `glyphs` may have, smallest first. It only splits a
 // number if there's no other break between words, and a word if it's wider than a line and isn't
@@ -189,6 +137,37 @@ pub fn top_sizes(
 
   if indent > 0 and line_sizes(glyphs, line_width, true, indent).is_empty() { return [0] }
   line_sizes(glyphs, line_width, is_complete, indent)
+}
+
+// Returns the captions that may be taken from the front of `glyphs`.
+pub fn allowed_layouts(
+  glyphs: [Glyph],
+  line_width: LineWidth,
+  is_complete: Bool,
+  labels: Labels,
+) -> List<Layout> {
+  claim every layout in result {
+    is_caption(glyphs, layout, line_width, labels)
+      and (is_complete or layout.top + layout.bottom < glyphs.size)
+      and keeps_numbers(glyphs, layout, line_width, is_complete, labels)
+  }
+
+  claim if is_ready(glyphs, line_width, is_complete) { result.size > 0 }
+
+  var layouts = List<Layout>()
+  for top in top_sizes(glyphs, line_width, is_complete, indent_for(labels.top(glyphs))) {
+    if top > 0 { layouts.push(Layout { top, bottom: 0 }) }
+
+    // A number that the bottom line would split can wait for the next caption.
+    can_end_at_top = top > 0 and not splits_number(glyphs, top)
+    indent = indent_for(labels.bottom(glyphs, top))
+    for bottom in line_sizes(glyphs[top..], line_width, is_complete, indent) {
+      if can_end_at_top and splits_number(glyphs, top + bottom) { continue }
+      layouts.push(Layout { top, bottom })
+    }
+  }
+
+  layouts
 }
 
 // Returns how many glyphs the fullest caption would take.
