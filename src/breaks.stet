@@ -8,7 +8,6 @@ import ./labels { Labels, indent_for }
 import ./language { Styles, is_among }
 import ./lines { Layout, LineWidth, allowed_layouts, caption_capacity }
 import ./lines_spec { is_caption, is_ready, is_word_end, keeps_numbers, needs_two_lines }
-import ./numbers { splits_number }
 
 // A break's cost is the share of a line, in percent, that's worth leaving empty to avoid it.
 table Break     | cost: Int {
@@ -62,8 +61,7 @@ pub fn choose_layout(
       0
     }
 
-    // A number that needs two lines is kept in one caption, whatever that costs.
-    (splits_number(glyphs, end), breaks * line_width + room_cost * unused + uneven_cost * uneven)
+    breaks * line_width + room_cost * unused + uneven_cost * uneven
   })
 }
 

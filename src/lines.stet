@@ -1,4 +1,8 @@
-// Finds where a line is allowed to end. The hard rules of layout are all here.
+// Finds where a line and a caption are allowed to end. The hard rules on breaks are all here, along
+// with the order of last resorts, which `line_sizes` gives for a line and `allowed_layouts` for a
+// caption.
+
+import unicode
 
 import ./glyph {
   Glyph, advance, back_is_no_wider, can_begin_line, columns, front_is_no_wider, spaced,
@@ -10,7 +14,6 @@ import ./lines_spec {
 }
 import ./numbers { is_inside_number, splits_number }
 import ./runs { can_be_laid_out, run_fits }
-import ./splits { best_splits }
 
 // Broadcast lines have 32 to 42 columns. There's a limit because the time to choose a caption's
 // breaks grows with the cube of the width.
@@ -20,10 +23,13 @@ pub type LineWidth = Int where 1 <= it <= 255
 // one whose label stands alone has none on the top.
 pub data Layout { top: Size, bottom: Size }
 
-// Returns the sizes that a line at the front of `glyphs` may have, smallest first. It only splits a
-// number if there's no other break between words, and a word if it's wider than a line and isn't
-// beside a label. Unless the text `is_complete`, its last word is kept back, since closing
-// punctuation may still follow it.
+// Returns the sizes that a line at the front of `glyphs` may have, smallest first. They all end in
+// the first of these kinds of place that the line has:
+// 1. between words, outside any number
+// 2. before an opening mark that begins a second word, as in dit« oui
+// 3. at a space inside a number
+// 4. inside a word, but not just after an opening mark
+// 5. anywhere else inside a word
 pub fn line_sizes(
   glyphs: [Glyph],
   line_width: LineWidth,
@@ -46,7 +52,36 @@ pub fn line_sizes(
     result.size > 0 and every size in result { not is_inside_number(glyphs, size) }
   }
 
-  room = line_width - indent
+  LineEnds { between_words, inside_number, inside_word, overflows } =
+    take line_ends(glyphs, line_width - indent, is_complete)
+  if not between_words.is_empty() { return between_words }
+
+  // A word is only split if it's wider than a line, and never to fit beside a label.
+  if not overflows or indent > 0 { return inside_number }
+
+  keeping_marks = inside_word.filter(size => not strands_mark(glyphs, size, line_width))
+  before_marks = keeping_marks.filter(size => begins_next_word(glyphs[size - 1], glyphs[size]))
+  if not before_marks.is_empty() { return before_marks }
+  if not inside_number.is_empty() { return inside_number }
+  if not keeping_marks.is_empty() { return keeping_marks }
+  inside_word
+}
+
+// The sizes of the lines that fit, have one speaker and leave no closing mark behind, by where they
+// end.
+data LineEnds {
+  between_words: List<Size>,
+  inside_number: List<Size>,
+  inside_word: List<Size>,
+  // The speaker's text goes on past the room that there is.
+  overflows: Bool,
+}
+
+// Unless the text `is_complete`, its last word is kept back, since closing punctuation may still
+// follow it.
+fn line_ends(glyphs: [Glyph], room: Int, is_complete: Bool) -> LineEnds {
+  require room <= 255
+
   var between_words = List<Size>(), inside_number = List<Size>(), inside_word = List<Size>()
   var used = 0
   for at, glyph in glyphs {
@@ -82,7 +117,11 @@ pub fn line_sizes(
     }
 
     if at > 0 and not glyph.is_attached() {
-      if glyph.source.speaker != glyphs[0].source.speaker { return between_words + [at] }
+      if glyph.source.speaker != glyphs[0].source.speaker {
+        between_words.push(at)
+        return LineEnds { between_words, inside_number, inside_word, overflows: false }
+      }
+
       if not glyphs[at - 1].ends_word() {
         inside_word.push(at)
       } else if splits_number(glyphs, at) {
@@ -94,24 +133,47 @@ pub fn line_sizes(
 
     used += advance(glyphs, at)
     if used > room {
-      prove if can_be_laid_out(glyphs, line_width) { run_fits(glyphs, 0, at + 1, line_width) }
-      prove every size in at + 1..=glyphs.size {
-        not is_indented_line(glyphs, size, line_width, indent)
-      } by {
+      prove if can_be_laid_out(glyphs, room) { run_fits(glyphs, 0, at + 1, room) }
+      prove every size in at + 1..=glyphs.size { not is_line(glyphs, size, room) } by {
         front_is_no_wider(glyphs[..size], at + 1)
       }
 
-      if not between_words.is_empty() { return between_words }
-      if indent > 0 { return inside_number }
-      return best_splits(glyphs, inside_number, inside_word, line_width)
+      return LineEnds { between_words, inside_number, inside_word, overflows: true }
     }
   }
 
   if is_complete and not glyphs.is_empty() { between_words.push(glyphs.size) }
-  if between_words.is_empty() { inside_number } else { between_words }
+  LineEnds { between_words, inside_number, inside_word, overflows: false }
 }
 
-// The same for a top line, which a label takes alone if the first word doesn't fit beside it.
+// In dit« oui, the mark begins a second word. In l’« eau, it's part of the first.
+fn begins_next_word(previous: Glyph, glyph: Glyph) -> Bool {
+  glyph.role is :opening
+    and glyph.wants_space_after
+    and not unicode.is_punctuation_or_symbol(previous.character)
+}
+
+// Returns true if a line that ended just before `at` would end with an opening mark, though one
+// line could hold that mark and the start of its word.
+fn strands_mark(glyphs: [Glyph], at: Size, line_width: Int) -> Bool {
+  require at <= glyphs.size
+
+  mark = glyphs[..at].find_last_where(glyph => not glyph.character.is_space()) else return false
+  if not glyphs[mark].belongs_to_next { return false }
+
+  var used = 0, has_begun = false
+  for offset, glyph in glyphs[mark..] {
+    if has_begun and not glyph.is_attached() { break }
+
+    used += advance(glyphs[mark..], offset)
+    if used > line_width { return false }
+    if not glyph.belongs_to_next and not glyph.character.is_space() { has_begun = true }
+  }
+
+  true
+}
+
+// Returns the sizes that a top line may have. A label takes it alone if no word fits beside it.
 pub fn top_sizes(
   glyphs: [Glyph],
   line_width: LineWidth,
@@ -139,7 +201,9 @@ pub fn top_sizes(
   line_sizes(glyphs, line_width, is_complete, indent)
 }
 
-// Returns the captions that may be taken from the front of `glyphs`.
+// Returns the captions that may be taken from the front of `glyphs`. One only ends inside a number
+// if they all do. So a number that the bottom line would split waits for the next caption, and one
+// that needs two lines is kept in one caption.
 pub fn allowed_layouts(
   glyphs: [Glyph],
   line_width: LineWidth,
@@ -158,16 +222,21 @@ pub fn allowed_layouts(
   for top in top_sizes(glyphs, line_width, is_complete, indent_for(labels.top(glyphs))) {
     if top > 0 { layouts.push(Layout { top, bottom: 0 }) }
 
-    // A number that the bottom line would split can wait for the next caption.
-    can_end_at_top = top > 0 and not splits_number(glyphs, top)
     indent = indent_for(labels.bottom(glyphs, top))
     for bottom in line_sizes(glyphs[top..], line_width, is_complete, indent) {
-      if can_end_at_top and splits_number(glyphs, top + bottom) { continue }
       layouts.push(Layout { top, bottom })
     }
   }
 
+  if layouts.any(layout => not ends_inside_number(glyphs, layout)) {
+    layouts.retain(layout => not ends_inside_number(glyphs, layout))
+  }
+
   layouts
+}
+
+fn ends_inside_number(glyphs: [Glyph], layout: Layout) -> Bool {
+  splits_number(glyphs, layout.top + layout.bottom)
 }
 
 // Returns how many glyphs the fullest caption would take.
