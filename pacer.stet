@@ -659,14 +659,13 @@ fn Pacer.labels_after(self, silence_ms: Int) -> Labels {
   }
 }
 
-// A caption is due when the captioner has paused, its first word has waited long enough, or no more
-// would fit in it. The pause and the wait run from when words arrived, and not from when they were
-// spoken, or a late captioner's words would each go out alone.
+// Returns the next caption's layout, if one is due. The pause and the wait run from when words
+// arrived, and not from when they were spoken, or a late captioner's words would each go out alone.
 fn Pacer.due_layout(self, labels: Labels) -> Layout? {
   claim if result is some(layout) {
-    is_complete = @now >= @last_typed_at + @timing.pause
+    has_paused = @now >= @last_typed_at + @timing.pause
     is_caption(@queue.waiting(), layout, @queue.line_width, labels)
-      and keeps_numbers(@queue.waiting(), layout, @queue.line_width, is_complete, labels)
+      and keeps_numbers(@queue.waiting(), layout, @queue.line_width, has_paused, labels)
   }
 
   claim if @has_waiting_words() and @now >= @last_typed_at + @timing.pause { result is not none }
@@ -683,13 +682,15 @@ fn Pacer.due_layout(self, labels: Labels) -> Layout? {
 
   waiting = @queue.waiting()
   first = try waiting.first()
-  has_paused = @now - @last_typed_at >= @timing.pause
-  is_overdue = @now - first.source.arrived_ms >= @timing.max_wait
-  is_due =
-    has_paused or is_overdue or caption_capacity(waiting, @queue.line_width, labels) < waiting.size
+  has_paused = @timing.has_paused(@now - @last_typed_at)
+  is_due = @timing.is_due(
+    has_paused,
+    @now - first.source.arrived_ms,
+    () => caption_capacity(waiting, @queue.line_width, labels) < waiting.size,
+  )
   if not is_due { return none }
 
-  is_behind = @delay_ms() > @timing.catch_up_from
+  is_behind = @timing.is_behind(@delay_ms())
   choose_layout(waiting, @queue.line_width, has_paused, is_behind, @styles, labels)
 }
 

@@ -28,24 +28,24 @@ const uneven_cost = 25
 pub fn choose_layout(
   glyphs: [Glyph],
   line_width: LineWidth,
-  is_complete: Bool,
+  has_paused: Bool,
   is_behind: Bool,
   styles: Styles,
   labels: Labels = Labels {},
 ) -> Layout? {
   claim if result is some(layout) {
     is_caption(glyphs, layout, line_width, labels)
-      and (is_complete or layout.top + layout.bottom < glyphs.size)
-      and keeps_numbers(glyphs, layout, line_width, is_complete, labels)
+      and (has_paused or layout.top + layout.bottom < glyphs.size)
+      and keeps_numbers(glyphs, layout, line_width, has_paused, labels)
   }
 
-  claim if is_ready(glyphs, line_width, is_complete) { result is not none }
+  claim if is_ready(glyphs, line_width, has_paused) { result is not none }
 
   // Even a short caption takes the minimum time, so empty room costs more when catching up.
   room_cost = if is_behind { 300 } else { 100 }
   capacity = caption_capacity(glyphs, line_width, labels)
   top_indent = indent_for(labels.top(glyphs))
-  allowed_layouts(glyphs, line_width, is_complete, labels).min_by(layout => {
+  allowed_layouts(glyphs, line_width, has_paused, labels).min_by(layout => {
     // The break between captions counts double, since the reader can't see past it.
     (top, end) = (layout.top, layout.top + layout.bottom)
     top_break = if top > 0 { classify(glyphs, top, styles).cost } else { 0 }

@@ -33,27 +33,27 @@ pub data Layout { top: Size, bottom: Size }
 pub fn line_sizes(
   glyphs: [Glyph],
   line_width: LineWidth,
-  is_complete: Bool,
+  has_paused: Bool,
   indent: Indent = 0,
 ) -> List<Size> {
   claim every size in result {
-    is_indented_line(glyphs, size, line_width, indent) and (is_complete or size < glyphs.size)
+    is_indented_line(glyphs, size, line_width, indent) and (has_paused or size < glyphs.size)
   }
 
-  claim if is_ready(glyphs, line_width, is_complete) or is_complete and indent > 0 {
+  claim if is_ready(glyphs, line_width, has_paused) or has_paused and indent > 0 {
     result.size > 0 or is_crowded_out(glyphs, line_width, indent)
   }
 
-  claim if is_complete and is_line(glyphs, glyphs.size, line_width - indent) {
+  claim if has_paused and is_line(glyphs, glyphs.size, line_width - indent) {
     result.last() == glyphs.size
   }
 
-  claim if has_clean_break(glyphs, line_width, is_complete, indent) {
+  claim if has_clean_break(glyphs, line_width, has_paused, indent) {
     result.size > 0 and every size in result { not is_inside_number(glyphs, size) }
   }
 
   LineEnds { between_words, inside_number, inside_word, overflows } =
-    take line_ends(glyphs, line_width - indent, is_complete)
+    take line_ends(glyphs, line_width - indent, has_paused)
   if not between_words.is_empty() { return between_words }
 
   // A word is only split if it's wider than a line, and never to fit beside a label.
@@ -77,9 +77,9 @@ data LineEnds {
   overflows: Bool,
 }
 
-// Unless the text `is_complete`, its last word is kept back, since closing punctuation may still
-// follow it.
-fn line_ends(glyphs: [Glyph], room: Int, is_complete: Bool) -> LineEnds {
+// Unless the captioner `has_paused`, the last word is kept back, since closing punctuation may
+// still follow it.
+fn line_ends(glyphs: [Glyph], room: Int, has_paused: Bool) -> LineEnds {
   require room <= 255
 
   var between_words = List<Size>(), inside_number = List<Size>(), inside_word = List<Size>()
@@ -142,7 +142,7 @@ fn line_ends(glyphs: [Glyph], room: Int, is_complete: Bool) -> LineEnds {
     }
   }
 
-  if is_complete and not glyphs.is_empty() { between_words.push(glyphs.size) }
+  if has_paused and not glyphs.is_empty() { between_words.push(glyphs.size) }
   LineEnds { between_words, inside_number, inside_word, overflows: false }
 }
 
@@ -177,28 +177,28 @@ fn strands_mark(glyphs: [Glyph], at: Size, line_width: Int) -> Bool {
 pub fn top_sizes(
   glyphs: [Glyph],
   line_width: LineWidth,
-  is_complete: Bool,
+  has_paused: Bool,
   indent: Indent,
 ) -> List<Size> {
   claim every size in result {
     if size == 0 {
       is_crowded_out(glyphs, line_width, indent)
     } else {
-      is_indented_line(glyphs, size, line_width, indent) and (is_complete or size < glyphs.size)
+      is_indented_line(glyphs, size, line_width, indent) and (has_paused or size < glyphs.size)
     }
   }
 
-  claim if is_ready(glyphs, line_width, is_complete)
-      or is_complete and is_line(glyphs, glyphs.size, line_width) {
+  claim if is_ready(glyphs, line_width, has_paused)
+      or has_paused and is_line(glyphs, glyphs.size, line_width) {
     result.size > 0
   }
 
-  claim if has_clean_break(glyphs, line_width, is_complete, indent) {
+  claim if has_clean_break(glyphs, line_width, has_paused, indent) {
     every size in result { size > 0 and not is_inside_number(glyphs, size) }
   }
 
   if indent > 0 and line_sizes(glyphs, line_width, true, indent).is_empty() { return [0] }
-  line_sizes(glyphs, line_width, is_complete, indent)
+  line_sizes(glyphs, line_width, has_paused, indent)
 }
 
 // Returns the captions that may be taken from the front of `glyphs`. One only ends inside a number
@@ -207,23 +207,23 @@ pub fn top_sizes(
 pub fn allowed_layouts(
   glyphs: [Glyph],
   line_width: LineWidth,
-  is_complete: Bool,
+  has_paused: Bool,
   labels: Labels,
 ) -> List<Layout> {
   claim every layout in result {
     is_caption(glyphs, layout, line_width, labels)
-      and (is_complete or layout.top + layout.bottom < glyphs.size)
-      and keeps_numbers(glyphs, layout, line_width, is_complete, labels)
+      and (has_paused or layout.top + layout.bottom < glyphs.size)
+      and keeps_numbers(glyphs, layout, line_width, has_paused, labels)
   }
 
-  claim if is_ready(glyphs, line_width, is_complete) { result.size > 0 }
+  claim if is_ready(glyphs, line_width, has_paused) { result.size > 0 }
 
   var layouts = List<Layout>()
-  for top in top_sizes(glyphs, line_width, is_complete, indent_for(labels.top(glyphs))) {
+  for top in top_sizes(glyphs, line_width, has_paused, indent_for(labels.top(glyphs))) {
     if top > 0 { layouts.push(Layout { top, bottom: 0 }) }
 
     indent = indent_for(labels.bottom(glyphs, top))
-    for bottom in line_sizes(glyphs[top..], line_width, is_complete, indent) {
+    for bottom in line_sizes(glyphs[top..], line_width, has_paused, indent) {
       layouts.push(Layout { top, bottom })
     }
   }

@@ -2,8 +2,8 @@ import ./glyph { render }
 import ./names { Names }
 import ./samples { said, styles }
 
-fn lines(glyphs: [Glyph], line_width: LineWidth, is_complete: Bool = true) -> List<Text> {
-  line_sizes(glyphs, line_width, is_complete).map(size => render(glyphs[..size]))
+fn lines(glyphs: [Glyph], line_width: LineWidth, has_paused: Bool = true) -> List<Text> {
+  line_sizes(glyphs, line_width, has_paused).map(size => render(glyphs[..size]))
 }
 
 test "a line ends after any word that fits" {

@@ -40,14 +40,14 @@ pub spec fn is_crowded_out(glyphs: [Glyph], line_width: Int, indent: Int) -> Boo
 pub spec fn has_clean_break(
   glyphs: [Glyph],
   line_width: Int,
-  is_complete: Bool,
+  has_paused: Bool,
   indent: Int,
 ) -> Bool {
   any size in 1..=glyphs.size {
     is_indented_line(glyphs, size, line_width, indent)
       and is_word_end(glyphs, size)
       and not is_inside_number(glyphs, size)
-      and (is_complete or size < glyphs.size)
+      and (has_paused or size < glyphs.size)
   }
 }
 
@@ -61,9 +61,9 @@ pub spec fn has_finished_word(glyphs: [Glyph]) -> Bool {
 }
 
 // There's something to show, without waiting for more.
-pub spec fn is_ready(glyphs: [Glyph], line_width: Int, is_complete: Bool) -> Bool {
+pub spec fn is_ready(glyphs: [Glyph], line_width: Int, has_paused: Bool) -> Bool {
   can_be_laid_out(glyphs, line_width)
-    and (is_complete and glyphs.size > 0 or has_finished_word(glyphs))
+    and (has_paused and glyphs.size > 0 or has_finished_word(glyphs))
 }
 
 pub spec fn is_caption(glyphs: [Glyph], layout: Layout, line_width: Int, labels: Labels) -> Bool {
@@ -104,18 +104,18 @@ pub spec fn keeps_numbers(
   glyphs: [Glyph],
   layout: Layout,
   line_width: Int,
-  is_complete: Bool,
+  has_paused: Bool,
   labels: Labels,
 ) -> Bool {
   (top, end) = (layout.top, layout.top + layout.bottom)
   if end > glyphs.size { return false }
 
-  if has_clean_break(glyphs, line_width, is_complete, indent_of(top_label(glyphs, labels))) {
+  if has_clean_break(glyphs, line_width, has_paused, indent_of(top_label(glyphs, labels))) {
     return not is_inside_number(glyphs, top) and not is_inside_number(glyphs, end)
   }
 
   bottom_indent = indent_of(bottom_label(glyphs, top, labels))
   top == end
     or not is_inside_number(glyphs, end)
-    or not has_clean_break(glyphs[top..], line_width, is_complete, bottom_indent)
+    or not has_clean_break(glyphs[top..], line_width, has_paused, bottom_indent)
 }

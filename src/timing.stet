@@ -18,6 +18,17 @@ pub data Timing {
   turn_gap: Span,
 } where catch_up_from <= catch_up_full
 
+// Returns true if the captioner has typed nothing for long enough that their last word is complete.
+pub fn Timing.has_paused(self, idle: Int) -> Bool { idle >= @pause }
+
+// A caption is due when the captioner has paused, its first word has `waited` long enough, or no
+// more would fit in it. That last is a function, since it takes the most work to find out.
+pub inline fn Timing.is_due(self, has_paused: Bool, waited: Int, is_full: fn() -> Bool) -> Bool {
+  has_paused or waited >= @max_wait or is_full()
+}
+
+pub fn Timing.is_behind(self, delay: Int) -> Bool { delay > @catch_up_from }
+
 // Returns how long a caption of this many columns takes to read.
 pub fn Timing.reading_time(self, columns: u16) -> Positive {
   claim result >= @min_display and result * @characters_per_second >= columns * 1000
@@ -34,7 +45,7 @@ pub fn Timing.shortened(self, reading: Positive, delay: Int) -> Positive {
   claim if delay <= @catch_up_from { result == reading }
   claim if delay > @catch_up_from and delay >= @catch_up_full { result == @min_display }
 
-  if delay <= @catch_up_from { return reading }
+  if not @is_behind(delay) { return reading }
   if delay >= @catch_up_full { return @min_display }
   reading - (reading - @min_display) * (delay - @catch_up_from) / (@catch_up_full - @catch_up_from)
 }
