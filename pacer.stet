@@ -5,6 +5,8 @@
 // A panic would end the broadcast program, so every index and sum has to be proved safe.
 must only panic explicitly
 
+part pacer/input, pacer/output
+
 import unicode
 
 import ./src/breaks { choose_layout, merge_lines }
@@ -185,19 +187,6 @@ export fn Pacer.new(settings: Settings, english: Rules, french: Rules) -> Pacer 
   styles = Styles { english: Style(english), french: Style(french) }
   names = Names(u8(line_width), styles)
   Pacer { timing, styles, queue: Queue(line_width), names, has_labels: settings.has_labels }
-}
-
-fn read_timing(settings: Settings) -> Timing? {
-  if settings.catch_up_full_ms < settings.catch_up_from_ms { return none }
-  Timing {
-    characters_per_second: try Positive.of(settings.characters_per_second),
-    min_display: try Positive.of(settings.min_display_ms),
-    pause: try Span.of(settings.pause_ms),
-    max_wait: try Span.of(settings.max_wait_ms),
-    catch_up_from: try Span.of(settings.catch_up_from_ms),
-    catch_up_full: try Span.of(settings.catch_up_full_ms),
-    turn_gap: try Span.of(settings.turn_gap_ms),
-  }
 }
 
 // Adds a word after those already pushed, and gives it an id. Ids count up from 1.
@@ -552,180 +541,6 @@ export fn Pacer.has_waiting_words(self) -> Bool {
   claim result == (@queue.waiting().size > 0)
 
   not @queue.waiting().is_empty()
-}
-
-fn Pacer.checked_now(self, now_ms: Int) -> Time fails Problem {
-  now = Time.of(now_ms) else fail :bad_time
-  if now < @now { fail :clock_went_back }
-  now
-}
-
-fn Word.source(self, id: Int, spoken_ms: Time, arrived_ms: Time) -> Source fails Problem {
-  claim succeeds == has_known_tag(self)
-  claim if succeeds {
-    result.id == id
-      and result.speaker == @speaker
-      and language_tag(result.language) == @language
-      and result.spoken_ms == spoken_ms
-      and result.arrived_ms == arrived_ms
-  }
-
-  Source { id, speaker: @speaker, language: @checked_language(), spoken_ms, arrived_ms }
-}
-
-fn Word.checked_language(self) -> Language fails Problem {
-  Language.all.get(@language) else fail :bad_language
-}
-
-fn checked_text(typed: [u8]) -> Str fails Problem {
-  text = typed.utf8() else fail :bad_text
-  if text.chars.any(c => unicode.category(c) is :control and not c.is_space()) { fail :bad_text }
-  text
-}
-
-fn glyphs_for(typed: [u8], source: Source, styles: Styles) -> List<Glyph> fails Problem {
-  claim if typed.utf8() is some(text)
-      and has_no_controls(text)
-      and printed(characters_of(unicode.nfc(without_invisibles(text)))).size > 0 {
-    succeeds
-  }
-
-  claim if succeeds { typed.utf8() is some(text) and has_no_controls(text) }
-  claim if succeeds { result.size > 0 and all_from(result, source) }
-  claim if succeeds {
-    typed.utf8() is some(text)
-      and spells(result, unicode.nfc(without_invisibles(text)), source.language, styles)
-  }
-
-  glyphs = spell(without_invisibles(checked_text(typed)), source, styles)
-  if glyphs.is_empty() { fail :blank }
-  glyphs
-}
-
-// Readies new text to go after what's waiting `before` it. Returns true if punctuation was left
-// out.
-fn fit_after(before: [Glyph], edit glyphs: List<Glyph>, styles: Styles) -> Bool fails Problem {
-  claim every source: Source {
-    if all_from(old glyphs, source) { all_from(glyphs, source) }
-  }
-
-  claim succeeds == (fitted(before, old glyphs, styles).size > 0)
-  claim if succeeds {
-    glyphs == fitted(before, old glyphs, styles) and result == (glyphs.size < old glyphs.size)
-  }
-
-  is_punctuation_left_out = before.is_empty() and leave_out_strays(edit glyphs)
-  if glyphs.is_empty() { fail :stray_mark }
-
-  glyphs[0] = spaced_after(before, glyphs[0], styles)
-  is_punctuation_left_out
-}
-
-fn Pacer.find(self, id: Int) -> (Size, Size) fails Problem {
-  if 1 <= id <= @last_released_id { fail :already_released }
-  @queue.find(id) else fail :unknown_id
-}
-
-// The next glyph is rewritten too, in case it's a joining mark that now follows a different word.
-fn rewrite(edit queue: Queue, start: Size, end: Size, take glyphs: List<Glyph>, styles: Styles)
-    fails Problem {
-  require start <= end <= queue.waiting().size
-  spec changed =
-    spliced(old queue.waiting()[..start], old glyphs, old queue.waiting()[end..], styles)
-  claim succeeds == can_be_laid_out(changed, queue.line_width)
-  claim if succeeds { queue.waiting() == changed } else { identical(queue, old queue) }
-
-  var stop = end
-  if queue.waiting().get(end) is some(next) {
-    before = if glyphs.is_empty() { queue.waiting()[..start] } else { glyphs[..] }
-    glyphs.push(spaced_after(before, next, styles))
-    stop += 1
-  }
-
-  queue.replace(start, stop, glyphs) catch misfit { fail problem_of(misfit) }
-}
-
-table problem_of(misfit: Misfit) -> Problem {
-  :stray_mark => :stray_mark
-  :too_wide   => :too_wide
-}
-
-// Returns the labels for a caption that starts this long after the last one ended.
-fn Pacer.labels_after(self, silence_ms: Int) -> Labels {
-  if not @has_labels { return Labels {} }
-  Labels {
-    names: @names,
-    current_speaker: if silence_ms < @timing.turn_gap { @last_speaker } else { none },
-  }
-}
-
-// Returns the next caption's layout, if one is due. The pause and the wait run from when words
-// arrived, and not from when they were spoken, or a late captioner's words would each go out alone.
-fn Pacer.due_layout(self, labels: Labels) -> Layout? {
-  claim if result is some(layout) {
-    has_paused = @now >= @last_typed_at + @timing.pause
-    is_caption(@queue.waiting(), layout, @queue.line_width, labels)
-      and keeps_numbers(@queue.waiting(), layout, @queue.line_width, has_paused, labels)
-  }
-
-  claim if @has_waiting_words() and @now >= @last_typed_at + @timing.pause { result is not none }
-  claim if has_finished_word(@queue.waiting())
-      and @now >= @queue.waiting()[0].source.arrived_ms + @timing.max_wait {
-    result is not none
-  }
-
-  claim if result is some(layout) and @now < @last_typed_at + @timing.pause {
-    layout.top + layout.bottom < @queue.waiting().size
-      and (not is_line(@queue.waiting(), @queue.waiting().size, @queue.line_width)
-        or @now >= @queue.waiting()[0].source.arrived_ms + @timing.max_wait)
-  }
-
-  waiting = @queue.waiting()
-  first = try waiting.first()
-  has_paused = @timing.has_paused(@now - @last_typed_at)
-  is_due = @timing.is_due(
-    has_paused,
-    @now - first.source.arrived_ms,
-    () => caption_capacity(waiting, @queue.line_width, labels) < waiting.size,
-  )
-  if not is_due { return none }
-
-  is_behind = @timing.is_behind(@delay_ms())
-  choose_layout(waiting, @queue.line_width, has_paused, is_behind, @styles, labels)
-}
-
-fn lines_of(glyphs: [Glyph], layout: Layout, labels: Labels) -> List<Line> {
-  require 1 <= layout.top + layout.bottom <= glyphs.size
-  claim text_on(result) + text_of(glyphs[layout.top + layout.bottom..]) == text_of(glyphs)
-  claim every line_width: Int {
-    if can_begin_line(glyphs[0]) and is_caption(glyphs, layout, line_width, labels) {
-      shows(result, glyphs, layout, labels)
-    }
-  }
-
-  top = line_of(labels.top(glyphs), glyphs, layout.top)
-  if layout.bottom == 0 { return [top] }
-  [top, line_of(labels.bottom(glyphs, layout.top), glyphs[layout.top..], layout.bottom)]
-}
-
-// Returns a line of the label and the first `size` glyphs, either of which may be empty.
-fn line_of(label: Str, glyphs: [Glyph], size: Size) -> Line {
-  require glyphs.size > 0, size <= glyphs.size
-  claim printed(words_on(result)) == text_of(glyphs[..size])
-  claim if can_begin_line(glyphs[0]) and (size > 0 or label.size > 0) {
-    shows_line(result, characters_of(label), glyphs, size)
-  }
-
-  words = render(glyphs[..size])
-  text = if label.is_empty() { words } else if size == 0 { Text(label) } else { "{label} {words}" }
-  Line { text, speaker: glyphs[0].source.speaker, label_bytes: label.size }
-}
-
-fn columns_of(lines: [Line]) -> Int {
-  require 1 <= lines.size <= 2
-  claim result == lines.sum(line => columns(line.text.char_list()))
-
-  lines.sum(line => text_width(line.text))
 }
 
 spec fn are_in_range(settings: Settings) -> Bool {
