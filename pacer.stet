@@ -5,7 +5,8 @@
 // A panic would end the broadcast program, so every index and sum has to be proved safe.
 must only panic explicitly
 
-part pacer/input, pacer/output
+// This file has just what C sees: the types, the calls and their claims.
+part pacer/input, pacer/output, pacer/terms, pacer/lemmas
 
 import unicode
 
@@ -541,157 +542,4 @@ export fn Pacer.has_waiting_words(self) -> Bool {
   claim result == (@queue.waiting().size > 0)
 
   not @queue.waiting().is_empty()
-}
-
-spec fn are_in_range(settings: Settings) -> Bool {
-  (if settings.has_labels { 2 } else { 1 }) <= settings.line_width <= 255
-    and 1 <= settings.characters_per_second < 1 << 31
-    and 1 <= settings.min_display_ms < 1 << 31
-    and 0 <= settings.pause_ms < 1 << 31
-    and 0 <= settings.max_wait_ms < 1 << 31
-    and 0 <= settings.turn_gap_ms < 1 << 31
-    and 0 <= settings.catch_up_from_ms <= settings.catch_up_full_ms < 1 << 31
-}
-
-spec fn keeps_settings(before: Pacer, after: Pacer) -> Bool {
-  after.queue.line_width == before.queue.line_width
-    and after.timing == before.timing
-    and after.has_labels == before.has_labels
-    and identical(after.styles, before.styles)
-}
-
-spec fn releases_nothing(before: Pacer, after: Pacer) -> Bool {
-  after.screen_free_at == before.screen_free_at
-    and after.last_released_id == before.last_released_id
-    and after.last_speaker == before.last_speaker
-}
-
-spec fn has_known_tag(word: Word) -> Bool {
-  word.language == language_tag(:english) or word.language == language_tag(:french)
-}
-
-spec fn has_no_controls(text: Str) -> Bool {
-  every c in characters_of(text) { c.is_space() or unicode.category(c) is not :control }
-}
-
-// The glyphs are the text's characters, and a line can begin just where the caller's rules allow.
-spec fn spells(glyphs: [Glyph], text: Str, language: Language, styles: Styles) -> Bool {
-  text_of(glyphs) == printed(characters_of(text))
-    and places_of(glyphs) == places_in_words(words_of(text), language, styles)
-}
-
-// The typed glyphs without any stray punctuation, and spaced to suit the word before them.
-spec fn fitted(before: [Glyph], typed: [Glyph], styles: Styles) -> [Glyph] {
-  linked(before, kept_after(before, typed), styles)
-}
-
-spec fn text_on(lines: [Line]) -> [Char] { lines.flat_map(line => printed(words_on(line))) }
-
-// The caller finds a line's label and its words by cutting its text at `label_bytes`.
-spec fn label_on(line: Line) -> [Char] {
-  label = line.text.slice(0, line.label_bytes) else return []
-  characters_of(label)
-}
-
-spec fn words_on(line: Line) -> [Char] {
-  words = line.text.slice(line.label_bytes, line.text.size) else return []
-  characters_of(words)
-}
-
-spec fn labels_each_turn(lines: [Line], previous_speaker: Int?, has_labels: Bool) -> Bool {
-  every at, line in lines {
-    begins_turn = if at == 0 {
-      previous_speaker != line.speaker
-    } else {
-      lines[at - 1].speaker != line.speaker
-    }
-
-    if has_labels and begins_turn { line.label_bytes > 0 } else { line.label_bytes == 0 }
-  }
-}
-
-spec fn has_true_labels(lines: [Line], names: Names) -> Bool {
-  every at, line in lines {
-    line.label_bytes == 0
-      or has_own_label(line, names)
-        and (line.label_bytes < line.text.size or lines.get(at + 1)?.speaker == line.speaker)
-  }
-}
-
-spec fn has_own_label(line: Line, names: Names) -> Bool {
-  label_on(line) == names.label_of(line.speaker, :english)
-    or label_on(line) == names.label_of(line.speaker, :french)
-}
-
-spec fn could_be_one_line(lines: [Line], line_width: Int) -> Bool {
-  lines.size == 2
-    and lines[0].speaker == lines[1].speaker
-    and columns(lines[0].text.char_list() + [' '] + lines[1].text.char_list()) <= line_width
-}
-
-spec fn is_readable(caption: Caption, timing: Timing) -> Bool {
-  shown_ms = caption.end_ms - caption.start_ms
-  length = caption.lines.sum(line => columns(line.text.char_list()))
-  caption.reading_ms * timing.characters_per_second >= length * 1000
-    and (caption.reading_ms == timing.min_display
-      or (caption.reading_ms - 1) * timing.characters_per_second < length * 1000)
-    and timing.min_display <= shown_ms <= caption.reading_ms
-    and (shown_ms == caption.reading_ms or caption.delay_ms > timing.catch_up_from)
-}
-
-spec fn shows(lines: [Line], glyphs: [Glyph], layout: Layout, labels: Labels) -> Bool {
-  (top, bottom) = (layout.top, layout.bottom)
-  lines.size == (if bottom == 0 { 1 } else { 2 })
-    and shows_line(lines[0], top_label(glyphs, labels), glyphs, top)
-    and (bottom == 0
-      or top <= glyphs.size
-        and shows_line(lines[1], bottom_label(glyphs, top, labels), glyphs[top..], bottom))
-}
-
-spec fn shows_line(line: Line, label: [Char], glyphs: [Glyph], size: Int) -> Bool {
-  front = if label.size > 0 and size > 0 { label + [' '] } else { label }
-  (if label.size > 0 { 0 } else { 1 }) <= size <= glyphs.size
-    and glyphs.size > 0
-    and can_begin_line(glyphs[0])
-    and line.text.char_list() == front + spaced(glyphs[..size])
-    and label_on(line) == label
-    and line.label_bytes >= 0
-    and (line.label_bytes > 0) == (label.size > 0)
-    and (line.label_bytes < line.text.size) == (size > 0)
-    and line.speaker == glyphs[0].source.speaker
-}
-
-proof fn shown_lines_keep_the_rules(
-  lines: [Line],
-  glyphs: [Glyph],
-  layout: Layout,
-  line_width: Int,
-  labels: Labels,
-) {
-  require is_caption(glyphs, layout, line_width, labels), shows(lines, glyphs, layout, labels)
-  require if labels.names is some(names) { 2 <= names.line_width <= line_width }
-  claim 1 <= lines.size <= 2
-    and every line in lines { columns(line.text.char_list()) <= line_width }
-  claim lines.sum(line => columns(line.text.char_list())) <= 2 * line_width
-  claim labels_each_turn(lines, labels.current_speaker, labels.names is not none)
-  claim if labels.names is some(names) { has_true_labels(lines, names) }
-}
-
-proof fn shown_lines_are_needed(
-  lines: [Line],
-  glyphs: [Glyph],
-  layout: Layout,
-  line_width: Int,
-  labels: Labels,
-) {
-  require shows(lines, glyphs, layout, labels)
-  require layout.bottom == 0 or needs_two_lines(glyphs, layout, line_width, labels)
-  claim if is_word_end(glyphs, layout.top + layout.bottom) {
-    not could_be_one_line(lines, line_width)
-  }
-
-  if layout.bottom > 0 {
-    (top, bottom) = (lines[0].text.char_list(), lines[1].text.char_list())
-    prove columns(top + [' '] + bottom) == columns(top) + 1 + columns(bottom)
-  }
 }
