@@ -392,117 +392,32 @@ export fn Pacer.poll(edit self, now_ms: Int) -> Caption? fails Problem {
   claim keeps_settings(old self, self)
   claim identical(@names, old @names)
   claim @next_id == old @next_id and @last_typed_at == old @last_typed_at
-  claim if succeeds { @now == now_ms }
-  claim if fails { identical(self, old self) }
-  claim if succeeds and result is none {
-    @queue.waiting() == old @queue.waiting() and @screen_free_at == old @screen_free_at
-  }
 
-  // Words are never stuck. Once the captioner has paused, a free screen gets a caption.
+  // It moves the clock on, and is only refused for a bad time.
+  claim if fails { identical(self, old self) } else { @now == now_ms }
   claim fails == not old @now <= now_ms <= max_time_ms
-  claim if succeeds
-      and old @has_waiting_words()
-      and now_ms >= old @screen_free_at
-      and now_ms >= @last_typed_at + @timing.pause {
+
+  // Words are never stuck. After a pause or a long wait, a free screen gets a caption.
+  claim if succeeds and now_ms >= old @screen_free_at and has_waited_enough(old self, now_ms) {
     result is not none
   }
 
-  // Nor does a finished word wait past `max_wait_ms`, if the screen is free.
-  spec before = old @queue.waiting()
-  claim if succeeds
-      and now_ms >= old @screen_free_at
-      and has_finished_word(before)
-      and now_ms >= before[0].source.arrived_ms + @timing.max_wait {
-    result is not none
+  // Without a caption, nothing is released.
+  claim if succeeds and result is none {
+    @queue.waiting() == old @queue.waiting() and releases_nothing(old self, self)
   }
 
-  // Before a pause, some text is kept back for a closing mark to join. And what fits on one line
-  // waits for more, until `max_wait_ms` is up.
-  claim if succeeds and result is not none and now_ms < @last_typed_at + @timing.pause {
-    @has_waiting_words()
-      and (not is_line(before, before.size, @queue.line_width)
-        or now_ms >= before[0].source.arrived_ms + @timing.max_wait)
-  }
-
-  // It starts now, and after the last one ended.
+  // A caption keeps the rules on its times, its lines, its labels and its words.
   claim if succeeds and result is some(caption) {
-    old @screen_free_at <= caption.start_ms == now_ms and caption.end_ms == @screen_free_at
-  }
-
-  claim if succeeds {
-    @last_released_id == (result?.last_id else old @last_released_id)
+    is_not_early(old self, self)
+      and is_timed_right(caption, old self, self)
+      and fits_the_screen(caption, old self, self)
+      and is_labeled_right(caption, old self, self)
+      and shows_released_text(caption, old self, self)
   }
 
   // Every push that it shows any of is closed to corrections, and none is ever opened again.
-  claim @last_released_id >= old @last_released_id
-  claim every at in 0..before.size - @queue.waiting().size {
-    before[at].source.id <= @last_released_id
-  }
-
-  // Its delay is that of its first word.
-  claim if succeeds and result is some(caption) {
-    old @queue.waiting().first()?.source.spoken_ms == now_ms - caption.delay_ms
-  }
-
-  // It's shown long enough.
-  claim if succeeds and result is some(caption) { is_readable(caption, @timing) }
-
-  // Far enough behind, it gets just the minimum if a pause or a long wait has made more text due.
-  claim if succeeds
-      and result is some(caption)
-      and caption.delay_ms > @timing.catch_up_full
-      and @has_waiting_words()
-      and (now_ms >= @last_typed_at + @timing.pause
-        or has_finished_word(@queue.waiting())
-          and now_ms >= @queue.waiting()[0].source.arrived_ms + @timing.max_wait) {
-    caption.end_ms - caption.start_ms == @timing.min_display
-  }
-
-  // It has one or two lines, and they fit.
-  claim if succeeds and result is some(caption) {
-    1 <= caption.lines.size <= 2
-      and every line in caption.lines { columns(line.text.char_list()) <= @queue.line_width }
-  }
-
-  // One speaker's caption is on one line if it fits there, unless it ends partway through a word.
-  claim if succeeds
-      and result is some(caption)
-      and is_word_end(before, before.size - @queue.waiting().size) {
-    not could_be_one_line(caption.lines, @queue.line_width)
-  }
-
-  // A line has a label just if it begins a turn.
-  claim if succeeds {
-    @last_speaker == (result?.lines.last()?.speaker else old @last_speaker)
-  }
-
-  spec silence_ms = now_ms - old @screen_free_at
-  claim if succeeds and result is some(caption) {
-    previous_speaker = if silence_ms >= @timing.turn_gap { none } else { old @last_speaker }
-    labels_each_turn(caption.lines, previous_speaker, @has_labels)
-  }
-
-  // Nobody's words are put under another's name, and no caption ends with a bare label.
-  claim if succeeds and result is some(caption) { has_true_labels(caption.lines, @names) }
-
-  // No text is dropped, repeated or reordered.
-  claim if succeeds and result is some(caption) {
-    text_on(caption.lines) + text_of(@queue.waiting()) == text_of(before)
-  }
-
-  // Its lines show just the text that left the front of the queue, after their labels. They
-  // break no number where another break between words would do.
-  claim if succeeds and result is some(caption) {
-    labels = (old self).labels_after(silence_ms)
-    has_paused = now_ms >= @last_typed_at + @timing.pause
-    any layout: Layout {
-      is_caption(old @queue.waiting(), layout, @queue.line_width, labels)
-        and keeps_numbers(old @queue.waiting(), layout, @queue.line_width, has_paused, labels)
-        and shows(caption.lines, old @queue.waiting(), layout, labels)
-        and @queue.waiting() == old @queue.waiting()[layout.top + layout.bottom..]
-        and caption.last_id == old @queue.waiting()[layout.top + layout.bottom - 1].source.id
-    }
-  }
+  claim closes_released_pushes(old self, self)
 
   @now = @checked_now(now_ms)
   if @now < @screen_free_at { return none }

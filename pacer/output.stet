@@ -15,21 +15,21 @@ fn Pacer.labels_after(self, silence_ms: Int) -> Labels {
 // arrived, and not from when they were spoken, or a late captioner's words would each go out alone.
 fn Pacer.due_layout(self, labels: Labels) -> Layout? {
   claim if result is some(layout) {
-    has_paused = @now >= @last_typed_at + @timing.pause
     is_caption(@queue.waiting(), layout, @queue.line_width, labels)
-      and keeps_numbers(@queue.waiting(), layout, @queue.line_width, has_paused, labels)
+      and keeps_numbers(
+        @queue.waiting(),
+        layout,
+        @queue.line_width,
+        has_paused_by(self, @now),
+        labels,
+      )
   }
 
-  claim if @has_waiting_words() and @now >= @last_typed_at + @timing.pause { result is not none }
-  claim if has_finished_word(@queue.waiting())
-      and @now >= @queue.waiting()[0].source.arrived_ms + @timing.max_wait {
-    result is not none
-  }
-
-  claim if result is some(layout) and @now < @last_typed_at + @timing.pause {
+  claim if has_waited_enough(self, @now) { result is not none }
+  claim if result is some(layout) and not has_paused_by(self, @now) {
     layout.top + layout.bottom < @queue.waiting().size
       and (not is_line(@queue.waiting(), @queue.waiting().size, @queue.line_width)
-        or @now >= @queue.waiting()[0].source.arrived_ms + @timing.max_wait)
+        or is_past_max_wait(self, @now))
   }
 
   waiting = @queue.waiting()

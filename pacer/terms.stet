@@ -44,6 +44,89 @@ spec fn fitted(before: [Glyph], typed: [Glyph], styles: Styles) -> [Glyph] {
   linked(before, kept_after(before, typed), styles)
 }
 
+// The captioner has paused, or a finished word has waited `max_wait_ms`.
+spec fn has_waited_enough(pacer: Pacer, now: Int) -> Bool {
+  waiting = pacer.queue.waiting()
+  waiting.size > 0 and has_paused_by(pacer, now)
+    or has_finished_word(waiting) and is_past_max_wait(pacer, now)
+}
+
+spec fn has_paused_by(pacer: Pacer, now: Int) -> Bool {
+  now >= pacer.last_typed_at + pacer.timing.pause
+}
+
+spec fn is_past_max_wait(pacer: Pacer, now: Int) -> Bool {
+  waiting = pacer.queue.waiting()
+  waiting.size > 0 and now >= waiting[0].source.arrived_ms + pacer.timing.max_wait
+}
+
+// Before a pause, some text is kept back for a closing mark to join. And what fits on one line
+// waits for more, until `max_wait_ms` is up.
+spec fn is_not_early(before: Pacer, after: Pacer) -> Bool {
+  waiting = before.queue.waiting()
+  fits_one_line = is_line(waiting, waiting.size, after.queue.line_width)
+  has_paused_by(before, after.now)
+    or after.queue.waiting().size > 0 and (not fits_one_line or is_past_max_wait(before, after.now))
+}
+
+// It starts at the poll and after the last one ended, has its first word's delay, and is shown long
+// enough. Far enough behind, it gets just the minimum if more text has waited enough.
+spec fn is_timed_right(caption: Caption, before: Pacer, after: Pacer) -> Bool {
+  must_hurry = caption.delay_ms > after.timing.catch_up_full and has_waited_enough(after, after.now)
+  before.screen_free_at <= caption.start_ms == after.now
+    and caption.end_ms == after.screen_free_at
+    and before.queue.waiting().first()?.source.spoken_ms == after.now - caption.delay_ms
+    and is_readable(caption, after.timing)
+    and (not must_hurry or caption.end_ms - caption.start_ms == after.timing.min_display)
+}
+
+// It has one or two lines, and they fit. One speaker's caption is on one line if it fits there,
+// unless it ends partway through a word.
+spec fn fits_the_screen(caption: Caption, before: Pacer, after: Pacer) -> Bool {
+  line_width = after.queue.line_width
+  ends_word = is_word_end(before.queue.waiting(), released_count(before, after))
+  1 <= caption.lines.size <= 2
+    and (every line in caption.lines { columns(line.text.char_list()) <= line_width })
+    and not (ends_word and could_be_one_line(caption.lines, line_width))
+}
+
+// A line has a label just if it begins a turn. Nobody's words are put under another's name, and no
+// caption ends with a bare label.
+spec fn is_labeled_right(caption: Caption, before: Pacer, after: Pacer) -> Bool {
+  silence_ms = after.now - before.screen_free_at
+  previous_speaker = if silence_ms >= after.timing.turn_gap { none } else { before.last_speaker }
+  labels_each_turn(caption.lines, previous_speaker, after.has_labels)
+    and has_true_labels(caption.lines, after.names)
+    and after.last_speaker == caption.lines.last()?.speaker
+}
+
+// Its lines show just the text that left the front of the queue, after their labels, so none is
+// dropped, repeated or reordered. They break no number where another break between words would do.
+spec fn shows_released_text(caption: Caption, before: Pacer, after: Pacer) -> Bool {
+  (waiting, line_width) = (before.queue.waiting(), after.queue.line_width)
+  labels = before.labels_after(after.now - before.screen_free_at)
+  text_on(caption.lines) + text_of(after.queue.waiting()) == text_of(waiting)
+    and after.last_released_id == caption.last_id
+    and any layout: Layout {
+      is_caption(waiting, layout, line_width, labels)
+        and keeps_numbers(waiting, layout, line_width, has_paused_by(before, after.now), labels)
+        and shows(caption.lines, waiting, layout, labels)
+        and after.queue.waiting() == waiting[layout.top + layout.bottom..]
+        and caption.last_id == waiting[layout.top + layout.bottom - 1].source.id
+    }
+}
+
+spec fn closes_released_pushes(before: Pacer, after: Pacer) -> Bool {
+  after.last_released_id >= before.last_released_id
+    and every at in 0..released_count(before, after) {
+      before.queue.waiting()[at].source.id <= after.last_released_id
+    }
+}
+
+spec fn released_count(before: Pacer, after: Pacer) -> Int {
+  before.queue.waiting().size - after.queue.waiting().size
+}
+
 spec fn text_on(lines: [Line]) -> [Char] { lines.flat_map(line => printed(words_on(line))) }
 
 // The caller finds a line's label and its words by cutting its text at `label_bytes`.
