@@ -22,7 +22,8 @@ import ./src/lines_spec {
 }
 import ./src/names { Names, tidied }
 import ./src/pushes {
-  all_from, before_push, is_in_order, of_push, others, replaced, splice_replaces, spliced,
+  all_from, before_push, is_in_order, of_push, others, push_starts_at, replaced, splice_replaces,
+  spliced,
 }
 import ./src/queue { Misfit, Queue }
 import ./src/runs { can_be_laid_out }
@@ -316,7 +317,9 @@ export fn Pacer.correct(edit self, id: Int, word: Word) -> Receipt fails Problem
   pushed = @queue.waiting()[start].source
   source = word.source(id, pushed.spoken_ms, pushed.arrived_ms)
   var glyphs = glyphs_for(word.text, source, @styles)
-  proof splice_replaces(@queue.waiting(), start, end, [], id, @styles)
+
+  // `fit_after` may fail, so what comes before the push has to be known ahead of the splice.
+  proof push_starts_at(@queue.waiting(), start, id)
   is_punctuation_left_out = fit_after(@queue.waiting()[..start], edit glyphs, @styles)
   proof splice_replaces(@queue.waiting(), start, end, glyphs, id, @styles)
   rewrite(edit @queue, start, end, glyphs, @styles)

@@ -32,6 +32,9 @@ spec fn link(before: [Glyph], first: Glyph, styles: Styles) -> Glyph {
 
   claim unjoined(result) == unjoined(first)
 
+  // The first call only asks whether `ends_in_elision` returns, and the second what it says. It
+  // builds a text, which could run out of memory, and an opaque spec function can't assume
+  // otherwise.
   language = first.source.language
   elides = ends_in_elision(before, language, styles) returns _
     and ends_in_elision(before, language, styles)

@@ -45,6 +45,17 @@ pub spec fn spliced(front: [Glyph], middle: [Glyph], back: [Glyph], styles: Styl
   front + middle + linked(if middle.size == 0 { front } else { middle }, back, styles)
 }
 
+pub proof fn push_starts_at(glyphs: [Glyph], start: Int, id: Int) {
+  require 0 <= start <= glyphs.size
+  require every glyph in glyphs[..start] { glyph.source.id < id }
+  require every glyph in glyphs[start..] { glyph.source.id >= id }
+  claim before_push(glyphs, id) == glyphs[..start]
+
+  prove glyphs == glyphs[..start] + glyphs[start..]
+  prove before_push(glyphs[..start], id) == glyphs[..start]
+  prove before_push(glyphs[start..], id).size == 0
+}
+
 pub proof fn splice_replaces(
   glyphs: [Glyph],
   start: Int,
@@ -62,7 +73,6 @@ pub proof fn splice_replaces(
   spec changed = spliced(glyphs[..start], replacement, glyphs[end..], styles)
   claim others(changed, id).map(unjoined) == others(glyphs, id).map(unjoined)
   claim of_push(changed, id) == replacement
-  claim before_push(glyphs, id) == glyphs[..start]
   claim changed == replaced(glyphs, id, replacement, styles)
 
   parts_go_by_id(glyphs[..start], glyphs[start..end], glyphs[end..], id)
