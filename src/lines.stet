@@ -7,7 +7,7 @@ import unicode
 import ./glyph {
   Glyph, advance, back_is_no_wider, can_begin_line, columns, front_is_no_wider, spaced,
 }
-import ./labels { Indent, Labels, indent_for }
+import ./labels { Indent, Labels, indent_for, indent_of, top_label }
 import ./lines_spec {
   has_clean_break, has_finished_word, is_caption, is_crowded_out, is_indented_line, is_line,
   is_ready, is_word_end, keeps_numbers,
@@ -81,6 +81,9 @@ data LineEnds {
 // still follow it.
 fn line_ends(glyphs: [Glyph], room: Int, has_paused: Bool) -> LineEnds {
   require room <= 255
+  claim every size in result.between_words {
+    is_line(glyphs, size, room) and is_word_end(glyphs, size) and not is_inside_number(glyphs, size)
+  }
 
   var between_words = List<Size>(), inside_number = List<Size>(), inside_word = List<Size>()
   var used = 0
@@ -194,7 +197,7 @@ pub fn top_sizes(
   }
 
   claim if has_clean_break(glyphs, line_width, has_paused, indent) {
-    every size in result { size > 0 and not is_inside_number(glyphs, size) }
+    result.size > 0 and every size in result { size > 0 and not is_inside_number(glyphs, size) }
   }
 
   if indent > 0 and line_sizes(glyphs, line_width, true, indent).is_empty() { return [0] }
@@ -218,18 +221,64 @@ pub fn allowed_layouts(
 
   claim if is_ready(glyphs, line_width, has_paused) { result.size > 0 }
 
+  var layouts = possible_layouts(glyphs, line_width, has_paused, labels)
+  if layouts.any(layout => not ends_inside_number(glyphs, layout)) {
+    layouts.retain(layout => not ends_inside_number(glyphs, layout))
+  }
+
+  layouts
+}
+
+// Returns each top line alone, and with each bottom line that may follow it.
+fn possible_layouts(
+  glyphs: [Glyph],
+  line_width: LineWidth,
+  has_paused: Bool,
+  labels: Labels,
+) -> List<Layout> {
+  spec has_clean_top =
+    has_clean_break(glyphs, line_width, has_paused, indent_of(top_label(glyphs, labels)))
+  claim every layout in result {
+    is_caption(glyphs, layout, line_width, labels)
+      and (has_paused or layout.top + layout.bottom < glyphs.size)
+  }
+
+  // If the top line has a clean break, the first layout ends there, and so outside any number.
+  claim if has_clean_top { result.size > 0 and result[0].bottom == 0 }
+  claim every layout in result {
+    not has_clean_top or not is_inside_number(glyphs, layout.top)
+  }
+
+  claim every layout in result {
+    has_clean_top or keeps_numbers(glyphs, layout, line_width, has_paused, labels)
+  }
+
+  claim if is_ready(glyphs, line_width, has_paused) { result.size > 0 }
+
   var layouts = List<Layout>()
   for top in top_sizes(glyphs, line_width, has_paused, indent_for(labels.top(glyphs))) {
+    invariant every layout in layouts {
+      not has_clean_top or not is_inside_number(glyphs, layout.top)
+    }
+
+    invariant every layout in layouts {
+      has_clean_top or keeps_numbers(glyphs, layout, line_width, has_paused, labels)
+    }
+
     if top > 0 { layouts.push(Layout { top, bottom: 0 }) }
 
     indent = indent_for(labels.bottom(glyphs, top))
     for bottom in line_sizes(glyphs[top..], line_width, has_paused, indent) {
+      invariant every layout in layouts {
+        not has_clean_top or not is_inside_number(glyphs, layout.top)
+      }
+
+      invariant every layout in layouts {
+        has_clean_top or keeps_numbers(glyphs, layout, line_width, has_paused, labels)
+      }
+
       layouts.push(Layout { top, bottom })
     }
-  }
-
-  if layouts.any(layout => not ends_inside_number(glyphs, layout)) {
-    layouts.retain(layout => not ends_inside_number(glyphs, layout))
   }
 
   layouts
