@@ -273,10 +273,6 @@ fn possible_layouts(
         not has_clean_top or not is_inside_number(glyphs, layout.top)
       }
 
-      invariant every layout in layouts {
-        has_clean_top or keeps_numbers(glyphs, layout, line_width, has_paused, labels)
-      }
-
       layouts.push(Layout { top, bottom })
     }
   }

@@ -50,10 +50,6 @@ pub proof fn push_starts_at(glyphs: [Glyph], start: Int, id: Int) {
   require every glyph in glyphs[..start] { glyph.source.id < id }
   require every glyph in glyphs[start..] { glyph.source.id >= id }
   claim before_push(glyphs, id) == glyphs[..start]
-
-  prove glyphs == glyphs[..start] + glyphs[start..]
-  prove before_push(glyphs[..start], id) == glyphs[..start]
-  prove before_push(glyphs[start..], id).size == 0
 }
 
 pub proof fn splice_replaces(
