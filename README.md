@@ -1,24 +1,24 @@
 # Bilingual Live Caption Pacer
 
-A library for C that shapes bursts of live English and French words into timed captions of one or two lines. Your program keeps the video and the clock, and pushes the captioner's words and corrections. The library spaces and breaks them by the rules that you supply for each language, holds each caption long enough to read, and shortens that toward a minimum when it falls behind. It can also label who is speaking.
+This library turns a live captioner's English and French words into timed captions of one or two lines. Your C program keeps the video and the clock, and pushes words and corrections. The library spaces and breaks them by your rules for each language, holds each caption long enough to read, and shortens that toward a minimum when it falls behind.
 
-## Build it, and try it
+## Try it
+
+These commands build the library and replay a sample briefing, in which one late correction is refused. Give replay `--labels` to show who is speaking.
 
     stet release pacer.stet --lib c -o out
     cc -O2 -iquote out hosts/c/replay.c out/libpacer.a -pthread -o out/replay
     out/replay < hosts/c/briefing.feed
 
-That replays a sample briefing, in which one correction comes too late and is refused. Among its captions are these, with each line's speaker at the left:
+Here is one of its captions, with each line's speaker at the left:
 
     11.92 to 14.99 s, 3.52 s behind
       2| Merci. La consigne :
       2| « faites bouillir l’eau ».
 
-Add `--labels` to show speakers' labels. The feed line `NOW name SPEAKER en|fr TEXT` names a speaker, and with no text takes the name away.
-
 ## Call it
 
-Save this as hello.c.
+Save this as hello.c, and run the command below it.
 
 ```c
 #include <stdio.h>
@@ -57,16 +57,14 @@ int main(void) {
 
 | Call | What it does |
 |-|-|
-| `pacer_Pacer_push` | Adds a word, a mark or several, with a language, a speaker and a time. Its receipt has an id. |
-| `pacer_Pacer_correct`, `pacer_Pacer_remove` | Replace or take back a push, by its id, unless any of it has been released. |
-| `pacer_Pacer_name_speaker` | Gives a speaker a name in one language, from a `pacer_Word`. Blank text takes that name away. |
-| `pacer_Pacer_poll` | Releases the next caption if the screen is free and one is due. Call it every frame, and show what it returns from now until `end_ms`. |
-| `pacer_Pacer_delay_ms` | Says how long ago the next word to be shown was spoken. Each caption has its own `delay_ms` too. |
-| `pacer_describe` | Says why a call was refused. Check each result, since none of a refused push is shown. |
+| `pacer_Pacer_push` | Adds text, with a language, a speaker and a time. Its receipt has an id. |
+| `pacer_Pacer_correct`, `pacer_Pacer_remove` | Replace or take back a waiting push, by its id. |
+| `pacer_Pacer_name_speaker` | Names a speaker in one language. Blank text takes that name away. |
+| `pacer_Pacer_poll` | Releases the next caption if one is due. Call it every frame, and show what it returns until `end_ms`. |
+| `pacer_Pacer_delay_ms` | Says how long ago the next word to be shown was spoken. |
+| `pacer_describe` | Says why a call was refused. |
 
-If a push or a correction begins with closing punctuation that has no waiting word to join, just that punctuation is left out, and the receipt says so in `is_punctuation_left_out`. Text with nothing else in it is refused, and so is a removal that would strand a mark. A sign such as %, which your rules list in `sign_marks`, is never left out. With no word to join, it begins one.
-
-Times are milliseconds on one clock that never goes back. Use a pacer from one thread at a time. out/pacer.h describes every field, and hosts/c/canadian_rules.h has rules to start from.
+Times are milliseconds on one clock that never goes back. out/pacer.h describes every field, and hosts/c/canadian_rules.h has the sample rules that the examples here use.
 
 | Setting | Default | Meaning |
 |-|-|-|
@@ -80,105 +78,80 @@ Times are milliseconds on one clock that never goes back. Use a pacer from one t
 | `has_labels` | false | Each turn begins with its speaker's label |
 | `turn_gap_ms` | 10,000 | A caption that starts this long after the last one ended begins a turn. At 0, each one does |
 
-## One line or two
-
-If a caption's two lines fit within the line width with a space between them, counting any label, it's shown as that one line. It takes no more words for that, and its reading time counts the new space. Two speakers still get a line each, and a caption that ends partway through a word that's wider than a line keeps its break.
-
-## Speakers' labels
-
-    >> Quand?
-    >> Ministre : Demain.
-
-A turn begins with the first line, at each change of speaker, and after `turn_gap_ms` of empty screen. Its label is `>>`, and then the speaker's name and a colon if they have a name. The language of the turn's first word chooses the name and spaces the colon. A speaker who is named in only one language has that name in both.
-
-A label counts toward the line's width and the reading time. If the turn's first word doesn't fit beside it, it takes the top line alone. To colour it, use each line's `label_bytes`, which says how many bytes at the front are its label, without the space after it.
-
-You can name a speaker at any time. Labels follow names, corrections and removals until their caption is released. A name is shown as typed, once it's composed, its invisible characters are left out and its white space is tidied. It's refused with `name_too_wide` unless its label fits on a line in both languages, so the sample rules and 32 columns allow 27 letters.
+A turn also begins with the first line, and at each change of speaker. Its label is `>>`, or `>> Minister:` if the speaker has a name.
 
 ## Limits
 
-- A lone " always closes, so `He said " hello "` shows as `He said" hello"`. To open a quotation, type it against its word. The same goes for a lone '.
-- After a space or at the front of a push, a straight quote also opens if it's typed against a sign or an ellipsis, or comes again before the next space, as in `"%`, `"...` and `'?'`. So a closing one has to be pushed with its word if an ellipsis follows it: `"no` and then `"...` show as `"no "...`. Before other closing marks it closes, so `the "? key"` shows as `the"? key"`.
-- Closing punctuation that's typed against the next word closes the word before, so `(at noon )or` shows as `(at noon) or`. But periods, an ellipsis, an apostrophe, a sign and a mark that also opens may begin a word. So `.ca` is a word, and so is a mistyped `.Do`, which can begin a line.
-- A closing mark still closes with an invisible selector or joiner after it, such as U+FE0F. But one with an accent is an ordinary character, and so is an opening mark with either.
-- In French, an apostrophe joins the next word if it follows one of the rules' `eliding_words`. A quotation that ends in one of those looks the same, so `‘vitamine C’ et` shows as `‘vitamine C’et`. Quote it with « » or “ ”.
-- An opening mark is on the line where its word starts, even in `déclaré« Faites`, which is spaced as typed. It can still end a line if no word of its speaker's is waiting, or if no line can hold it along with the word's first letter and that letter's closing marks. A straight quote inside a word, as in `said—"go`, may end a line if the word is split.
-- A currency sign never joins a next word that was typed or pushed apart from it, since the text can't say whose sign it is. So English `$ 5` shows as typed, and a line may end on either side of that $. Push `$5` whole.
-- A typed `>>` is an ordinary word. It begins no turn, and doesn't count in `label_bytes`.
-- A number such as 3,5 must be pushed whole. Pushed as `3` and then `,5`, it shows as `3, 5`.
-- A word that begins with exactly three digits continues the same speaker's word before it, if that ends in a digit. So `250 000 $` is kept on one line, and so is `2019 300`. It's still broken at a space if no other break between words is left, which happens if:
-  - the number is wider than a line
-  - it begins a turn, and only its front fits beside the label
-  - its front was released before the rest was pushed
-  - it's all that's waiting, and has waited `max_wait_ms` with no pause, since the newest word is kept back
+### What your program must do
+- Check every result, since none of a refused push is shown. Closing punctuation that comes after its word was released is refused if it's alone, and otherwise is left out, which the receipt reports. Losing a late ? or decimal comma can change the meaning.
+- Push short pieces, since a long push can't be corrected once its front is released.
+- Push `3,5` and `$5` whole. In two pushes they show as `3, 5` and `$ 5`.
+- Give each person their own speaker number, since renaming begins no turn.
+- Check the times that you pass. One that's too far ahead blocks pushes until then.
+- Use a pacer from one thread at a time. Rules that aren't UTF-8 abort the program, as do an impossible size, a word that overlaps the pacer in memory, and running out of memory.
+
+### Ids and removals
+- The first waiting word can't be removed before a closing mark that was pushed after it, so remove the mark first.
+- A removed id is refused as `unknown_id`, but as `already_released` once a later push is shown.
+- In replay, a refused `say` takes no id.
+
+### Timing
+- The delay has no limit. It keeps growing while speech outruns the minimum display time.
+- A blank screen can follow a shortened caption, since a new push restarts the pause.
+
+### Breaks
+- `Jan.` and `officer—Dr.` count as ending a sentence, and `St.` never does.
+- A last word such as `$500.` can be stranded in its own caption. A word that's wider than a line can be split badly, such as just after its `#`.
+- A word that begins with exactly three digits continues the same speaker's word that ends in a digit, so both `250 000` and `2019 300` stay on one line. A number is still broken if it's wider than a line, only its front fits beside a label, its front has been released, or it's all that's waiting at `max_wait_ms`.
+
+### Spacing and quotes
+- A sign such as % joins the last waiting word, even another speaker's number.
+- A lone straight quote closes, so `said " hello "` shows as `said" hello"`. To open with one, type it against its word.
+- Beside other marks, a straight quote can be misread. `said "!go now"` shows as `said"! go now"`, and `"no` and then `"...` show as `"no "...`.
+- A period may begin a word, as in `.ca`, so a mistyped `.Do` can begin a line.
+- French `(%)` shows as `( %)`, and `« … et` as `«… et`.
+- A closing ’ can look like a French elision, so `‘élu(e)s’ et` shows as `‘élu(e)s’et`, and `‘vitamine C’ et` as `‘vitamine C’et`. Quote with « » or “ ” instead.
+
+NOTES.md has the finer rules.
 
 ## What's proved
 
-Lines:
-- A caption has one or two lines, and none is wider than the line width, counting its label.
-- One speaker's caption is on one line if it fits there, unless it ends partway through a word.
-- Putting a caption on one line keeps the same words, and turns a break between two of them into one space. It's never done to a caption that ends partway through a word.
-- The words of a line have one speaker. A closing mark goes with the waiting word before it, even if that's another speaker's.
-- No line or caption ends between a waiting number's thousands if the caption's top line could end at another break between words. That break has to fit beside any label, and to keep the newest word back until a pause. Nor does a bottom line end there if it has such a break of its own.
-- Labels apart, a mark that your rules list as closing can only begin a line in these three cases. A mark that its own language doesn't list follows the other's rules.
-  - It's a period, an ellipsis, an apostrophe, a listed sign or a currency sign, and is typed against the front of a word, as in `.5`, but also `.Do`. This excludes a mark that your rules say ends a clause.
-  - It's also listed as opening, and begins a word or a quotation, as in `"yes"` or `"%"`.
-  - It's a sign that was typed with no waiting word to join.
-
-Times:
-- A caption never starts before the last one ends.
-- Its delay is measured from the time that you gave its first word.
-- It's shown for at least the minimum. It gets its full time at the reading speed, labels included, unless its delay is past `catch_up_from_ms`.
-- Past `catch_up_full_ms` it gets just the minimum, if a pause or `max_wait_ms` has already made more text due when it starts.
-- Once the captioner has paused, each poll of a free screen releases some of the waiting text. So does a poll after the first word has waited `max_wait_ms`, if a space and another word follow it. One speaker's text that fits on one line is never released before a pause or `max_wait_ms`.
-
-Words:
-- No word is dropped. An accepted push adds all of your text after what's waiting, in Unicode's composed form, apart from white space and invisible characters.
-- The one exception is closing punctuation at the front of the text when no word is waiting. The receipt always says if any was left out, and a mark that your rules list as a sign is always kept.
-- Text only stops waiting when it's corrected, removed or shown. Captions show it once, and in order.
+### Words
+- No word is dropped. Captions show all accepted text that isn't corrected or removed, once and in order, apart from white space, invisible characters and late punctuation that the receipt reports. A listed sign is always kept.
+- A correction keeps its push's id, place and times, and a removal leaves none of the push. Neither changes other text, apart from the space after a joining mark, and both are refused once any of the push is released.
 - Ids count up from 1, and none is given twice.
-- A correction puts your new text in the old one's place, and treats punctuation at its front as a push does. It keeps its id, its spoken time and how long it has waited. A removal leaves none of the push.
-- Neither changes another push's text, apart from the space after a joining mark. Both are refused once any of the push has been released.
 
-Labels:
-- With labels on, each line that begins a turn has a label, and no other line does. With labels off, none does. All the rules above hold either way.
-- A label is whole, and is exactly its line's first `label_bytes`. It has the name that the line's speaker has at that poll, chosen by the first word's language.
-- It's followed by a space and the turn's whole first word if that fits. Otherwise it's alone on the top line, and the word begins the bottom one.
-- Naming sets or takes away that one name, and changes nothing else. No other call changes a name.
+### Lines
+- A caption has one or two lines, and none is wider than the line width, counting its label.
+- The words of a line have one speaker, though a closing mark goes with the word before it, whoever typed it.
+- One speaker's caption is on one line if it fits there, unless it ends partway through a word. Putting it there keeps the same words, with one space for a break between them.
+- No line ends between a waiting number's thousands if it, or the line above it, could end at another break between words.
+- A closing mark only begins a line if it leads into a word as in `.5`, opens one as in `"yes"`, or is a sign that had no waiting word to join.
 
-Refusals and errors:
+### Times
+- A caption never starts before the last one ends, and its delay is that of its first word.
+- It's shown for at least the minimum, and gets its full reading time, labels included, unless its delay is past `catch_up_from_ms`. Past `catch_up_full_ms` it gets just the minimum, if a pause or `max_wait_ms` has made more text due.
+- A poll of a free screen releases waiting text after a pause, or once the first word has waited `max_wait_ms` and another follows it. One speaker's text that fits on one line is never released sooner.
+
+### Labels
+- A line has a label just if labels are on and it begins a turn. The label is exactly the line's first `label_bytes`, and has the speaker's name at that poll, chosen by the first word's language.
+- The turn's whole first word follows its label if it fits. Otherwise the label is alone on the top line, and the word begins the bottom one.
+- Naming changes only that one name, and no other call changes any.
+
+### Refusals
 - A refused call changes nothing.
 - A bad language tag is always refused. So is text that isn't UTF-8, or has a control character other than white space.
-- Apart from those, a call is only refused for:
-  - a setting or a time that's out of range or out of order
-  - an id that's released or isn't waiting
-  - text that's blank, or is all closing punctuation with no word to join
-  - a removal that would strand a mark
-  - a letter that with its marks is wider than a line
-  - a name whose label would be wider than a line in either language
+- Otherwise a call is only refused for a bad setting or time, an id that's released or isn't waiting, blank text, closing marks that would have no word, or a label or a letter with its marks that's wider than a line.
 - No index or sum in this library's code goes out of range, short of 2^56 pushes.
 
-Where spaces go is only tested, and it decides where a word ends. So in these rules a word is what the library takes for one, which isn't always what you typed as one: `the ( key` shows as `the (key`. Likewise, a mark is what the library takes for one, and it's only tested that it sees past an invisible selector or joiner.
-
-The proofs are about the Stet source, and calls that return. They take Unicode's composed form, column widths, kinds of character and grapheme boundaries from Stet's unicode package.
-
-out/pacer.h lists the claims behind these. It puts the two `every method` claims on `pacer_Pacer` under "not proved", as it does any claim of that form, though the release proves them. They say that no call changes the settings, and that only a poll moves the end of the caption on screen. Each call repeats them as `keeps_settings` and `releases_nothing`, and there the header lists them as proved. A header from `stet build`, which proves nothing, lists every claim as not proved.
+The proofs cover calls that return, in the Stet source, and trust Stet's unicode package. Words and marks there are what the library takes them to be, which depends on spacing that's only tested. A release's out/pacer.h lists the claims. It puts the two `every method` claims under "not proved", as it does any of that form, though the release proves them.
 
 ## What's only tested
 
-- Where spaces go, which includes keeping two words apart and joining just a listed elision such as l’ to the next. So is the spacing of money, and that no currency sign joins a word that was typed apart from it.
-- That an opening mark, or a straight quote that opens, stays with its word.
-- That a number that has to be broken is kept in one caption if it can be.
-- The space before a label's colon, and how a name is composed and tidied, which includes what counts as blank.
-- Which invisible characters are left out, and that a line with emoji is no wider than the sum of its characters, which is what the proof limits.
-- That a word is only split if it's wider than a line, and the choice among allowed breaks.
-- Just when a caption counts as full, and so is due at once. Also that all of the newest word is kept back until a pause if it fits on a line, since the proof only says that some text is.
-- The exact display time while catching up, and that catching up keeps pace with a fast speaker.
-- Which reason a refusal gives, and that blank text is refused.
-- That no text or tag stops the program in the generated C or the unicode package.
+- Tests check where spaces go, which includes elisions, money, a label's colon and keeping two words apart.
+- They check which invisible characters are left out or seen past, how names are tidied, and that emoji don't make a line look too wide.
+- They check the choice of breaks: that an opening mark stays with its word, that only an overwide word is split, and that a broken number stays in one caption if it can.
+- They check when a caption is full, that all of the newest word is kept back until a pause, and how fast captions catch up.
+- They check each refusal's reason, that blank text is refused, and that no text or tag stops the program in the generated C or the unicode package.
 
-Generated briefings are checked against a plain model, which says when each caption is due and how long it stays. They run at generated timings as well as the defaults, with labels and without, by the rules in hosts/c/canadian_rules.h. test/hosts.sh runs the C callers, with a day's backlog, 250,000 named speakers, drawn bytes and tags, and damaged feed lines among the inputs, and test/header.sh checks what pacer.h lists as proved.
-
-## What's checked at run time
-
-The generated C checks its arguments. Rules that aren't UTF-8 abort the program, as do an impossible size, a word that overlaps the pacer in memory, and running out of memory. It would also abort if the unicode package found no grapheme in text that isn't empty. Damaged text or a bad language tag in a push, a correction or a name is only refused.
+`stet prove --thorough` runs the proofs. `stet test --thorough --scripts` runs the tests, which compare generated briefings with a plain model, and give the C callers damaged input and a day's backlog.
