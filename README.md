@@ -85,7 +85,7 @@ A turn also begins with the first line, and at each change of speaker. Its label
 ### What your program must do
 - Check every result, since none of a refused push is shown. Closing punctuation that comes after its word was released is refused if it's alone, and otherwise is left out, which the receipt reports. Losing a late ? or decimal comma can change the meaning.
 - Push short pieces, since a long push can't be corrected once its front is released.
-- Push `3,5` and `$5` whole. In two pushes they show as `3, 5` and `$ 5`.
+- Push `3,5` and English `$5` whole. In two pushes they show as `3, 5` and `$ 5`.
 - Give each person their own speaker number, since renaming begins no turn.
 - Check the times that you pass. One that's too far ahead blocks pushes until then.
 - Use a pacer from one thread at a time. Rules that aren't UTF-8 abort the program, as do an impossible size, a word that overlaps the pacer in memory, and running out of memory.
@@ -125,7 +125,7 @@ NOTES.md has the finer rules.
 - A caption has one or two lines, and none is wider than the line width, counting its label.
 - The words of a line have one speaker, though a closing mark goes with the word before it, whoever typed it.
 - One speaker's caption is on one line if it fits there, unless it ends partway through a word. Putting it there keeps the same words, with one space for a break between them.
-- No line ends between a waiting number's thousands if it, or the line above it, could end at another break between words.
+- No line ends between a waiting number's thousands if it, or the line above it, could end at another break between words. That break has to fit beside any label, and to keep the newest word back until a pause.
 - A closing mark only begins a line if it leads into a word as in `.5`, opens one as in `"yes"`, or is a sign that had no waiting word to join.
 
 ### Times

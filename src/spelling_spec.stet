@@ -37,15 +37,15 @@ pub spec fn second_word_start(word: [Str], language: Language, styles: Styles) -
     else return 0
   if any at in 0..next { begins_quotation(word, at, language, styles) } { return 0 }
 
-  is_opening = opens(word[next], language, styles)
+  next_opens = opens(word[next], language, styles)
   last = word[..next].find_last_where(
     mark => never_leads(mark, language, styles)
-      or is_opening
+      or next_opens
         and not opens(word[0], language, styles)
         and not opens(mark, language, styles)
         and not is_no_break(mark)
   ) else return 0
-  if (is_opening or is_alphanumeric(word[next])) and not is_no_break(word[last + 1]) {
+  if (next_opens or is_alphanumeric(word[next])) and not is_no_break(word[last + 1]) {
     last + 1
   } else {
     0
